@@ -1,0 +1,41 @@
+// roster --port N [--domain NAME] [--data DIR]
+//
+// An XMPP presence server for a volunteer center. README.md describes what it speaks.
+import cli
+import net
+import system
+import tasks
+import server/listener
+import server/saved_state
+import ./jid
+import ./state { database }
+import ./talk
+
+type Domain = Text where jid.parse_domain(it) == it, "must be a domain name in lower case"
+
+data Options is cli.Cli {
+  port: net.Port,                // where to listen, on this machine
+  domain: Domain = "localhost",  // what follows the @ in each volunteer's address
+  data: cli.File?,               // the folder that holds the rosters (data by default)
+}
+
+fn run_listener(options: Options) {
+  has_listened = listener.serve(
+    "127.0.0.1",
+    options.port,
+    talk.options,
+    port => Console.line("listening on 127.0.0.1:{port}"),
+    connection => talk.handle_connection(edit connection, options.domain),
+    talk.send_goodbye,
+  )
+  if not has_listened { tasks.quit(1) }
+}
+
+fn main() {
+  system.private_file_modes()  // so that this machine's other users can't read the rosters
+  options = cli.read<Options>("roster")
+  data: Path = options.data?.path() else "data"
+  with saved_state.Store = database.open_in(data) {
+    database.upkeep().run(() => run_listener(options))
+  }
+}

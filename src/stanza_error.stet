@@ -1,0 +1,15 @@
+// Why one stanza is refused (RFC 6120, section 8.3). The stream stays open.
+
+// `advice` is the error's `type`, which tells the client whether to try again.
+pub table StanzaError   | advice: Str {
+  bad_request           | "modify"
+  internal_server_error | "wait"
+  not_allowed           | "cancel"
+  resource_constraint   | "wait"
+  service_unavailable   | "cancel"
+}
+
+pub fn StanzaError.write(self) -> Text {
+  condition = "<{@name.replace("_", "-")} xmlns='urn:ietf:params:xml:ns:xmpp-stanzas'/>"
+  "<error type='{@advice}'>{condition}</error>"
+}

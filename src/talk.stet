@@ -1,0 +1,165 @@
+// Handles one connection: it opens the stream, binds a resource, and then serves stanzas.
+import codec
+import error
+import net
+import tasks
+import server/listener { Connection, EndReason }
+import server/rules
+import ./devices { Client, SessionId }
+import ./elements { Element }
+import ./jid { Device, Name, Resource }
+import ./presence
+import ./requests
+import ./stanza_error { StanzaError }
+import ./stanzas
+import ./state { database, State }
+import ./stream { StreamError }
+import ./xml_reader { StartTag }
+
+const retry_delay = 200ms
+
+pub const options: listener.Options = listener.Options {
+  request_read_timeout: 30s,
+  shutdown_timeout: 4s,
+  files_per_connection: 0,
+  memory_per_connection: 64 << 10,
+}
+
+// However a connection ends, even in a panic, this is dropped and its device leaves.
+unique type Attendance { client: Client } cleanup leave(client)
+
+pub fn handle_connection(edit connection: Connection, domain: Str) {
+  session = SessionId(random_id())
+  var opening = stream.write_header(domain, Text(session))
+  farewell = {
+    header = read_header(edit connection)
+    name = stream.identify(header, domain)
+    connection.send(replace(edit opening, "") + stream.features)
+    serve(edit connection, header, name, session, domain)
+    Text(stream.closing_tag)
+  } catch StreamError(error) {
+    stream.write_error(error)
+  }
+
+  // An error has to be inside a stream, even if it's about the client's header.
+  connection.send(opening + farewell)
+}
+
+// The listener calls this when a connection ends without `handle_connection` having returned.
+pub fn send_goodbye(socket: net.Conn, reason: EndReason) {
+  match reason {
+    :draining => _ = Net.write(socket, stream.write_error(:system_shutdown))
+    :idle => _ = Net.write(socket, stream.write_error(:connection_timeout))
+    :full | :too_long | :stopped(_) | :closed | :aborted => {}
+  }
+}
+
+fn random_id() -> Text { codec.hex(Random.bytes(16)) }
+
+fn read_header(edit connection: Connection) -> StartTag {
+  connection.mark_idle()
+  loop {
+    if stream.read_header(connection.buffered()) is some((header, size)) {
+      connection.skip(size)
+      return header
+    }
+
+    // There's no stream to say goodbye in yet.
+    connection.fill_buffer() catch _ { fail EndReason.closed }
+  }
+}
+
+// Returns when the client closes its stream.
+fn serve(
+  edit connection: Connection,
+  header: StartTag,
+  name: Name,
+  session: SessionId,
+  domain: Str,
+) {
+  loop {
+    connection.mark_idle()
+    match take_frame(edit connection, header) {
+      none => connection.fill_buffer()
+      some(:keepalive) => {}
+      some(:end) => return
+      some(:stanza(stanza)) => {
+        attendance = bind(stanza, name, session) catch StanzaError(error) {
+          connection.send(stanzas.write_refusal(stanza, error))
+          continue
+        }
+
+        connection.send(stanzas.write_bound(stanza, attendance.client.device, domain))
+        return serve_client(edit connection, header, attendance.client)
+      }
+    }
+  }
+}
+
+fn bind(stanza: Element, name: Name, session: SessionId) -> Attendance {
+  if not requests.is_bind(stanza) { fail StreamError.not_authorized }
+  resource = requests.parse_bind(stanza) else Resource(random_id())
+  client = Client { device: Device { name, resource }, session }
+
+  // This comes first, since the task can be stopped while it waits for the change.
+  attendance = Attendance { client }
+  change(state => presence.join(edit state, client))
+  attendance
+}
+
+fn serve_client(edit connection: Connection, header: StartTag, client: Client) {
+  connection.idle_timeout = forever  // A coordinator may only watch.
+  loop {
+    if not database.state().devices.has(client) { fail StreamError.conflict }
+    connection.mark_idle()
+    news = database.watch(state => not state.devices.has(client)) catch _ { fail EndReason.aborted }
+    if connection.wait_for_more_input_or(news.key, forever, () => news.is_due()) is not :input {
+      continue
+    }
+
+    match take_frame(edit connection, header) {
+      none | some(:keepalive) => {}
+      some(:end) => return
+      some(:stanza(stanza)) => connection.send(respond(stanza))
+    }
+  }
+}
+
+// Returns none unless a whole frame has arrived.
+fn take_frame(edit connection: Connection, header: StartTag) -> stream.Frame? {
+  (frame, size) = try stream.read_frame(connection.buffered(), header)
+  connection.skip(size)
+  if frame is :stanza(element) { requests.check_is_stanza(element) }
+  frame
+}
+
+fn respond(stanza: Element) -> Text {
+  if requests.is_response(stanza) { return "" }
+  stanzas.write_refusal(
+    stanza,
+    if requests.is_bind(stanza) { :not_allowed } else { :service_unavailable },
+  )
+}
+
+// Makes the whole change or none of it, and returns once any edits to rosters are on disk.
+fn change(apply: pure fn(edit State) fails StanzaError uses nothing) {
+  database.change(rules.no_caller(), (state, _) => apply(edit state)) catch error.Error(failure) {
+    Log.line("can't make a change: {failure}")
+
+    // A refusal would say that nothing was saved. The client reconnects and reads its roster.
+    if not failure.had_no_effect() { fail StreamError.internal_server_error }
+    fail StanzaError.internal_server_error
+  }
+}
+
+// The store refuses every change while its disk is failing. Giving up would leave a ghost.
+fn leave(client: Client) {
+  loop {
+    return database.change(rules.no_caller(), (state, tx) => {
+      tx.allow_when_full()
+      presence.leave(edit state, client)
+    }) catch _ {
+      if tasks.sleep(retry_delay) is :woke { continue }
+    }
+  }
+}
