@@ -41,6 +41,39 @@ pub fn Element.text(self) -> Text {
   text
 }
 
+// ## Writing
+
+// Writes the element for a place where `outer_namespace` is the default. It declares every other
+// namespace that it uses, so it means the same in another client's stream.
+pub fn Element.write(self, outer_namespace: Str) -> Text {
+  // XML forbids declaring this namespace, whose prefix is built in.
+  is_built_in = @namespace == xml_namespace
+  name = if is_built_in { "xml:{@name}" } else { @name }
+  inner_namespace = if is_built_in { outer_namespace } else { @namespace[..] }
+
+  var xml = "<{name}"
+  if inner_namespace != outer_namespace { xml.add(write_attribute("xmlns", inner_namespace)) }
+  for position, attribute in @attributes { xml.add(attribute.write("n{position}")) }
+  if @children.is_empty() { return "{xml}/>" }
+
+  xml.add(">")
+  for child in @children {
+    match child {
+      :element(element) => xml.add(element.write(inner_namespace))
+      :text(text) => xml.add(escape(text))
+    }
+  }
+
+  "{xml}</{name}>"
+}
+
+fn Attribute.write(self, spare_prefix: Str) -> Text {
+  if @namespace == "" { return write_attribute(@name, @value) }
+  if @namespace == xml_namespace { return write_attribute("xml:{@name}", @value) }
+  write_attribute("xmlns:{spare_prefix}", @namespace)
+    + write_attribute("{spare_prefix}:{@name}", @value)
+}
+
 pub fn escape(text: Str) -> Text { codec.escape_markup(text, ascii_set("&<>\r")) }
 
 // Returns ` name='value'`, or nothing if there's no value.

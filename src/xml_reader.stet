@@ -65,7 +65,9 @@ fn Reader.read_nested(edit self) -> Element {
   tag = @read_start_tag()
   var children = List<Node>()
   while not tag.is_closed and not @eat_end_tag(tag.name) {
-    if @rest.starts_with("<") {
+    if @eat("<![CDATA[") {
+      children.push(:text(to_text(@read_through("]]>"))))
+    } else if @rest.starts_with("<") {
       children.push(:element(@read_nested()))
     } else {
       children.push(:text(@read_text()))
@@ -119,7 +121,7 @@ fn Reader.read_attributes(edit self) -> Map<Text, Text> {
     // This is tested first, so that an unclosed quote is noticed at the next tag.
     if @rest.cut_bytes(quote).0.has('<') or attributes.has(name) { fail XmlError.malformed }
     value = to_text(@read_through(quote))
-    attributes[name] = value.replace("\t", " ").replace("\n", " ")
+    attributes[name] = expand_references(value.replace("\t", " ").replace("\n", " "))
   }
 
   attributes
@@ -181,8 +183,45 @@ fn Reader.resolve(self, name: Str) -> (Text, Text) {
 fn Reader.read_text(edit self) -> Text {
   end = @rest.find('<') else fail XmlError.incomplete
   text = to_text(@rest[..end])
+  if text.contains("]]>") { fail XmlError.malformed }
   @rest = @rest[end..]
-  text
+  expand_references(text)
+}
+
+fn expand_references(written: Str) -> Text {
+  var text = "", rest = written
+  loop {
+    (plain, after_ampersand) = rest.cut('&')
+    text.add(plain)
+    (reference, after_reference) = (after_ampersand else return text).cut(';')
+    rest = after_reference else fail XmlError.malformed
+    text.push_char(referenced_char(reference))
+  }
+}
+
+fn referenced_char(reference: Str) -> Char {
+  match reference {
+    "amp" => '&'
+    "lt" => '<'
+    "gt" => '>'
+    "quot" => '"'
+    "apos" => '\''
+    _ if is_simple_name(reference) => fail XmlError.restricted
+    else => numbered_char(reference) else fail XmlError.malformed
+  }
+}
+
+// Reads "#233" or "#xE9".
+fn numbered_char(reference: Str) -> Char? {
+  digits = try reference.strip_prefix("#")
+  code = if digits.strip_prefix("x") is some(hex) {
+    hex.parse_digits(16)
+  } else {
+    digits.parse_digits(10)
+  }
+
+  c = try Char.of(try u32.of(try code))
+  if is_xml_char(c) { c } else { none }
 }
 
 // Checks that XML allows these characters, and makes each line end in a line feed.

@@ -42,3 +42,63 @@ test "nesting and namespaces are limited" {
   expect parse("<a>".repeat(33)) fails :too_complex
   expect parse("<a xmlns='{"n".repeat(513)}'/>") fails :too_complex
 }
+
+const escaped_sample = "<a x='&apos;&#10;\r\n'>&lt;&amp;lt;&#233;&#xE9;\r\n<![CDATA[<b>&amp;]]></a>"
+
+test "references are expanded once, and not inside CDATA" {
+  element = parse(escaped_sample)
+  expect element.attribute("x") == "'\n "
+  expect element.text() == "<&lt;éé\n<b>&amp;"
+  for size in 0..escaped_sample.size {
+    expect parse(escaped_sample.bytes[..size]) fails :incomplete
+  }
+}
+
+test "a reference has to be to a character that XML allows" {
+  bad = each(
+    "&",
+    "&;",
+    "&#;",
+    "&#0;",
+    "&#-1;",
+    "&#xD800;",
+    "&#x110000;",
+    "&#99999999999999999999;",
+    "]]>",
+  )
+  expect parse("<a>{bad}</a>") fails :malformed
+  expect parse("<a>&nbsp;</a>") fails :restricted
+}
+
+test "an element is written without its sender's prefixes" {
+  expect parse(sample).write("outer")
+    == "<a x='1' xmlns:n1='inner' n1:y='&gt;'>héllo<b xmlns='inner'/><c xmlns='other'><d/></c></a>"
+
+  unchanged = "<a xml:lang='fr'><xml:b><c/></xml:b><d xmlns=''/></a>"
+  expect parse(unchanged).write("outer") == unchanged
+}
+
+test "whatever text is written, it reads back as text" (start: Text) {
+  text = start + "</a><b x='\"&amp;]]>\t\r\n"
+  if not text.chars.all(is_xml_char) { return }
+  element = Element {
+    namespace: "inner",
+    name: "a",
+    attributes: [Attribute { namespace: "other", name: "x", value: text }],
+    children: [:text(text)],
+  }
+
+  expect parse(element.write("outer")) == element
+}
+
+test "with any one byte changed, a sample is refused or is written so that it reads back" {
+  original = each(sample, escaped_sample)
+  for at in 0..original.size {
+    for byte in "<>&;:'\"/= x\u{0}".bytes {
+      var input = copy original.bytes
+      input[at] = byte
+      written = (parse(input) catch _ { continue }).write("outer")
+      expect parse(written).write("outer") == written
+    }
+  }
+}
