@@ -1,6 +1,7 @@
 // The devices that are connected. None of this is saved, so after a restart everyone is offline.
 import server/store
 import ./jid { Device, Name, Resource }
+import ./payload { Payload }
 import ./stanza_error { StanzaError }
 
 const max_devices_each = 16
@@ -11,7 +12,8 @@ pub type SessionId = distinct Text
 // A connection that has bound a resource.
 pub data Client { device: Device, session: SessionId }
 
-pub data Session { id: SessionId }
+// A device is available while it has a status.
+pub data Session { id: SessionId, status: Frozen<Payload>? = none }
 
 pub type Devices {
   pub readonly sessions: store.Table<(Name, Resource), Session, store.Unsaved> = store.Table(),
@@ -26,11 +28,28 @@ pub fn Devices.has(self, client: Client) -> Bool {
   @sessions.get(client.device.key())?.id == client.session
 }
 
-// Replaces any session that has the same resource.
+pub fn Devices.is_available(self, device: Device) -> Bool {
+  @sessions.get(device.key()) is some(session) and session.status is not none
+}
+
+// Returns each of a volunteer's available devices, with its status.
+pub fn Devices.available(self, name: Name) -> List<(Device, Frozen<Payload>)> {
+  @sessions.all().under(name).to_list().filter_map(((key, session)) => {
+    some((Device { name, resource: key.1 }, try session.status))
+  })
+}
+
 pub fn Devices.add(edit self, client: Client) {
-  is_full = @sessions.count_under(client.device.name) >= max_devices_each
-  if is_full and not @sessions.has(client.device.key()) { fail StanzaError.resource_constraint }
+  if @sessions.count_under(client.device.name) >= max_devices_each {
+    fail StanzaError.resource_constraint
+  }
+
   @sessions.put(client.device.key(), Session { id: client.session })
 }
 
 pub fn Devices.remove(edit self, device: Device) { @sessions.remove(device.key()) }
+
+pub fn Devices.set_status(edit self, device: Device, status: Frozen<Payload>?) {
+  is_connected = @sessions.update(device.key(), session => { session.status = status })
+  if not is_connected { panic("only a connected device has a status") }
+}

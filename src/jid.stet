@@ -18,6 +18,8 @@ pub data Device { name: Name, resource: Resource }
 // A table that's keyed by this keeps each volunteer's devices together.
 pub fn Device.key(self) -> (Name, Resource) { (@name, @resource) }
 
+pub fn Device.size(self) -> Int { Text(@name).size + Text(@resource).size }
+
 pub fn Device.address(self, domain: Str) -> Text { "{@name}@{domain}/{@resource}" }
 
 pub fn parse(text: Str) -> Jid? {

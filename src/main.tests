@@ -146,3 +146,85 @@ test "a client may be silent between stanzas, but not inside one" {
     expect receive("ann/phone") == stream_error("system-shutdown")
   })
 }
+
+// ## Devices
+
+// Connects the device and makes it available.
+fn arrive(device: Str) {
+  connect(device)
+  expect send(device, "<presence/>").ends_with(here(device, device))
+}
+
+// Turns "ann/phone" into "ann@center/phone", and "ann" into "ann@center".
+fn address(who: Str) -> Text {
+  if who.has('/') { who.replace("/", "@center/") } else { "{who}@center" }
+}
+
+fn presence(from: Str, to: Str, rest: Str) -> Text {
+  "<presence from='{address(from)}' to='{address(to)}'{rest}"
+}
+
+fn here(from: Str, to: Str) -> Text { presence(from, to, "/>") }
+
+fn gone(from: Str, to: Str) -> Text { presence(from, to, " type='unavailable'/>") }
+
+test "a volunteer's available devices see each other, and nobody else does" {
+  with_server(() => {
+    for device in ["bob/phone", "ann/phone"] { arrive(device) }
+    for device in ["ann/laptop", "ann/tablet"] { connect(device) }
+    expect send("ann/laptop", "<presence/>")
+      == here("ann/phone", "ann/laptop") + here("ann/laptop", "ann/laptop")
+    expect receive("ann/phone") == here("ann/laptop", "ann/phone")
+    expect receive("ann/tablet") == ""
+    expect receive("bob/phone") == ""
+  })
+}
+
+test "a status is passed on whole, under its sender's real address" {
+  with_server(() => {
+    arrive("ann/phone")
+    status = " id='1' xml:lang='fr'><show>dnd</show><status>&lt;/presence&gt;</status><c xmlns='caps' v='1'/></presence>"
+    expect send("ann/phone", "<presence from='bob@center/phone'{status}")
+      == presence("ann/phone", "ann/phone", status)
+  })
+}
+
+test "a device is announced as gone once, however it leaves" {
+  goodbye = each("", "</stream:stream>", "<presence type='unavailable'/>", "<presence", "<>")
+  with_server(() => {
+    for device in ["ann/phone", "ann/laptop"] { arrive(device) }
+    _ = send("ann/phone", goodbye)
+    close("ann/phone")
+    expect receive("ann/laptop") == gone("ann/phone", "ann/laptop")
+
+    connect("ann/tablet")
+    close("ann/tablet")
+    expect receive("ann/laptop") == ""
+  })
+}
+
+test "a replaced connection is announced as gone, and doesn't take its successor with it" {
+  with_server(() => {
+    for device in ["ann/phone", "ann/laptop"] { arrive(device) }
+    _ = send("new", header_from("ann") + bind("<resource>phone</resource>") + "<presence/>")
+    close("ann/phone")
+    expect receive("ann/laptop")
+      == gone("ann/phone", "ann/laptop") + here("ann/phone", "ann/laptop")
+  })
+}
+
+test "a presence that's invalid or directed is refused" {
+  (stanza, condition) = each(
+    (Text("<presence><show>asleep</show></presence>"), "bad-request"),
+    (Text("<presence><show>xa</show><show>xa</show></presence>"), "bad-request"),
+    (Text("<presence><priority>128</priority></presence>"), "bad-request"),
+    (Text("<presence type='available'/>"), "bad-request"),
+    ("<presence><status>{">".repeat(5000)}</status></presence>", "not-acceptable"),
+    (Text("<presence to='bob@center'/>"), "feature-not-implemented"),
+  )
+  with_server(() => {
+    for device in ["ann/phone", "ann/laptop"] { arrive(device) }
+    expect is_refusal(send("ann/phone", stanza), condition)
+    expect receive("ann/laptop") == ""
+  })
+}

@@ -1,10 +1,46 @@
-// Devices coming and going.
+// Devices coming and going, and who is told (RFC 6121, section 4).
 import ./devices { Client }
+import ./jid { Device, Name }
+import ./outboxes { Notice }
+import ./payload { Payload }
 import ./state { State }
 
 // A phone that has lost its link comes back under the same resource, so the newer connection wins.
-pub fn join(edit state: State, client: Client) { state.devices.add(client) }
+pub fn join(edit state: State, client: Client) {
+  disconnect(edit state, client.device)
+  state.devices.add(client)
+}
 
 pub fn leave(edit state: State, client: Client) {
-  if state.devices.has(client) { state.devices.remove(client.device) }
+  if state.devices.has(client) { disconnect(edit state, client.device) }
+}
+
+fn disconnect(edit state: State, device: Device) {
+  go_unavailable(edit state, device, Frozen.of(Payload.empty()))
+  state.devices.remove(device)
+  state.outboxes.clear(device)
+}
+
+pub fn set_status(edit state: State, device: Device, status: Frozen<Payload>) {
+  if not state.devices.is_available(device) { catch_up(edit state, device) }
+  state.devices.set_status(device, status)
+  broadcast(edit state, device.name, :available(device, status))
+}
+
+// The device stays connected, but neither sees nor is seen.
+pub fn go_unavailable(edit state: State, device: Device, last_words: Frozen<Payload>) {
+  if not state.devices.is_available(device) { return }
+  broadcast(edit state, device.name, :unavailable(device, last_words))
+  state.devices.set_status(device, none)
+}
+
+fn broadcast(edit state: State, owner: Name, notice: Notice) {
+  for (device, _) in state.devices.available(owner) { state.outboxes.post(device, notice) }
+}
+
+// Tells a device that's about to become available what it has missed.
+fn catch_up(edit state: State, device: Device) {
+  for (other, status) in state.devices.available(device.name) {
+    state.outboxes.reply(device, :available(other, status))
+  }
 }

@@ -1,8 +1,29 @@
 // Works out what a client's stanza asks for. The server never reads a stanza's `from`.
 import ./elements { Element }
 import ./jid { Resource }
+import ./payload { Payload }
 import ./stanza_error { StanzaError }
 import ./stream { bind_namespace, client_namespace, StreamError }
+
+pub type Request = available(Frozen<Payload>) | unavailable(Frozen<Payload>)
+
+pub fn parse(stanza: Element) -> Request {
+  if is_bind(stanza) { fail StanzaError.not_allowed }
+  if stanza.name != "presence" { fail StanzaError.service_unavailable }
+  parse_presence(stanza)
+}
+
+fn parse_presence(stanza: Element) -> Request {
+  payload = Frozen.of(Payload.of(stanza))
+
+  // Directed presence would show a status to someone whom the rosters don't name.
+  if stanza.attribute("to") is not none { fail StanzaError.feature_not_implemented }
+  match stanza.attribute("type") {
+    none => :available(payload)
+    some("unavailable") => :unavailable(payload)
+    else => fail StanzaError.bad_request
+  }
+}
 
 pub fn check_is_stanza(element: Element) {
   if element.namespace != client_namespace or element.name is not "iq" | "message" | "presence" {

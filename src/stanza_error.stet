@@ -1,12 +1,14 @@
 // Why one stanza is refused (RFC 6120, section 8.3). The stream stays open.
 
 // `advice` is the error's `type`, which tells the client whether to try again.
-pub table StanzaError   | advice: Str {
-  bad_request           | "modify"
-  internal_server_error | "wait"
-  not_allowed           | "cancel"
-  resource_constraint   | "wait"
-  service_unavailable   | "cancel"
+pub table StanzaError     | advice: Str {
+  bad_request             | "modify"
+  feature_not_implemented | "cancel"
+  internal_server_error   | "wait"
+  not_acceptable          | "modify"
+  not_allowed             | "cancel"
+  resource_constraint     | "wait"
+  service_unavailable     | "cancel"
 }
 
 pub fn StanzaError.write(self) -> Text {

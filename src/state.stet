@@ -2,8 +2,9 @@
 import server/saved_state
 import server/store
 import ./devices { Devices }
+import ./outboxes { Outboxes }
 
-pub type State { pub devices: Devices = Devices() }
+pub type State { pub devices: Devices = Devices(), pub outboxes: Outboxes = Outboxes() }
 pub State is store.Tables
 
 pub const database = saved_state.Database<State>.new()

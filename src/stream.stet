@@ -23,6 +23,7 @@ pub type StreamError =
   | not_authorized
   | not_well_formed
   | policy_violation
+  | resource_constraint
   | restricted_xml
   | system_shutdown
   | unsupported_stanza_type

@@ -5,9 +5,11 @@ import net
 import tasks
 import server/listener { Connection, EndReason }
 import server/rules
+import ./commands
 import ./devices { Client, SessionId }
 import ./elements { Element }
 import ./jid { Device, Name, Resource }
+import ./outboxes { Notice }
 import ./presence
 import ./requests
 import ./stanza_error { StanzaError }
@@ -17,6 +19,7 @@ import ./stream { StreamError }
 import ./xml_reader { StartTag }
 
 const retry_delay = 200ms
+const write_size = 32 << 10
 
 pub const options: listener.Options = listener.Options {
   request_read_timeout: 30s,
@@ -90,7 +93,7 @@ fn serve(
         }
 
         connection.send(stanzas.write_bound(stanza, attendance.client.device, domain))
-        return serve_client(edit connection, header, attendance.client)
+        return serve_client(edit connection, header, attendance.client, domain)
       }
     }
   }
@@ -107,12 +110,12 @@ fn bind(stanza: Element, name: Name, session: SessionId) -> Attendance {
   attendance
 }
 
-fn serve_client(edit connection: Connection, header: StartTag, client: Client) {
+fn serve_client(edit connection: Connection, header: StartTag, client: Client, domain: Str) {
   connection.idle_timeout = forever  // A coordinator may only watch.
   loop {
-    if not database.state().devices.has(client) { fail StreamError.conflict }
+    if has_news(database.state(), client) { send_notices(edit connection, client, domain) }
     connection.mark_idle()
-    news = database.watch(state => not state.devices.has(client)) catch _ { fail EndReason.aborted }
+    news = database.watch(state => has_news(state, client)) catch _ { fail EndReason.aborted }
     if connection.wait_for_more_input_or(news.key, forever, () => news.is_due()) is not :input {
       continue
     }
@@ -120,8 +123,32 @@ fn serve_client(edit connection: Connection, header: StartTag, client: Client) {
     match take_frame(edit connection, header) {
       none | some(:keepalive) => {}
       some(:end) => return
-      some(:stanza(stanza)) => connection.send(respond(stanza))
+      some(:stanza(stanza)) => connection.send(respond(stanza, client))
     }
+  }
+}
+
+fn has_news(state: State, client: Client) -> Bool {
+  not state.devices.has(client) or state.outboxes.has_notices(client.device)
+}
+
+fn send_notices(edit connection: Connection, client: Client, domain: Str) {
+  var output = ""
+  for notice in take_notices(client) {
+    output.add(stanzas.write_notice(notice, client.device, domain))
+    if output.size >= write_size { connection.send(replace(edit output, "")) }
+  }
+
+  connection.send(output)
+}
+
+fn take_notices(client: Client) -> List<Notice> {
+  database.change(rules.no_caller(), (state, tx) => {
+    tx.allow_when_full()
+    if not state.devices.has(client) { fail StreamError.conflict }
+    state.outboxes.take_notices(client.device) else fail StreamError.resource_constraint
+  }) catch error.Error(_) {
+    fail StreamError.internal_server_error
   }
 }
 
@@ -133,16 +160,20 @@ fn take_frame(edit connection: Connection, header: StartTag) -> stream.Frame? {
   frame
 }
 
-fn respond(stanza: Element) -> Text {
+// Returns the direct reply, if there is one. Everything else goes through the outboxes.
+fn respond(stanza: Element, client: Client) -> Text {
   if requests.is_response(stanza) { return "" }
-  stanzas.write_refusal(
-    stanza,
-    if requests.is_bind(stanza) { :not_allowed } else { :service_unavailable },
-  )
+  {
+    request = requests.parse(stanza)
+    change(state => commands.run(edit state, client, request))
+    Text()
+  } catch StanzaError(error) {
+    stanzas.write_refusal(stanza, error)
+  }
 }
 
 // Makes the whole change or none of it, and returns once any edits to rosters are on disk.
-fn change(apply: pure fn(edit State) fails StanzaError uses nothing) {
+fn change(apply: pure fn(edit State) fails StanzaError | StreamError uses nothing) {
   database.change(rules.no_caller(), (state, _) => apply(edit state)) catch error.Error(failure) {
     Log.line("can't make a change: {failure}")
 

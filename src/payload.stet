@@ -1,0 +1,39 @@
+// What a presence stanza says, which the server passes on as it is: its <show/>, its <status/> and
+// any extensions.
+import server/store
+import ./elements { Element, write_attribute, xml_namespace }
+import ./stanza_error { StanzaError }
+import ./stream { client_namespace }
+
+// Escapes and namespace declarations can make a payload larger than the stanza that it came in.
+const max_size = 16 << 10
+
+// Both fields are XML that this module wrote, so neither can break out of its stanza.
+pub type Payload { pub readonly attributes: Text = "", pub readonly children: Text = "" }
+pub Payload is store.Row, Equal
+
+pub fn Payload.empty() -> Payload { Payload {} }
+
+pub fn Payload.of(presence: Element) -> Payload {
+  if not is_valid(presence) { fail StanzaError.bad_request }
+  payload = Payload {
+    attributes: write_attribute("id", presence.attribute("id"))
+      + write_attribute("xml:lang", presence.attribute("lang", xml_namespace)),
+    children: presence.child_elements().map(child => child.write(client_namespace)).join(""),
+  }
+
+  if payload.size() > max_size { fail StanzaError.not_acceptable }
+  payload
+}
+
+pub fn Payload.size(self) -> Int { @attributes.size + @children.size }
+
+// RFC 6121, section 4.7.2.
+fn is_valid(presence: Element) -> Bool {
+  shows = presence.children_named(client_namespace, "show")
+  priorities = presence.children_named(client_namespace, "priority")
+  shows.size <= 1
+    and priorities.size <= 1
+    and shows.all(show => show.text().trim() is "away" | "chat" | "dnd" | "xa")
+    and priorities.all(priority => priority.text().trim().to_int() is some(-128..=127))
+}
