@@ -1,5 +1,6 @@
 // Carries out a client's request. Nothing here waits, and a request that fails changes nothing,
 // because the store discards its edits.
+import ./contacts
 import ./devices { Client }
 import ./presence
 import ./requests { Request }
@@ -14,5 +15,8 @@ pub fn run(edit state: State, client: Client, request: Request) {
   match request {
     :available(status) => presence.set_status(edit state, device, status)
     :unavailable(last_words) => presence.go_unavailable(edit state, device, last_words)
+    :get_roster(id) => contacts.send_roster(edit state, device, id)
+    :set_contact(name, contact) => contacts.set(edit state, device.name, name, contact)
+    :remove_contact(name) => contacts.remove(edit state, device.name, name)
   }
 }

@@ -12,8 +12,8 @@ pub type SessionId = distinct Text
 // A connection that has bound a resource.
 pub data Client { device: Device, session: SessionId }
 
-// A device is available while it has a status.
-pub data Session { id: SessionId, status: Frozen<Payload>? = none }
+// A device is available while it has a status, and follows the roster once it has asked for it.
+pub data Session { id: SessionId, status: Frozen<Payload>? = none, follows_roster: Bool = false }
 
 pub type Devices {
   pub readonly sessions: store.Table<(Name, Resource), Session, store.Unsaved> = store.Table(),
@@ -39,6 +39,12 @@ pub fn Devices.available(self, name: Name) -> List<(Device, Frozen<Payload>)> {
   })
 }
 
+pub fn Devices.roster_followers(self, name: Name) -> List<Device> {
+  @sessions.all().under(name).to_list().filter_map(((key, session)) => {
+    if session.follows_roster { some(Device { name, resource: key.1 }) } else { none }
+  })
+}
+
 pub fn Devices.add(edit self, client: Client) {
   if @sessions.count_under(client.device.name) >= max_devices_each {
     fail StanzaError.resource_constraint
@@ -52,4 +58,9 @@ pub fn Devices.remove(edit self, device: Device) { @sessions.remove(device.key()
 pub fn Devices.set_status(edit self, device: Device, status: Frozen<Payload>?) {
   is_connected = @sessions.update(device.key(), session => { session.status = status })
   if not is_connected { panic("only a connected device has a status") }
+}
+
+pub fn Devices.follow_roster(edit self, device: Device) {
+  is_connected = @sessions.update(device.key(), session => { session.follows_roster = true })
+  if not is_connected { panic("only a connected device asks for its roster") }
 }

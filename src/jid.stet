@@ -10,6 +10,8 @@ pub type Name = distinct Text
 // What a volunteer calls one of their devices. Case matters here.
 pub type Resource = distinct Text
 
+pub fn bare_address(name: Name, domain: Str) -> Text { "{name}@{domain}" }
+
 pub data Jid { name: Name?, domain: Text, resource: Resource? }
 
 // One of a volunteer's devices, at this server's domain.

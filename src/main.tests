@@ -1,6 +1,6 @@
 // These tests run the real main on a simulated network, disk and clock. Each connection is named
 // after its device, as in "ann/phone".
-import server/scenarios { close, send_sigterm, wait, write_bytes }
+import server/scenarios { close, power_loss, send_sigterm, start, wait, write_bytes }
 
 with scenarios
 
@@ -226,5 +226,96 @@ test "a presence that's invalid or directed is refused" {
     for device in ["ann/phone", "ann/laptop"] { arrive(device) }
     expect is_refusal(send("ann/phone", stanza), condition)
     expect receive("ann/laptop") == ""
+  })
+}
+
+// ## Rosters
+
+const get_roster = "<iq type='get' id='r'><query xmlns='jabber:iq:roster'/></iq>"
+const done = "<iq type='result' id='s'/>"
+
+fn set_roster(items: Str) -> Text {
+  "<iq type='set' id='s'><query xmlns='jabber:iq:roster'>{items}</query></iq>"
+}
+
+// Returns the items of the device's roster.
+fn roster(device: Str) -> Text {
+  start = "<iq type='result' id='r' to='{address(device)}'><query xmlns='jabber:iq:roster'>"
+  send(device, get_roster).strip_prefix(start)?.strip_suffix("</query></iq>")
+    else panic("no roster came")
+}
+
+// The tests that use this compare it with `without_ids`.
+fn push(to: Str, item: Str) -> Text {
+  "<iq type='set' to='{address(to)}'><query xmlns='jabber:iq:roster'>{item}</query></iq>"
+}
+
+fn without_ids(stanzas: Str) -> Text {
+  (before, after) = stanzas.cut_text(" id='push")
+  if after?.cut('\'') is some((_, some(rest))) { before + without_ids(rest) } else { stanzas }
+}
+
+test "a roster change is pushed to the devices that asked for the roster, and is saved" {
+  with_server(() => {
+    for device in ["ann/phone", "ann/laptop", "bob/phone"] { connect(device) }
+    for device in ["ann/laptop", "bob/phone"] { expect roster(device) == "" }
+
+    asked =
+      "<item jid='Bob@center' name='B &amp; B' subscription='both'><group>&lt;3</group></item>"
+    saved =
+      "<item jid='bob@center' name='B &amp; B' subscription='none'><group>&lt;3</group></item>"
+    expect send("ann/phone", set_roster(asked)) == done
+    expect receive("ann/laptop") == push("ann/laptop", saved).replace("'set'", "'set' id='push2'")
+    expect receive("bob/phone") == ""
+
+    power_loss()
+    start([])
+    connect("ann/tablet")
+    expect roster("ann/tablet") == saved
+  })
+}
+
+test "a contact can be replaced and removed" {
+  with_server(() => {
+    connect("ann/phone")
+    _ = send("ann/phone", set_roster("<item jid='bob@center' name='B'><group>Cooks</group></item>"))
+    _ = send("ann/phone", set_roster("<item jid='bob@center' name=''/>"))
+    expect roster("ann/phone") == "<item jid='bob@center' subscription='none'/>"
+
+    removal = "<item jid='bob@center' subscription='remove'/>"
+    expect without_ids(send("ann/phone", set_roster(removal))) == done + push("ann/phone", removal)
+    expect roster("ann/phone") == ""
+  })
+}
+
+test "a bad roster request is refused, and changes nothing" {
+  bob = "<item jid='bob@center'"
+  with_server(() => {
+    connect("ann/phone")
+    for (stanza, condition) in [
+      (set_roster(""), "bad-request"),
+      (set_roster("<item/>"), "bad-request"),
+      (set_roster("{bob}/>{bob}/>"), "bad-request"),
+      (set_roster("<item jid='bob@center/phone'/>"), "bad-request"),
+      (set_roster("{bob}><group>a</group><group>a</group></item>"), "bad-request"),
+      (set_roster("{bob}><group/></item>"), "not-acceptable"),
+      (
+        set_roster("{bob}>{List.filled_by(17, i => "<group>{i}</group>").join("")}</item>"),
+        "not-acceptable",
+      ),
+      (set_roster("{bob} name='{"b".repeat(257)}'/>"), "not-acceptable"),
+      (set_roster("{bob} subscription='remove'/>"), "item-not-found"),
+      (set_roster("<item jid='b b@center'/>"), "jid-malformed"),
+      (set_roster("<item jid='bob@elsewhere'/>"), "remote-server-not-found"),
+      (set_roster("<item jid='ann@center'/>"), "not-allowed"),
+      (set_roster("{bob}/>").replace("<iq", "<iq to='cy@center'"), "forbidden"),
+      (get_roster.replace("<iq", "<iq to='cy@center'"), "forbidden"),
+      (get_roster.replace(" id='r'", ""), "bad-request"),
+      (get_roster.replace("roster", "version"), "service-unavailable"),
+    ] {
+      expect is_refusal(send("ann/phone", stanza), condition)
+    }
+
+    expect roster("ann/phone") == ""
   })
 }

@@ -1,16 +1,31 @@
 // Works out what a client's stanza asks for. The server never reads a stanza's `from`.
 import ./elements { Element }
-import ./jid { Resource }
+import ./jid { Jid, Name, Resource }
 import ./payload { Payload }
+import ./rosters { Contact, Groups, Label }
 import ./stanza_error { StanzaError }
-import ./stream { bind_namespace, client_namespace, StreamError }
+import ./stream { bind_namespace, client_namespace, roster_namespace, StreamError }
 
-pub type Request = available(Frozen<Payload>) | unavailable(Frozen<Payload>)
+pub type Request =
+  | available(Frozen<Payload>)
+  | unavailable(Frozen<Payload>)
+  | get_roster(id: Text)
+  | set_contact(Name, Contact)
+  | remove_contact(Name)
 
-pub fn parse(stanza: Element) -> Request {
-  if is_bind(stanza) { fail StanzaError.not_allowed }
-  if stanza.name != "presence" { fail StanzaError.service_unavailable }
-  parse_presence(stanza)
+pub fn parse(stanza: Element, sender: Name, domain: Str) -> Request {
+  match stanza.name {
+    "presence" => parse_presence(stanza)
+    "iq" => parse_iq(stanza, sender, domain)
+    else => fail StanzaError.service_unavailable
+  }
+}
+
+// This server talks to no others, so a contact has to be a volunteer here.
+fn parse_volunteer(text: Str, domain: Str) -> Name {
+  address = jid.parse(text) else fail StanzaError.jid_malformed
+  if address.domain != domain { fail StanzaError.remote_server_not_found }
+  address.name else fail StanzaError.not_allowed
 }
 
 fn parse_presence(stanza: Element) -> Request {
@@ -24,6 +39,41 @@ fn parse_presence(stanza: Element) -> Request {
     else => fail StanzaError.bad_request
   }
 }
+
+fn parse_iq(stanza: Element, sender: Name, domain: Str) -> Request {
+  (id, query) = iq_parts(stanza)
+  if is_bind(stanza) { fail StanzaError.not_allowed }
+  if not query.is_named(roster_namespace, "query") { fail StanzaError.service_unavailable }
+
+  own_account = Jid { name: sender, domain, resource: none }
+  if stanza.attribute("to") is some(to) and jid.parse(to) != own_account {
+    fail StanzaError.forbidden
+  }
+
+  match (stanza.attribute("type"), query.children_named(roster_namespace, "item")) {
+    (some("get"), []) => :get_roster(id)
+    (some("set"), [item]) => parse_item(item, domain)
+    else => fail StanzaError.bad_request
+  }
+}
+
+// A client can't grant itself a subscription here: any value but "remove" is ignored.
+fn parse_item(item: Element, domain: Str) -> Request {
+  address = item.attribute("jid") else fail StanzaError.bad_request
+  if address.has('/') { fail StanzaError.bad_request }
+  name = parse_volunteer(address, domain)
+  if item.attribute("subscription") == "remove" { return :remove_contact(name) }
+
+  nickname = item.attribute("name") else ""
+  groups = item.children_named(roster_namespace, "group").map(group => parse_label(group.text()))
+  if Set.of(groups).size < groups.size { fail StanzaError.bad_request }
+  :set_contact(name, Contact {
+    nickname: if nickname == "" { none } else { parse_label(nickname) },
+    groups: Groups.of(groups) else fail StanzaError.not_acceptable,
+  })
+}
+
+fn parse_label(text: Text) -> Label { Label.of(text) else fail StanzaError.not_acceptable }
 
 pub fn check_is_stanza(element: Element) {
   if element.namespace != client_namespace or element.name is not "iq" | "message" | "presence" {
@@ -43,7 +93,7 @@ pub fn is_bind(stanza: Element) -> Bool {
 
 // Returns none if the client leaves the choice to the server.
 pub fn parse_bind(stanza: Element) -> Resource? {
-  bind = iq_payload(stanza)
+  (_, bind) = iq_parts(stanza)
   if stanza.attribute("type") != "set" { fail StanzaError.bad_request }
   match bind.children_named(bind_namespace, "resource") {
     [] => none
@@ -52,8 +102,8 @@ pub fn parse_bind(stanza: Element) -> Resource? {
   }
 }
 
-fn iq_payload(iq: Element) -> Element {
-  [payload] = iq.child_elements() else fail StanzaError.bad_request
-  if iq.attribute("id") is none { fail StanzaError.bad_request }
-  payload
+// Returns an iq's id and its one child.
+fn iq_parts(iq: Element) -> (Text, Element) {
+  [child] = iq.child_elements() else fail StanzaError.bad_request
+  (iq.attribute("id") else fail StanzaError.bad_request, child)
 }

@@ -4,9 +4,13 @@
 pub table StanzaError     | advice: Str {
   bad_request             | "modify"
   feature_not_implemented | "cancel"
+  forbidden               | "auth"
   internal_server_error   | "wait"
+  item_not_found          | "cancel"
+  jid_malformed           | "modify"
   not_acceptable          | "modify"
   not_allowed             | "cancel"
+  remote_server_not_found | "cancel"
   resource_constraint     | "wait"
   service_unavailable     | "cancel"
 }

@@ -1,18 +1,41 @@
 // Writes the stanzas that the server sends.
 import ./elements { Element, escape, write_attribute }
-import ./jid { Device }
+import ./jid { bare_address, Device }
 import ./outboxes { Notice }
 import ./payload { Payload }
+import ./rosters { Item }
 import ./stanza_error { StanzaError }
-import ./stream { bind_namespace }
+import ./stream { bind_namespace, roster_namespace }
 
-pub fn write_notice(notice: Notice, to: Device, domain: Str) -> Text {
+// `number` is different for each notice on a connection.
+pub fn write_notice(notice: Notice, number: Int, to: Device, domain: Str) -> Text {
   recipient = to.address(domain)
   match notice {
     :available(from, payload) => write_presence(from.address(domain), recipient, none, payload)
     :unavailable(from, payload) =>
       write_presence(from.address(domain), recipient, "unavailable", payload)
+    :roster(id, items) =>
+      write_query("result", id, recipient, items.map(item => write_item(item, domain)).join(""))
+    :item_changed(item) => write_query("set", "push{number}", recipient, write_item(item, domain))
+    :item_removed(name) => {
+      item = "<item{write_attribute("jid", bare_address(name, domain))} subscription='remove'/>"
+      write_query("set", "push{number}", recipient, item)
+    }
   }
+}
+
+fn write_query(kind: Str, id: Str, to: Str, items: Str) -> Text {
+  "<iq type='{kind}'{write_attribute("id", id)}{write_attribute("to", to)}>"
+    + "<query xmlns='{roster_namespace}'>{items}</query></iq>"
+}
+
+fn write_item(item: Item, domain: Str) -> Text {
+  start = "<item"
+    + write_attribute("jid", bare_address(item.name, domain))
+    + write_attribute("name", item.contact.nickname)
+    + " subscription='none'"
+  groups = item.contact.groups.map(group => "<group>{escape(group)}</group>").join("")
+  if groups == "" { "{start}/>" } else { "{start}>{groups}</item>" }
 }
 
 fn write_presence(from: Str, to: Str, kind: Str?, payload: Payload) -> Text {
@@ -27,6 +50,10 @@ fn write_presence(from: Str, to: Str, kind: Str?, payload: Payload) -> Text {
 pub fn write_bound(request: Element, device: Device, domain: Str) -> Text {
   bind = "<bind xmlns='{bind_namespace}'><jid>{escape(device.address(domain))}</jid></bind>"
   "<iq type='result'{write_attribute("id", request.attribute("id"))}>{bind}</iq>"
+}
+
+pub fn write_done(request: Element) -> Text {
+  "<iq type='result'{write_attribute("id", request.attribute("id"))}/>"
 }
 
 pub fn write_refusal(request: Element, error: StanzaError) -> Text {

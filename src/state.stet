@@ -3,8 +3,14 @@ import server/saved_state
 import server/store
 import ./devices { Devices }
 import ./outboxes { Outboxes }
+import ./rosters { Rosters }
 
-pub type State { pub devices: Devices = Devices(), pub outboxes: Outboxes = Outboxes() }
+pub type State {
+  pub rosters: Rosters = Rosters(),
+  pub devices: Devices = Devices(),
+  pub outboxes: Outboxes = Outboxes(),
+}
+
 pub State is store.Tables
 
 pub const database = saved_state.Database<State>.new()

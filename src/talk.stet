@@ -112,8 +112,12 @@ fn bind(stanza: Element, name: Name, session: SessionId) -> Attendance {
 
 fn serve_client(edit connection: Connection, header: StartTag, client: Client, domain: Str) {
   connection.idle_timeout = forever  // A coordinator may only watch.
+  var sent_count = 0
   loop {
-    if has_news(database.state(), client) { send_notices(edit connection, client, domain) }
+    if has_news(database.state(), client) {
+      send_notices(edit connection, edit sent_count, client, domain)
+    }
+
     connection.mark_idle()
     news = database.watch(state => has_news(state, client)) catch _ { fail EndReason.aborted }
     if connection.wait_for_more_input_or(news.key, forever, () => news.is_due()) is not :input {
@@ -123,7 +127,7 @@ fn serve_client(edit connection: Connection, header: StartTag, client: Client, d
     match take_frame(edit connection, header) {
       none | some(:keepalive) => {}
       some(:end) => return
-      some(:stanza(stanza)) => connection.send(respond(stanza, client))
+      some(:stanza(stanza)) => connection.send(respond(stanza, client, domain))
     }
   }
 }
@@ -132,10 +136,11 @@ fn has_news(state: State, client: Client) -> Bool {
   not state.devices.has(client) or state.outboxes.has_notices(client.device)
 }
 
-fn send_notices(edit connection: Connection, client: Client, domain: Str) {
+fn send_notices(edit connection: Connection, edit sent_count: Int, client: Client, domain: Str) {
   var output = ""
   for notice in take_notices(client) {
-    output.add(stanzas.write_notice(notice, client.device, domain))
+    sent_count += 1
+    output.add(stanzas.write_notice(notice, sent_count, client.device, domain))
     if output.size >= write_size { connection.send(replace(edit output, "")) }
   }
 
@@ -161,12 +166,16 @@ fn take_frame(edit connection: Connection, header: StartTag) -> stream.Frame? {
 }
 
 // Returns the direct reply, if there is one. Everything else goes through the outboxes.
-fn respond(stanza: Element, client: Client) -> Text {
+fn respond(stanza: Element, client: Client, domain: Str) -> Text {
   if requests.is_response(stanza) { return "" }
   {
-    request = requests.parse(stanza)
+    request = requests.parse(stanza, client.device.name, domain)
     change(state => commands.run(edit state, client, request))
-    Text()
+    if request is :set_contact(_, _) | :remove_contact(_) {
+      stanzas.write_done(stanza)
+    } else {
+      Text()
+    }
   } catch StanzaError(error) {
     stanzas.write_refusal(stanza, error)
   }

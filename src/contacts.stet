@@ -1,0 +1,32 @@
+// Reading and editing a roster, and keeping its holder's devices up to date.
+import ./jid { Device, Name }
+import ./outboxes { Notice }
+import ./rosters { Contact }
+import ./state { State }
+
+// From now on the device is sent each change to the roster too.
+pub fn send_roster(edit state: State, device: Device, request_id: Str) {
+  state.devices.follow_roster(device)
+  state.outboxes.reply(device, :roster(request_id, state.rosters.items(device.name)))
+}
+
+pub fn set(edit state: State, holder: Name, name: Name, contact: Contact) {
+  state.rosters.set_contact(holder, name, contact)
+  push(edit state, holder, name)
+}
+
+pub fn remove(edit state: State, holder: Name, name: Name) {
+  state.rosters.remove_contact(holder, name)
+  push(edit state, holder, name)
+}
+
+// Sends a roster push, which says how one item now stands.
+fn push(edit state: State, holder: Name, name: Name) {
+  notice: Notice = if state.rosters.item(holder, name) is some(item) {
+    :item_changed(item)
+  } else {
+    :item_removed(name)
+  }
+
+  for device in state.devices.roster_followers(holder) { state.outboxes.post(device, notice) }
+}
