@@ -6,6 +6,7 @@ import ./presence
 import ./requests { Request }
 import ./state { State }
 import ./stream { StreamError }
+import ./subscriptions
 
 pub fn run(edit state: State, client: Client, request: Request) {
   // A connection that has just been replaced mustn't speak for its successor.
@@ -15,8 +16,10 @@ pub fn run(edit state: State, client: Client, request: Request) {
   match request {
     :available(status) => presence.set_status(edit state, device, status)
     :unavailable(last_words) => presence.go_unavailable(edit state, device, last_words)
+    :subscription(verb, other, payload) =>
+      subscriptions.handle(edit state, device, verb, other, payload)
     :get_roster(id) => contacts.send_roster(edit state, device, id)
     :set_contact(name, contact) => contacts.set(edit state, device.name, name, contact)
-    :remove_contact(name) => contacts.remove(edit state, device.name, name)
+    :remove_contact(name) => subscriptions.remove_contact(edit state, device.name, name)
   }
 }

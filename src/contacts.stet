@@ -21,12 +21,14 @@ pub fn remove(edit state: State, holder: Name, name: Name) {
 }
 
 // Sends a roster push, which says how one item now stands.
-fn push(edit state: State, holder: Name, name: Name) {
+pub fn push(edit state: State, holder: Name, name: Name) {
   notice: Notice = if state.rosters.item(holder, name) is some(item) {
     :item_changed(item)
   } else {
     :item_removed(name)
   }
 
-  for device in state.devices.roster_followers(holder) { state.outboxes.post(device, notice) }
+  for device in state.devices.matching(holder, session => session.follows_roster) {
+    state.outboxes.post(device, notice)
+  }
 }

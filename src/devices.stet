@@ -39,9 +39,9 @@ pub fn Devices.available(self, name: Name) -> List<(Device, Frozen<Payload>)> {
   })
 }
 
-pub fn Devices.roster_followers(self, name: Name) -> List<Device> {
+pub fn Devices.matching(self, name: Name, accepts: fn(Session) -> Bool) -> List<Device> {
   @sessions.all().under(name).to_list().filter_map(((key, session)) => {
-    if session.follows_roster { some(Device { name, resource: key.1 }) } else { none }
+    if accepts(session) { some(Device { name, resource: key.1 }) } else { none }
   })
 }
 

@@ -319,3 +319,95 @@ test "a bad roster request is refused, and changes nothing" {
     expect roster("ann/phone") == ""
   })
 }
+
+// ## Subscriptions
+
+fn verb(kind: Str, to: Str) -> Text { "<presence type='{kind}' to='{address(to)}'/>" }
+
+fn told(kind: Str, from: Str, to: Str) -> Text { presence(from, to, " type='{kind}'/>") }
+
+fn item(name: Str, subscription: Str) -> Text {
+  "<item jid='{address(name)}' subscription='{subscription}'/>"
+}
+
+fn asking(name: Str) -> Text { item(name, "none").replace("/>", " ask='subscribe'/>") }
+
+// Has the first device's volunteer ask to see the second's, who approves.
+fn watch(watcher: Str, owner: Str) {
+  _ = send(watcher, verb("subscribe", owner))
+  _ = send(owner, verb("subscribed", watcher))
+  _ = receive(watcher)
+}
+
+test "a request waits for its owner's approval, and changes only one direction" {
+  with_server(() => {
+    arrive("ann/phone")
+    connect("bob/desk")
+    for device in ["ann/phone", "bob/desk"] { expect roster(device) == "" }
+
+    expect without_ids(send("bob/desk", verb("subscribe", "ann/phone")))
+      == push("bob/desk", asking("ann"))
+    expect receive("ann/phone") == told("subscribe", "bob", "ann")
+    expect roster("ann/phone") == ""
+
+    expect without_ids(send("ann/phone", verb("subscribed", "bob")))
+      == push("ann/phone", item("bob", "from"))
+    expect without_ids(receive("bob/desk"))
+      == told("subscribed", "ann", "bob") + push("bob/desk", item("ann", "to"))
+
+    expect send("bob/desk", verb("subscribe", "ann")) == told("subscribed", "ann", "bob")
+    expect receive("ann/phone") == ""
+  })
+}
+
+test "a request is kept through a restart, and shown to each device until it's answered" {
+  with_server(() => {
+    connect("bob/desk")
+    _ = send(
+      "bob/desk",
+      "<presence type='subscribe' to='ann@center'><status>It's Bob</status></presence>",
+    )
+    _ = send("bob/desk", verb("subscribe", "ann"))
+    power_loss()
+    start([])
+
+    request = presence("bob", "ann", " type='subscribe'><status>It's Bob</status></presence>")
+    for device in ["ann/1", "ann/2", "ann/3"] { connect(device) }
+    expect send("ann/1", "<presence/>") == request + here("ann/1", "ann/1")
+    expect send("ann/2", "<presence/>").contains(request)
+    expect send("ann/2", verb("unsubscribed", "bob")) == ""
+    expect not send("ann/3", "<presence/>").contains("subscribe")
+
+    connect("bob/laptop")
+    expect roster("bob/laptop") == item("ann", "none")
+  })
+}
+
+test "nobody can approve their own request, or one that hasn't been made" {
+  with_server(() => {
+    for device in ["ann/phone", "bob/desk"] { connect(device) }
+    expect send("ann/phone", verb("subscribed", "bob")) == ""
+    _ = send("bob/desk", verb("subscribe", "ann") + verb("subscribed", "ann"))
+    _ = send("bob/desk", "<presence type='subscribed' from='ann@center' to='bob@center'/>")
+    expect roster("bob/desk") == asking("ann")
+    expect is_refusal(send("bob/desk", verb("subscribe", "bob")), "not-allowed")
+    expect is_refusal(send("bob/desk", "<presence type='subscribe'/>"), "bad-request")
+  })
+}
+
+test "canceling one direction leaves the other, and removing a contact ends both" {
+  (stanza, anns, bobs) = each(
+    (verb("unsubscribe", "bob"), item("bob", "from"), item("ann", "to")),
+    (verb("unsubscribed", "bob"), item("bob", "to"), item("ann", "from")),
+    (set_roster(item("bob", "remove")), Text(), item("ann", "none")),
+  )
+  with_server(() => {
+    for device in ["ann/phone", "bob/desk"] { connect(device) }
+    watch("ann/phone", "bob/desk")
+    watch("bob/desk", "ann/phone")
+    expect roster("ann/phone") == item("bob", "both")
+    _ = send("ann/phone", stanza)
+    expect roster("ann/phone") == anns
+    expect roster("bob/desk") == bobs
+  })
+}

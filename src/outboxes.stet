@@ -3,7 +3,7 @@
 import server/store
 import ./jid { Device, Name, Resource }
 import ./payload { Payload }
-import ./rosters { Item }
+import ./rosters { Item, Verb }
 
 // A device that falls more bytes behind than this is disconnected.
 const max_backlog = 16 << 20
@@ -12,6 +12,7 @@ const notice_overhead = 256
 pub type Notice =
   | available(from: Device, payload: Frozen<Payload>)
   | unavailable(from: Device, payload: Frozen<Payload>)
+  | subscription(from: Name, verb: Verb, payload: Frozen<Payload>)
   | roster(request_id: Text, items: List<Item>)
   | item_changed(Item)
   | item_removed(Name)
@@ -19,6 +20,7 @@ pub type Notice =
 fn Notice.size(self) -> Int {
   match self {
     :available(from, payload) | :unavailable(from, payload) => from.size() + payload.size()
+    :subscription(from, _, payload) => Text(from).size + payload.size()
     :roster(_, items) => items.sum(item => item.size())
     :item_changed(item) => item.size()
     :item_removed(name) => Text(name).size

@@ -43,4 +43,8 @@ fn catch_up(edit state: State, device: Device) {
   for (other, status) in state.devices.available(device.name) {
     state.outboxes.reply(device, :available(other, status))
   }
+
+  for (watcher, payload) in state.rosters.open_requests(device.name) {
+    state.outboxes.reply(device, :subscription(watcher, :subscribe, Frozen.of(payload)))
+  }
 }

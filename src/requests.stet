@@ -2,20 +2,21 @@
 import ./elements { Element }
 import ./jid { Jid, Name, Resource }
 import ./payload { Payload }
-import ./rosters { Contact, Groups, Label }
+import ./rosters { Contact, Groups, Label, Verb }
 import ./stanza_error { StanzaError }
 import ./stream { bind_namespace, client_namespace, roster_namespace, StreamError }
 
 pub type Request =
   | available(Frozen<Payload>)
   | unavailable(Frozen<Payload>)
+  | subscription(Verb, Name, Frozen<Payload>)
   | get_roster(id: Text)
   | set_contact(Name, Contact)
   | remove_contact(Name)
 
 pub fn parse(stanza: Element, sender: Name, domain: Str) -> Request {
   match stanza.name {
-    "presence" => parse_presence(stanza)
+    "presence" => parse_presence(stanza, domain)
     "iq" => parse_iq(stanza, sender, domain)
     else => fail StanzaError.service_unavailable
   }
@@ -28,15 +29,19 @@ fn parse_volunteer(text: Str, domain: Str) -> Name {
   address.name else fail StanzaError.not_allowed
 }
 
-fn parse_presence(stanza: Element) -> Request {
+fn parse_presence(stanza: Element, domain: Str) -> Request {
   payload = Frozen.of(Payload.of(stanza))
+  match (stanza.attribute("type"), stanza.attribute("to")) {
+    (none, none) => :available(payload)
+    (some("unavailable"), none) => :unavailable(payload)
 
-  // Directed presence would show a status to someone whom the rosters don't name.
-  if stanza.attribute("to") is not none { fail StanzaError.feature_not_implemented }
-  match stanza.attribute("type") {
-    none => :available(payload)
-    some("unavailable") => :unavailable(payload)
-    else => fail StanzaError.bad_request
+    // Directed presence would show a status to someone whom the rosters don't name.
+    (none | some("unavailable"), some(_)) => fail StanzaError.feature_not_implemented
+    (some(kind), some(to)) => {
+      verb = Verb.from_name(kind) else fail StanzaError.bad_request
+      :subscription(verb, parse_volunteer(to, domain), payload)
+    }
+    (some(_), none) => fail StanzaError.bad_request
   }
 }
 

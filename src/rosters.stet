@@ -1,9 +1,14 @@
-// Each volunteer's contacts (RFC 6121, section 2). These are saved.
+// Each volunteer's contacts, and who has approved whom. These are saved.
+//
+// A subscription has an owner, whose status it's about, and a watcher. Each direction between two
+// people is one row, and both of their rosters are worked out from it, so they can't disagree.
 import server/store
 import ./jid { Name }
+import ./payload { Payload }
 import ./stanza_error { StanzaError }
 
 const max_contacts = 2_000
+const max_watchers = 2_000  // This includes those who are waiting for an answer.
 const max_groups = 16
 
 pub type Label = Text where 1 <= it.size <= 256
@@ -12,8 +17,24 @@ pub type Groups = List<Label> where it.size <= max_groups
 // What one volunteer has noted about another, which only they can read.
 pub data Contact { nickname: Label? = none, groups: Groups = [] }
 
+// A request is kept whole, since its owner is shown it until they answer.
+pub type Subscription = requested(Payload) | approved
+
+pub type Standing = absent | requested | approved
+
+// The types of presence stanza that manage a subscription.
+pub type Verb = subscribe | unsubscribe | subscribed | unsubscribed
+
+// Returns the owner and the watcher of the subscription that a verb is about.
+pub fn Verb.direction(self, sender: Name, other: Name) -> (Name, Name) {
+  match self {
+    :subscribe | :unsubscribe => (other, sender)
+    :subscribed | :unsubscribed => (sender, other)
+  }
+}
+
 // A contact, as a client is shown it.
-pub data Item { name: Name, contact: Contact }
+pub data Item { name: Name, contact: Contact, holder_watching: Standing, sees_holder: Bool }
 
 pub fn Item.size(self) -> Int {
   Text(@name).size + (@contact.nickname?.size else 0) + @contact.groups.sum(group => group.size)
@@ -22,14 +43,24 @@ pub fn Item.size(self) -> Int {
 pub type Rosters {
   // The key is the roster's holder, and then the contact.
   pub readonly contacts: store.Table<(Name, Name), Contact> = store.Table(),
+
+  // The key is the owner, and then the watcher.
+  pub readonly subscriptions: store.Table<(Name, Name), Subscription> = store.Table(),
 }
 
 pub Rosters is store.Tables
 
 pub fn Rosters.new() -> Rosters { Rosters {} }
 
+// ## Contacts
+
 pub fn Rosters.item(self, holder: Name, name: Name) -> Item? {
-  Item { name, contact: try @contacts.get((holder, name)) }
+  Item {
+    name,
+    contact: try @contacts.get((holder, name)),
+    holder_watching: @standing(name, holder),
+    sees_holder: @standing(holder, name) is :approved,
+  }
 }
 
 pub fn Rosters.items(self, holder: Name) -> List<Item> {
@@ -48,4 +79,47 @@ pub fn Rosters.set_contact(edit self, holder: Name, name: Name, contact: Contact
 pub fn Rosters.remove_contact(edit self, holder: Name, name: Name) {
   if not @contacts.has((holder, name)) { fail StanzaError.item_not_found }
   @contacts.remove((holder, name))
+}
+
+// ## Subscriptions
+
+pub fn Rosters.standing(self, owner: Name, watcher: Name) -> Standing {
+  match @subscriptions.get((owner, watcher)) {
+    none => :absent
+    some(:requested(_)) => :requested
+    some(:approved) => :approved
+  }
+}
+
+// Returns who is waiting for the owner's answer, and what each of them sent.
+pub fn Rosters.open_requests(self, owner: Name) -> List<(Name, Payload)> {
+  @subscriptions.all().under(owner).to_list().filter_map(((key, subscription)) => {
+    if subscription is :requested(payload) { some((key.1, payload)) } else { none }
+  })
+}
+
+// This is the only way to change a subscription. Returns whether it changed.
+pub fn Rosters.apply(edit self, sender: Name, verb: Verb, other: Name, payload: Payload) -> Bool {
+  if sender == other { fail StanzaError.not_allowed }
+  (owner, watcher) = verb.direction(sender, other)
+  match (verb, @standing(owner, watcher)) {
+    (:subscribe, :absent) => {
+      if @subscriptions.count_under(owner) >= max_watchers { fail StanzaError.resource_constraint }
+      @ensure_contact(sender, other)
+      @subscriptions.put((owner, watcher), :requested(payload))
+    }
+    (:subscribed, :requested) => {
+      @ensure_contact(sender, other)
+      @subscriptions.put((owner, watcher), :approved)
+    }
+    (:unsubscribe | :unsubscribed, :requested | :approved) =>
+      @subscriptions.remove((owner, watcher))
+    else => return false
+  }
+
+  true
+}
+
+fn Rosters.ensure_contact(edit self, holder: Name, name: Name) {
+  if not @contacts.has((holder, name)) { @set_contact(holder, name, Contact {}) }
 }

@@ -14,6 +14,8 @@ pub fn write_notice(notice: Notice, number: Int, to: Device, domain: Str) -> Tex
     :available(from, payload) => write_presence(from.address(domain), recipient, none, payload)
     :unavailable(from, payload) =>
       write_presence(from.address(domain), recipient, "unavailable", payload)
+    :subscription(from, verb, payload) =>
+      write_presence(bare_address(from, domain), bare_address(to.name, domain), verb.name, payload)
     :roster(id, items) =>
       write_query("result", id, recipient, items.map(item => write_item(item, domain)).join(""))
     :item_changed(item) => write_query("set", "push{number}", recipient, write_item(item, domain))
@@ -33,9 +35,20 @@ fn write_item(item: Item, domain: Str) -> Text {
   start = "<item"
     + write_attribute("jid", bare_address(item.name, domain))
     + write_attribute("name", item.contact.nickname)
-    + " subscription='none'"
+    + write_attribute(
+      "subscription",
+      subscription_word(item.holder_watching is :approved, item.sees_holder),
+    )
+    + if item.holder_watching is :requested { " ask='subscribe'" } else { "" }
   groups = item.contact.groups.map(group => "<group>{escape(group)}</group>").join("")
   if groups == "" { "{start}/>" } else { "{start}>{groups}</item>" }
+}
+
+table subscription_word(holder_sees: Bool, sees_holder: Bool) -> Str {
+  false | false => "none"
+  true  | false => "to"
+  false | true  => "from"
+  true  | true  => "both"
 }
 
 fn write_presence(from: Str, to: Str, kind: Str?, payload: Payload) -> Text {

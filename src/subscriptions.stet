@@ -1,0 +1,50 @@
+// Asking, approving and canceling, and who is told (RFC 6121, section 3).
+import ./contacts
+import ./devices { Session }
+import ./jid { Device, Name }
+import ./payload { Payload }
+import ./rosters { Verb }
+import ./state { State }
+
+pub fn handle(
+  edit state: State,
+  device: Device,
+  verb: Verb,
+  other: Name,
+  payload: Frozen<Payload>,
+) {
+  if verb is :subscribe and state.rosters.standing(other, device.name) is :approved {
+    // The server answers for someone who has already said yes.
+    return state.outboxes.reply(
+      device,
+      :subscription(other, :subscribed, Frozen.of(Payload.empty())),
+    )
+  }
+
+  send(edit state, device.name, verb, other, payload)
+}
+
+// Removing a contact ends both directions (RFC 6121, section 2.5.2).
+pub fn remove_contact(edit state: State, holder: Name, name: Name) {
+  contacts.remove(edit state, holder, name)
+  send(edit state, holder, :unsubscribe, name, Frozen.of(Payload.empty()))
+  send(edit state, holder, :unsubscribed, name, Frozen.of(Payload.empty()))
+}
+
+fn send(edit state: State, sender: Name, verb: Verb, other: Name, payload: Frozen<Payload>) {
+  senders_item = state.rosters.item(sender, other)
+  others_item = state.rosters.item(other, sender)
+  if not state.rosters.apply(sender, verb, other, payload) { return }
+
+  for device in state.devices.matching(other, session => hears(session, verb)) {
+    state.outboxes.post(device, :subscription(sender, verb, payload))
+  }
+
+  if state.rosters.item(sender, other) != senders_item { contacts.push(edit state, sender, other) }
+  if state.rosters.item(other, sender) != others_item { contacts.push(edit state, other, sender) }
+}
+
+// A request is kept for the devices that aren't available yet, so they mustn't get it now as well.
+fn hears(session: Session, verb: Verb) -> Bool {
+  session.status is not none or (session.follows_roster and verb is not :subscribe)
+}
