@@ -220,6 +220,7 @@ test "a presence that's invalid or directed is refused" {
     (Text("<presence><priority>128</priority></presence>"), "bad-request"),
     (Text("<presence type='available'/>"), "bad-request"),
     ("<presence><status>{">".repeat(5000)}</status></presence>", "not-acceptable"),
+    (Text("<presence to='bob@center' type='probe'/>"), "feature-not-implemented"),
     (Text("<presence to='bob@center'/>"), "feature-not-implemented"),
   )
   with_server(() => {
@@ -409,5 +410,60 @@ test "canceling one direction leaves the other, and removing a contact ends both
     _ = send("ann/phone", stanza)
     expect roster("ann/phone") == anns
     expect roster("bob/desk") == bobs
+  })
+}
+
+// ## Watching
+
+test "a watcher sees nothing until they're approved, and then each device separately" {
+  with_server(() => {
+    for device in ["ann/laptop", "ann/phone", "bob/desk"] { arrive(device) }
+    expect send("bob/desk", verb("subscribe", "ann")) == ""
+    _ = send("ann/phone", "<presence><show>away</show></presence>")
+    expect receive("bob/desk") == ""
+
+    _ = send("ann/phone", verb("subscribed", "bob"))
+    expect receive("bob/desk")
+      == told("subscribed", "ann", "bob")
+        + here("ann/laptop", "bob/desk")
+        + presence("ann/phone", "bob/desk", "><show>away</show></presence>")
+
+    close("ann/phone")
+    expect receive("bob/desk") == gone("ann/phone", "bob/desk")
+
+    connect("bob/tablet")
+    expect send("bob/tablet", "<presence/>")
+      == here("ann/laptop", "bob/tablet")
+        + here("bob/desk", "bob/tablet")
+        + here("bob/tablet", "bob/tablet")
+
+    // Ann has let Bob see her, and has never been allowed to see him.
+    expect not receive("ann/laptop").contains("bob@center/")
+  })
+}
+
+test "a watcher who loses approval sees the devices leave, and is still seen" {
+  (sender, stanza) =
+    each(("ann/phone", verb("unsubscribed", "bob")), ("bob/desk", verb("unsubscribe", "ann")))
+  with_server(() => {
+    for device in ["ann/phone", "bob/desk"] { arrive(device) }
+    watch("ann/phone", "bob/desk")
+    watch("bob/desk", "ann/phone")
+    reply = send(sender, stanza)
+    expect (reply + receive("bob/desk")).ends_with(gone("ann/phone", "bob/desk"))
+
+    _ = send("ann/phone", "<presence><show>xa</show></presence>")
+    expect send("bob/desk", "<presence/>") == here("bob/desk", "bob/desk")
+    expect receive("ann/phone") == here("bob/desk", "ann/phone")
+  })
+}
+
+test "a device's last words reach its watchers" {
+  with_server(() => {
+    for device in ["ann/phone", "bob/desk"] { arrive(device) }
+    watch("bob/desk", "ann/phone")
+    farewell = " type='unavailable'><status>Back at 3</status></presence>"
+    expect send("ann/phone", "<presence{farewell}") == presence("ann/phone", "ann/phone", farewell)
+    expect receive("bob/desk") == presence("ann/phone", "bob/desk", farewell)
   })
 }

@@ -34,14 +34,34 @@ pub fn go_unavailable(edit state: State, device: Device, last_words: Frozen<Payl
   state.devices.set_status(device, none)
 }
 
+// Shows the owner's devices to a watcher who has just been approved.
+pub fn show_devices(edit state: State, owner: Name, watcher: Name) {
+  for (device, status) in state.devices.available(owner) {
+    tell(edit state, watcher, :available(device, status))
+  }
+}
+
+// To a watcher who has just lost approval, the owner's devices seem to leave.
+pub fn hide_devices(edit state: State, owner: Name, watcher: Name) {
+  for (device, _) in state.devices.available(owner) {
+    tell(edit state, watcher, :unavailable(device, Frozen.of(Payload.empty())))
+  }
+}
+
 fn broadcast(edit state: State, owner: Name, notice: Notice) {
-  for (device, _) in state.devices.available(owner) { state.outboxes.post(device, notice) }
+  for watcher in state.rosters.audience(owner) { tell(edit state, watcher, notice) }
+}
+
+fn tell(edit state: State, watcher: Name, notice: Notice) {
+  for (device, _) in state.devices.available(watcher) { state.outboxes.post(device, notice) }
 }
 
 // Tells a device that's about to become available what it has missed.
 fn catch_up(edit state: State, device: Device) {
-  for (other, status) in state.devices.available(device.name) {
-    state.outboxes.reply(device, :available(other, status))
+  for owner in state.rosters.visible_to(device.name) {
+    for (other, status) in state.devices.available(owner) {
+      state.outboxes.reply(device, :available(other, status))
+    }
   }
 
   for (watcher, payload) in state.rosters.open_requests(device.name) {

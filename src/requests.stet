@@ -37,6 +37,7 @@ fn parse_presence(stanza: Element, domain: Str) -> Request {
 
     // Directed presence would show a status to someone whom the rosters don't name.
     (none | some("unavailable"), some(_)) => fail StanzaError.feature_not_implemented
+    (some("probe"), _) => fail StanzaError.feature_not_implemented
     (some(kind), some(to)) => {
       verb = Verb.from_name(kind) else fail StanzaError.bad_request
       :subscription(verb, parse_volunteer(to, domain), payload)

@@ -91,6 +91,24 @@ pub fn Rosters.standing(self, owner: Name, watcher: Name) -> Standing {
   }
 }
 
+// A volunteer's own devices see each other without a subscription.
+pub fn Rosters.may_see(self, watcher: Name, owner: Name) -> Bool {
+  watcher == owner or @standing(owner, watcher) is :approved
+}
+
+// Returns everyone who may see the owner, including the owner.
+pub fn Rosters.audience(self, owner: Name) -> List<Name> {
+  watchers = @subscriptions.all().under(owner).keys().map(key => key.1)
+  (watchers + [owner]).filter(watcher => @may_see(watcher, owner))
+}
+
+// Returns everyone whom the watcher may see, including the watcher. Asking to see someone makes
+// them a contact, so only the contacts need to be tried.
+pub fn Rosters.visible_to(self, watcher: Name) -> List<Name> {
+  owners = @contacts.all().under(watcher).keys().map(key => key.1)
+  (owners + [watcher]).filter(owner => @may_see(watcher, owner))
+}
+
 // Returns who is waiting for the owner's answer, and what each of them sent.
 pub fn Rosters.open_requests(self, owner: Name) -> List<(Name, Payload)> {
   @subscriptions.all().under(owner).to_list().filter_map(((key, subscription)) => {

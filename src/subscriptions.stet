@@ -3,6 +3,7 @@ import ./contacts
 import ./devices { Session }
 import ./jid { Device, Name }
 import ./payload { Payload }
+import ./presence
 import ./rosters { Verb }
 import ./state { State }
 
@@ -32,6 +33,8 @@ pub fn remove_contact(edit state: State, holder: Name, name: Name) {
 }
 
 fn send(edit state: State, sender: Name, verb: Verb, other: Name, payload: Frozen<Payload>) {
+  (owner, watcher) = verb.direction(sender, other)
+  could_see = state.rosters.may_see(watcher, owner)
   senders_item = state.rosters.item(sender, other)
   others_item = state.rosters.item(other, sender)
   if not state.rosters.apply(sender, verb, other, payload) { return }
@@ -42,6 +45,12 @@ fn send(edit state: State, sender: Name, verb: Verb, other: Name, payload: Froze
 
   if state.rosters.item(sender, other) != senders_item { contacts.push(edit state, sender, other) }
   if state.rosters.item(other, sender) != others_item { contacts.push(edit state, other, sender) }
+
+  match (could_see, state.rosters.may_see(watcher, owner)) {
+    (false, true) => presence.show_devices(edit state, owner, watcher)
+    (true, false) => presence.hide_devices(edit state, owner, watcher)
+    else => {}
+  }
 }
 
 // A request is kept for the devices that aren't available yet, so they mustn't get it now as well.
