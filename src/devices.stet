@@ -34,6 +34,8 @@ pub fn Devices.is_available(self, device: Device) -> Bool {
 
 // Returns each of a volunteer's available devices, with its status.
 pub fn Devices.available(self, name: Name) -> List<(Device, Frozen<Payload>)> {
+  claim every found in result { found.0.name == name }
+
   @sessions.all().under(name).to_list().filter_map(((key, session)) => {
     some((Device { name, resource: key.1 }, try session.status))
   })

@@ -38,6 +38,14 @@ pub Outboxes is store.Tables
 
 pub fn Outboxes.new() -> Outboxes { Outboxes {} }
 
+// Whether all that's been added since `before` is this notice, for this volunteer's devices.
+pub spec fn Outboxes.gained_only(self, before: Outboxes, name: Name, notice: Notice) -> Bool {
+  every key: (Name, Resource, Int) {
+    identical(@notices.row(key), before.notices.row(key))
+      or (key.0 == name and identical(@notices.row(key), some(notice)))
+  }
+}
+
 pub fn Outboxes.has_notices(self, device: Device) -> Bool { @backlogs.has(device.key()) }
 
 pub fn Outboxes.post(edit self, to: Device, notice: Notice) {
@@ -49,6 +57,8 @@ pub fn Outboxes.post(edit self, to: Device, notice: Notice) {
 pub fn Outboxes.reply(edit self, to: Device, notice: Notice) { @add(to, notice, 0) }
 
 fn Outboxes.add(edit self, to: Device, notice: Notice, size: Int) {
+  claim @gained_only(old self, to.name, notice)
+
   backlog = @backlogs.get(to.key()) else Backlog {}
   if backlog.size > max_backlog { return }
   @notices.put((to.name, to.resource, backlog.count), notice)

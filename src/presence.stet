@@ -53,6 +53,8 @@ fn broadcast(edit state: State, owner: Name, notice: Notice) {
 }
 
 fn tell(edit state: State, watcher: Name, notice: Notice) {
+  claim state.outboxes.gained_only(old state.outboxes, watcher, notice)
+
   for (device, _) in state.devices.available(watcher) { state.outboxes.post(device, notice) }
 }
 

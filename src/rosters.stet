@@ -93,18 +93,28 @@ pub fn Rosters.standing(self, owner: Name, watcher: Name) -> Standing {
 
 // A volunteer's own devices see each other without a subscription.
 pub fn Rosters.may_see(self, watcher: Name, owner: Name) -> Bool {
+  claim result == (watcher == owner or @subscriptions.row((owner, watcher)) is some(:approved))
+
   watcher == owner or @standing(owner, watcher) is :approved
 }
 
 // Returns everyone who may see the owner, including the owner.
 pub fn Rosters.audience(self, owner: Name) -> List<Name> {
+  claim every watcher: Name { result.has(watcher) == @may_see(watcher, owner) }
+
   watchers = @subscriptions.all().under(owner).keys().map(key => key.1)
+  prove every watcher: Name {
+    if @subscriptions.row((owner, watcher)) is not none { watchers.has(watcher) }
+  }
+
   (watchers + [owner]).filter(watcher => @may_see(watcher, owner))
 }
 
 // Returns everyone whom the watcher may see, including the watcher. Asking to see someone makes
 // them a contact, so only the contacts need to be tried.
 pub fn Rosters.visible_to(self, watcher: Name) -> List<Name> {
+  claim every owner in result { @may_see(watcher, owner) }
+
   owners = @contacts.all().under(watcher).keys().map(key => key.1)
   (owners + [watcher]).filter(owner => @may_see(watcher, owner))
 }
@@ -118,6 +128,49 @@ pub fn Rosters.open_requests(self, owner: Name) -> List<(Name, Payload)> {
 
 // This is the only way to change a subscription. Returns whether it changed.
 pub fn Rosters.apply(edit self, sender: Name, verb: Verb, other: Name, payload: Payload) -> Bool {
+  // Only an owner approves a watcher, and only one who has asked.
+  claim every owner: Name, watcher: Name {
+    if @may_see(watcher, owner) and not (old self).may_see(watcher, owner) {
+      verb is :subscribed
+        and sender == owner
+        and other == watcher
+        and (old self).standing(owner, watcher) is :requested
+    }
+  }
+
+  // Nobody asks in someone else's name.
+  claim every owner: Name, watcher: Name {
+    if (old self).standing(owner, watcher) is :absent and @standing(owner, watcher) is not :absent {
+      verb is :subscribe and sender == watcher and other == owner
+    }
+  }
+
+  // Asking and unsubscribing change only whether the sender sees the other. Approving and denying
+  // change only whether the other sees the sender.
+  claim every owner: Name, watcher: Name {
+    if @standing(owner, watcher) != (old self).standing(owner, watcher) {
+      if verb is :subscribe | :unsubscribe {
+        watcher == sender and owner == other
+      } else {
+        owner == sender and watcher == other
+      }
+    }
+  }
+
+  // Either side can always cancel, and a request or an approval that isn't refused takes effect.
+  claim if sender != other and verb is :unsubscribe {
+    succeeds and @standing(other, sender) is :absent
+  }
+
+  claim if sender != other and verb is :unsubscribed {
+    succeeds and @standing(sender, other) is :absent
+  }
+
+  claim if succeeds and verb is :subscribe { @standing(other, sender) is not :absent }
+  claim if succeeds and verb is :subscribed and (old self).standing(sender, other) is :requested {
+    @may_see(other, sender)
+  }
+
   if sender == other { fail StanzaError.not_allowed }
   (owner, watcher) = verb.direction(sender, other)
   match (verb, @standing(owner, watcher)) {

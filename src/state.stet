@@ -16,5 +16,26 @@ pub State is store.Tables
 pub const database = saved_state.Database<State>.new()
 
 pub State is saved_state.Stored {
-  fn rules(_before: State, _after: State, edit _tx: saved_state.Tx) {}
+  // This runs after every change, and nothing is saved or sent if a rule is broken.
+  fn rules(before: State, after: State, edit tx: saved_state.Tx) {
+    is_private = after.outboxes.notices.all_changes(before.outboxes.notices, (key, _, notice) => {
+      match notice {
+        some(:available(from, _)) => after.rosters.may_see(key.0, from.name)
+
+        // Someone who loses approval is told that the devices they could see are gone.
+        some(:unavailable(from, _)) => before.rosters.may_see(key.0, from.name)
+        else => true
+      }
+    })
+
+    kept_private = tx.keeps_rule("nobody is sent a status without its owner's approval", is_private)
+    proved require kept_private
+
+    was_asked = after.rosters.subscriptions.all_changes(
+      before.rosters.subscriptions,
+      (_, old_row, new_row) => new_row is not some(:approved) or old_row is not none,
+    )
+    kept_asked = tx.keeps_rule("nobody is approved who hasn't asked", was_asked)
+    proved require kept_asked
+  }
 }

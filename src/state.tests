@@ -1,0 +1,40 @@
+// These tests break each rule in `State.rules` on purpose, which the commands never do.
+import ./jid { Device, Name, Resource }
+import ./payload { Payload }
+
+const ann = Device { name: Name("ann"), resource: Resource("phone") }
+const bob = Device { name: Name("bob"), resource: Resource("desk") }
+
+// Returns whether the rules allow this edit, starting from a State in which Bob may see Ann.
+fn is_allowed(make_edit: fn(edit State)) -> Bool {
+  var before = State {}
+  apply(edit before, bob, :subscribe, ann)
+  apply(edit before, ann, :subscribed, bob)
+
+  var after = copy before, tx = saved_state.fake_tx("", Moment.epoch())
+  make_edit(edit after)
+  saved_state.run_rules(before, after, edit tx)
+  tx.broken_rule is none
+}
+
+fn apply(edit state: State, sender: Device, verb: rosters.Verb, other: Device) {
+  expect state.rosters.apply(sender.name, verb, other.name, Payload.empty())
+}
+
+test "a status can't go to someone who isn't approved" {
+  payload = Frozen.of(Payload.empty())
+  expect is_allowed(state => state.outboxes.post(bob, :available(ann, payload)))
+  expect not is_allowed(state => state.outboxes.post(ann, :available(bob, payload)))
+  expect not is_allowed(state => state.outboxes.post(ann, :unavailable(bob, payload)))
+  expect not is_allowed(state => {
+    apply(edit state, ann, :unsubscribed, bob)
+    state.outboxes.post(bob, :available(ann, payload))
+  })
+}
+
+test "an approval has to answer an earlier request" {
+  expect not is_allowed(state => {
+    apply(edit state, ann, :subscribe, bob)
+    apply(edit state, bob, :subscribed, ann)
+  })
+}
