@@ -2,6 +2,7 @@
 // because the store discards its edits.
 import ./contacts
 import ./devices { Client }
+import ./jid { Name }
 import ./presence
 import ./requests { Request }
 import ./state { State }
@@ -9,6 +10,33 @@ import ./stream { StreamError }
 import ./subscriptions
 
 pub fn run(edit state: State, client: Client, request: Request) {
+  spec sender = client.device.name
+  spec before = old state.rosters
+
+  // No request changes another device.
+  claim state.devices.differs_only_at(old state.devices, client.device)
+
+  // Someone comes to see a volunteer only when that volunteer approves them by name.
+  claim every owner: Name, watcher: Name {
+    if state.rosters.may_see(watcher, owner) and not before.may_see(watcher, owner) {
+      owner == sender and request is :subscription(:subscribed, approved, _) and approved == watcher
+    }
+  }
+
+  // Someone stops seeing a volunteer only when one of the two ends that direction, or removes the
+  // other from their roster.
+  claim every owner: Name, watcher: Name {
+    if before.may_see(watcher, owner) and not state.rosters.may_see(watcher, owner) {
+      match request {
+        :subscription(:unsubscribe, other, _) => sender == watcher and other == owner
+        :subscription(:unsubscribed, other, _) => sender == owner and other == watcher
+        :remove_contact(other) =>
+          (sender, other) == (owner, watcher) or (sender, other) == (watcher, owner)
+        else => false
+      }
+    }
+  }
+
   // A connection that has just been replaced mustn't speak for its successor.
   if not state.devices.has(client) { fail StreamError.conflict }
 

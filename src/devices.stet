@@ -23,6 +23,13 @@ pub Devices is store.Tables
 
 pub fn Devices.new() -> Devices { Devices {} }
 
+// Whether every device but this one is just as it was `before`.
+pub spec fn Devices.differs_only_at(self, before: Devices, device: Device) -> Bool {
+  every key: (Name, Resource) {
+    key == (device.name, device.resource) or identical(@sessions.row(key), before.sessions.row(key))
+  }
+}
+
 // This is false once the client has left, or a newer connection has taken its resource.
 pub fn Devices.has(self, client: Client) -> Bool {
   @sessions.get(client.device.key())?.id == client.session

@@ -1,17 +1,32 @@
 // Devices coming and going, and who is told (RFC 6121, section 4).
 import ./devices { Client }
-import ./jid { Device, Name }
+import ./jid { Device, Name, Resource }
 import ./outboxes { Notice }
 import ./payload { Payload }
 import ./state { State }
 
 // A phone that has lost its link comes back under the same resource, so the newer connection wins.
 pub fn join(edit state: State, client: Client) {
+  claim state.devices.differs_only_at(old state.devices, client.device)
+
   disconnect(edit state, client.device)
   state.devices.add(client)
 }
 
 pub fn leave(edit state: State, client: Client) {
+  // The volunteer's other devices stay, and so does a newer connection with the same resource.
+  claim not state.devices.has(client)
+  claim state.devices.differs_only_at(old state.devices, client.device)
+  claim if not (old state.devices).has(client) { identical(state, old state) }
+
+  // No other device is announced as gone.
+  claim every key: (Name, Resource, Int) {
+    if state.outboxes.notices.row(key) is some(notice) {
+      identical(some(notice), (old state.outboxes).notices.row(key))
+        or (notice is :unavailable(from, _) and from == client.device)
+    }
+  }
+
   if state.devices.has(client) { disconnect(edit state, client.device) }
 }
 
