@@ -1,0 +1,220 @@
+// Compares the server with a plain model of SPEC.md. Each device works out what it can see from
+// just the notices that it's sent, and after every step that has to be what the model says is true.
+import ./devices { SessionId }
+import ./elements { Element }
+import ./jid { Device, Resource }
+import ./outboxes { Notice }
+import ./payload { Payload }
+import ./rosters { Contact, Item, Verb }
+
+type Person = ann | bob | cy
+type Gadget = phone | laptop
+
+type Action =
+  | reconnect
+  | drop
+  | announce(u8)
+  | sign_off
+  | fetch_roster
+  | send(Verb, Person)
+  | watch(Person)  // A request and its approval, which random steps seldom pair up.
+  | add(Person)
+  | remove(Person)
+
+data Step { person: Person, gadget: Gadget, action: Action }
+
+// What a roster says of a contact: whether its holder has asked, sees them and is seen by them.
+type Line = (Bool, Bool, Bool)
+
+// One connected device: its own status, and what it has been told.
+data Screen {
+  session: Int,
+  status: Text? = none,
+  statuses: Map<Device, Text> = Map(),
+  askers: Set<Name> = Set(),
+  roster: Map<Name, Line>? = none,
+}
+
+// A pair is (watcher, owner), or in `listed`, (holder, contact).
+data Model {
+  screens: Map<Device, Screen> = Map(),
+  asked: Set<(Name, Name)> = Set(),
+  approved: Set<(Name, Name)> = Set(),
+  listed: Set<(Name, Name)> = Set(),
+  sessions: Int = 0,
+}
+
+fn Person.id(self) -> Name { Name(@name) }
+
+fn Model.client(self, device: Device) -> Client {
+  Client { device, session: SessionId("{@screens[device].session}") }
+}
+
+fn Model.may_see(self, watcher: Name, owner: Name) -> Bool {
+  watcher == owner or @approved.has((watcher, owner))
+}
+
+fn Model.cancel(edit self, watcher: Name, owner: Name) {
+  @asked.swap_remove((watcher, owner))
+  @approved.swap_remove((watcher, owner))
+}
+
+fn Model.send(edit self, me: Name, verb: Verb, other: Name) {
+  match verb {
+    :subscribe => {
+      if not @approved.has((me, other)) { @asked.add((me, other)) }
+      @listed.add((me, other))
+    }
+    :subscribed => if @asked.has((other, me)) {
+      @asked.swap_remove((other, me))
+      @approved.add((other, me))
+      @listed.add((me, other))
+    }
+    :unsubscribe => @cancel(me, other)
+    :unsubscribed => @cancel(other, me)
+  }
+}
+
+fn connect(edit state: State, edit model: Model, device: Device) {
+  model.sessions += 1
+  model.screens[device] = Screen { session: model.sessions }
+  presence.join(edit state, model.client(device))
+}
+
+fn take_step(edit state: State, edit model: Model, step: Step) {
+  me = step.person.id()
+  device = Device { name: me, resource: Resource(step.gadget.name) }
+  if not model.screens.has(device) { connect(edit state, edit model, device) }
+  client = model.client(device)
+  nothing = Frozen.of(Payload.empty())
+  match step.action {
+    :reconnect => {
+      connect(edit state, edit model, device)
+      expect run(edit state, client, :available(nothing)) fails StreamError.conflict
+      presence.leave(edit state, client)
+    }
+    :drop => {
+      presence.leave(edit state, client)
+      model.screens.swap_remove(device)
+    }
+    :announce(n) => {
+      status = Element { namespace: "jabber:client", name: "status", children: [:text("{n}")] }
+      stanza = Element {
+        namespace: "jabber:client",
+        name: "presence",
+        children: [:element(status)],
+      }
+
+      run(edit state, client, :available(Frozen.of(Payload.of(stanza))))
+      model.screens[device].status = "<status>{n}</status>"
+    }
+    :sign_off => {
+      run(edit state, client, :unavailable(nothing))
+      _ = state.outboxes.take_notices(device)
+      screen = model.screens[device]
+      model.screens[device] = Screen { session: screen.session, roster: screen.roster }
+    }
+    :fetch_roster => run(edit state, client, :get_roster("r"))
+    :send(verb, other) if other != step.person => {
+      run(edit state, client, :subscription(verb, other.id(), nothing))
+      model.send(me, verb, other.id())
+    }
+    :watch(other) => {
+      take_step(edit state, edit model, Step { ..step, action: :send(:subscribe, other) })
+      check_screens(edit state, edit model)
+      take_step(edit state, edit model, Step {
+        ..step,
+        person: other,
+        action: :send(:subscribed, step.person),
+      })
+    }
+    :add(other) if other != step.person => {
+      run(edit state, client, :set_contact(other.id(), Contact {}))
+      model.listed.add((me, other.id()))
+    }
+    :remove(other) if model.listed.has((me, other.id())) => {
+      run(edit state, client, :remove_contact(other.id()))
+      model.cancel(me, other.id())
+      model.cancel(other.id(), me)
+      model.listed.swap_remove((me, other.id()))
+    }
+    :send(verb, _) => expect run(edit state, client, :subscription(verb, me, nothing)) fails _
+    :add(_) => expect run(edit state, client, :set_contact(me, Contact {})) fails _
+    :remove(other) => expect run(edit state, client, :remove_contact(other.id())) fails _
+  }
+}
+
+fn line_of(item: Item) -> Line {
+  (item.holder_watching is :requested, item.holder_watching is :approved, item.sees_holder)
+}
+
+fn Screen.hear(edit self, notice: Notice) {
+  match notice {
+    :available(from, payload) => @statuses[from] = payload.children
+    :unavailable(from, _) => expect @statuses.swap_remove(from) is not none
+    :subscription(from, :subscribe, _) => expect @askers.add(from)
+    :subscription(from, :unsubscribe, _) => _ = @askers.swap_remove(from)
+    :subscription(_, :subscribed | :unsubscribed, _) => {}
+    :roster(_, items) => @roster = Map.of(items, item => (item.name, line_of(item)))
+    :item_changed(item) => {
+      edit lines = @roster else panic("a push came before the roster")
+      lines[item.name] = line_of(item)
+    }
+    :item_removed(name) => {
+      edit lines = @roster else panic("a push came before the roster")
+      expect lines.swap_remove(name) is not none
+    }
+  }
+}
+
+fn check_screens(edit state: State, edit model: Model) {
+  for device in model.screens.keys() {
+    me = device.name
+    var screen = model.screens[device]
+    for notice in state.outboxes.take_notices(device) else panic("the outbox overflowed") {
+      screen.hear(notice)
+    }
+
+    var visible = Map<Device, Text>()
+    for other, theirs in model.screens {
+      if screen.status is not none
+          and model.may_see(me, other.name)
+          and theirs.status is some(status) {
+        visible[other] = status
+      }
+    }
+
+    expect screen.statuses == visible
+
+    // An answer from another of the volunteer's devices needn't be announced.
+    screen.askers.retain(asker => model.asked.has((asker, me)))
+    expect screen.askers.size
+      == model.asked.count(pair => screen.status is not none and pair.1 == me)
+
+    if screen.roster is some(lines) {
+      expect lines == Map.of(model.listed.filter(pair => pair.0 == me).keys(), ((_, other)) => {
+        (other, (model.asked.has((me, other)), model.may_see(me, other), model.may_see(other, me)))
+      })
+    }
+
+    model.screens[device] = screen
+  }
+}
+
+test "each device sees exactly what the model says, whatever anyone does" (
+  steps: List<Step>,
+  is_busy: Bool,
+) {
+  var state = State {}, model = Model {}, warm_up = List<Step>()
+  for person in Person.all {
+    for gadget in Gadget.all {
+      if is_busy { warm_up.push(Step { person, gadget, action: :announce(0) }) }
+      if is_busy { warm_up.push(Step { person, gadget, action: :fetch_roster }) }
+    }
+  }
+
+  for step in warm_up + steps {
+    take_step(edit state, edit model, step)
+    check_screens(edit state, edit model)
+  }
+}
