@@ -1,6 +1,9 @@
 // These tests run the real main on a simulated network, disk and clock. Each connection is named
 // after its device, as in "ann/phone".
-import server/scenarios { close, power_loss, send_sigterm, start, wait, write_bytes }
+import tasks
+import server/scenarios {
+  close, power_loss, send_sigterm, set_disk_fault, start, wait, write_bytes,
+}
 
 with scenarios
 
@@ -465,5 +468,131 @@ test "a device's last words reach its watchers" {
     farewell = " type='unavailable'><status>Back at 3</status></presence>"
     expect send("ann/phone", "<presence{farewell}") == presence("ann/phone", "ann/phone", farewell)
     expect receive("bob/desk") == presence("ann/phone", "bob/desk", farewell)
+  })
+}
+
+// ## Races and failures
+
+// Returns the devices that these stanzas leave showing as available.
+fn left_showing(stanzas: Str) -> List<Text> {
+  var showing = Set<Text>()
+  for stanza in stanzas.split_text("<presence from='") {
+    (from, rest) = stanza.cut('\'')
+    if not from.contains("@center/") { continue }
+    if (rest else "").cut('>').0.contains("'unavailable'") {
+      showing.swap_remove(from)
+    } else {
+      showing.add(from)
+    }
+  }
+
+  showing.keys().sorted()
+}
+
+// Has all the devices send at once, and returns what the first is sent. With no stanza, a device
+// drops its connection.
+fn race(moves: [(Str, Text?)]) -> Text {
+  replies = simulate(only: [], () => tasks.map(moves, ((device, stanza)) => {
+    if stanza is some(text) { return send(device, text) }
+    close(device)
+    Text()
+  }))
+
+  replies[0] + receive(moves[0].0)
+}
+
+test "an approval that races with arrivals and a drop shows just the devices that remain" {
+  with_server(() => {
+    for device in ["ann/laptop", "ann/phone"] { arrive(device) }
+    for device in ["ann/tablet", "bob/desk"] { connect(device) }
+    _ = send("bob/desk", verb("subscribe", "ann"))
+    seen = race([
+      ("bob/desk", "<presence/>"),
+      ("ann/laptop", verb("subscribed", "bob")),
+      ("ann/phone", none),
+      ("ann/tablet", "<presence/>"),
+    ])
+    expect left_showing(seen) == ["ann@center/laptop", "ann@center/tablet", "bob@center/desk"]
+  })
+}
+
+test "a cancellation that races with an update and a drop leaves nothing showing" {
+  with_server(() => {
+    for device in ["ann/laptop", "ann/phone", "ann/tablet", "bob/desk"] { arrive(device) }
+    _ = send("bob/desk", verb("subscribe", "ann"))
+    _ = send("ann/laptop", verb("subscribed", "bob"))
+    seen = race([
+      ("bob/desk", " "),
+      ("ann/laptop", verb("unsubscribed", "bob") + "<presence><status>secret</status></presence>"),
+      ("ann/phone", none),
+      ("ann/tablet", "<presence><show>xa</show></presence>"),
+    ])
+    expect seen.contains(here("ann/phone", "bob/desk")) and not seen.contains("secret")
+    expect left_showing(seen).is_empty()
+  })
+}
+
+test "whatever fails, both rosters agree, and a change that was announced is kept" {
+  is_canceling = each(false, true)
+  with_server(() => {
+    for device in ["ann/phone", "bob/desk"] { connect(device) }
+    _ = send("bob/desk", verb("subscribe", "ann"))
+    if is_canceling { _ = send("ann/phone", verb("subscribed", "bob")) }
+    before = (roster("ann/phone"), roster("bob/desk"))
+    heard = simulate(
+      () => send("ann/phone", verb(if is_canceling { "unsubscribed" } else { "subscribed" }, "bob"))
+    )
+
+    for device in ["ann/later", "bob/later"] { connect(device) }
+    now = (roster("ann/later"), roster("bob/later"))
+    changed = if is_canceling {
+      (item("bob", "none"), item("ann", "none"))
+    } else {
+      (item("bob", "from"), item("ann", "to"))
+    }
+
+    expect now == changed or (now == before and not heard.contains("<item"))
+  })
+}
+
+test "on a full disk, an approval is refused and statuses still flow" {
+  with_server(() => {
+    for device in ["ann/phone", "bob/desk", "cy/desk"] { arrive(device) }
+    watch("bob/desk", "ann/phone")
+    _ = send("cy/desk", verb("subscribe", "ann"))
+    set_disk_fault(:full)
+    expect is_refusal(send("ann/phone", verb("subscribed", "cy")), "internal-server-error")
+    close("ann/phone")
+    expect receive("bob/desk") == gone("ann/phone", "bob/desk")
+    expect receive("cy/desk") == ""
+  })
+}
+
+test "a device that drops while the disk is failing is announced once the disk is back" {
+  with_server(() => {
+    for device in ["ann/phone", "bob/desk"] { arrive(device) }
+    watch("bob/desk", "ann/phone")
+    set_disk_fault(:error)
+    expect send("ann/phone", set_roster(item("cy", "none")))
+      == stream_error("internal-server-error")
+    wait(10s)
+    set_disk_fault(:ok)
+    wait(5s)
+    expect receive("bob/desk") == gone("ann/phone", "bob/desk")
+  })
+}
+
+test "a watcher who stops reading delays nobody, and is dropped" {
+  with_server(() => {
+    for device in ["ann/phone", "bob/desk"] { arrive(device) }
+    watch("bob/desk", "ann/phone")
+    watch("ann/phone", "bob/desk")
+    status = "><status>{"a".repeat(10_000)}</status></presence>"
+    for _ in 0..20 {
+      expect send("ann/phone", "<presence{status}") == presence("ann/phone", "ann/phone", status)
+    }
+
+    wait(3m)
+    expect receive("ann/phone") == gone("bob/desk", "ann/phone")
   })
 }

@@ -34,11 +34,15 @@ unique type Attendance { client: Client } cleanup leave(client)
 pub fn handle_connection(edit connection: Connection, domain: Str) {
   session = SessionId(random_id())
   var opening = stream.write_header(domain, Text(session))
+
+  // This outlasts the farewell, because leaving can have to wait for the disk.
+  var attendance: Attendance? = none
   farewell = {
     header = read_header(edit connection)
     name = stream.identify(header, domain)
     connection.send(replace(edit opening, "") + stream.features)
-    serve(edit connection, header, name, session, domain)
+    attendance = wait_for_bind(edit connection, header, name, session, domain)
+    if attendance is some(bound) { serve_client(edit connection, header, bound.client, domain) }
     Text(stream.closing_tag)
   } catch StreamError(error) {
     stream.write_error(error)
@@ -46,6 +50,7 @@ pub fn handle_connection(edit connection: Connection, domain: Str) {
 
   // An error has to be inside a stream, even if it's about the client's header.
   connection.send(opening + farewell)
+  connection.flush()
 }
 
 // The listener calls this when a connection ends without `handle_connection` having returned.
@@ -72,20 +77,20 @@ fn read_header(edit connection: Connection) -> StartTag {
   }
 }
 
-// Returns when the client closes its stream.
-fn serve(
+// Returns none if the client closes its stream first.
+fn wait_for_bind(
   edit connection: Connection,
   header: StartTag,
   name: Name,
   session: SessionId,
   domain: Str,
-) {
+) -> Attendance? {
   loop {
     connection.mark_idle()
     match take_frame(edit connection, header) {
       none => connection.fill_buffer()
       some(:keepalive) => {}
-      some(:end) => return
+      some(:end) => return none
       some(:stanza(stanza)) => {
         attendance = bind(stanza, name, session) catch StanzaError(error) {
           connection.send(stanzas.write_refusal(stanza, error))
@@ -93,7 +98,7 @@ fn serve(
         }
 
         connection.send(stanzas.write_bound(stanza, attendance.client.device, domain))
-        return serve_client(edit connection, header, attendance.client, domain)
+        return attendance
       }
     }
   }
@@ -110,6 +115,7 @@ fn bind(stanza: Element, name: Name, session: SessionId) -> Attendance {
   attendance
 }
 
+// Returns when the client closes its stream.
 fn serve_client(edit connection: Connection, header: StartTag, client: Client, domain: Str) {
   connection.idle_timeout = forever  // A coordinator may only watch.
   var sent_count = 0
