@@ -1,0 +1,179 @@
+#!/usr/bin/env python3
+"""Runs the built server at its limits, over real sockets.
+
+This is in Python so that somebody else's XML parser reads all that the server writes.
+"""
+import os
+import resource
+import socket
+import subprocess
+import threading
+import time
+from xml.etree.ElementTree import XMLPullParser
+
+PORT = int(os.environ["PORT"])
+MAX_CONTACTS = 2000
+MAX_STANZA = 16384
+CLIENT = "{jabber:client}"
+GET_ROSTER = "<iq type='get' id='r'><query xmlns='jabber:iq:roster'/></iq>"
+
+
+class Device:
+    def __init__(self, name, label="phone"):
+        self.socket = socket.create_connection(("127.0.0.1", PORT), timeout=60)
+        self.parser = XMLPullParser(["start", "end"])
+        self.open_elements = []
+        self.send(
+            f"<stream:stream from='{name}@center' version='1.0' xmlns='jabber:client'"
+            " xmlns:stream='http://etherx.jabber.org/streams' xmlns:h='in-header'>"
+            "<iq type='set' id='b'><bind xmlns='urn:ietf:params:xml:ns:xmpp-bind'>"
+            f"<resource>{label}</resource></bind></iq>"
+        )
+        self.next()
+        assert self.next().get("type") == "result"
+
+    def send(self, text):
+        self.socket.sendall(text.encode())
+
+    def next(self):
+        """Returns the next child of the stream."""
+        while True:
+            for event, element in self.parser.read_events():
+                if event == "start":
+                    self.open_elements.append(element)
+                    continue
+                self.open_elements.pop()
+                if len(self.open_elements) == 1:
+                    self.open_elements[0].remove(element)
+                    return element
+            data = self.socket.recv(1 << 16)
+            assert data, "the server closed the connection"
+            self.parser.feed(data)
+
+    def senders(self, count, kind=None):
+        """Reads this many presence stanzas of one type, and returns who they're from."""
+        stanzas = [self.next() for _ in range(count)]
+        assert {(each.tag, each.get("type")) for each in stanzas} == {(CLIENT + "presence", kind)}
+        return {each.get("from") for each in stanzas}
+
+    def sync(self):
+        """Waits until the server has dealt with all that was sent, and expects nothing else."""
+        self.send("<message id='sync'/>")
+        assert self.next().get("id") == "sync"
+
+
+def start():
+    command = [os.environ["PROGRAM"], "--port", str(PORT), "--domain", "center"]
+    server = subprocess.Popen(command, stdout=subprocess.PIPE)
+    assert server.stdout.readline().startswith(b"listening")
+    return server
+
+
+def largest_status(label):
+    start, end = f"<presence><status>{label} ", "</status></presence>"
+    return start + "a" * (MAX_STANZA - len(start + end)) + end
+
+
+def extensions_keep_their_meaning():
+    ann = Device("josé", "a'&amp;&lt;\"")
+    ann.send("<presence><h:x h:y='&apos;&#10;'><![CDATA[</presence>&]]><z/></h:x></presence>")
+    echo = ann.next()
+    assert echo.get("from") == "josé@center/a'&<\""
+    assert (echo[0].tag, echo[0].attrib) == ("{in-header}x", {"{in-header}y": "'\n"})
+    assert (echo[0].text, echo[0][0].tag) == ("</presence>&", CLIENT + "z")
+
+
+def a_coordinator_watches_a_full_roster():
+    names = [f"v{i}" for i in range(MAX_CONTACTS)]
+    phones = {f"{name}@center/phone" for name in names}
+    desk = Device("boss", "desk")
+    desk.send("".join(f"<presence type='subscribe' to='{name}@center'/>" for name in names))
+    desk.sync()
+    volunteers = [Device(name) for name in names]
+    for volunteer in volunteers:
+        volunteer.send("<presence type='subscribed' to='boss@center'/>" + largest_status("here"))
+        volunteer.send("<presence type='subscribe' to='boss@center'/>")
+    for volunteer in volunteers:
+        volunteer.senders(1)
+        volunteer.sync()
+
+    # This is 32 MB at once, which is more than a device may otherwise fall behind by.
+    desk.send("<presence/>")
+    assert desk.senders(MAX_CONTACTS) == phones
+    assert len(desk.senders(MAX_CONTACTS, "subscribe")) == MAX_CONTACTS
+    assert desk.senders(1) == {"boss@center/desk"}
+
+    desk.send("".join(f"<presence type='subscribed' to='{name}@center'/>" for name in names))
+    desk.send(largest_status("boss"))
+    desk.senders(1)
+    for volunteer in volunteers:
+        volunteer.senders(1, "subscribed")
+        assert volunteer.senders(2) == {"boss@center/desk"}
+
+    for volunteer in volunteers:
+        volunteer.socket.close()
+    assert desk.senders(MAX_CONTACTS, "unavailable") == phones
+    desk.sync()
+
+
+def the_largest_roster_is_saved():
+    # Ampersands take the most room to write, and in CDATA they still fit in a stanza.
+    groups = "".join(f"<group><![CDATA[{i:x}{'&' * 255}]]></group>" for i in range(16))
+    clerk = Device("clerk")
+    for i in range(MAX_CONTACTS + 1):
+        item = f"<item jid='{i:01023}@center' name='{'&apos;' * 256}'>{groups}</item>"
+        clerk.send(f"<iq type='set' id='s'><query xmlns='jabber:iq:roster'>{item}</query></iq>")
+        assert clerk.next().get("type") == ("result" if i < MAX_CONTACTS else "error")
+
+
+def rosters_are_back_and_everyone_is_offline():
+    clerk = Device("clerk")
+    clerk.send(GET_ROSTER)
+    assert [len(item) for item in clerk.next()[0]] == [16] * MAX_CONTACTS
+    desk = Device("boss", "desk")
+    desk.send(GET_ROSTER + "<presence/>")
+    assert [item.get("subscription") for item in desk.next()[0]] == ["both"] * MAX_CONTACTS
+    assert desk.senders(1) == {"boss@center/desk"}
+
+
+def a_flood_drops_only_the_device_that_stops_reading():
+    count = 3000
+    stalled, reader, sender = (Device("ann", label) for label in ["stalled", "reader", "sender"])
+    for seen, device in enumerate([stalled, reader], 1):
+        device.send("<presence/>")
+        device.senders(seen)
+
+    flood = "".join(largest_status(i) for i in range(count))
+    threading.Thread(target=sender.send, args=[flood], daemon=True).start()
+    sender.senders(2)
+    for i in range(count):
+        assert sender.next()[0].text.startswith(f"{i} ")
+        assert reader.next()[0].text.startswith(f"{i} ")
+
+    while (stanza := stalled.next()).tag == CLIENT + "presence":
+        pass
+    assert stanza[0].tag.endswith("}resource-constraint")
+    assert reader.senders(1, "unavailable") == {"ann@center/stalled"}
+
+
+def run(*checks):
+    for check in checks:
+        started = time.monotonic()
+        check()
+        print(f"{check.__name__}: {time.monotonic() - started:.1f} s", flush=True)
+
+
+_, most_files = resource.getrlimit(resource.RLIMIT_NOFILE)
+resource.setrlimit(resource.RLIMIT_NOFILE, (min(most_files, 8192), most_files))
+server = start()
+try:
+    run(extensions_keep_their_meaning, a_coordinator_watches_a_full_roster)
+    run(the_largest_roster_is_saved)
+    server.kill()
+    server.wait()
+    server = start()
+    run(rosters_are_back_and_everyone_is_offline, a_flood_drops_only_the_device_that_stops_reading)
+    server.terminate()
+    assert server.wait(10) == 0
+finally:
+    server.kill()
