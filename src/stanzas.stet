@@ -7,28 +7,42 @@ import ./rosters { Item }
 import ./stanza_error { StanzaError }
 import ./stream { bind_namespace, roster_namespace }
 
-// `number` is different for each notice on a connection.
-pub fn write_notice(notice: Notice, number: Int, to: Device, domain: Str) -> Text {
+const query_end = "</query></iq>"
+
+// Passes the stanza to `emit` in pieces, since a whole roster can take tens of megabytes. `number`
+// is different for each notice on a connection.
+pub fn write_notice<E>(notice: Notice, number: Int, to: Device, domain: Str, emit: fn(Str) fails E)
+    fails E {
   recipient = to.address(domain)
   match notice {
-    :available(from, payload) => write_presence(from.address(domain), recipient, none, payload)
+    :available(from, payload) =>
+      emit(write_presence(from.address(domain), recipient, none, payload))
     :unavailable(from, payload) =>
-      write_presence(from.address(domain), recipient, "unavailable", payload)
-    :subscription(from, verb, payload) =>
-      write_presence(bare_address(from, domain), bare_address(to.name, domain), verb.name, payload)
-    :roster(id, items) =>
-      write_query("result", id, recipient, items.map(item => write_item(item, domain)).join(""))
-    :item_changed(item) => write_query("set", "push{number}", recipient, write_item(item, domain))
+      emit(write_presence(from.address(domain), recipient, "unavailable", payload))
+    :subscription(from, verb, payload) => {
+      sender = bare_address(from, domain)
+      emit(write_presence(sender, bare_address(to.name, domain), verb.name, payload))
+    }
+    :roster(id, items) => {
+      emit(write_query_start("result", id, recipient))
+      for item in items { emit(write_item(item, domain)) }
+      emit(query_end)
+    }
+    :item_changed(item) => emit(write_push(number, recipient, write_item(item, domain)))
     :item_removed(name) => {
       item = "<item{write_attribute("jid", bare_address(name, domain))} subscription='remove'/>"
-      write_query("set", "push{number}", recipient, item)
+      emit(write_push(number, recipient, item))
     }
   }
 }
 
-fn write_query(kind: Str, id: Str, to: Str, items: Str) -> Text {
+fn write_push(number: Int, to: Str, item: Str) -> Text {
+  write_query_start("set", "push{number}", to) + item + query_end
+}
+
+fn write_query_start(kind: Str, id: Str, to: Str) -> Text {
   "<iq type='{kind}'{write_attribute("id", id)}{write_attribute("to", to)}>"
-    + "<query xmlns='{roster_namespace}'>{items}</query></iq>"
+    + "<query xmlns='{roster_namespace}'>"
 }
 
 fn write_item(item: Item, domain: Str) -> Text {

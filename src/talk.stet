@@ -146,8 +146,10 @@ fn send_notices(edit connection: Connection, edit sent_count: Int, client: Clien
   var output = ""
   for notice in take_notices(client) {
     sent_count += 1
-    output.add(stanzas.write_notice(notice, sent_count, client.device, domain))
-    if output.size >= write_size { connection.send(replace(edit output, "")) }
+    stanzas.write_notice(notice, sent_count, client.device, domain, piece => {
+      output.add(piece)
+      if output.size >= write_size { connection.send(replace(edit output, "")) }
+    })
   }
 
   connection.send(output)
