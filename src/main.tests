@@ -568,6 +568,21 @@ test "on a full disk, an approval is refused and statuses still flow" {
   })
 }
 
+// The simulated disk refuses every write, even to the store's reserve. test/largest.py has a
+// cancellation that gets through a full store.
+test "a cancellation that can't be saved is refused, and works once there's room" {
+  with_server(() => {
+    for device in ["ann/phone", "bob/desk"] { arrive(device) }
+    watch("bob/desk", "ann/phone")
+    set_disk_fault(:full)
+    expect is_refusal(send("ann/phone", verb("unsubscribed", "bob")), "internal-server-error")
+    set_disk_fault(:ok)
+    wait(5s)
+    expect send("ann/phone", verb("unsubscribed", "bob")) == ""
+    expect receive("bob/desk") == told("unsubscribed", "ann", "bob") + gone("ann/phone", "bob/desk")
+  })
+}
+
 test "a device that drops while the disk is failing is announced once the disk is back" {
   with_server(() => {
     for device in ["ann/phone", "bob/desk"] { arrive(device) }

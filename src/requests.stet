@@ -14,6 +14,10 @@ pub type Request =
   | set_contact(Name, Contact)
   | remove_contact(Name)
 
+pub fn Request.is_cancellation(self) -> Bool {
+  self is :subscription(:unsubscribe | :unsubscribed, _, _) | :remove_contact(_)
+}
+
 pub fn parse(stanza: Element, sender: Name, domain: Str) -> Request {
   match stanza.name {
     "presence" => parse_presence(stanza, domain)

@@ -5,6 +5,7 @@ import net
 import tasks
 import server/listener { Connection, EndReason }
 import server/rules
+import server/saved_state
 import ./commands
 import ./devices { Client, SessionId }
 import ./elements { Element }
@@ -111,7 +112,7 @@ fn bind(stanza: Element, name: Name, session: SessionId) -> Attendance {
 
   // This comes first, since the task can be stopped while it waits for the change.
   attendance = Attendance { client }
-  change(state => presence.join(edit state, client))
+  change((state, _) => presence.join(edit state, client))
   attendance
 }
 
@@ -178,7 +179,12 @@ fn respond(stanza: Element, client: Client, domain: Str) -> Text {
   if requests.is_response(stanza) { return "" }
   {
     request = requests.parse(stanza, client.device.name, domain)
-    change(state => commands.run(edit state, client, request))
+    change((state, tx) => {
+      // Taking back an approval mustn't have to wait for room.
+      if request.is_cancellation() { tx.allow_when_full() }
+      commands.run(edit state, client, request)
+    })
+
     if request is :set_contact(_, _) | :remove_contact(_) {
       stanzas.write_done(stanza)
     } else {
@@ -190,8 +196,13 @@ fn respond(stanza: Element, client: Client, domain: Str) -> Text {
 }
 
 // Makes the whole change or none of it, and returns once any edits to rosters are on disk.
-fn change(apply: pure fn(edit State) fails StanzaError | StreamError uses nothing) {
-  database.change(rules.no_caller(), (state, _) => apply(edit state)) catch error.Error(failure) {
+fn change(
+  apply: pure fn(edit State, edit saved_state.Tx) fails StanzaError | StreamError uses nothing,
+) {
+  database.change(
+    rules.no_caller(),
+    (state, tx) => apply(edit state, edit tx),
+  ) catch error.Error(failure) {
     Log.line("can't make a change: {failure}")
 
     // A refusal would say that nothing was saved. The client reconnects and reads its roster.

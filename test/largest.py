@@ -62,9 +62,9 @@ class Device:
         assert self.next().get("id") == "sync"
 
 
-def start():
+def start(**settings):
     command = [os.environ["PROGRAM"], "--port", str(PORT), "--domain", "center"]
-    server = subprocess.Popen(command, stdout=subprocess.PIPE)
+    server = subprocess.Popen(command, stdout=subprocess.PIPE, env=os.environ | settings)
     assert server.stdout.readline().startswith(b"listening")
     return server
 
@@ -156,6 +156,30 @@ def a_flood_drops_only_the_device_that_stops_reading():
     assert reader.senders(1, "unavailable") == {"ann@center/stalled"}
 
 
+def an_approval_can_be_taken_back_when_memory_is_full():
+    boss, volunteer = Device("boss", "desk"), Device("v0")
+    for device in [boss, volunteer]:
+        device.send("<presence/>")
+        device.next()
+    boss.senders(1)
+    volunteer.senders(1)
+
+    request = largest_status("please").replace("a" * 100, "", 1)
+    for i in range(20_000):
+        filler = Device(f"filler{i}") if i % 1000 == 0 else filler
+        filler.send(request.replace("<presence", f"<presence type='subscribe' to='x{i}@center'"))
+        filler.send("<message id='sync'/>")
+        if filler.next().get("id") != "sync":
+            break
+    else:
+        raise AssertionError("the store never filled")
+
+    volunteer.send("<presence type='unsubscribed' to='boss@center'/>")
+    volunteer.sync()
+    boss.senders(1, "unsubscribed")
+    assert boss.senders(1, "unavailable") == {"v0@center/phone"}
+
+
 def run(*checks):
     for check in checks:
         started = time.monotonic()
@@ -175,5 +199,7 @@ try:
     run(rosters_are_back_and_everyone_is_offline, a_flood_drops_only_the_device_that_stops_reading)
     server.terminate()
     assert server.wait(10) == 0
+    server = start(STET_MEMORY="128M")
+    run(an_approval_can_be_taken_back_when_memory_is_full)
 finally:
     server.kill()
