@@ -17,3 +17,27 @@
    stays "available" to me after they've left or I've lost their approval.
 6. A roster change that I've been told about survives a crash.
 7. Nothing that one connection sends can pass for someone else's words, or bring the server down.
+
+## Other rules
+- Names ignore case and how an accent was typed. Resources keep their case. A name can't have spaces,
+  invisible characters, or symbols outside ASCII.
+- Rosters are saved by name, so they carry over if `--domain` changes.
+- A stanza's `from` is ignored, and the server writes the connection's own address.
+- A new connection with a resource that's in use replaces the old one, which gets `conflict` and is
+  announced as gone.
+- A device sees statuses and requests only while it's available itself.
+- Nobody can subscribe to themselves, or be their own contact.
+- An approval that nobody asked for is ignored. Asking again while a request waits does nothing, and
+  asking again once approved gets `subscribed` from the server.
+- Removing a contact also withdraws or denies any request between the two.
+- An answer or a cancellation is announced to devices that are available or have fetched the roster.
+  Others learn of it from the roster.
+- Updates that were queued for a watcher before a cancellation still arrive, and then `unavailable`.
+- A client may be silent forever once it has bound a resource, and for 60 s before that. A stanza has
+  30 s to arrive.
+- A device that reads nothing for 60 s while the server is writing to it, or falls 16 MB behind, is
+  disconnected and announced as gone.
+- Names of XML elements and attributes have to be ASCII, and a namespace may take 512 bytes.
+- A change that can't be saved gets the stanza error `internal-server-error`. If it may have been
+  saved, the stream ends with that error, and the client should reconnect and read its roster.
+- Statuses keep flowing on a full disk. After a failed sync they stop until the disk recovers.
