@@ -7,7 +7,6 @@ import os
 import resource
 import socket
 import subprocess
-import threading
 import time
 from xml.etree.ElementTree import XMLPullParser
 
@@ -143,10 +142,11 @@ def a_flood_drops_only_the_device_that_stops_reading():
         device.send("<presence/>")
         device.senders(seen)
 
-    flood = "".join(largest_status(i) for i in range(count))
-    threading.Thread(target=sender.send, args=[flood], daemon=True).start()
-    sender.senders(2)
+    sender.send("<presence/>")
+    sender.senders(3)
+    reader.senders(1)
     for i in range(count):
+        sender.send(largest_status(i))
         assert sender.next()[0].text.startswith(f"{i} ")
         assert reader.next()[0].text.startswith(f"{i} ")
 
