@@ -52,19 +52,20 @@ and each group may take 256 bytes.
 ## What's proved
 These are about the server's state and the notices that it queues for each device, from the point
 where a stanza has been parsed into a request. They assume that the store works as documented.
-- A device's status is queued only for its own volunteer and for those whom that volunteer has
-  approved. Someone who has just lost approval can still be told that a device is unavailable.
+- A notice that a device is available or unavailable is queued only for its own volunteer and for
+  those whom that volunteer has approved. Someone who has just lost approval gets only the second.
 - Someone comes to see a volunteer only when that volunteer approves them by name, after they asked.
 - Asking, approving or canceling changes just its own direction. Someone stops seeing a volunteer
   only when one of the two cancels that direction, or removes the other as a contact.
-- When a connection ends, its device is removed, and no other device is changed or announced as
-  gone. No request changes another device either.
+- When a device leaves, it's removed, and no other device is changed or announced as gone. No
+  request changes another device either.
 
 The store also checks the first of these, and that an approval follows a request, after every change.
 
 ## What's only tested
-- That updates do arrive, including a dropped device's. After each of many random steps, every
+- That updates do arrive, each with its own device's status. After each of many random steps, every
   device's picture of statuses, requests and its roster is compared with a plain model's.
+- That a device leaves however its connection ends, and that its watchers are told.
 - Reading and writing XML, comparing names, and sending each queue to the right connection.
 - Races between clients, crashes, power cuts and a bad disk, in simulation.
 - The limits. test/largest.py runs the built server with 2,000 volunteers online, the largest
