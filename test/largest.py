@@ -145,15 +145,23 @@ def a_flood_drops_only_the_device_that_stops_reading():
     sender.send("<presence/>")
     sender.senders(3)
     reader.senders(1)
+
+    # The stalled device is dropped when its blocked write ends, and the kernel may allow that early.
+    gone = {sender: [], reader: []}
     for i in range(count):
         sender.send(largest_status(i))
-        assert sender.next()[0].text.startswith(f"{i} ")
-        assert reader.next()[0].text.startswith(f"{i} ")
+        for device in [sender, reader]:
+            while (stanza := device.next()).get("type") == "unavailable":
+                assert i >= 1000, "a device was dropped before it was 16 MB behind"
+                gone[device].append(stanza.get("from"))
+            assert stanza[0].text.startswith(f"{i} ")
 
     while (stanza := stalled.next()).tag == CLIENT + "presence":
         pass
     assert stanza[0].tag.endswith("}resource-constraint")
-    assert reader.senders(1, "unavailable") == {"ann@center/stalled"}
+    for device in [sender, reader]:
+        assert (gone[device] or list(device.senders(1, "unavailable"))) == ["ann@center/stalled"]
+        device.sync()
 
 
 def an_approval_can_be_taken_back_when_memory_is_full():
