@@ -41,3 +41,6 @@
 - A change that can't be saved gets the stanza error `internal-server-error`. If it may have been
   saved, the stream ends with that error, and the client should reconnect and read its roster.
 - Statuses keep flowing on a full disk. After a failed sync they stop until the disk recovers.
+- Once 70% of memory is in use, a status, a subscription request, an approval or an edit of a contact
+  gets `internal-server-error`, whoever is online. Connecting, reading the roster, signing off,
+  canceling and removing a contact still work.

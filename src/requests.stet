@@ -14,8 +14,9 @@ pub type Request =
   | set_contact(Name, Contact)
   | remove_contact(Name)
 
-pub fn Request.is_cancellation(self) -> Bool {
-  self is :subscription(:unsubscribe | :unsubscribed, _, _) | :remove_contact(_)
+// Whether it takes back an approval, a request or a status.
+pub fn Request.is_withdrawal(self) -> Bool {
+  self is :subscription(:unsubscribe | :unsubscribed, _, _) | :remove_contact(_) | :unavailable(_)
 }
 
 pub fn parse(stanza: Element, sender: Name, domain: Str) -> Request {

@@ -3,6 +3,7 @@ import codec
 import error
 import net
 import tasks
+import server/config
 import server/listener { Connection, EndReason }
 import server/rules
 import server/saved_state
@@ -12,7 +13,7 @@ import ./elements { Element }
 import ./jid { Device, Name, Resource }
 import ./outboxes { Notice }
 import ./presence
-import ./requests
+import ./requests { Request }
 import ./stanza_error { StanzaError }
 import ./stanzas
 import ./state { database, State }
@@ -179,9 +180,10 @@ fn respond(stanza: Element, client: Client, domain: Str) -> Text {
   if requests.is_response(stanza) { return "" }
   {
     request = requests.parse(stanza, client.device.name, domain)
+    check_memory(request)
     change((state, tx) => {
-      // Taking back an approval mustn't have to wait for room.
-      if request.is_cancellation() { tx.allow_when_full() }
+      // Taking something back mustn't have to wait for room.
+      if request.is_withdrawal() { tx.allow_when_full() }
       commands.run(edit state, client, request)
     })
 
@@ -193,6 +195,16 @@ fn respond(stanza: Element, client: Client, domain: Str) -> Text {
   } catch StanzaError(error) {
     stanzas.write_refusal(stanza, error)
   }
+}
+
+// Stops growth a little before the store would. The store judges a change by its size, which counts
+// the notices for whoever is online. So its refusals would show who that is, and it wouldn't let a
+// device with many watchers leave.
+fn check_memory(request: Request) {
+  if request.is_withdrawal() or request is :get_roster(_) { return }
+  if config.has_memory_for_growth() { return }
+  Log.line("memory is short, so a request was refused")
+  fail StanzaError.internal_server_error
 }
 
 // Makes the whole change or none of it, and returns once any edits to rosters are on disk.

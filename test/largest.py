@@ -60,9 +60,18 @@ class Device:
         self.send("<message id='sync'/>")
         assert self.next().get("id") == "sync"
 
+    def refusals(self, stanza):
+        """Sends a stanza, reads all that follows from it, and returns any error conditions."""
+        self.send(stanza + "<message id='sync'/>")
+        errors = []
+        while (reply := self.next()).get("id") != "sync":
+            if reply.get("type") == "error":
+                errors.append(reply[0][0].tag.split("}")[1])
+        return errors
 
-def start(**settings):
-    command = [os.environ["PROGRAM"], "--port", str(PORT), "--domain", "center"]
+
+def start(*flags, **settings):
+    command = [os.environ["PROGRAM"], "--port", str(PORT), "--domain", "center", *flags]
     server = subprocess.Popen(command, stdout=subprocess.PIPE, env=os.environ | settings)
     assert server.stdout.readline().startswith(b"listening")
     return server
@@ -164,6 +173,17 @@ def a_flood_drops_only_the_device_that_stops_reading():
         device.sync()
 
 
+def fill_the_store():
+    """Returns connections that hold memory well over the line, for as long as they're kept."""
+    request = largest_status("please").replace("a" * 100, "", 1)
+    fillers = [Device(f"filler{i}") for i in range(20)]
+    for i in range(20_000):
+        stanza = request.replace("<presence", f"<presence type='subscribe' to='x{i}@center'")
+        if fillers[i // 1000].refusals(stanza):
+            return fillers + [Device(f"{i:01023}", "r" * 1023) for i in range(200)]
+    raise AssertionError("the store never filled")
+
+
 def an_approval_can_be_taken_back_when_memory_is_full():
     boss, volunteer = Device("boss", "desk"), Device("v0")
     for device in [boss, volunteer]:
@@ -172,20 +192,59 @@ def an_approval_can_be_taken_back_when_memory_is_full():
     boss.senders(1)
     volunteer.senders(1)
 
-    request = largest_status("please").replace("a" * 100, "", 1)
-    for i in range(20_000):
-        filler = Device(f"filler{i}") if i % 1000 == 0 else filler
-        filler.send(request.replace("<presence", f"<presence type='subscribe' to='x{i}@center'"))
-        filler.send("<message id='sync'/>")
-        if filler.next().get("id") != "sync":
-            break
-    else:
-        raise AssertionError("the store never filled")
-
+    _ballast = fill_the_store()
     volunteer.send("<presence type='unsubscribed' to='boss@center'/>")
     volunteer.sync()
     boss.senders(1, "unsubscribed")
     assert boss.senders(1, "unavailable") == {"v0@center/phone"}
+
+
+def an_outsider_and_their_contact(name, is_online):
+    """Returns an outsider whom the contact watches, another whom they've asked, and the contact."""
+    watched, asked, contact = Device(f"watched-{name}"), Device(f"asked-{name}"), Device(name)
+    for outsider in ["watched", "asked"]:
+        contact.refusals(f"<presence type='subscribe' to='{outsider}-{name}@center'/>")
+    watched.refusals(f"<presence type='subscribed' to='{name}@center'/>" + largest_status("long"))
+    item = f"<item jid='{name}@center'/>"
+    asked.refusals(f"<iq type='set' id='s'><query xmlns='jabber:iq:roster'>{item}</query></iq>")
+    if is_online:
+        contact.refusals("<presence/>")
+    return watched, asked, contact
+
+
+def full_memory_hides_who_is_online_and_lets_a_device_sign_off():
+    worlds = {name: an_outsider_and_their_contact(name, name == "on") for name in ["on", "off"]}
+    _ballast = fill_the_store()
+    refused = ["internal-server-error"]
+    for name, (watched, asked, _) in worlds.items():
+        # Whether the first two add data can depend on the notices that they queue for the contact.
+        assert asked.refusals(f"<presence type='subscribed' to='{name}@center'/>") == refused
+        assert watched.refusals(largest_status("short").replace("a" * 8000, "", 1)) == refused
+        assert asked.refusals(f"<presence type='subscribe' to='{name}@center'/>") == refused
+
+    last_words = largest_status("bye").replace("a" * 100, "", 1)
+    for watched, _, _ in worlds.values():
+        assert watched.refusals(last_words.replace(">", " type='unavailable'>", 1)) == []
+    assert worlds["on"][2].senders(1, "unavailable") == {"watched-on@center/phone"}
+
+
+def a_device_with_many_watchers_can_leave_when_memory_is_full():
+    owner, watchers = Device("owner"), [Device(f"w{i}") for i in range(300)]
+    for i, watcher in enumerate(watchers):
+        watcher.refusals("<presence/><presence type='subscribe' to='owner@center'/>")
+        owner.refusals(f"<presence type='subscribed' to='w{i}@center'/>")
+    owner.refusals("<presence/>")
+    for watcher in watchers:
+        watcher.senders(1, "subscribed")
+        watcher.senders(1)
+
+    _ballast = fill_the_store()
+    owner.socket.close()
+    for watcher in watchers:
+        assert watcher.senders(1, "unavailable") == {"owner@center/phone"}
+
+    latecomer = Device("w0", "desk")
+    assert latecomer.refusals(GET_ROSTER) == []
 
 
 def run(*checks):
@@ -209,5 +268,13 @@ try:
     assert server.wait(10) == 0
     server = start(STET_MEMORY="128M")
     run(an_approval_can_be_taken_back_when_memory_is_full)
+    for check in [
+        full_memory_hides_who_is_online_and_lets_a_device_sign_off,
+        a_device_with_many_watchers_can_leave_when_memory_is_full,
+    ]:
+        server.kill()
+        server.wait()
+        server = start("--data", check.__name__, STET_MEMORY="128M")
+        run(check)
 finally:
     server.kill()
