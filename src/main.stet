@@ -7,9 +7,16 @@ import system
 import tasks
 import server/listener
 import server/saved_state
+import ./commands
 import ./jid
+import ./rosters { Rosters }
 import ./state { database }
 import ./talk
+
+// A roster is only edited by a client's request, so the claims of `commands.run` cover every edit.
+claim never uses Rosters.apply except [commands.run]
+claim never uses Rosters.set_contact except [commands.run]
+claim never uses Rosters.remove_contact except [commands.run]
 
 type Domain = Text where jid.parse_domain(it) == it, "must be a domain name in lower case"
 

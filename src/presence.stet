@@ -8,6 +8,16 @@ import ./state { State }
 // A phone that has lost its link comes back under the same resource, so the newer connection wins.
 pub fn join(edit state: State, client: Client) {
   claim state.devices.differs_only_at(old state.devices, client.device)
+  claim identical(state.rosters, old state.rosters)
+
+  // The new connection is neither available nor sent what was queued for the one before it.
+  claim if succeeds {
+    state.devices.has(client) and not state.devices.is_available(client.device)
+  }
+
+  claim every at: Int {
+    state.outboxes.notices.row((client.device.name, client.device.resource, at)) is none
+  }
 
   disconnect(edit state, client.device)
   state.devices.add(client)
@@ -18,6 +28,7 @@ pub fn leave(edit state: State, client: Client) {
   claim not state.devices.has(client)
   claim state.devices.differs_only_at(old state.devices, client.device)
   claim if not (old state.devices).has(client) { identical(state, old state) }
+  claim identical(state.rosters, old state.rosters)
 
   // No other device is announced as gone.
   claim every key: (Name, Resource, Int) {
