@@ -4,6 +4,7 @@ import ./contacts
 import ./devices { Client }
 import ./jid { Name }
 import ./presence
+import ./promises
 import ./requests { Request }
 import ./state { State }
 import ./stream { StreamError }
@@ -13,8 +14,17 @@ pub fn run(edit state: State, client: Client, request: Request) {
   spec sender = client.device.name
   spec before = old state.rosters
 
+  claim if succeeds { promises.says_only_truth(old state, state) }
+
   // No request changes another device.
   claim state.devices.differs_only_at(old state.devices, client.device)
+
+  // A device that signs off announces only itself as gone.
+  claim if request is :unavailable(last_words) {
+    state.outboxes.gained_only(old state.outboxes, (_, notice) => {
+      identical(notice, :unavailable(client.device, last_words))
+    })
+  }
 
   // Someone comes to see a volunteer only when that volunteer approves them by name.
   claim every owner: Name, watcher: Name {

@@ -16,12 +16,20 @@ pub fn set(edit state: State, holder: Name, name: Name, contact: Contact) {
 }
 
 pub fn remove(edit state: State, holder: Name, name: Name) {
+  claim state.outboxes.gained_only(old state.outboxes, (to, notice) => {
+    to.name == holder and notice is :item_changed(_) | :item_removed(_)
+  })
+
   state.rosters.remove_contact(holder, name)
   push(edit state, holder, name)
 }
 
 // Sends a roster push, which says how one item now stands.
 pub fn push(edit state: State, holder: Name, name: Name) {
+  claim state.outboxes.gained_only(old state.outboxes, (to, notice) => {
+    to.name == holder and notice is :item_changed(_) | :item_removed(_)
+  })
+
   notice: Notice = if state.rosters.item(holder, name) is some(item) {
     :item_changed(item)
   } else {

@@ -30,6 +30,10 @@ pub spec fn Devices.differs_only_at(self, before: Devices, device: Device) -> Bo
   }
 }
 
+pub spec fn Devices.status_of(self, device: Device) -> Frozen<Payload>? {
+  if @sessions.row((device.name, device.resource)) is some(session) { session.status } else { none }
+}
+
 // This is false once the client has left, or a newer connection has taken its resource.
 pub fn Devices.has(self, client: Client) -> Bool {
   @sessions.get(client.device.key())?.id == client.session
@@ -41,17 +45,27 @@ pub fn Devices.is_available(self, device: Device) -> Bool {
 
 // Returns each of a volunteer's available devices, with its status.
 pub fn Devices.available(self, name: Name) -> List<(Device, Frozen<Payload>)> {
-  claim every found in result { found.0.name == name }
+  claim every found in result {
+    found.0.name == name and identical(@status_of(found.0), some(found.1))
+  }
 
-  @sessions.all().under(name).to_list().filter_map(((key, session)) => {
+  @sessions_of(name).filter_map(((key, session)) => {
     some((Device { name, resource: key.1 }, try session.status))
   })
 }
 
 pub fn Devices.matching(self, name: Name, accepts: fn(Session) -> Bool) -> List<Device> {
-  @sessions.all().under(name).to_list().filter_map(((key, session)) => {
+  @sessions_of(name).filter_map(((key, session)) => {
     if accepts(session) { some(Device { name, resource: key.1 }) } else { none }
   })
+}
+
+fn Devices.sessions_of(self, name: Name) -> List<((Name, Resource), Session)> {
+  claim every (key, session) in result {
+    key.0 == name and identical(@sessions.row(key), some(session))
+  }
+
+  @sessions.all().under(name).to_list()
 }
 
 pub fn Devices.add(edit self, client: Client) {

@@ -38,11 +38,17 @@ pub Outboxes is store.Tables
 
 pub fn Outboxes.new() -> Outboxes { Outboxes {} }
 
-// Whether all that's been added since `before` is this notice, for this volunteer's devices.
-pub spec fn Outboxes.gained_only(self, before: Outboxes, name: Name, notice: Notice) -> Bool {
+// Whether each notice that's been added since `before` is one that its device is allowed.
+pub spec fn Outboxes.gained_only(
+  self,
+  before: Outboxes,
+  allows: fn(Device, Notice) -> Bool,
+) -> Bool {
   every key: (Name, Resource, Int) {
-    identical(@notices.row(key), before.notices.row(key))
-      or (key.0 == name and identical(@notices.row(key), some(notice)))
+    if @notices.row(key) is some(notice) {
+      identical(before.notices.row(key), some(notice))
+        or allows(Device { name: key.0, resource: key.1 }, notice)
+    }
   }
 }
 
@@ -57,7 +63,7 @@ pub fn Outboxes.post(edit self, to: Device, notice: Notice) {
 pub fn Outboxes.reply(edit self, to: Device, notice: Notice) { @add(to, notice, 0) }
 
 fn Outboxes.add(edit self, to: Device, notice: Notice, size: Int) {
-  claim @gained_only(old self, to.name, notice)
+  claim @gained_only(old self, (device, added) => device == to and identical(added, notice))
 
   backlog = @backlogs.get(to.key()) else Backlog {}
   if backlog.size > max_backlog { return }

@@ -1,14 +1,21 @@
 // Devices coming and going, and who is told (RFC 6121, section 4).
 import ./devices { Client }
-import ./jid { Device, Name, Resource }
+import ./jid { Device, Name }
 import ./outboxes { Notice }
 import ./payload { Payload }
+import ./promises { may_watch, says_only_truth, shown }
 import ./state { State }
 
 // A phone that has lost its link comes back under the same resource, so the newer connection wins.
 pub fn join(edit state: State, client: Client) {
   claim state.devices.differs_only_at(old state.devices, client.device)
   claim identical(state.rosters, old state.rosters)
+  claim if succeeds { says_only_truth(old state, state) }
+
+  // No other device is announced as gone.
+  claim state.outboxes.gained_only(old state.outboxes, (_, notice) => {
+    notice is :unavailable(from, _) and from == client.device
+  })
 
   // The new connection is neither available nor sent what was queued for the one before it.
   claim if succeeds {
@@ -29,14 +36,12 @@ pub fn leave(edit state: State, client: Client) {
   claim state.devices.differs_only_at(old state.devices, client.device)
   claim if not (old state.devices).has(client) { identical(state, old state) }
   claim identical(state.rosters, old state.rosters)
+  claim says_only_truth(old state, state)
 
   // No other device is announced as gone.
-  claim every key: (Name, Resource, Int) {
-    if state.outboxes.notices.row(key) is some(notice) {
-      identical(some(notice), (old state.outboxes).notices.row(key))
-        or (notice is :unavailable(from, _) and from == client.device)
-    }
-  }
+  claim state.outboxes.gained_only(old state.outboxes, (_, notice) => {
+    notice is :unavailable(from, _) and from == client.device
+  })
 
   if state.devices.has(client) { disconnect(edit state, client.device) }
 }
@@ -48,6 +53,8 @@ fn disconnect(edit state: State, device: Device) {
 }
 
 pub fn set_status(edit state: State, device: Device, status: Frozen<Payload>) {
+  claim says_only_truth(old state, state)
+
   if not state.devices.is_available(device) { catch_up(edit state, device) }
   state.devices.set_status(device, status)
   broadcast(edit state, device.name, :available(device, status))
@@ -55,6 +62,10 @@ pub fn set_status(edit state: State, device: Device, status: Frozen<Payload>) {
 
 // The device stays connected, but neither sees nor is seen.
 pub fn go_unavailable(edit state: State, device: Device, last_words: Frozen<Payload>) {
+  claim state.outboxes.gained_only(old state.outboxes, (to, notice) => {
+    identical(notice, :unavailable(device, last_words)) and shown(old state, to, device) is not none
+  })
+
   if not state.devices.is_available(device) { return }
   broadcast(edit state, device.name, :unavailable(device, last_words))
   state.devices.set_status(device, none)
@@ -62,6 +73,13 @@ pub fn go_unavailable(edit state: State, device: Device, last_words: Frozen<Payl
 
 // Shows the owner's devices to a watcher who has just been approved.
 pub fn show_devices(edit state: State, owner: Name, watcher: Name) {
+  claim state.outboxes.gained_only(old state.outboxes, (to, notice) => {
+    is_listening(state, to, watcher)
+      and notice is :available(from, status)
+      and from.name == owner
+      and identical(state.devices.status_of(from), some(status))
+  })
+
   for (device, status) in state.devices.available(owner) {
     tell(edit state, watcher, :available(device, status))
   }
@@ -69,23 +87,46 @@ pub fn show_devices(edit state: State, owner: Name, watcher: Name) {
 
 // To a watcher who has just lost approval, the owner's devices seem to leave.
 pub fn hide_devices(edit state: State, owner: Name, watcher: Name) {
+  claim state.outboxes.gained_only(old state.outboxes, (to, notice) => {
+    is_listening(state, to, watcher)
+      and notice is :unavailable(from, _)
+      and is_listening(state, from, owner)
+  })
+
   for (device, _) in state.devices.available(owner) {
     tell(edit state, watcher, :unavailable(device, Frozen.of(Payload.empty())))
   }
 }
 
 fn broadcast(edit state: State, owner: Name, notice: Notice) {
+  claim state.outboxes.gained_only(old state.outboxes, (to, added) => {
+    identical(added, notice)
+      and state.devices.status_of(to) is not none
+      and may_watch(state, to.name, owner)
+  })
+
   for watcher in state.rosters.audience(owner) { tell(edit state, watcher, notice) }
 }
 
 fn tell(edit state: State, watcher: Name, notice: Notice) {
-  claim state.outboxes.gained_only(old state.outboxes, watcher, notice)
+  claim state.outboxes.gained_only(old state.outboxes, (to, added) => {
+    identical(added, notice) and is_listening(state, to, watcher)
+  })
 
   for (device, _) in state.devices.available(watcher) { state.outboxes.post(device, notice) }
 }
 
 // Tells a device that's about to become available what it has missed.
 fn catch_up(edit state: State, device: Device) {
+  claim state.outboxes.gained_only(old state.outboxes, (to, notice) => {
+    to == device and match notice {
+      :available(from, status) => may_watch(state, to.name, from.name)
+        and identical(state.devices.status_of(from), some(status))
+      :subscription(_, _, _) => true
+      else => false
+    }
+  })
+
   for owner in state.rosters.visible_to(device.name) {
     for (other, status) in state.devices.available(owner) {
       state.outboxes.reply(device, :available(other, status))
@@ -95,4 +136,8 @@ fn catch_up(edit state: State, device: Device) {
   for (watcher, payload) in state.rosters.open_requests(device.name) {
     state.outboxes.reply(device, :subscription(watcher, :subscribe, Frozen.of(payload)))
   }
+}
+
+spec fn is_listening(state: State, device: Device, name: Name) -> Bool {
+  device.name == name and state.devices.status_of(device) is not none
 }

@@ -3,6 +3,7 @@ import server/saved_state
 import server/store
 import ./devices { Devices }
 import ./outboxes { Outboxes }
+import ./promises
 import ./rosters { Rosters }
 
 pub type State {
@@ -37,5 +38,10 @@ pub State is saved_state.Stored {
     )
     kept_asked = tx.keeps_rule("nobody is approved who hasn't asked", was_asked)
     proved require kept_asked
+
+    // These are only proved, since checking them would take as long as the change did.
+    if not tx.skips_proof {
+      proved require promises.says_only_truth(before, after)
+    }
   }
 }

@@ -4,6 +4,7 @@ import ./devices { Session }
 import ./jid { Device, Name }
 import ./payload { Payload }
 import ./presence
+import ./promises { says_only_truth }
 import ./rosters { Verb }
 import ./state { State }
 
@@ -27,12 +28,26 @@ pub fn handle(
 
 // Removing a contact ends both directions (RFC 6121, section 2.5.2).
 pub fn remove_contact(edit state: State, holder: Name, name: Name) {
+  claim if succeeds { says_only_truth(old state, state) }
+
   contacts.remove(edit state, holder, name)
   send(edit state, holder, :unsubscribe, name, Frozen.of(Payload.empty()))
   send(edit state, holder, :unsubscribed, name, Frozen.of(Payload.empty()))
 }
 
 fn send(edit state: State, sender: Name, verb: Verb, other: Name, payload: Frozen<Payload>) {
+  claim if succeeds { says_only_truth(old state, state) }
+  claim if succeeds {
+    state.rosters.subscriptions.differs_only_at(
+      old state.rosters.subscriptions,
+      verb.direction(sender, other),
+    ) or identical(state.rosters, old state.rosters)
+  }
+
+  claim if verb is not :subscribed {
+    state.outboxes.gained_only(old state.outboxes, (_, notice) => notice is not :available(_, _))
+  }
+
   (owner, watcher) = verb.direction(sender, other)
   could_see = state.rosters.may_see(watcher, owner)
   senders_item = state.rosters.item(sender, other)
