@@ -1,24 +1,29 @@
 // Reading and editing a roster, and keeping its holder's devices up to date.
 import ./jid { Device, Name }
 import ./outboxes { Notice }
+import ./promises { only_withdraws, says_only_truth }
 import ./rosters { Contact }
 import ./state { State }
 
 // From now on the device is sent each change to the roster too.
 pub fn send_roster(edit state: State, device: Device, request_id: Str) {
+  claim says_only_truth(old state, state)
+
   state.devices.follow_roster(device)
   state.outboxes.reply(device, :roster(request_id, state.rosters.items(device.name)))
 }
 
 pub fn set(edit state: State, holder: Name, name: Name, contact: Contact) {
+  claim says_only_truth(old state, state)
+
   state.rosters.set_contact(holder, name, contact)
   push(edit state, holder, name)
 }
 
 pub fn remove(edit state: State, holder: Name, name: Name) {
-  claim state.outboxes.gained_only(old state.outboxes, (to, notice) => {
-    to.name == holder and notice is :item_changed(_) | :item_removed(_)
-  })
+  claim if succeeds {
+    says_only_truth(old state, state) and only_withdraws(old state, state)
+  }
 
   state.rosters.remove_contact(holder, name)
   push(edit state, holder, name)
@@ -27,7 +32,11 @@ pub fn remove(edit state: State, holder: Name, name: Name) {
 // Sends a roster push, which says how one item now stands.
 pub fn push(edit state: State, holder: Name, name: Name) {
   claim state.outboxes.gained_only(old state.outboxes, (to, notice) => {
-    to.name == holder and notice is :item_changed(_) | :item_removed(_)
+    to.name == holder and match notice {
+      :item_changed(item) => identical(state.rosters.item(holder, name), some(item))
+      :item_removed(removed) => removed == name and state.rosters.item(holder, name) is none
+      else => false
+    }
   })
 
   notice: Notice = if state.rosters.item(holder, name) is some(item) {

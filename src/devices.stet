@@ -55,6 +55,8 @@ pub fn Devices.available(self, name: Name) -> List<(Device, Frozen<Payload>)> {
 }
 
 pub fn Devices.matching(self, name: Name, accepts: fn(Session) -> Bool) -> List<Device> {
+  claim every device in result { device.name == name }
+
   @sessions_of(name).filter_map(((key, session)) => {
     if accepts(session) { some(Device { name, resource: key.1 }) } else { none }
   })

@@ -3,7 +3,7 @@ import ./devices { Client }
 import ./jid { Device, Name }
 import ./outboxes { Notice }
 import ./payload { Payload }
-import ./promises { may_watch, says_only_truth, shown }
+import ./promises { may_watch, says_only_truth, shown, subscription }
 import ./state { State }
 
 // A phone that has lost its link comes back under the same resource, so the newer connection wins.
@@ -122,7 +122,8 @@ fn catch_up(edit state: State, device: Device) {
     to == device and match notice {
       :available(from, status) => may_watch(state, to.name, from.name)
         and identical(state.devices.status_of(from), some(status))
-      :subscription(_, _, _) => true
+      :subscription(from, :subscribe, payload) =>
+        identical(subscription(state, to.name, from), some(:requested(payload)))
       else => false
     }
   })

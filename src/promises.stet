@@ -4,10 +4,23 @@
 import ./jid { Device, Name }
 import ./outboxes { Notice }
 import ./payload { Payload }
+import ./rosters { Item, Standing, Subscription }
 import ./state { State }
 
+pub spec fn subscription(state: State, owner: Name, watcher: Name) -> Subscription? {
+  state.rosters.subscriptions.row((owner, watcher))
+}
+
+spec fn standing(state: State, owner: Name, watcher: Name) -> Standing {
+  match subscription(state, owner, watcher) {
+    none => :absent
+    some(:requested(_)) => :requested
+    some(:approved) => :approved
+  }
+}
+
 pub spec fn may_watch(state: State, watcher: Name, owner: Name) -> Bool {
-  watcher == owner or state.rosters.subscriptions.row((owner, watcher)) is some(:approved)
+  watcher == owner or subscription(state, owner, watcher) is some(:approved)
 }
 
 // The status that `viewer` should be showing for `device`.
@@ -25,10 +38,59 @@ pub spec fn says_only_truth(before: State, after: State) -> Bool {
   after.outboxes.gained_only(before.outboxes, (to, notice) => is_true(before, after, to, notice))
 }
 
-spec fn is_true(before: State, after: State, to: Device, notice: Notice) -> Bool {
+pub spec fn is_true(before: State, after: State, to: Device, notice: Notice) -> Bool {
   match notice {
     :available(from, status) => identical(shown(after, to, from), some(status))
     :unavailable(from, _) => shown(before, to, from) is not none and shown(after, to, from) is none
-    else => true
+    :subscription(from, verb, payload) => match verb {
+      :subscribe => identical(subscription(after, to.name, from), some(:requested(payload)))
+      :subscribed => subscription(after, from, to.name) is some(:approved)
+      :unsubscribe => has_ended(before, after, to.name, from)
+      :unsubscribed => has_ended(before, after, from, to.name)
+    }
+    :roster(_, items) => every item in items { is_own_item(after, after, to.name, item) }
+    :item_changed(item) => is_own_item(before, after, to.name, item)
+    :item_removed(name) => before.rosters.contacts.row((to.name, name)) is not none
+      and after.rosters.contacts.row((to.name, name)) is none
   }
+}
+
+spec fn has_ended(before: State, after: State, owner: Name, watcher: Name) -> Bool {
+  subscription(before, owner, watcher) is not none and subscription(after, owner, watcher) is none
+}
+
+// Removing a contact ends one direction at a time, so a push may show the other as it was before.
+spec fn is_own_item(before: State, after: State, holder: Name, item: Item) -> Bool {
+  identical(after.rosters.contacts.row((holder, item.name)), some(item.contact))
+    and (item.holder_watching == standing(before, item.name, holder)
+      or item.holder_watching == standing(after, item.name, holder))
+    and (item.sees_holder == (standing(before, holder, item.name) is :approved)
+      or item.sees_holder == (standing(after, holder, item.name) is :approved))
+}
+
+// ## Changes that are made in parts
+
+// Whether a change only removes rows from rosters, and says nothing that more of that could undo.
+pub spec fn only_withdraws(before: State, after: State) -> Bool {
+  (was, now) = (before.rosters, after.rosters)
+  identical(after.devices, before.devices)
+    and (every key: (Name, Name) {
+      now.subscriptions.row(key) is none
+        or identical(now.subscriptions.row(key), was.subscriptions.row(key))
+    })
+    and (every key: (Name, Name) {
+      now.contacts.row(key) is none or identical(now.contacts.row(key), was.contacts.row(key))
+    })
+    and after.outboxes.gained_only(before.outboxes, (_, notice) => {
+      notice is not :available(_, _) | :subscription(_, :subscribe | :subscribed, _) | :roster(_, _)
+    })
+}
+
+pub proof fn withdrawals_add_up(first: State, second: State, third: State) {
+  require only_withdraws(first, second), only_withdraws(second, third)
+  require identical(third.rosters.contacts, second.rosters.contacts)
+  require says_only_truth(first, second), says_only_truth(second, third)
+
+  claim only_withdraws(first, third)
+  claim says_only_truth(first, third)
 }

@@ -64,6 +64,8 @@ pub fn Rosters.item(self, holder: Name, name: Name) -> Item? {
 }
 
 pub fn Rosters.items(self, holder: Name) -> List<Item> {
+  claim every item in result { identical(@item(holder, item.name), some(item)) }
+
   @contacts.all().under(holder).keys().filter_map(((_, name)) => @item(holder, name))
 }
 
@@ -121,7 +123,16 @@ pub fn Rosters.visible_to(self, watcher: Name) -> List<Name> {
 
 // Returns who is waiting for the owner's answer, and what each of them sent.
 pub fn Rosters.open_requests(self, owner: Name) -> List<(Name, Payload)> {
-  @subscriptions.all().under(owner).to_list().filter_map(((key, subscription)) => {
+  claim every (watcher, payload) in result {
+    identical(@subscriptions.row((owner, watcher)), some(:requested(payload)))
+  }
+
+  rows = @subscriptions.all().under(owner).to_list()
+  prove every (key, subscription) in rows {
+    key.0 == owner and identical(@subscriptions.row(key), some(subscription))
+  }
+
+  rows.filter_map(((key, subscription)) => {
     if subscription is :requested(payload) { some((key.1, payload)) } else { none }
   })
 }

@@ -4,7 +4,7 @@ import ./devices { Session }
 import ./jid { Device, Name }
 import ./payload { Payload }
 import ./presence
-import ./promises { says_only_truth }
+import ./promises { only_withdraws, says_only_truth, withdrawals_add_up }
 import ./rosters { Verb }
 import ./state { State }
 
@@ -31,21 +31,25 @@ pub fn remove_contact(edit state: State, holder: Name, name: Name) {
   claim if succeeds { says_only_truth(old state, state) }
 
   contacts.remove(edit state, holder, name)
+  spec unlisted = state
   send(edit state, holder, :unsubscribe, name, Frozen.of(Payload.empty()))
+  spec unsubscribed = state
   send(edit state, holder, :unsubscribed, name, Frozen.of(Payload.empty()))
+  proof withdrawals_add_up(old state, unlisted, unsubscribed)
+  proof withdrawals_add_up(old state, unsubscribed, state)
 }
 
 fn send(edit state: State, sender: Name, verb: Verb, other: Name, payload: Frozen<Payload>) {
   claim if succeeds { says_only_truth(old state, state) }
-  claim if succeeds {
-    state.rosters.subscriptions.differs_only_at(
-      old state.rosters.subscriptions,
-      verb.direction(sender, other),
-    ) or identical(state.rosters, old state.rosters)
+  claim if succeeds and verb is :unsubscribe | :unsubscribed {
+    only_withdraws(old state, state)
+      and identical(state.rosters.contacts, old state.rosters.contacts)
   }
 
-  claim if verb is not :subscribed {
-    state.outboxes.gained_only(old state.outboxes, (_, notice) => notice is not :available(_, _))
+  // Only one direction changes.
+  claim every key: (Name, Name) {
+    key == verb.direction(sender, other)
+      or identical(state.rosters.subscriptions.row(key), (old state.rosters).subscriptions.row(key))
   }
 
   (owner, watcher) = verb.direction(sender, other)
