@@ -4,7 +4,7 @@ import ./contacts
 import ./devices { Client }
 import ./jid { Name }
 import ./presence
-import ./promises
+import ./promises { reached_watchers, says_only_truth }
 import ./requests { Request }
 import ./state { State }
 import ./stream { StreamError }
@@ -14,10 +14,29 @@ pub fn run(edit state: State, client: Client, request: Request) {
   spec sender = client.device.name
   spec before = old state.rosters
 
-  claim if succeeds { promises.says_only_truth(old state, state) }
+  claim if succeeds { says_only_truth(old state, state) }
 
   // No request changes another device.
   claim state.devices.differs_only_at(old state.devices, client.device)
+
+  // A status is recorded as it was sent, and goes to every watcher, even if it's the same as
+  // before.
+  claim if succeeds and request is :available(status) {
+    identical(state.devices.status_of(client.device), some(status))
+      and reached_watchers(old state, state, client.device, :available(client.device, status))
+  }
+
+  // So do a device's last words.
+  claim if succeeds and request is :unavailable(last_words) {
+    state.devices.status_of(client.device) is none
+      and ((old state.devices).status_of(client.device) is none
+        or reached_watchers(
+          old state,
+          state,
+          client.device,
+          :unavailable(client.device, last_words),
+        ))
+  }
 
   // A device that signs off announces only itself as gone.
   claim if request is :unavailable(last_words) {

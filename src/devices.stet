@@ -49,6 +49,12 @@ pub fn Devices.available(self, name: Name) -> List<(Device, Frozen<Payload>)> {
     found.0.name == name and identical(@status_of(found.0), some(found.1))
   }
 
+  claim every device: Device {
+    if device.name == name and @status_of(device) is some(status) {
+      any found in result { found.0 == device and identical(found.1, status) }
+    }
+  }
+
   @sessions_of(name).filter_map(((key, session)) => {
     some((Device { name, resource: key.1 }, try session.status))
   })
@@ -65,6 +71,12 @@ pub fn Devices.matching(self, name: Name, accepts: fn(Session) -> Bool) -> List<
 fn Devices.sessions_of(self, name: Name) -> List<((Name, Resource), Session)> {
   claim every (key, session) in result {
     key.0 == name and identical(@sessions.row(key), some(session))
+  }
+
+  claim every key: (Name, Resource) {
+    if key.0 == name and @sessions.row(key) is not none {
+      any row in result { row.0 == key }
+    }
   }
 
   @sessions.all().under(name).to_list()

@@ -52,6 +52,46 @@ pub spec fn Outboxes.gained_only(
   }
 }
 
+// The position that a device's next notice will take.
+spec fn Outboxes.end(self, device: Device) -> Int { @backlog(device).count }
+
+pub spec fn Outboxes.is_overrun(self, device: Device) -> Bool {
+  @backlog(device).size > max_backlog
+}
+
+spec fn Outboxes.backlog(self, device: Device) -> Backlog {
+  @backlogs.row((device.name, device.resource)) else Backlog {}
+}
+
+// Whether the notice has been put behind all that the device had `before`, unless the device has
+// fallen so far behind that it's going to be disconnected.
+pub spec fn Outboxes.delivered(self, before: Outboxes, to: Device, notice: Notice) -> Bool {
+  @is_overrun(to) or any at in before.end(to)..@end(to) {
+    identical(@notices.row((to.name, to.resource, at)), some(notice))
+  }
+}
+
+// Whether this device's queue still has all that it had `before`, in the same places.
+pub spec fn Outboxes.kept(self, before: Outboxes, device: Device) -> Bool {
+  @end(device) >= before.end(device)
+    and (@is_overrun(device) or not before.is_overrun(device))
+    and every at: Int {
+      at >= before.end(device)
+        or identical(
+          @notices.row((device.name, device.resource, at)),
+          before.notices.row((device.name, device.resource, at)),
+        )
+    }
+}
+
+pub spec fn Outboxes.kept_all(self, before: Outboxes) -> Bool {
+  every device: Device { @kept(before, device) }
+}
+
+pub spec fn Outboxes.kept_all_but(self, before: Outboxes, device: Device) -> Bool {
+  every other: Device { other == device or @kept(before, other) }
+}
+
 pub fn Outboxes.has_notices(self, device: Device) -> Bool { @backlogs.has(device.key()) }
 
 pub fn Outboxes.post(edit self, to: Device, notice: Notice) {
@@ -64,6 +104,8 @@ pub fn Outboxes.reply(edit self, to: Device, notice: Notice) { @add(to, notice, 
 
 fn Outboxes.add(edit self, to: Device, notice: Notice, size: Int) {
   claim @gained_only(old self, (device, added) => device == to and identical(added, notice))
+  claim @kept_all(old self)
+  claim @delivered(old self, to, notice)
 
   backlog = @backlogs.get(to.key()) else Backlog {}
   if backlog.size > max_backlog { return }
@@ -80,6 +122,10 @@ pub fn Outboxes.take_notices(edit self, device: Device) -> List<Notice>? {
 }
 
 pub fn Outboxes.clear(edit self, device: Device) {
+  claim @kept_all_but(old self, device)
+  claim @gained_only(old self, (_, _) => false)
+  claim every at: Int { @notices.row((device.name, device.resource, at)) is none }
+
   @backlogs.remove(device.key())
   _ = @notices.remove_range(:under(device.key()))
 }

@@ -3,7 +3,7 @@ import ./devices { Client }
 import ./jid { Device, Name }
 import ./outboxes { Notice }
 import ./payload { Payload }
-import ./promises { may_watch, says_only_truth, shown, subscription }
+import ./promises { may_watch, reached_watchers, says_only_truth, shown, subscription }
 import ./state { State }
 
 // A phone that has lost its link comes back under the same resource, so the newer connection wins.
@@ -16,6 +16,12 @@ pub fn join(edit state: State, client: Client) {
   claim state.outboxes.gained_only(old state.outboxes, (_, notice) => {
     notice is :unavailable(from, _) and from == client.device
   })
+
+  // If it was available, all who could see it are told that it's gone, and none loses a notice.
+  claim state.outboxes.kept_all_but(old state.outboxes, client.device)
+  claim if (old state.devices).status_of(client.device) is not none {
+    reached_watchers(old state, state, client.device, dropped(client.device))
+  }
 
   // The new connection is neither available nor sent what was queued for the one before it.
   claim if succeeds {
@@ -43,8 +49,17 @@ pub fn leave(edit state: State, client: Client) {
     notice is :unavailable(from, _) and from == client.device
   })
 
+  // If it was available, all who could see it are told that it's gone, and none loses a notice.
+  claim state.outboxes.kept_all_but(old state.outboxes, client.device)
+  claim if (old state.devices).has(client)
+      and (old state.devices).status_of(client.device) is not none {
+    reached_watchers(old state, state, client.device, dropped(client.device))
+  }
+
   if state.devices.has(client) { disconnect(edit state, client.device) }
 }
+
+spec fn dropped(device: Device) -> Notice { :unavailable(device, Frozen.of(Payload.empty())) }
 
 fn disconnect(edit state: State, device: Device) {
   go_unavailable(edit state, device, Frozen.of(Payload.empty()))
@@ -54,6 +69,8 @@ fn disconnect(edit state: State, device: Device) {
 
 pub fn set_status(edit state: State, device: Device, status: Frozen<Payload>) {
   claim says_only_truth(old state, state)
+  claim state.outboxes.kept_all(old state.outboxes)
+  claim reached_watchers(old state, state, device, :available(device, status))
 
   if not state.devices.is_available(device) { catch_up(edit state, device) }
   state.devices.set_status(device, status)
@@ -65,6 +82,11 @@ pub fn go_unavailable(edit state: State, device: Device, last_words: Frozen<Payl
   claim state.outboxes.gained_only(old state.outboxes, (to, notice) => {
     identical(notice, :unavailable(device, last_words)) and shown(old state, to, device) is not none
   })
+
+  claim state.outboxes.kept_all(old state.outboxes)
+  claim if (old state.devices).status_of(device) is not none {
+    reached_watchers(old state, state, device, :unavailable(device, last_words))
+  }
 
   if not state.devices.is_available(device) { return }
   broadcast(edit state, device.name, :unavailable(device, last_words))
@@ -105,13 +127,35 @@ fn broadcast(edit state: State, owner: Name, notice: Notice) {
       and may_watch(state, to.name, owner)
   })
 
-  for watcher in state.rosters.audience(owner) { tell(edit state, watcher, notice) }
+  claim state.outboxes.kept_all(old state.outboxes)
+  claim every to: Device {
+    if state.devices.status_of(to) is not none and may_watch(state, to.name, owner) {
+      state.outboxes.delivered(old state.outboxes, to, notice)
+    }
+  }
+
+  audience = state.rosters.audience(owner)
+  for done, watcher in audience {
+    invariant state.outboxes.kept_all(old state.outboxes)
+    invariant every to: Device {
+      if state.devices.status_of(to) is not none and audience[..done].has(to.name) {
+        state.outboxes.delivered(old state.outboxes, to, notice)
+      }
+    }
+
+    tell(edit state, watcher, notice)
+  }
 }
 
 fn tell(edit state: State, watcher: Name, notice: Notice) {
   claim state.outboxes.gained_only(old state.outboxes, (to, added) => {
     identical(added, notice) and is_listening(state, to, watcher)
   })
+
+  claim state.outboxes.kept_all(old state.outboxes)
+  claim every to: Device {
+    if is_listening(state, to, watcher) { state.outboxes.delivered(old state.outboxes, to, notice) }
+  }
 
   for (device, _) in state.devices.available(watcher) { state.outboxes.post(device, notice) }
 }
@@ -127,6 +171,8 @@ fn catch_up(edit state: State, device: Device) {
       else => false
     }
   })
+
+  claim state.outboxes.kept_all(old state.outboxes)
 
   for owner in state.rosters.visible_to(device.name) {
     for (other, status) in state.devices.available(owner) {

@@ -68,6 +68,19 @@ spec fn is_own_item(before: State, after: State, holder: Name, item: Item) -> Bo
       or item.sees_holder == (standing(after, holder, item.name) is :approved))
 }
 
+// ## Nothing is left unsaid
+
+// Whether the notice was queued for each other available device that may watch this one.
+pub spec fn reached_watchers(before: State, after: State, device: Device, notice: Notice) -> Bool {
+  every to: Device {
+    if to != device
+        and before.devices.status_of(to) is not none
+        and may_watch(before, to.name, device.name) {
+      after.outboxes.delivered(before.outboxes, to, notice)
+    }
+  }
+}
+
 // ## Changes that are made in parts
 
 // Whether a change only removes rows from rosters, and says nothing that more of that could undo.
