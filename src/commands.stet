@@ -4,7 +4,7 @@ import ./contacts
 import ./devices { Client }
 import ./jid { Name }
 import ./presence
-import ./promises { reached_watchers, says_only_truth }
+import ./promises { reached_watchers, says_only_truth, tells_every_change }
 import ./requests { Request }
 import ./state { State }
 import ./stream { StreamError }
@@ -15,6 +15,11 @@ pub fn run(edit state: State, client: Client, request: Request) {
   spec before = old state.rosters
 
   claim if succeeds { says_only_truth(old state, state) }
+  claim if succeeds and before.is_valid() { state.rosters.is_valid() }
+  claim if succeeds and before.is_valid() { tells_every_change(old state, state) }
+
+  // No request takes a notice out of a queue, or writes over one.
+  claim state.outboxes.kept_all(old state.outboxes)
 
   // No request changes another device.
   claim state.devices.differs_only_at(old state.devices, client.device)

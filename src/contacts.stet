@@ -31,6 +31,7 @@ pub fn remove(edit state: State, holder: Name, name: Name) {
 
 // Sends a roster push, which says how one item now stands.
 pub fn push(edit state: State, holder: Name, name: Name) {
+  claim state.outboxes.kept_all(old state.outboxes)
   claim state.outboxes.gained_only(old state.outboxes, (to, notice) => {
     to.name == holder and match notice {
       :item_changed(item) => identical(state.rosters.item(holder, name), some(item))

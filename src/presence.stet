@@ -3,14 +3,18 @@ import ./devices { Client }
 import ./jid { Device, Name }
 import ./outboxes { Notice }
 import ./payload { Payload }
-import ./promises { may_watch, reached_watchers, says_only_truth, shown, subscription }
+import ./promises {
+  may_watch, reached_watchers, says_only_truth, shown, subscription, tells_every_change,
+}
 import ./state { State }
 
 // A phone that has lost its link comes back under the same resource, so the newer connection wins.
 pub fn join(edit state: State, client: Client) {
   claim state.devices.differs_only_at(old state.devices, client.device)
   claim identical(state.rosters, old state.rosters)
-  claim if succeeds { says_only_truth(old state, state) }
+  claim if succeeds {
+    says_only_truth(old state, state) and tells_every_change(old state, state)
+  }
 
   // No other device is announced as gone.
   claim state.outboxes.gained_only(old state.outboxes, (_, notice) => {
@@ -42,7 +46,7 @@ pub fn leave(edit state: State, client: Client) {
   claim state.devices.differs_only_at(old state.devices, client.device)
   claim if not (old state.devices).has(client) { identical(state, old state) }
   claim identical(state.rosters, old state.rosters)
-  claim says_only_truth(old state, state)
+  claim says_only_truth(old state, state) and tells_every_change(old state, state)
 
   // No other device is announced as gone.
   claim state.outboxes.gained_only(old state.outboxes, (_, notice) => {
@@ -71,6 +75,7 @@ pub fn set_status(edit state: State, device: Device, status: Frozen<Payload>) {
   claim says_only_truth(old state, state)
   claim state.outboxes.kept_all(old state.outboxes)
   claim reached_watchers(old state, state, device, :available(device, status))
+  claim if state.rosters.is_valid() { tells_every_change(old state, state) }
 
   if not state.devices.is_available(device) { catch_up(edit state, device) }
   state.devices.set_status(device, status)
@@ -102,7 +107,24 @@ pub fn show_devices(edit state: State, owner: Name, watcher: Name) {
       and identical(state.devices.status_of(from), some(status))
   })
 
-  for (device, status) in state.devices.available(owner) {
+  claim state.outboxes.kept_all(old state.outboxes)
+  claim every to: Device, from: Device {
+    if is_listening(state, to, watcher)
+        and from.name == owner
+        and state.devices.status_of(from) is some(status) {
+      state.outboxes.delivered(old state.outboxes, to, :available(from, status))
+    }
+  }
+
+  available = state.devices.available(owner)
+  for done, (device, status) in available {
+    invariant state.outboxes.kept_all(old state.outboxes)
+    invariant every to: Device {
+      not is_listening(state, to, watcher) or every i in 0..done {
+        state.outboxes.delivered(old state.outboxes, to, :available(available[i].0, available[i].1))
+      }
+    }
+
     tell(edit state, watcher, :available(device, status))
   }
 }
@@ -115,7 +137,22 @@ pub fn hide_devices(edit state: State, owner: Name, watcher: Name) {
       and is_listening(state, from, owner)
   })
 
-  for (device, _) in state.devices.available(owner) {
+  claim state.outboxes.kept_all(old state.outboxes)
+  claim every to: Device, from: Device {
+    if is_listening(state, to, watcher) and is_listening(state, from, owner) {
+      state.outboxes.delivered(old state.outboxes, to, dropped(from))
+    }
+  }
+
+  available = state.devices.available(owner)
+  for done, (device, _) in available {
+    invariant state.outboxes.kept_all(old state.outboxes)
+    invariant every to: Device {
+      not is_listening(state, to, watcher) or every i in 0..done {
+        state.outboxes.delivered(old state.outboxes, to, dropped(available[i].0))
+      }
+    }
+
     tell(edit state, watcher, :unavailable(device, Frozen.of(Payload.empty())))
   }
 }
@@ -173,15 +210,58 @@ fn catch_up(edit state: State, device: Device) {
   })
 
   claim state.outboxes.kept_all(old state.outboxes)
-
-  for owner in state.rosters.visible_to(device.name) {
-    for (other, status) in state.devices.available(owner) {
-      state.outboxes.reply(device, :available(other, status))
+  claim every from: Device {
+    if state.rosters.is_valid()
+        and may_watch(state, device.name, from.name)
+        and state.devices.status_of(from) is some(status) {
+      state.outboxes.delivered(old state.outboxes, device, :available(from, status))
     }
+  }
+
+  owners = state.rosters.visible_to(device.name)
+  for done, owner in owners {
+    invariant state.outboxes.kept_all(old state.outboxes)
+    invariant every from: Device {
+      if owners[..done].has(from.name) and state.devices.status_of(from) is some(status) {
+        state.outboxes.delivered(old state.outboxes, device, :available(from, status))
+      }
+    }
+
+    catch_up_on(edit state, device, owner)
   }
 
   for (watcher, payload) in state.rosters.open_requests(device.name) {
     state.outboxes.reply(device, :subscription(watcher, :subscribe, Frozen.of(payload)))
+  }
+}
+
+fn catch_up_on(edit state: State, device: Device, owner: Name) {
+  claim state.outboxes.gained_only(old state.outboxes, (to, notice) => {
+    to == device
+      and notice is :available(from, status)
+      and from.name == owner
+      and identical(state.devices.status_of(from), some(status))
+  })
+
+  claim state.outboxes.kept_all(old state.outboxes)
+  claim every from: Device {
+    if from.name == owner and state.devices.status_of(from) is some(status) {
+      state.outboxes.delivered(old state.outboxes, device, :available(from, status))
+    }
+  }
+
+  available = state.devices.available(owner)
+  for done, (other, status) in available {
+    invariant state.outboxes.kept_all(old state.outboxes)
+    invariant every i in 0..done {
+      state.outboxes.delivered(
+        old state.outboxes,
+        device,
+        :available(available[i].0, available[i].1),
+      )
+    }
+
+    state.outboxes.reply(device, :available(other, status))
   }
 }
 

@@ -70,6 +70,21 @@ spec fn is_own_item(before: State, after: State, holder: Name, item: Item) -> Bo
 
 // ## Nothing is left unsaid
 
+// Whenever what an available device should be showing changes, it's told.
+pub spec fn tells_every_change(before: State, after: State) -> Bool {
+  every viewer: Device, device: Device {
+    after.devices.status_of(viewer) is none
+      or identical(shown(after, viewer, device), shown(before, viewer, device))
+      or if shown(after, viewer, device) is some(status) {
+        after.outboxes.delivered(before.outboxes, viewer, :available(device, status))
+      } else {
+        any last_words: Frozen<Payload> {
+          after.outboxes.delivered(before.outboxes, viewer, :unavailable(device, last_words))
+        }
+      }
+  }
+}
+
 // Whether the notice was queued for each other available device that may watch this one.
 pub spec fn reached_watchers(before: State, after: State, device: Device, notice: Notice) -> Bool {
   every to: Device {

@@ -52,6 +52,13 @@ pub Rosters is store.Tables
 
 pub fn Rosters.new() -> Rosters { Rosters {} }
 
+// Whoever watches a volunteer, or has asked to, has them as a contact.
+pub spec fn Rosters.is_valid(self) -> Bool {
+  every owner: Name, watcher: Name {
+    @subscriptions.row((owner, watcher)) is none or @contacts.row((watcher, owner)) is not none
+  }
+}
+
 // ## Contacts
 
 pub fn Rosters.item(self, holder: Name, name: Name) -> Item? {
@@ -116,8 +123,15 @@ pub fn Rosters.audience(self, owner: Name) -> List<Name> {
 // them a contact, so only the contacts need to be tried.
 pub fn Rosters.visible_to(self, watcher: Name) -> List<Name> {
   claim every owner in result { @may_see(watcher, owner) }
+  claim every owner: Name {
+    if @is_valid() and @may_see(watcher, owner) { result.has(owner) }
+  }
 
   owners = @contacts.all().under(watcher).keys().map(key => key.1)
+  prove every owner: Name {
+    if @contacts.row((watcher, owner)) is not none { owners.has(owner) }
+  }
+
   (owners + [watcher]).filter(owner => @may_see(watcher, owner))
 }
 
@@ -181,6 +195,8 @@ pub fn Rosters.apply(edit self, sender: Name, verb: Verb, other: Name, payload: 
   claim if succeeds and verb is :subscribed and (old self).standing(sender, other) is :requested {
     @may_see(other, sender)
   }
+
+  claim if succeeds and (old self).is_valid() { @is_valid() }
 
   if sender == other { fail StanzaError.not_allowed }
   (owner, watcher) = verb.direction(sender, other)

@@ -14,6 +14,8 @@ pub type State {
 
 pub State is store.Tables
 
+pub proof fn new_state_is_valid() { claim State {}.rosters.is_valid() }
+
 pub const database = saved_state.Database<State>.new()
 
 pub State is saved_state.Stored {
@@ -41,6 +43,9 @@ pub State is saved_state.Stored {
 
     // These are only proved, since checking them would take as long as the change did.
     if not tx.skips_proof {
+      proved require if before.rosters.is_valid() { after.rosters.is_valid() }
+      proved require if before.rosters.is_valid() { promises.tells_every_change(before, after) }
+
       proved require promises.says_only_truth(before, after)
     }
   }

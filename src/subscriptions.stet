@@ -4,7 +4,7 @@ import ./devices { Session }
 import ./jid { Device, Name }
 import ./payload { Payload }
 import ./presence
-import ./promises { only_withdraws, says_only_truth, withdrawals_add_up }
+import ./promises { only_withdraws, says_only_truth, tells_every_change, withdrawals_add_up }
 import ./rosters { Verb }
 import ./state { State }
 
@@ -29,6 +29,9 @@ pub fn handle(
 // Removing a contact ends both directions (RFC 6121, section 2.5.2).
 pub fn remove_contact(edit state: State, holder: Name, name: Name) {
   claim if succeeds { says_only_truth(old state, state) }
+  claim if succeeds { tells_every_change(old state, state) }
+  claim if succeeds and (old state.rosters).is_valid() { state.rosters.is_valid() }
+  claim state.outboxes.kept_all(old state.outboxes)
 
   contacts.remove(edit state, holder, name)
   spec unlisted = state
@@ -41,6 +44,9 @@ pub fn remove_contact(edit state: State, holder: Name, name: Name) {
 
 fn send(edit state: State, sender: Name, verb: Verb, other: Name, payload: Frozen<Payload>) {
   claim if succeeds { says_only_truth(old state, state) }
+  claim if succeeds { tells_every_change(old state, state) }
+  claim if succeeds and (old state.rosters).is_valid() { state.rosters.is_valid() }
+  claim state.outboxes.kept_all(old state.outboxes)
   claim if succeeds and verb is :unsubscribe | :unsubscribed {
     only_withdraws(old state, state)
       and identical(state.rosters.contacts, old state.rosters.contacts)
