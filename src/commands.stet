@@ -3,6 +3,7 @@
 import ./contacts
 import ./devices { Client }
 import ./jid { Name }
+import ./outboxes { Notice }
 import ./presence
 import ./promises { reached_watchers, says_only_truth, tells_every_change }
 import ./requests { Request }
@@ -84,4 +85,21 @@ pub fn run(edit state: State, client: Client, request: Request) {
     :set_contact(name, contact) => contacts.set(edit state, device.name, name, contact)
     :remove_contact(name) => subscriptions.remove_contact(edit state, device.name, name)
   }
+}
+
+// Empties the client's outbox, for its connection to send.
+pub fn collect(edit state: State, client: Client) -> List<Notice> {
+  spec before = old state.outboxes
+
+  // It gets all of its own device's notices, and nobody else's.
+  claim if succeeds { before.holds_just(client.device, result) }
+  claim state.outboxes.kept_all_but(before, client.device)
+  claim state.outboxes.gained_only(before, (_, _) => false)
+  claim identical(state.rosters, old state.rosters) and identical(state.devices, old state.devices)
+
+  // The stream ends if the connection has been replaced, or if a notice may have been dropped.
+  claim succeeds == (state.devices.has(client) and not before.is_overrun(client.device))
+
+  if not state.devices.has(client) { fail StreamError.conflict }
+  state.outboxes.take_notices(client.device) else fail StreamError.resource_constraint
 }

@@ -36,6 +36,10 @@ pub spec fn Devices.status_of(self, device: Device) -> Frozen<Payload>? {
 
 // This is false once the client has left, or a newer connection has taken its resource.
 pub fn Devices.has(self, client: Client) -> Bool {
+  claim result
+    == (@sessions.row((client.device.name, client.device.resource)) is some(session)
+      and session.id == client.session)
+
   @sessions.get(client.device.key())?.id == client.session
 }
 

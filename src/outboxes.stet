@@ -92,7 +92,30 @@ pub spec fn Outboxes.kept_all_but(self, before: Outboxes, device: Device) -> Boo
   every other: Device { other == device or @kept(before, other) }
 }
 
-pub fn Outboxes.has_notices(self, device: Device) -> Bool { @backlogs.has(device.key()) }
+// Whether the list has each notice in this device's queue, and no other.
+pub spec fn Outboxes.holds_just(self, device: Device, list: [Notice]) -> Bool {
+  (every notice in list {
+    any key: (Name, Resource, Int) {
+      is_for(key, device) and identical(@notices.row(key), some(notice))
+    }
+  })
+    and every key: (Name, Resource, Int) {
+      if is_for(key, device) and @notices.row(key) is some(notice) {
+        any listed in list { identical(listed, notice) }
+      }
+    }
+}
+
+spec fn is_for(key: (Name, Resource, Int), device: Device) -> Bool {
+  key.0 == device.name and key.1 == device.resource
+}
+
+// A connection sleeps until this is true.
+pub fn Outboxes.has_notices(self, device: Device) -> Bool {
+  claim if @end(device) > 0 or @is_overrun(device) { result }
+
+  @backlogs.has(device.key())
+}
 
 pub fn Outboxes.post(edit self, to: Device, notice: Notice) {
   @add(to, notice, notice_overhead + to.size() + notice.size())
@@ -105,7 +128,7 @@ pub fn Outboxes.reply(edit self, to: Device, notice: Notice) { @add(to, notice, 
 fn Outboxes.add(edit self, to: Device, notice: Notice, size: Int) {
   claim @gained_only(old self, (device, added) => device == to and identical(added, notice))
   claim @kept_all(old self)
-  claim @delivered(old self, to, notice)
+  claim @delivered(old self, to, notice) and @has_notices(to)
 
   backlog = @backlogs.get(to.key()) else Backlog {}
   if backlog.size > max_backlog { return }
@@ -115,10 +138,20 @@ fn Outboxes.add(edit self, to: Device, notice: Notice, size: Int) {
 
 // Returns none if the device has fallen so far behind that notices may have been dropped.
 pub fn Outboxes.take_notices(edit self, device: Device) -> List<Notice>? {
+  claim (result is none) == (old self).is_overrun(device)
+  claim if result is some(taken) { (old self).holds_just(device, taken) }
+  claim @kept_all_but(old self, device) and @gained_only(old self, (_, _) => false)
+
   if @backlogs.get(device.key()) is some(backlog) and backlog.size > max_backlog { return none }
-  notices = @notices.all().under(device.key()).values()
+  notices = @queue(device)
   @clear(device)
   notices
+}
+
+fn Outboxes.queue(self, device: Device) -> List<Notice> {
+  claim @holds_just(device, result)
+
+  @notices.all().under(device.key()).values()
 }
 
 pub fn Outboxes.clear(edit self, device: Device) {

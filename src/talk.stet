@@ -160,8 +160,7 @@ fn send_notices(edit connection: Connection, edit sent_count: Int, client: Clien
 fn take_notices(client: Client) -> List<Notice> {
   database.change(rules.no_caller(), (state, tx) => {
     tx.allow_when_full()
-    if not state.devices.has(client) { fail StreamError.conflict }
-    state.outboxes.take_notices(client.device) else fail StreamError.resource_constraint
+    commands.collect(edit state, client)
   }) catch error.Error(_) {
     fail StreamError.internal_server_error
   }
