@@ -6,7 +6,9 @@ import ./jid { Name }
 import ./outboxes { Notice }
 import ./presence
 import ./promises { reached_watchers, says_only_truth, tells_every_change }
+import ./refusals { refusal }
 import ./requests { Request }
+import ./stanza_error { StanzaError }
 import ./state { State }
 import ./stream { StreamError }
 import ./subscriptions
@@ -14,6 +16,17 @@ import ./subscriptions
 pub fn run(edit state: State, client: Client, request: Request) {
   spec sender = client.device.name
   spec before = old state.rosters
+
+  // Every valid request is accepted, and only the rosters decide which are valid.
+  claim if before.is_valid() and (old state.devices).has(client) {
+    if refusal(before, sender, request) is some(reason) {
+      fails StanzaError(error) and error == reason
+    } else {
+      succeeds
+    }
+  }
+
+  claim if not (old state.devices).has(client) { fails StreamError.conflict }
 
   claim if succeeds { says_only_truth(old state, state) }
   claim if succeeds and before.is_valid() { state.rosters.is_valid() }

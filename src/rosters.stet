@@ -52,10 +52,14 @@ pub Rosters is store.Tables
 
 pub fn Rosters.new() -> Rosters { Rosters {} }
 
-// Whoever watches a volunteer, or has asked to, has them as a contact.
+// Whoever watches a volunteer, or has asked to, has them as a contact. Nobody is their own.
 pub spec fn Rosters.is_valid(self) -> Bool {
   every owner: Name, watcher: Name {
-    @subscriptions.row((owner, watcher)) is none or @contacts.row((watcher, owner)) is not none
+    if @contacts.row((watcher, owner)) is none {
+      @subscriptions.row((owner, watcher)) is none
+    } else {
+      watcher != owner
+    }
   }
 }
 

@@ -5,7 +5,9 @@ import ./jid { Device, Name }
 import ./payload { Payload }
 import ./presence
 import ./promises { only_withdraws, says_only_truth, tells_every_change, withdrawals_add_up }
+import ./refusals { refusal }
 import ./rosters { Verb }
+import ./stanza_error { StanzaError }
 import ./state { State }
 
 pub fn handle(
@@ -43,6 +45,12 @@ pub fn remove_contact(edit state: State, holder: Name, name: Name) {
 }
 
 fn send(edit state: State, sender: Name, verb: Verb, other: Name, payload: Frozen<Payload>) {
+  claim if refusal(old state.rosters, sender, :subscription(verb, other, payload)) is some(reason) {
+    fails StanzaError(error) and error == reason
+  } else {
+    succeeds
+  }
+
   claim if succeeds { says_only_truth(old state, state) }
   claim if succeeds { tells_every_change(old state, state) }
   claim if succeeds and (old state.rosters).is_valid() { state.rosters.is_valid() }
