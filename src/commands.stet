@@ -5,7 +5,9 @@ import ./devices { Client }
 import ./jid { Name }
 import ./outboxes { Notice }
 import ./presence
-import ./promises { reached_watchers, says_only_truth, tells_every_change }
+import ./promises {
+  may_watch, reached_watchers, says_only_truth, speaks_only_for, subscription, tells_every_change,
+}
 import ./refusals { refusal }
 import ./requests { Request }
 import ./stanza_error { StanzaError }
@@ -83,6 +85,31 @@ pub fn run(edit state: State, client: Client, request: Request) {
         else => false
       }
     }
+  }
+
+  // Nobody edits another's contacts, or asks or speaks in another's name.
+  claim if succeeds { speaks_only_for(old state, state, sender) }
+
+  // An accepted request takes effect.
+  claim if succeeds {
+    match request {
+      :subscription(:subscribe, other, _) => subscription(state, other, sender) is not none
+      :subscription(:subscribed, other, _) => subscription(old state, sender, other) is none
+        or subscription(state, sender, other) is some(:approved)
+      :subscription(:unsubscribe, other, _) => subscription(state, other, sender) is none
+      :subscription(:unsubscribed, other, _) => subscription(state, sender, other) is none
+      :set_contact(other, contact) =>
+        identical(state.rosters.contacts.row((sender, other)), some(contact))
+      :remove_contact(other) => state.rosters.contacts.row((sender, other)) is none
+        and subscription(state, other, sender) is none
+        and subscription(state, sender, other) is none
+      :available(_) | :unavailable(_) | :get_roster(_) => identical(state.rosters, before)
+    }
+  }
+
+  // Only its watchers' queues show that a device has set a status.
+  claim if request is :available(_) {
+    state.outboxes.gained_only(old state.outboxes, (to, _) => may_watch(state, to.name, sender))
   }
 
   // A connection that has just been replaced mustn't speak for its successor.

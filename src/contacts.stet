@@ -1,7 +1,7 @@
 // Reading and editing a roster, and keeping its holder's devices up to date.
 import ./jid { Device, Name }
 import ./outboxes { Notice }
-import ./promises { only_withdraws, says_only_truth }
+import ./promises { only_withdraws, says_only_truth, speaks_only_for }
 import ./rosters { Contact }
 import ./state { State }
 
@@ -24,6 +24,8 @@ pub fn remove(edit state: State, holder: Name, name: Name) {
   claim if succeeds {
     says_only_truth(old state, state) and only_withdraws(old state, state)
   }
+
+  claim speaks_only_for(old state, state, holder)
 
   state.rosters.remove_contact(holder, name)
   push(edit state, holder, name)

@@ -76,6 +76,10 @@ pub fn set_status(edit state: State, device: Device, status: Frozen<Payload>) {
   claim state.outboxes.kept_all(old state.outboxes)
   claim reached_watchers(old state, state, device, :available(device, status))
   claim if state.rosters.is_valid() { tells_every_change(old state, state) }
+  claim state.outboxes.gained_only(old state.outboxes, (to, notice) => {
+    may_watch(state, to.name, device.name)
+      and notice is :available(_, _) | :subscription(_, :subscribe, _)
+  })
 
   if not state.devices.is_available(device) { catch_up(edit state, device) }
   state.devices.set_status(device, status)
@@ -134,6 +138,7 @@ pub fn hide_devices(edit state: State, owner: Name, watcher: Name) {
   claim state.outboxes.gained_only(old state.outboxes, (to, notice) => {
     is_listening(state, to, watcher)
       and notice is :unavailable(from, _)
+      and identical(notice, dropped(from))
       and is_listening(state, from, owner)
   })
 

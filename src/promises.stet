@@ -96,6 +96,36 @@ pub spec fn reached_watchers(before: State, after: State, device: Device, notice
   }
 }
 
+// ## Each speaks only for themselves
+
+// Whether the notice has no words but the sender's under the sender's name. A status or a waiting
+// request may be anyone's, and `is_true` ties each of those to its own row.
+pub spec fn is_in_own_words(sender: Name, notice: Notice) -> Bool {
+  match notice {
+    :unavailable(from, words) => from.name == sender or is_blank(words)
+    :subscription(from, :subscribed | :unsubscribe | :unsubscribed, words) =>
+      from == sender or is_blank(words)
+    :subscription(_, :subscribe, _) | :available(_, _) => true
+    :roster(_, _) | :item_changed(_) | :item_removed(_) => true
+  }
+}
+
+spec fn is_blank(payload: Payload) -> Bool { payload.attributes == "" and payload.children == "" }
+
+pub spec fn speaks_only_for(before: State, after: State, sender: Name) -> Bool {
+  was = before.rosters
+  after.outboxes.gained_only(before.outboxes, (_, notice) => is_in_own_words(sender, notice))
+    and every holder: Name, other: Name {
+      holder == sender
+        or (identical(
+          after.rosters.contacts.row((holder, other)),
+          was.contacts.row((holder, other)),
+        )
+          and (subscription(after, other, holder) is not some(:requested(_))
+            or identical(subscription(after, other, holder), subscription(before, other, holder))))
+    }
+}
+
 // ## Changes that are made in parts
 
 // Whether a change only removes rows from rosters, and says nothing that more of that could undo.

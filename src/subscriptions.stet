@@ -4,7 +4,9 @@ import ./devices { Session }
 import ./jid { Device, Name }
 import ./payload { Payload }
 import ./presence
-import ./promises { only_withdraws, says_only_truth, tells_every_change, withdrawals_add_up }
+import ./promises {
+  only_withdraws, says_only_truth, speaks_only_for, tells_every_change, withdrawals_add_up,
+}
 import ./refusals { refusal }
 import ./rosters { Verb }
 import ./stanza_error { StanzaError }
@@ -34,6 +36,7 @@ pub fn remove_contact(edit state: State, holder: Name, name: Name) {
   claim if succeeds { tells_every_change(old state, state) }
   claim if succeeds and (old state.rosters).is_valid() { state.rosters.is_valid() }
   claim state.outboxes.kept_all(old state.outboxes)
+  claim if succeeds { speaks_only_for(old state, state, holder) }
 
   contacts.remove(edit state, holder, name)
   spec unlisted = state
@@ -60,6 +63,8 @@ fn send(edit state: State, sender: Name, verb: Verb, other: Name, payload: Froze
       and identical(state.rosters.contacts, old state.rosters.contacts)
   }
 
+  claim if succeeds { speaks_only_for(old state, state, sender) }
+
   // Only one direction changes.
   claim every key: (Name, Name) {
     key == verb.direction(sender, other)
@@ -72,10 +77,7 @@ fn send(edit state: State, sender: Name, verb: Verb, other: Name, payload: Froze
   others_item = state.rosters.item(other, sender)
   if not state.rosters.apply(sender, verb, other, payload) { return }
 
-  for device in state.devices.matching(other, session => hears(session, verb)) {
-    state.outboxes.post(device, :subscription(sender, verb, payload))
-  }
-
+  pass_on(edit state, sender, verb, other, payload)
   if state.rosters.item(sender, other) != senders_item { contacts.push(edit state, sender, other) }
   if state.rosters.item(other, sender) != others_item { contacts.push(edit state, other, sender) }
 
@@ -83,6 +85,17 @@ fn send(edit state: State, sender: Name, verb: Verb, other: Name, payload: Froze
     (false, true) => presence.show_devices(edit state, owner, watcher)
     (true, false) => presence.hide_devices(edit state, owner, watcher)
     else => {}
+  }
+}
+
+fn pass_on(edit state: State, sender: Name, verb: Verb, other: Name, payload: Frozen<Payload>) {
+  claim state.outboxes.kept_all(old state.outboxes)
+  claim state.outboxes.gained_only(old state.outboxes, (to, notice) => {
+    to.name == other and identical(notice, :subscription(sender, verb, payload))
+  })
+
+  for device in state.devices.matching(other, session => hears(session, verb)) {
+    state.outboxes.post(device, :subscription(sender, verb, payload))
   }
 }
 
