@@ -71,6 +71,15 @@ test "the server chooses a resource if the client doesn't, and only one can be b
   })
 }
 
+test "a bad request to bind is refused, and the client can leave without a resource" {
+  request = each(bind("").replace("'set'", "'get'"), bind("<resource>a</resource>".repeat(2)))
+  with_server(() => {
+    expect is_refusal(send("a", header_from("ann") + request), "bad-request")
+    reply = write_bytes("a", "</stream:stream>", 1s)
+    expect reply.bytes() == "</stream:stream>" and reply.is_closed()
+  })
+}
+
 test "a bad header gets an error inside a stream" {
   (opening, condition) = each(
     (header("version='1.0'"), "not-authorized"),
@@ -80,6 +89,8 @@ test "a bad header gets an error inside a stream" {
     (header("from='ann@center'"), "unsupported-version"),
     (Text("<stream from='ann@center'>"), "invalid-namespace"),
     (Text("hello\n"), "not-well-formed"),
+    (header("version='1.0' from='ann@center'/"), "not-well-formed"),
+    (Text("<?xml-stylesheet href='a'?>"), "restricted-xml"),
     (header_from("ann") + "<presence/>", "not-authorized"),
   )
   with_server(() => {
@@ -222,6 +233,8 @@ test "a presence that's invalid or directed is refused" {
     (Text("<presence><show>xa</show><show>xa</show></presence>"), "bad-request"),
     (Text("<presence><priority>128</priority></presence>"), "bad-request"),
     (Text("<presence type='available'/>"), "bad-request"),
+    (Text("<presence to='bob@center' type='approve'/>"), "bad-request"),
+    (Text("<presence to='center' type='subscribe'/>"), "not-allowed"),
     ("<presence><status>{">".repeat(5000)}</status></presence>", "not-acceptable"),
     (Text("<presence to='bob@center' type='probe'/>"), "feature-not-implemented"),
     (Text("<presence to='bob@center'/>"), "feature-not-implemented"),
@@ -279,6 +292,20 @@ test "a roster change is pushed to the devices that asked for the roster, and is
   })
 }
 
+test "a contact's name and groups are only shown to their holder" {
+  with_server(() => {
+    for device in ["ann/phone", "bob/desk"] { arrive(device) }
+    expect roster("bob/desk") == ""
+    note = "<item jid='bob@center' name='Secret'><group>Secret</group></item>"
+    _ = send("ann/phone", set_roster(note) + verb("subscribe", "bob"))
+    var heard = send("bob/desk", verb("subscribed", "ann") + verb("subscribe", "ann"))
+    _ = send("ann/phone", verb("subscribed", "bob") + "<presence/>")
+    expect send("ann/phone", get_roster).contains("Secret")
+    heard.add(send("bob/desk", get_roster))
+    expect heard.contains(item("ann", "both")) and not heard.contains("Secret")
+  })
+}
+
 test "a contact can be replaced and removed" {
   with_server(() => {
     connect("ann/phone")
@@ -315,6 +342,7 @@ test "a bad roster request is refused, and changes nothing" {
       (set_roster("{bob}/>").replace("<iq", "<iq to='cy@center'"), "forbidden"),
       (get_roster.replace("<iq", "<iq to='cy@center'"), "forbidden"),
       (get_roster.replace(" id='r'", ""), "bad-request"),
+      (Text("<iq type='get' id='r'/>"), "bad-request"),
       (get_roster.replace("roster", "version"), "service-unavailable"),
     ] {
       expect is_refusal(send("ann/phone", stanza), condition)
@@ -458,6 +486,19 @@ test "a watcher who loses approval sees the devices leave, and is still seen" {
     _ = send("ann/phone", "<presence><show>xa</show></presence>")
     expect send("bob/desk", "<presence/>") == here("bob/desk", "bob/desk")
     expect receive("ann/phone") == here("bob/desk", "ann/phone")
+  })
+}
+
+test "a takeover or a sign-off is announced to a watcher for that device alone" {
+  with_server(() => {
+    for device in ["ann/laptop", "ann/phone", "ann/tablet", "bob/desk"] { arrive(device) }
+    watch("bob/desk", "ann/phone")
+    _ = send("new", header_from("ann") + bind("<resource>phone</resource>"))
+    expect receive("bob/desk") == gone("ann/phone", "bob/desk")
+    _ = send("ann/tablet", "<presence type='unavailable'/>")
+    expect receive("bob/desk") == gone("ann/tablet", "bob/desk")
+    _ = send("ann/laptop", "<presence/>")
+    expect receive("bob/desk") == here("ann/laptop", "bob/desk")
   })
 }
 

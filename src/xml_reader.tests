@@ -54,6 +54,10 @@ test "references are expanded once, and not inside CDATA" {
   }
 }
 
+test "each of XML's five named references is known" {
+  expect parse("<a>&amp;&lt;&gt;&quot;&apos;</a>").text() == "&<>\"'"
+}
+
 test "a reference has to be to a character that XML allows" {
   bad = each(
     "&",
