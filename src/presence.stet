@@ -16,6 +16,12 @@ pub fn join(edit state: State, client: Client) {
     says_only_truth(old state, state) and tells_every_change(old state, state)
   }
 
+  // It's only refused if the volunteer has 16 other devices.
+  spec sessions = (old state.devices).sessions
+  spec is_takeover = sessions.row((client.device.name, client.device.resource)) is not none
+  claim succeeds
+    == (sessions.count_in(:under(client.device.name)) < if is_takeover { 17 } else { 16 })
+
   // No other device is announced as gone.
   claim state.outboxes.gained_only(old state.outboxes, (_, notice) => {
     notice is :unavailable(from, _) and from == client.device
