@@ -17,6 +17,8 @@
    stays "available" to me after they've left or I've lost their approval.
 6. A roster change that I've been told about survives a crash.
 7. Nothing that one connection sends can pass for someone else's words, or bring the server down.
+8. Someone I haven't approved can't tell from what they're sent, even a refusal, whether I'm online.
+9. Only I see the names and groups in my roster.
 
 ## Other rules
 - Names ignore case and how an accent was typed. Resources keep their case. A name can't have spaces,

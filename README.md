@@ -50,23 +50,55 @@ Most ready-made clients insist on SASL, so they won't connect as they are.
 and each group may take 256 bytes.
 
 ## What's proved
-These are about the server's state and the notices that it queues for each device, from the point
-where a stanza has been parsed into a request. They assume that the store works as documented.
-- A notice that a device is available or unavailable is queued only for its own volunteer and for
-  those whom that volunteer has approved. Someone who has just lost approval gets only the second.
-- Someone comes to see a volunteer only when that volunteer approves them by name, after they asked.
-- Asking, approving or canceling changes just its own direction. Someone stops seeing a volunteer
-  only when one of the two cancels that direction, or removes the other as a contact.
-- When a device leaves, it's removed, and no other device is changed or announced as gone. No
-  request changes another device either.
+The proofs start where a stanza has been parsed into a request, and end where a connection collects
+its notices to write them. They assume that the store works as documented, and say nothing of a
+change that panics, or that's refused for lack of memory or a bad disk.
 
-The store also checks the first of these, and that an approval follows a request, after every change.
+**Of every change to the store** (src/state.stet and src/promises.stet):
+- A device's status, or word that it's gone, is queued only for its own volunteer and for those whom
+  that volunteer has approved. Someone who has just lost approval gets only the second.
+- A status that's queued is the current one of the device that it names. A device is announced as
+  gone only if it has just stopped being available, or the watcher has just lost approval.
+- Whenever what an available device should be showing changes, a notice is queued for it. That covers
+  an update, a drop, a takeover, a sign-off, an approval, a cancellation and its own arrival.
+- A roster or a push holds only the recipient's own contacts, names and groups.
+- Nobody is approved who hasn't asked.
+
+The store also checks the first and last of these as it runs.
+
+**Of each request, and of connecting and leaving** (src/commands.stet and src/presence.stet):
+- Someone comes to see a volunteer only when that volunteer approves them by name. They stop only
+  when one of the two cancels that direction, or removes the other as a contact. Connecting, leaving
+  and collecting notices keep the rosters as they were.
+- Asking, approving or canceling changes just its own direction.
+- When a device leaves, is taken over or signs off, no other device is changed or announced as gone.
+  No request changes another device either.
+- A valid request is accepted and takes effect. Whether it's refused, and why, depends only on the
+  rosters (src/refusals.stet), unless its connection has been replaced. A device can connect unless
+  its volunteer has 16 others.
+- Nobody edits another's contacts, or has words queued or saved under another's name.
+- A notice stays in its queue until its device collects it, leaves or is taken over. A connection
+  collects all of its own device's notices and no others, and none once it has been replaced.
+
+**Two conditions:**
+- Nothing is queued for a device whose backlog is over the limit. It's proved that its next attempt
+  to collect fails. That the limit is 16 MB, and that it's then disconnected, is only tested.
+- That notices are queued, and which requests are refused, rest on each watcher having the owner as
+  a contact, and on nobody being their own. That's proved of a new store and kept by every change,
+  but isn't checked of the rosters that are loaded.
 
 ## What's only tested
-- That updates do arrive, each with its own device's status. After each of many random steps, every
-  device's picture of statuses, requests and its roster is compared with a plain model's.
-- That a device leaves however its connection ends, and that its watchers are told.
-- Reading and writing XML, comparing names, and sending each queue to the right connection.
+- That a connection wakes, and writes its notices in order, each once and to the right socket.
+- That subscription notices, pushes and rosters do arrive, and are complete. After each of many
+  random steps, every device's picture is compared with a plain model's.
+- That a device leaves however its connection ends.
+- That someone without approval is sent the same bytes, refusals included, whether or not a volunteer
+  is online and whatever their status says. Fixed and random scenes are played both ways.
+- Reading and writing XML, and comparing names.
 - Races between clients, crashes, power cuts and a bad disk, in simulation.
-- The limits. test/largest.py runs the built server with 2,000 volunteers online, the largest
-  roster, a flood and full memory.
+- The limits on sizes, and full memory. test/largest.py runs the built server with 2,000 volunteers
+  online, the largest roster and a flood. With memory full, it checks that refusals don't show who
+  is online, and that a device can still sign off or be announced as gone.
+
+**Neither proved nor tested:** that an outsider learns nothing from how long a reply takes, from
+measuring how much memory is left, or from which changes fit on a real disk that's nearly full.
