@@ -415,6 +415,18 @@ test "a request is kept through a restart, and shown to each device until it's a
   })
 }
 
+// Expat, which many clients read XML with, stops at such a namespace.
+test "a request whose namespace isn't a URI never reaches its owner" {
+  with_server(() => {
+    connect("eve/desk")
+    reply =
+      send("eve/desk", "<presence type='subscribe' to='ann@center'><x xmlns='a}b'/></presence>")
+    connect("ann/phone")
+    expect send("ann/phone", "<presence/>") == here("ann/phone", "ann/phone")
+    expect reply == stream_error("not-well-formed")
+  })
+}
+
 test "nobody can approve their own request, or one that hasn't been made" {
   with_server(() => {
     for device in ["ann/phone", "bob/desk"] { connect(device) }
