@@ -6,9 +6,11 @@ This is in Python so that somebody else's XML parser reads all that the server w
 import os
 import resource
 import socket
+import string
 import subprocess
 import time
 from xml.etree.ElementTree import XMLPullParser
+from xml.parsers import expat
 
 PORT = int(os.environ["PORT"])
 MAX_CONTACTS = 2000
@@ -18,9 +20,10 @@ GET_ROSTER = "<iq type='get' id='r'><query xmlns='jabber:iq:roster'/></iq>"
 
 
 class Device:
-    def __init__(self, name, label="phone"):
+    def __init__(self, name, label="phone", other_parsers=()):
         self.socket = socket.create_connection(("127.0.0.1", PORT), timeout=60)
         self.parser = XMLPullParser(["start", "end"])
+        self.other_parsers = other_parsers
         self.open_elements = []
         self.send(
             f"<stream:stream from='{name}@center' version='1.0' xmlns='jabber:client'"
@@ -48,6 +51,8 @@ class Device:
             data = self.socket.recv(1 << 16)
             assert data, "the server closed the connection"
             self.parser.feed(data)
+            for parser in self.other_parsers:
+                parser.Parse(data)
 
     def senders(self, count, kind=None):
         """Reads this many presence stanzas of one type, and returns who they're from."""
@@ -89,6 +94,37 @@ def extensions_keep_their_meaning():
     assert echo.get("from") == "josé@center/a'&<\""
     assert (echo[0].tag, echo[0].attrib) == ("{in-header}x", {"{in-header}y": "'\n"})
     assert (echo[0].text, echo[0][0].tag) == ("</presence>&", CLIENT + "z")
+
+
+def no_character_from_a_stranger_breaks_a_clients_parser():
+    # Each client has expat join a namespace to a name with a character of its own choice.
+    parsers = [expat.ParserCreate(namespace_separator=each) for each in " \n|^\x01"]
+    owner = Device("asked", other_parsers=parsers)
+    owner.refusals("<presence/>")
+
+    xml_chars = "\t\n\r" + "".join(map(chr, range(0x20, 0xA1))) + "é\u2028\ufeff\U0001f600"
+    uri_chars = string.ascii_letters + string.digits + "-._~:/?#[]@!$&'()*+,;=%"  # RFC 3986
+    places = [
+        ("<x xmlns='{}'/>", uri_chars, lambda x: x.tag[1:-2]),
+        ("<x xmlns:p='{}' p:y=''/>", uri_chars, lambda x: x.keys()[0][1:-2]),
+        ("<x y='{}'/>", xml_chars, lambda x: x.get("y")),
+        ("<x>{}</x>", xml_chars, lambda x: x.text),
+    ]
+    for template, allowed, read in places:
+        for c in xml_chars + "".join(map(chr, range(0x20))) + "\ufffe\uffff":
+            stranger = Device("stranger")
+            child = template.format(f"a&#{ord(c)};b")
+            stranger.send(
+                f"<presence type='subscribe' to='asked@center'>{child}</presence>"
+                "<presence type='unsubscribe' to='asked@center'/><message id='sync'/>"
+            )
+            is_accepted = stranger.next().get("id") == "sync"
+            stranger.socket.close()
+            if is_accepted:
+                assert read(owner.next()[0]) == f"a{c}b", child
+                owner.senders(1, "unsubscribe")
+            assert is_accepted == (c in allowed), child
+    owner.sync()
 
 
 def a_coordinator_watches_a_full_roster():
@@ -258,8 +294,8 @@ _, most_files = resource.getrlimit(resource.RLIMIT_NOFILE)
 resource.setrlimit(resource.RLIMIT_NOFILE, (min(most_files, 8192), most_files))
 server = start()
 try:
-    run(extensions_keep_their_meaning, a_coordinator_watches_a_full_roster)
-    run(the_largest_roster_is_saved)
+    run(extensions_keep_their_meaning, no_character_from_a_stranger_breaks_a_clients_parser)
+    run(a_coordinator_watches_a_full_roster, the_largest_roster_is_saved)
     server.kill()
     server.wait()
     server = start()
