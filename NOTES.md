@@ -16,7 +16,8 @@
 5. What I'm shown is current: I get every update from those who approved me, in order, and nobody
    stays "available" to me after they've left or I've lost their approval.
 6. A roster change that I've been told about survives a crash.
-7. Nothing that one connection sends can pass for someone else's words, or bring the server down.
+7. Nothing that one connection sends can pass for someone else's words, break another client's
+   XML parser, or bring the server down.
 8. Someone I haven't approved can't tell from what they're sent, even a refusal, whether I'm online.
 9. Only I see the names and groups in my roster.
 
@@ -39,7 +40,8 @@
   30 s to arrive.
 - A device that reads nothing for 60 s while the server is writing to it, or falls 16 MB behind, is
   disconnected and announced as gone.
-- Names of XML elements and attributes have to be ASCII, and a namespace may take 512 bytes.
+- Names of XML elements and attributes have to be ASCII. A namespace may take 512 bytes, and counts
+  as malformed if it has a character that a URI can't, such as a space or a brace.
 - A change that can't be saved gets the stanza error `internal-server-error`. If it may have been
   saved, the stream ends with that error, and the client should reconnect and read its roster.
 - Statuses keep flowing on a full disk. After a failed sync they stop until the disk recovers.

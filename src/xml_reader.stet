@@ -7,6 +7,7 @@ const max_namespace_size = 512
 
 const blank = ascii_set(" \t\r\n")
 const name_bytes = ascii_set_where(c => c is 'a'..='z' | 'A'..='Z' | '0'..='9' | '_' | '-' | '.')
+const uri_symbols = ascii_set("~:/?#[]@!$&'()*+,;=%")
 
 // After `:incomplete`, read again from the same place once more has arrived. `:restricted` is for
 // XML that XMPP forbids, such as a comment or a DTD.
@@ -157,8 +158,14 @@ fn bind(prefix: Str, namespace: Str) -> Binding {
     or (prefix == "xml") != (namespace == xml_namespace)
 
   if is_reserved or (namespace == "" and prefix != "") { fail XmlError.malformed }
+
+  // A namespace has to be a URI. Other clients are sent it, and their parsers rely on that.
+  if not namespace.bytes.all(is_uri_byte) { fail XmlError.malformed }
   Binding { prefix, namespace }
 }
+
+// RFC 3986, section 2.
+fn is_uri_byte(byte: u8) -> Bool { name_bytes.has(byte) or uri_symbols.has(byte) }
 
 // Returns the namespace and the local name.
 fn Reader.resolve(self, name: Str) -> (Text, Text) {
