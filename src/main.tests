@@ -86,6 +86,7 @@ test "a bad header gets an error inside a stream" {
     (header("version='1.0' from='center'"), "invalid-from"),
     (header("version='1.0' from='ann@elsewhere'"), "invalid-from"),
     (header("version='1.0' from='ann@center' to='elsewhere'"), "host-unknown"),
+    (header_from("eve=\u{338}"), "invalid-from"),  // These two characters compose to make ≠.
     (header("from='ann@center'"), "unsupported-version"),
     (Text("<stream from='ann@center'>"), "invalid-namespace"),
     (Text("hello\n"), "not-well-formed"),
@@ -337,6 +338,7 @@ test "a bad roster request is refused, and changes nothing" {
       (set_roster("{bob} name='{"b".repeat(257)}'/>"), "not-acceptable"),
       (set_roster("{bob} subscription='remove'/>"), "item-not-found"),
       (set_roster("<item jid='b b@center'/>"), "jid-malformed"),
+      (set_roster("<item jid='b=\u{338}@center'/>"), "jid-malformed"),
       (set_roster("<item jid='bob@elsewhere'/>"), "remote-server-not-found"),
       (set_roster("<item jid='ann@center'/>"), "not-allowed"),
       (set_roster("{bob}/>").replace("<iq", "<iq to='cy@center'"), "forbidden"),
