@@ -20,3 +20,19 @@ test "a malformed address is refused" {
 test "a name that the server writes reads back as the same name" (text: Text) {
   if parse_name(text) is some(name) { expect parse_name(Text(name)) == name }
 }
+
+// Random text seldom has a character next to just the mark that it composes with.
+test "every character that's accepted reads back, whether it's typed whole or in parts" {
+  set_time_limit(120s)
+  for code in 0..=0x10FFFF {
+    c = Char.of(u32(code)) else continue
+    if not unicode.is_printable(c) { continue }
+    for typed in ["{c}", unicode.nfd("{c}")] {
+      if parse_name(typed) is some(name) { expect parse_name(Text(name)) == name }
+      if parse_domain(typed) is some(domain) { expect parse_domain(domain) == domain }
+      if parse_resource(typed) is some(resource) {
+        expect parse_resource(Text(resource)) == resource
+      }
+    }
+  }
+}
