@@ -32,10 +32,15 @@ pub fn parse(text: Str) -> Jid? {
   Jid { name, domain: try parse_domain(second else first), resource }
 }
 
-fn parse_name(text: Str) -> Name? {
-  if not text.chars.all(is_name_char) { return none }
-  name = unicode.name_key(text)
-  if 1 <= name.size <= max_part_size { Name(name) } else { none }
+fn parse_name(text: Str) -> Name? { Name(try normalize(text)) }
+
+pub fn parse_domain(text: Str) -> Text? { normalize(text.trim_suffix(".")) }
+
+// Both spellings are checked, since the key drops spaces and can compose a symbol from its parts.
+fn normalize(text: Str) -> Text? {
+  key = unicode.name_key(text)
+  is_allowed = text.chars.all(is_name_char) and key.chars.all(is_name_char)
+  if is_allowed and 1 <= key.size <= max_part_size { key } else { none }
 }
 
 fn is_name_char(c: Char) -> Bool {
@@ -45,11 +50,6 @@ fn is_name_char(c: Char) -> Bool {
   unicode.is_printable(c)
     and not unicode.is_punctuation_or_symbol(c)
     and not unicode.is_default_ignorable(c)
-}
-
-pub fn parse_domain(text: Str) -> Text? {
-  domain = unicode.name_key(text.trim_suffix("."))
-  if text.chars.all(is_name_char) and 1 <= domain.size <= max_part_size { domain } else { none }
 }
 
 pub fn parse_resource(text: Str) -> Resource? {
