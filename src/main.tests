@@ -162,6 +162,19 @@ test "a client may be silent between stanzas, but not inside one" {
   })
 }
 
+test "a request to bind that trickles in is cut off" {
+  with_server(() => {
+    _ = send("a", header_from("ann") + "<iq id='")
+    var reply = ""
+    for _ in 0..4 {
+      wait(9s)
+      reply.add(send("a", "x"))
+    }
+
+    expect reply == stream_error("connection-timeout")
+  })
+}
+
 // ## Devices
 
 // Connects the device and makes it available.
