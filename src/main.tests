@@ -175,6 +175,26 @@ test "a request to bind that trickles in is cut off" {
   })
 }
 
+// Sends the text in four pieces, and returns whether the connection is still open after the last.
+fn trickle(device: Str, text: Str, gap: Duration) -> Bool {
+  for i in 0..4 {
+    if i > 0 { wait(gap - 1s) }
+    piece = text.bytes[text.size * i / 4..text.size * (i + 1) / 4]
+    if write_bytes(device, piece, 1s).is_closed() { return false }
+  }
+
+  true
+}
+
+test "at every stage, each thing that a client sends has its own 30 s to arrive" {
+  steps = [header_from("ann"), bind("<resource/>"), bind(""), "<presence/>", "<presence/>"]
+  late_step = each(0..steps.size)
+  with_server(() => {
+    for step in steps[..late_step] { expect trickle("a", step, 9s) }
+    expect not trickle("a", steps[late_step], 11s)
+  })
+}
+
 // ## Devices
 
 // Connects the device and makes it available.
