@@ -165,13 +165,13 @@ test "a client may be silent between stanzas, but not inside one" {
 test "a request to bind that trickles in is cut off" {
   with_server(() => {
     _ = send("a", header_from("ann") + "<iq id='")
-    var reply = ""
-    for _ in 0..4 {
-      wait(9s)
-      reply.add(send("a", "x"))
+    for _ in 0..2 {
+      wait(10s)
+      expect send("a", "x") == ""
     }
 
-    expect reply == stream_error("connection-timeout")
+    wait(10s)
+    expect receive("a") == stream_error("connection-timeout")
   })
 }
 

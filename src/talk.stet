@@ -88,12 +88,10 @@ fn wait_for_bind(
   domain: Str,
 ) -> Attendance? {
   loop {
-    connection.mark_idle()
-    match take_frame(edit connection, header) {
-      none => connection.fill_buffer()
-      some(:keepalive) => {}
-      some(:end) => return none
-      some(:stanza(stanza)) => {
+    match wait_for_frame(edit connection, header) {
+      :keepalive => {}
+      :end => return none
+      :stanza(stanza) => {
         attendance = bind(stanza, name, session) catch StanzaError(error) {
           connection.send(stanzas.write_refusal(stanza, error))
           continue
@@ -163,6 +161,14 @@ fn take_notices(client: Client) -> List<Notice> {
     commands.collect(edit state, client)
   }) catch error.Error(_) {
     fail StreamError.internal_server_error
+  }
+}
+
+fn wait_for_frame(edit connection: Connection, header: StartTag) -> stream.Frame {
+  connection.mark_idle()  // Doing this for each piece would restart the frame's time limit.
+  loop {
+    if take_frame(edit connection, header) is some(frame) { return frame }
+    connection.fill_buffer()
   }
 }
 
