@@ -283,6 +283,14 @@ def a_device_with_many_watchers_can_leave_when_memory_is_full():
     assert latecomer.refusals(GET_ROSTER) == []
 
 
+def the_largest_roster_can_be_read_when_memory_is_full():
+    the_largest_roster_is_saved()
+    clerk = Device("clerk")
+    _ballast = fill_the_store()
+    clerk.send(GET_ROSTER)
+    assert len(clerk.next()[0]) == MAX_CONTACTS
+
+
 def run(*checks):
     for check in checks:
         started = time.monotonic()
@@ -304,13 +312,14 @@ try:
     assert server.wait(10) == 0
     server = start(STET_MEMORY="128M")
     run(an_approval_can_be_taken_back_when_memory_is_full)
-    for check in [
-        full_memory_hides_who_is_online_and_lets_a_device_sign_off,
-        a_device_with_many_watchers_can_leave_when_memory_is_full,
+    for check, memory in [
+        (full_memory_hides_who_is_online_and_lets_a_device_sign_off, "128M"),
+        (a_device_with_many_watchers_can_leave_when_memory_is_full, "128M"),
+        (the_largest_roster_can_be_read_when_memory_is_full, "256M"),
     ]:
         server.kill()
         server.wait()
-        server = start("--data", check.__name__, STET_MEMORY="128M")
+        server = start("--data", check.__name__, STET_MEMORY=memory)
         run(check)
 finally:
     server.kill()
