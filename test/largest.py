@@ -283,12 +283,31 @@ def a_device_with_many_watchers_can_leave_when_memory_is_full():
     assert latecomer.refusals(GET_ROSTER) == []
 
 
-def the_largest_roster_can_be_read_when_memory_is_full():
+def all_that_a_device_asks_for_arrives_with_little_memory_left():
+    """A device can ask for three large things: its roster, statuses and waiting requests."""
+    online_count, words = 500, f"<status>{'a' * 16_000}</status></presence>"
+    desk, volunteers = Device("boss", "desk"), [Device(f"v{i}") for i in range(MAX_CONTACTS)]
+    for i, volunteer in enumerate(volunteers):
+        volunteer.refusals(f"<presence type='subscribe' to='boss@center'>{words}")
+        if i < online_count:
+            desk.refusals(f"<presence type='subscribe' to='v{i}@center'/>")
+            volunteer.refusals(f"<presence type='subscribed' to='boss@center'/><presence>{words}")
+        else:
+            volunteer.socket.close()
+
     the_largest_roster_is_saved()
     clerk = Device("clerk")
-    _ballast = fill_the_store()
+    ballast = fill_the_store()
     clerk.send(GET_ROSTER)
     assert len(clerk.next()[0]) == MAX_CONTACTS
+
+    # A device can only become available under the line, so free about 5 MB.
+    for i in range(300):
+        assert ballast[0].refusals(f"<presence type='unsubscribe' to='x{i}@center'/>") == []
+
+    desk.send("<presence/>")
+    assert len(desk.senders(online_count)) == online_count
+    assert len(desk.senders(MAX_CONTACTS, "subscribe")) == MAX_CONTACTS
 
 
 def run(*checks):
@@ -315,7 +334,7 @@ try:
     for check, memory in [
         (full_memory_hides_who_is_online_and_lets_a_device_sign_off, "128M"),
         (a_device_with_many_watchers_can_leave_when_memory_is_full, "128M"),
-        (the_largest_roster_can_be_read_when_memory_is_full, "256M"),
+        (all_that_a_device_asks_for_arrives_with_little_memory_left, "256M"),
     ]:
         server.kill()
         server.wait()
