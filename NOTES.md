@@ -47,4 +47,5 @@
 - Statuses keep flowing on a full disk. After a failed sync they stop until the disk recovers.
 - Once 70% of memory is in use, a status, a subscription request, an approval or an edit of a contact
   gets `internal-server-error`, whoever is online. Connecting, reading the roster, signing off,
-  canceling and removing a contact still work.
+  canceling and removing a contact still work. To read a roster that's at every limit, the memory
+  limit (`STET_MEMORY`) then has to be 256 MB or more.

@@ -10,7 +10,7 @@ pub fn send_roster(edit state: State, device: Device, request_id: Str) {
   claim says_only_truth(old state, state)
 
   state.devices.follow_roster(device)
-  state.outboxes.reply(device, :roster(request_id, state.rosters.items(device.name)))
+  state.outboxes.reply(device, :roster(request_id, Frozen.of(state.rosters.items(device.name))))
 }
 
 pub fn set(edit state: State, holder: Name, name: Name, contact: Contact) {

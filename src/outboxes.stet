@@ -13,7 +13,7 @@ pub type Notice =
   | available(from: Device, payload: Frozen<Payload>)
   | unavailable(from: Device, payload: Frozen<Payload>)
   | subscription(from: Name, verb: Verb, payload: Frozen<Payload>)
-  | roster(request_id: Text, items: List<Item>)
+  | roster(request_id: Text, items: Frozen<List<Item>>)
   | item_changed(Item)
   | item_removed(Name)
 

@@ -242,7 +242,7 @@ fn catch_up(edit state: State, device: Device) {
   }
 
   for (watcher, payload) in state.rosters.open_requests(device.name) {
-    state.outboxes.reply(device, :subscription(watcher, :subscribe, Frozen.of(payload)))
+    state.outboxes.reply(device, :subscription(watcher, :subscribe, payload))
   }
 }
 

@@ -80,7 +80,7 @@ fn parse_item(item: Element, domain: Str) -> Request {
   if Set.of(groups).size < groups.size { fail StanzaError.bad_request }
   :set_contact(name, Contact {
     nickname: if nickname == "" { none } else { parse_label(nickname) },
-    groups: Groups.of(groups) else fail StanzaError.not_acceptable,
+    groups: Frozen.of(Groups.of(groups) else fail StanzaError.not_acceptable),
   })
 }
 

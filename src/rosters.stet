@@ -14,11 +14,12 @@ const max_groups = 16
 pub type Label = Text where 1 <= it.size <= 256
 pub type Groups = List<Label> where it.size <= max_groups
 
-// What one volunteer has noted about another, which only they can read.
-pub data Contact { nickname: Label? = none, groups: Groups = [] }
+// What one volunteer has noted about another, which only they can read. A whole roster is sent at
+// once, so its notice shares the groups and doesn't copy them.
+pub data Contact { nickname: Label? = none, groups: Frozen<Groups> = Frozen.of([]) }
 
-// A request is kept whole, since its owner is shown it until they answer.
-pub type Subscription = requested(Payload) | approved
+// A request is kept whole, since its owner is shown it until they answer. Its notices share it.
+pub type Subscription = requested(Frozen<Payload>) | approved
 
 pub type Standing = absent | requested | approved
 
@@ -140,7 +141,7 @@ pub fn Rosters.visible_to(self, watcher: Name) -> List<Name> {
 }
 
 // Returns who is waiting for the owner's answer, and what each of them sent.
-pub fn Rosters.open_requests(self, owner: Name) -> List<(Name, Payload)> {
+pub fn Rosters.open_requests(self, owner: Name) -> List<(Name, Frozen<Payload>)> {
   claim every (watcher, payload) in result {
     identical(@subscriptions.row((owner, watcher)), some(:requested(payload)))
   }
@@ -156,7 +157,13 @@ pub fn Rosters.open_requests(self, owner: Name) -> List<(Name, Payload)> {
 }
 
 // This is the only way to change a subscription. Returns whether it changed.
-pub fn Rosters.apply(edit self, sender: Name, verb: Verb, other: Name, payload: Payload) -> Bool {
+pub fn Rosters.apply(
+  edit self,
+  sender: Name,
+  verb: Verb,
+  other: Name,
+  payload: Frozen<Payload>,
+) -> Bool {
   // Only an owner approves a watcher, and only one who has asked.
   claim every owner: Name, watcher: Name {
     if @may_see(watcher, owner) and not (old self).may_see(watcher, owner) {

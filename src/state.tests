@@ -18,7 +18,7 @@ fn is_allowed(make_edit: fn(edit State)) -> Bool {
 }
 
 fn apply(edit state: State, sender: Device, verb: rosters.Verb, other: Device) {
-  expect state.rosters.apply(sender.name, verb, other.name, Payload.empty())
+  expect state.rosters.apply(sender.name, verb, other.name, Frozen.of(Payload.empty()))
 }
 
 test "a status can't go to someone who isn't approved" {
