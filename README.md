@@ -97,8 +97,8 @@ The store also checks the first and last of these as it runs.
 - Reading and writing XML, and comparing names.
 - Races between clients, crashes, power cuts and a bad disk, in simulation.
 - The limits on sizes, and full memory. test/largest.py runs the built server with 2,000 volunteers
-  online, the largest roster and a flood. With memory full, it checks that refusals don't show who
-  is online, and that a device can still sign off or be announced as gone.
+  online, the largest roster and a flood. test/full_memory.py checks that refusals don't show who
+  is online, and that a device can still read its roster, sign off or be announced as gone.
 
 **Neither proved nor tested:** that an outsider learns nothing from how long a reply takes, from
 measuring how much memory is left, or from which changes fit on a real disk that's nearly full.

@@ -788,7 +788,7 @@ test "on a full disk, an approval is refused and statuses still flow" {
   })
 }
 
-// The simulated disk refuses every write, even to the store's reserve. test/largest.py has a
+// The simulated disk refuses every write, even to the store's reserve. test/full_memory.py has a
 // cancellation that gets through a full store.
 test "a cancellation that can't be saved is refused, and works once there's room" {
   with_server(() => {

@@ -1,0 +1,105 @@
+"""What the scripts here share: a client, and a way to start the built server.
+
+This is in Python so that somebody else's XML parser reads all that the server writes.
+"""
+import os
+import resource
+import socket
+import subprocess
+import time
+from xml.etree.ElementTree import XMLPullParser
+
+PORT = int(os.environ["PORT"])
+MAX_CONTACTS = 2000
+MAX_STANZA = 16384
+CLIENT = "{jabber:client}"
+GET_ROSTER = "<iq type='get' id='r'><query xmlns='jabber:iq:roster'/></iq>"
+
+
+class Device:
+    def __init__(self, name, label="phone", other_parsers=()):
+        self.socket = socket.create_connection(("127.0.0.1", PORT), timeout=60)
+        self.parser = XMLPullParser(["start", "end"])
+        self.other_parsers = other_parsers
+        self.open_elements = []
+        self.send(
+            f"<stream:stream from='{name}@center' version='1.0' xmlns='jabber:client'"
+            " xmlns:stream='http://etherx.jabber.org/streams' xmlns:h='in-header'>"
+            "<iq type='set' id='b'><bind xmlns='urn:ietf:params:xml:ns:xmpp-bind'>"
+            f"<resource>{label}</resource></bind></iq>"
+        )
+        self.next()
+        assert self.next().get("type") == "result"
+
+    def send(self, text):
+        self.socket.sendall(text.encode())
+
+    def next(self):
+        """Returns the next child of the stream."""
+        while True:
+            for event, element in self.parser.read_events():
+                if event == "start":
+                    self.open_elements.append(element)
+                    continue
+                self.open_elements.pop()
+                if len(self.open_elements) == 1:
+                    self.open_elements[0].remove(element)
+                    return element
+            data = self.socket.recv(1 << 16)
+            assert data, "the server closed the connection"
+            self.parser.feed(data)
+            for parser in self.other_parsers:
+                parser.Parse(data)
+
+    def senders(self, count, kind=None):
+        """Reads this many presence stanzas of one type, and returns who they're from."""
+        stanzas = [self.next() for _ in range(count)]
+        assert {(each.tag, each.get("type")) for each in stanzas} == {(CLIENT + "presence", kind)}
+        return {each.get("from") for each in stanzas}
+
+    def sync(self):
+        """Waits until the server has dealt with all that was sent, and expects nothing else."""
+        self.send("<message id='sync'/>")
+        assert self.next().get("id") == "sync"
+
+    def refusals(self, stanza):
+        """Sends a stanza, reads all that follows from it, and returns any error conditions."""
+        self.send(stanza + "<message id='sync'/>")
+        errors = []
+        while (reply := self.next()).get("id") != "sync":
+            if reply.get("type") == "error":
+                errors.append(reply[0][0].tag.split("}")[1])
+        return errors
+
+
+def start(*flags, **settings):
+    command = [os.environ["PROGRAM"], "--port", str(PORT), "--domain", "center", *flags]
+    server = subprocess.Popen(command, stdout=subprocess.PIPE, env=os.environ | settings)
+    assert server.stdout.readline().startswith(b"listening")
+    return server
+
+
+def largest_status(label):
+    start, end = f"<presence><status>{label} ", "</status></presence>"
+    return start + "a" * (MAX_STANZA - len(start + end)) + end
+
+
+def save_the_largest_roster():
+    # Ampersands take the most room to write, and in CDATA they still fit in a stanza.
+    groups = "".join(f"<group><![CDATA[{i:x}{'&' * 255}]]></group>" for i in range(16))
+    clerk = Device("clerk")
+    for i in range(MAX_CONTACTS + 1):
+        item = f"<item jid='{i:01023}@center' name='{'&apos;' * 256}'>{groups}</item>"
+        clerk.send(f"<iq type='set' id='s'><query xmlns='jabber:iq:roster'>{item}</query></iq>")
+        assert clerk.next().get("type") == ("result" if i < MAX_CONTACTS else "error")
+
+
+def run(*checks):
+    for check in checks:
+        started = time.monotonic()
+        check()
+        print(f"{check.__name__}: {time.monotonic() - started:.1f} s", flush=True)
+
+
+_, most_files = resource.getrlimit(resource.RLIMIT_NOFILE)
+resource.setrlimit(resource.RLIMIT_NOFILE, (min(most_files, 8192), most_files))

@@ -1,0 +1,122 @@
+#!/usr/bin/env python3
+"""Runs the built server with its memory full."""
+import sys
+
+sys.dont_write_bytecode = True
+from client import (
+    GET_ROSTER, MAX_CONTACTS, Device, largest_status, run, save_the_largest_roster, start,
+)
+
+
+def fill_the_store():
+    """Returns connections that hold memory well over the line, for as long as they're kept."""
+    request = largest_status("please").replace("a" * 100, "", 1)
+    fillers = [Device(f"filler{i}") for i in range(20)]
+    for i in range(20_000):
+        stanza = request.replace("<presence", f"<presence type='subscribe' to='x{i}@center'")
+        if fillers[i // 1000].refusals(stanza):
+            return fillers + [Device(f"{i:01023}", "r" * 1023) for i in range(200)]
+    raise AssertionError("the store never filled")
+
+
+def an_approval_can_be_taken_back_when_memory_is_full():
+    boss, volunteer = Device("boss", "desk"), Device("v0")
+    boss.refusals("<presence/><presence type='subscribe' to='v0@center'/>")
+    volunteer.refusals("<presence/><presence type='subscribed' to='boss@center'/>")
+    boss.senders(1, "subscribed")
+    assert boss.senders(1) == {"v0@center/phone"}
+
+    _ballast = fill_the_store()
+    volunteer.send("<presence type='unsubscribed' to='boss@center'/>")
+    volunteer.sync()
+    boss.senders(1, "unsubscribed")
+    assert boss.senders(1, "unavailable") == {"v0@center/phone"}
+
+
+def an_outsider_and_their_contact(name, is_online):
+    """Returns an outsider whom the contact watches, another whom they've asked, and the contact."""
+    watched, asked, contact = Device(f"watched-{name}"), Device(f"asked-{name}"), Device(name)
+    for outsider in ["watched", "asked"]:
+        contact.refusals(f"<presence type='subscribe' to='{outsider}-{name}@center'/>")
+    watched.refusals(f"<presence type='subscribed' to='{name}@center'/>" + largest_status("long"))
+    item = f"<item jid='{name}@center'/>"
+    asked.refusals(f"<iq type='set' id='s'><query xmlns='jabber:iq:roster'>{item}</query></iq>")
+    if is_online:
+        contact.refusals("<presence/>")
+    return watched, asked, contact
+
+
+def full_memory_hides_who_is_online_and_lets_a_device_sign_off():
+    worlds = {name: an_outsider_and_their_contact(name, name == "on") for name in ["on", "off"]}
+    _ballast = fill_the_store()
+    refused = ["internal-server-error"]
+    for name, (watched, asked, _) in worlds.items():
+        # Whether the first two add data can depend on the notices that they queue for the contact.
+        assert asked.refusals(f"<presence type='subscribed' to='{name}@center'/>") == refused
+        assert watched.refusals(largest_status("short").replace("a" * 8000, "", 1)) == refused
+        assert asked.refusals(f"<presence type='subscribe' to='{name}@center'/>") == refused
+
+    last_words = largest_status("bye").replace("a" * 100, "", 1)
+    for watched, _, _ in worlds.values():
+        assert watched.refusals(last_words.replace(">", " type='unavailable'>", 1)) == []
+    assert worlds["on"][2].senders(1, "unavailable") == {"watched-on@center/phone"}
+
+
+def a_device_with_many_watchers_can_leave_when_memory_is_full():
+    owner, watchers = Device("owner"), [Device(f"w{i}") for i in range(300)]
+    for i, watcher in enumerate(watchers):
+        watcher.refusals("<presence/><presence type='subscribe' to='owner@center'/>")
+        owner.refusals(f"<presence type='subscribed' to='w{i}@center'/>")
+    owner.refusals("<presence/>")
+    for watcher in watchers:
+        watcher.senders(1, "subscribed")
+        watcher.senders(1)
+
+    _ballast = fill_the_store()
+    owner.socket.close()
+    for watcher in watchers:
+        assert watcher.senders(1, "unavailable") == {"owner@center/phone"}
+
+    latecomer = Device("w0", "desk")
+    assert latecomer.refusals(GET_ROSTER) == []
+
+
+def all_that_a_device_asks_for_arrives_with_little_memory_left():
+    """A device can ask for three large things: its roster, statuses and waiting requests."""
+    online_count, words = 500, f"<status>{'a' * 16_000}</status></presence>"
+    desk, volunteers = Device("boss", "desk"), [Device(f"v{i}") for i in range(MAX_CONTACTS)]
+    for i, volunteer in enumerate(volunteers):
+        volunteer.refusals(f"<presence type='subscribe' to='boss@center'>{words}")
+        if i < online_count:
+            desk.refusals(f"<presence type='subscribe' to='v{i}@center'/>")
+            volunteer.refusals(f"<presence type='subscribed' to='boss@center'/><presence>{words}")
+        else:
+            volunteer.socket.close()
+
+    save_the_largest_roster()
+    clerk = Device("clerk")
+    ballast = fill_the_store()
+    clerk.send(GET_ROSTER)
+    assert len(clerk.next()[0]) == MAX_CONTACTS
+
+    # A device can only become available under the line, so free about 5 MB.
+    for i in range(300):
+        assert ballast[0].refusals(f"<presence type='unsubscribe' to='x{i}@center'/>") == []
+
+    desk.send("<presence/>")
+    assert len(desk.senders(online_count)) == online_count
+    assert len(desk.senders(MAX_CONTACTS, "subscribe")) == MAX_CONTACTS
+
+
+for check, memory in [
+    (an_approval_can_be_taken_back_when_memory_is_full, "128M"),
+    (full_memory_hides_who_is_online_and_lets_a_device_sign_off, "128M"),
+    (a_device_with_many_watchers_can_leave_when_memory_is_full, "128M"),
+    (all_that_a_device_asks_for_arrives_with_little_memory_left, "256M"),
+]:
+    server = start("--data", check.__name__, STET_MEMORY=memory)
+    try:
+        run(check)
+    finally:
+        server.kill()
+        server.wait()
