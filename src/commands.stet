@@ -4,9 +4,11 @@ import ./contacts
 import ./devices { Client }
 import ./jid { Name }
 import ./outboxes { Notice }
+import ./payload { Payload }
 import ./presence
 import ./promises {
-  may_watch, reached_watchers, says_only_truth, speaks_only_for, subscription, tells_every_change,
+  may_watch, passes_on_only, reached_watchers, says_only_truth, speaks_only_for, subscription,
+  tells_every_change,
 }
 import ./refusals { refusal }
 import ./requests { Request }
@@ -89,6 +91,15 @@ pub fn run(edit state: State, client: Client, request: Request) {
 
   // Nobody edits another's contacts, or asks or speaks in another's name.
   claim if succeeds { speaks_only_for(old state, state, sender) }
+
+  // Asking, approving, canceling or removing a contact says nothing that the sender didn't write.
+  claim if succeeds and request is :subscription(_, _, words) {
+    passes_on_only(old state, state, words)
+  }
+
+  claim if succeeds and request is :remove_contact(_) {
+    passes_on_only(old state, state, Frozen.of(Payload.empty()))
+  }
 
   // An accepted request takes effect.
   claim if succeeds {

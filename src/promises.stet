@@ -126,6 +126,20 @@ pub spec fn speaks_only_for(before: State, after: State, sender: Name) -> Bool {
     }
 }
 
+// Whether each subscription notice, and each request that's saved, has these words or none. They go
+// to people who may have no approval, so they mustn't pick up a status on the way.
+pub spec fn passes_on_only(before: State, after: State, words: Frozen<Payload>) -> Bool {
+  after.outboxes.gained_only(before.outboxes, (_, notice) => {
+    if notice is :subscription(_, _, said) { identical(said, words) or is_blank(said) }
+  })
+    and every owner: Name, watcher: Name {
+      if subscription(after, owner, watcher) is some(:requested(saved)) {
+        identical(saved, words)
+          or identical(subscription(before, owner, watcher), some(:requested(saved)))
+      }
+    }
+}
+
 // ## Changes that are made in parts
 
 // Whether a change only removes rows from rosters, and says nothing that more of that could undo.

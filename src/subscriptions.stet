@@ -5,7 +5,8 @@ import ./jid { Device, Name }
 import ./payload { Payload }
 import ./presence
 import ./promises {
-  only_withdraws, says_only_truth, speaks_only_for, tells_every_change, withdrawals_add_up,
+  only_withdraws, passes_on_only, says_only_truth, speaks_only_for, tells_every_change,
+  withdrawals_add_up,
 }
 import ./refusals { refusal }
 import ./rosters { Verb }
@@ -37,6 +38,7 @@ pub fn remove_contact(edit state: State, holder: Name, name: Name) {
   claim if succeeds and (old state.rosters).is_valid() { state.rosters.is_valid() }
   claim state.outboxes.kept_all(old state.outboxes)
   claim if succeeds { speaks_only_for(old state, state, holder) }
+  claim if succeeds { passes_on_only(old state, state, Frozen.of(Payload.empty())) }
 
   contacts.remove(edit state, holder, name)
   spec unlisted = state
@@ -64,6 +66,7 @@ fn send(edit state: State, sender: Name, verb: Verb, other: Name, payload: Froze
   }
 
   claim if succeeds { speaks_only_for(old state, state, sender) }
+  claim if succeeds { passes_on_only(old state, state, payload) }
 
   // Only one direction changes.
   claim every key: (Name, Name) {
