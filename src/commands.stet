@@ -92,6 +92,16 @@ pub fn run(edit state: State, client: Client, request: Request) {
   // Nobody edits another's contacts, or asks or speaks in another's name.
   claim if succeeds { speaks_only_for(old state, state, sender) }
 
+  // A contact's name and groups stay as they are, unless it's edited or removed by name.
+  claim every holder: Name, name: Name {
+    if before.contacts.row((holder, name)) is some(contact) {
+      identical(state.rosters.contacts.row((holder, name)), some(contact))
+        or (holder == sender
+          and request is :set_contact(named, _) | :remove_contact(named)
+          and named == name)
+    }
+  }
+
   // Asking, approving, canceling or removing a contact says nothing that the sender didn't write.
   claim if succeeds and request is :subscription(_, _, words) {
     passes_on_only(old state, state, words)

@@ -40,6 +40,23 @@ pub fn remove_contact(edit state: State, holder: Name, name: Name) {
   claim if succeeds { speaks_only_for(old state, state, holder) }
   claim if succeeds { passes_on_only(old state, state, Frozen.of(Payload.empty())) }
 
+  // Just that contact goes, with the two directions between them.
+  claim every key: (Name, Name) {
+    if key == (holder, name) {
+      if succeeds { state.rosters.contacts.row(key) is none }
+    } else {
+      identical(state.rosters.contacts.row(key), (old state.rosters).contacts.row(key))
+    }
+  }
+
+  claim every key: (Name, Name) {
+    if key == (holder, name) or key == (name, holder) {
+      if succeeds { state.rosters.subscriptions.row(key) is none }
+    } else {
+      identical(state.rosters.subscriptions.row(key), (old state.rosters).subscriptions.row(key))
+    }
+  }
+
   contacts.remove(edit state, holder, name)
   spec unlisted = state
   send(edit state, holder, :unsubscribe, name, Frozen.of(Payload.empty()))
@@ -67,6 +84,21 @@ fn send(edit state: State, sender: Name, verb: Verb, other: Name, payload: Froze
 
   claim if succeeds { speaks_only_for(old state, state, sender) }
   claim if succeeds { passes_on_only(old state, state, payload) }
+
+  // It may add a contact, but never changes one.
+  claim every key: (Name, Name) {
+    if (old state.rosters).contacts.row(key) is some(contact) {
+      identical(state.rosters.contacts.row(key), some(contact))
+    }
+  }
+
+  // An approval is only ended by a cancellation.
+  claim every key: (Name, Name) {
+    if verb is :subscribe | :subscribed
+        and (old state.rosters).subscriptions.row(key) is some(:approved) {
+      state.rosters.subscriptions.row(key) is some(:approved)
+    }
+  }
 
   // Only one direction changes.
   claim every key: (Name, Name) {
