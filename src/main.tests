@@ -649,10 +649,16 @@ fn do_secretly(edit connected: Set<Text>, device: Str, secret: Secret) {
 }
 
 // Returns what Bob's two devices are sent after each move.
-fn play(history: History, moves: [Move], has_secrets: Bool) -> List<(Text, Text)> {
+fn play(
+  history: History,
+  moves: [Move],
+  has_secrets: Bool,
+  is_disk_full: Bool = false,
+) -> List<(Text, Text)> {
   var heard = List<(Text, Text)>()
   with_server(() => {
     set_up(history)
+    if is_disk_full { set_disk_fault(:full) }
     var connected = Set<Text>()
     for move in moves {
       var stanza = ""
@@ -689,6 +695,15 @@ test "whatever Ann's devices do, Bob is sent the same" (history: History, moves:
   set_time_limit(120s)
   scene: List<Move> = [Move.secretly(:phone, :arrive)] + moves
   expect play(history, scene, true) == play(history, scene, false)
+}
+
+test "on a full disk too, Bob is sent the same" {
+  history = each(History.all)
+  var moves: List<Move> = [:secretly(:phone, :set_status(9))]
+  for attempt in Try.all { moves.push(:bob_tries(attempt)) }
+  for change in RosterMove.all { moves.push(:bob_edits(change)) }
+  expect play(history, moves, true, is_disk_full: true)
+    == play(history, moves, false, is_disk_full: true)
 }
 
 // ## Races and failures
@@ -782,6 +797,8 @@ test "on a full disk, an approval is refused and statuses still flow" {
     _ = send("cy/desk", verb("subscribe", "ann"))
     set_disk_fault(:full)
     expect is_refusal(send("ann/phone", verb("subscribed", "cy")), "internal-server-error")
+    _ = send("ann/phone", "<presence><show>xa</show></presence>")
+    expect receive("bob/desk") == presence("ann/phone", "bob/desk", "><show>xa</show></presence>")
     close("ann/phone")
     expect receive("bob/desk") == gone("ann/phone", "bob/desk")
     expect receive("cy/desk") == ""
