@@ -7,6 +7,14 @@
   `unsubscribe` and `unsubscribed` each cancel just one.
 - **Is there a list of volunteers?** SPEC.md gives none, so any valid name is a volunteer. A request
   to a mistyped name waits until it's withdrawn.
+- **Does it matter that timing shows who's online?** Asking to see someone and then withdrawing takes
+  about a tenth longer if they're online, which a stranger can measure over a few hundred tries. We
+  allow it. The alternative is to hold every such reply for a fixed time.
+- **Should requests be limited?** They need no approval, and each may carry 16 KB. A stranger who
+  asks and withdraws over and over can put a paused device 16 MB behind within a second, which
+  disconnects it. Someone who uses many names can take a volunteer's 2,000 places, or fill memory so
+  that nobody can set a status. We trust local users not to. The alternative is a limit on their
+  pace and size, which a coordinator who adds a whole roster would meet too.
 
 ## Rules that must always hold
 1. Nobody sees my status unless I've approved them. My own devices always see each other.
@@ -44,8 +52,12 @@
   as malformed if it has a character that a URI can't, such as a space or a brace.
 - A change that can't be saved gets the stanza error `internal-server-error`. If it may have been
   saved, the stream ends with that error, and the client should reconnect and read its roster.
-- Statuses keep flowing on a full disk. After a failed sync they stop until the disk recovers.
+- Statuses keep flowing on a full disk. After a failed sync they stop until the disk recovers, and a
+  device that was about to be sent something is disconnected with `internal-server-error`.
 - Once 70% of memory is in use, a status, a subscription request, an approval or an edit of a contact
   gets `internal-server-error`, whoever is online. Connecting, reading the roster, signing off,
   canceling and removing a contact still work. To read a roster that's at every limit, the memory
   limit (`STET_MEMORY`) then has to be 256 MB or more.
+- From 75% of memory, a new connection is refused too. If a burst takes memory that far, any device
+  may be cut off with no error, and is announced as gone.
+- After a busy connection ends, new ones may be let in at only 50 to 100 a second.

@@ -77,6 +77,9 @@ The store also checks the first and last of these as it runs.
   rosters (src/refusals.stet), unless its connection has been replaced. A device can connect unless
   its volunteer has 16 others.
 - Nobody edits another's contacts, or has words queued or saved under another's name.
+- A subscription request, an answer or a cancellation carries only the words that were sent with
+  it.
+- A contact's name and groups last until their holder edits or removes that contact.
 - A notice stays in its queue until its device collects it, leaves or is taken over. A connection
   collects all of its own device's notices and no others, and none once it has been replaced.
 
@@ -94,11 +97,14 @@ The store also checks the first and last of these as it runs.
 - That a device leaves however its connection ends.
 - That someone without approval is sent the same bytes, refusals included, whether or not a volunteer
   is online and whatever their status says. Fixed and random scenes are played both ways.
-- Reading and writing XML, and comparing names.
+- Reading and writing XML, and comparing names. What a stranger can send is also read by expat.
+- The time limits.
 - Races between clients, crashes, power cuts and a bad disk, in simulation.
 - The limits on sizes, and full memory. test/largest.py runs the built server with 2,000 volunteers
   online, the largest roster and a flood. test/full_memory.py checks that refusals don't show who
   is online, and that a device can still read its roster, sign off or be announced as gone.
 
-**Neither proved nor tested:** that an outsider learns nothing from how long a reply takes, from
-measuring how much memory is left, or from which changes fit on a real disk that's nearly full.
+**Not hidden:** an outsider who times many replies can tell whether a volunteer is online (NOTES.md).
+
+**Neither proved nor tested:** that an outsider learns nothing from measuring how much memory is
+left, or from which changes fit on a real disk that's nearly full.
