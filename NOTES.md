@@ -1,20 +1,7 @@
 # Notes
 
 ## Open questions
-- **Should removing a contact end both directions?** SPEC.md says that canceling one direction
-  leaves the other alone, and RFC 6121 (2.5.2) says that removing a roster item cancels both. We
-  follow the RFC, since otherwise someone who is no longer on my roster could still watch me.
-  `unsubscribe` and `unsubscribed` each cancel just one.
-- **Is there a list of volunteers?** SPEC.md gives none, so any valid name is a volunteer. A request
-  to a mistyped name waits until it's withdrawn.
-- **Does it matter that timing shows who's online?** Asking to see someone and then withdrawing takes
-  about a tenth longer if they're online, which a stranger can measure over a few hundred tries. We
-  allow it. The alternative is to hold every such reply for a fixed time.
-- **Should requests be limited?** They need no approval, and each may carry 16 KB. A stranger who
-  asks and withdraws over and over can put a paused device 16 MB behind within a second, which
-  disconnects it. Someone who uses many names can take a volunteer's 2,000 places, or fill memory so
-  that nobody can set a status. We trust local users not to. The alternative is a limit on their
-  pace and size, which a coordinator who adds a whole roster would meet too.
+None.
 
 ## Rules that must always hold
 1. Nobody sees my status unless I've approved them. My own devices always see each other.
@@ -28,8 +15,15 @@
    XML parser, or bring the server down.
 8. Someone I haven't approved can't tell from what they're sent, even a refusal, whether I'm online.
 9. Only I see the names and groups in my roster.
+10. My last-seen time and parting words reach only me and those who had my approval when I left and
+    have kept it since.
+11. While I'm available, nobody is sent a record of my leaving.
+12. Every stamp is the server's own.
+13. A record that anyone has been sent survives a crash, and so does who may see it. Someone who was
+    available at a crash has no record. Only a full disk or full memory excuses either.
 
 ## Other rules
+- Any valid name is a volunteer. A request to a mistyped name waits until it's withdrawn.
 - Names ignore case and how an accent was typed. Resources keep their case. A name can't have spaces,
   invisible characters, or symbols outside ASCII.
 - Rosters are saved by name, so they carry over if `--domain` changes.
@@ -40,7 +34,13 @@
 - Nobody can subscribe to themselves, or be their own contact.
 - An approval that nobody asked for is ignored. Asking again while a request waits does nothing, and
   asking again once approved gets `subscribed` from the server.
-- Removing a contact also withdraws or denies any request between the two.
+- Removing a contact ends both directions, and withdraws or denies any request between the two.
+  `unsubscribe` and `unsubscribed` each cancel just one.
+- Requests have no quota, since connections are local and trusted. A stranger who asks and withdraws
+  over and over can put a paused device 16 MB behind, and one who uses many names can take a
+  volunteer's 2,000 places or fill memory.
+- Timing isn't hidden. Asking to see someone and then withdrawing takes about a tenth longer if
+  they're online.
 - An answer or a cancellation is announced to devices that are available or have fetched the roster.
   Others learn of it from the roster.
 - Updates that were queued for a watcher before a cancellation still arrive, and then `unavailable`.
@@ -61,3 +61,21 @@
 - From 75% of memory, a new connection is refused too. If a burst takes memory that far, any device
   may be cut off with no error, and is announced as gone.
 - After a busy connection ends, new ones may be let in at only 50 to 100 a second.
+
+### Last seen
+- A status that catches a device up, on its becoming available or on an approval, is stamped with
+  when it was last sent to the server. Live updates and departures have no stamp.
+- A client's own `delay` (`urn:xmpp:delay`) directly inside any presence is left out. That includes
+  one in a request that was saved before there were stamps.
+- When a volunteer's last available device signs off, drops or is taken over, the time is recorded,
+  with the first 200 code points of a sign-off's first `status`. An orderly stop may count as a drop.
+  The record is discarded when any of her devices becomes available.
+- Someone who is approved after a record was made, even for a second time, sees only the next one.
+- A device that becomes available is sent each record of another volunteer that it may see.
+- Any bound device may ask with `jabber:iq:last`, and the volunteer isn't told. It gets `forbidden`
+  without her approval, 0 seconds if she's available, a record that it may see, or `item-not-found`.
+  A record is at least 1 second old, even if the clock has been set back.
+- A record that was queued for a device before she came back or canceled still arrives, ahead of
+  that news.
+- When the disk or memory is full, devices arrive and leave as before, and records are made and
+  discarded only in memory. After a restart such a record is gone, and an older one may be back.
