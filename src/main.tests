@@ -559,6 +559,34 @@ test "a device's last words reach its watchers" {
   })
 }
 
+// ## Stamps
+
+const forged_stamp = "<delay xmlns='urn:xmpp:delay' from='center' stamp='2001-01-01T00:00:00Z'/>"
+
+test "a client's own delay is left out of any presence, and the rest is passed on" {
+  rest = "<x xmlns='other'>{forged_stamp}</x><delay xmlns='other'/></presence>"
+  content = "{forged_stamp}<d:delay xmlns:d='urn:xmpp:delay'>Late</d:delay>{rest}"
+  with_server(() => {
+    for device in ["ann/phone", "bob/desk"] { arrive(device) }
+    for kind in ["subscribe", "subscribed", "unsubscribe"] {
+      (from, to) = if kind == "subscribed" {
+        ("ann/phone", "bob/desk")
+      } else {
+        ("bob/desk", "ann/phone")
+      }
+
+      _ = send(from, "<presence type='{kind}' to='{address(to)}'>{content}")
+      expect receive(to)
+        .starts_with(presence(from.cut('/').0, to.cut('/').0, " type='{kind}'>{rest}"))
+    }
+
+    for kind in ["", " type='unavailable'"] {
+      expect send("ann/phone", "<presence{kind}>{content}")
+        == presence("ann/phone", "ann/phone", "{kind}>{rest}")
+    }
+  })
+}
+
 // ## What an outsider can tell
 //
 // Each scene is played twice, and only in the second do Ann's devices connect. Bob doesn't have her

@@ -21,7 +21,9 @@ pub fn write_notice<E>(notice: Notice, number: Int, to: Device, domain: Str, emi
       emit(write_presence(from.address(domain), recipient, "unavailable", payload))
     :subscription(from, verb, payload) => {
       sender = bare_address(from, domain)
-      emit(write_presence(sender, bare_address(to.name, domain), verb.name, payload))
+      emit(
+        write_presence(sender, bare_address(to.name, domain), verb.name, payload.without_delays())
+      )
     }
     :roster(id, items) => {
       emit(write_query_start("result", id, recipient))
