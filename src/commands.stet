@@ -1,7 +1,7 @@
 // Carries out a client's request. Nothing here waits, and a request that fails changes nothing,
 // because the store discards its edits.
 import ./contacts
-import ./devices { Client }
+import ./devices { Client, Status }
 import ./jid { Name }
 import ./outboxes { Notice }
 import ./payload { Payload }
@@ -17,7 +17,7 @@ import ./state { State }
 import ./stream { StreamError }
 import ./subscriptions
 
-pub fn run(edit state: State, client: Client, request: Request) {
+pub fn run(edit state: State, client: Client, request: Request, now: Moment) {
   spec sender = client.device.name
   spec before = old state.rosters
 
@@ -42,9 +42,10 @@ pub fn run(edit state: State, client: Client, request: Request) {
   // No request changes another device.
   claim state.devices.differs_only_at(old state.devices, client.device)
 
-  // A status is recorded as it was sent, and goes to every watcher, even if it's the same as
-  // before.
-  claim if succeeds and request is :available(status) {
+  // A status is recorded as and when it was sent, and goes to every watcher, even if it's the same
+  // as before.
+  claim if succeeds and request is :available(payload) {
+    status = Status { payload, sent_at: now }
     identical(state.devices.status_of(client.device), some(status))
       and reached_watchers(old state, state, client.device, :available(client.device, status))
   }
@@ -138,7 +139,7 @@ pub fn run(edit state: State, client: Client, request: Request) {
 
   device = client.device
   match request {
-    :available(status) => presence.set_status(edit state, device, status)
+    :available(payload) => presence.set_status(edit state, device, Status { payload, sent_at: now })
     :unavailable(last_words) => presence.go_unavailable(edit state, device, last_words)
     :subscription(verb, other, payload) =>
       subscriptions.handle(edit state, device, verb, other, payload)

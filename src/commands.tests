@@ -29,8 +29,8 @@ type Line = (Bool, Bool, Bool)
 // One connected device: its own status, and what it has been told.
 data Screen {
   session: Int,
-  status: Text? = none,
-  statuses: Map<Device, Text> = Map(),
+  status: (Text, Moment)? = none,
+  statuses: Map<Device, (Text, Moment)> = Map(),
   askers: Set<Name> = Set(),
   roster: Map<Name, Line>? = none,
 }
@@ -42,12 +42,17 @@ data Model {
   approved: Set<(Name, Name)> = Set(),
   listed: Set<(Name, Name)> = Set(),
   sessions: Int = 0,
+  now: Moment = Moment.epoch(),
 }
 
 fn Person.id(self) -> Name { Name(@name) }
 
 fn Model.client(self, device: Device) -> Client {
   Client { device, session: SessionId("{@screens[device].session}") }
+}
+
+fn Model.run(self, edit state: State, client: Client, request: Request) {
+  run(edit state, client, request, @now)
 }
 
 fn Model.may_see(self, watcher: Name, owner: Name) -> Bool {
@@ -82,6 +87,7 @@ fn connect(edit state: State, edit model: Model, device: Device) {
 }
 
 fn take_step(edit state: State, edit model: Model, step: Step) {
+  model.now += 400ms
   me = step.person.id()
   device = Device { name: me, resource: Resource(step.gadget.name) }
   if not model.screens.has(device) { connect(edit state, edit model, device) }
@@ -90,7 +96,7 @@ fn take_step(edit state: State, edit model: Model, step: Step) {
   match step.action {
     :reconnect => {
       connect(edit state, edit model, device)
-      expect run(edit state, client, :available(nothing)) fails StreamError.conflict
+      expect model.run(edit state, client, :available(nothing)) fails StreamError.conflict
       presence.leave(edit state, client)
     }
     :drop => {
@@ -105,18 +111,18 @@ fn take_step(edit state: State, edit model: Model, step: Step) {
         children: [:element(status)],
       }
 
-      run(edit state, client, :available(Frozen.of(Payload.of(stanza))))
-      model.screens[device].status = "<status>{n}</status>"
+      model.run(edit state, client, :available(Frozen.of(Payload.of(stanza))))
+      model.screens[device].status = ("<status>{n}</status>", model.now)
     }
     :sign_off => {
-      run(edit state, client, :unavailable(nothing))
+      model.run(edit state, client, :unavailable(nothing))
       _ = state.outboxes.take_notices(device)
       screen = model.screens[device]
       model.screens[device] = Screen { session: screen.session, roster: screen.roster }
     }
-    :fetch_roster => run(edit state, client, :get_roster("r"))
+    :fetch_roster => model.run(edit state, client, :get_roster("r"))
     :send(verb, other) if other != step.person => {
-      run(edit state, client, :subscription(verb, other.id(), nothing))
+      model.run(edit state, client, :subscription(verb, other.id(), nothing))
       model.send(me, verb, other.id())
     }
     :watch(other) => {
@@ -129,18 +135,18 @@ fn take_step(edit state: State, edit model: Model, step: Step) {
       })
     }
     :add(other) if other != step.person => {
-      run(edit state, client, :set_contact(other.id(), Contact {}))
+      model.run(edit state, client, :set_contact(other.id(), Contact {}))
       model.listed.add((me, other.id()))
     }
     :remove(other) if model.listed.has((me, other.id())) => {
-      run(edit state, client, :remove_contact(other.id()))
+      model.run(edit state, client, :remove_contact(other.id()))
       model.cancel(me, other.id())
       model.cancel(other.id(), me)
       model.listed.swap_remove((me, other.id()))
     }
-    :send(verb, _) => expect run(edit state, client, :subscription(verb, me, nothing)) fails _
-    :add(_) => expect run(edit state, client, :set_contact(me, Contact {})) fails _
-    :remove(other) => expect run(edit state, client, :remove_contact(other.id())) fails _
+    :send(verb, _) => expect model.run(edit state, client, :subscription(verb, me, nothing)) fails _
+    :add(_) => expect model.run(edit state, client, :set_contact(me, Contact {})) fails _
+    :remove(other) => expect model.run(edit state, client, :remove_contact(other.id())) fails _
   }
 }
 
@@ -148,9 +154,13 @@ fn line_of(item: Item) -> Line {
   (item.holder_watching is :requested, item.holder_watching is :approved, item.sees_holder)
 }
 
-fn Screen.hear(edit self, notice: Notice) {
+fn Screen.hear(edit self, notice: Notice, now: Moment) {
   match notice {
-    :available(from, payload) => @statuses[from] = payload.children
+    :available(from, status) => @statuses[from] = (status.payload.children, now)
+    :still_available(from, status) => {
+      expect not @statuses.has(from)
+      @statuses[from] = (status.payload.children, status.sent_at)
+    }
     :unavailable(from, _) => expect @statuses.swap_remove(from) is not none
     :subscription(from, :subscribe, _) => expect @askers.add(from)
     :subscription(from, :unsubscribe, _) => _ = @askers.swap_remove(from)
@@ -172,10 +182,10 @@ fn check_screens(edit state: State, edit model: Model) {
     me = device.name
     var screen = model.screens[device]
     for notice in state.outboxes.take_notices(device) else panic("the outbox overflowed") {
-      screen.hear(notice)
+      screen.hear(notice, model.now)
     }
 
-    var visible = Map<Device, Text>()
+    var visible = Map<Device, (Text, Moment)>()
     for other, theirs in model.screens {
       if screen.status is not none
           and model.may_see(me, other.name)

@@ -12,8 +12,10 @@ pub type SessionId = distinct Text
 // A connection that has bound a resource.
 pub data Client { device: Device, session: SessionId }
 
+pub data Status { payload: Frozen<Payload>, sent_at: Moment }
+
 // A device is available while it has a status, and follows the roster once it has asked for it.
-pub data Session { id: SessionId, status: Frozen<Payload>? = none, follows_roster: Bool = false }
+pub data Session { id: SessionId, status: Status? = none, follows_roster: Bool = false }
 
 pub type Devices {
   pub readonly sessions: store.Table<(Name, Resource), Session, store.Unsaved> = store.Table(),
@@ -30,7 +32,7 @@ pub spec fn Devices.differs_only_at(self, before: Devices, device: Device) -> Bo
   }
 }
 
-pub spec fn Devices.status_of(self, device: Device) -> Frozen<Payload>? {
+pub spec fn Devices.status_of(self, device: Device) -> Status? {
   if @sessions.row((device.name, device.resource)) is some(session) { session.status } else { none }
 }
 
@@ -48,7 +50,7 @@ pub fn Devices.is_available(self, device: Device) -> Bool {
 }
 
 // Returns each of a volunteer's available devices, with its status.
-pub fn Devices.available(self, name: Name) -> List<(Device, Frozen<Payload>)> {
+pub fn Devices.available(self, name: Name) -> List<(Device, Status)> {
   claim every found in result {
     found.0.name == name and identical(@status_of(found.0), some(found.1))
   }
@@ -96,7 +98,7 @@ pub fn Devices.add(edit self, client: Client) {
 
 pub fn Devices.remove(edit self, device: Device) { @sessions.remove(device.key()) }
 
-pub fn Devices.set_status(edit self, device: Device, status: Frozen<Payload>?) {
+pub fn Devices.set_status(edit self, device: Device, status: Status?) {
   is_connected = @sessions.update(device.key(), session => { session.status = status })
   if not is_connected { panic("only a connected device has a status") }
 }

@@ -1,8 +1,9 @@
 // These tests run the real main on a simulated network, disk and clock. Each connection is named
 // after its device, as in "ann/phone".
 import tasks
+import time { Timestamp }
 import server/scenarios {
-  close, power_loss, send_sigterm, set_disk_fault, start, wait, write_bytes,
+  checkpoint, close, move_clock, power_loss, send_sigterm, set_disk_fault, start, wait, write_bytes,
 }
 
 with scenarios
@@ -214,14 +215,37 @@ fn presence(from: Str, to: Str, rest: Str) -> Text {
 
 fn here(from: Str, to: Str) -> Text { presence(from, to, "/>") }
 
+fn stamp(time_of_day: Str) -> Text {
+  "<delay xmlns='urn:xmpp:delay' from='center' stamp='2027-01-06T{time_of_day}Z'/>"
+}
+
+// Sets the server's clock, on the day that `stamp` has.
+fn set_clock(time_of_day: Str) {
+  move_clock(
+    Timestamp.parse("2027-01-06T{time_of_day}Z").moment() - Moment.from_ms(checkpoint().at)
+  )
+}
+
+// A status that catches a device up.
+fn still_here(from: Str, to: Str, since: Str, children: Str = "") -> Text {
+  presence(from, to, ">{children}{stamp(since)}</presence>")
+}
+
+// Connects the device, and returns what it's sent on becoming available at that time.
+fn arrive_at(time_of_day: Str, device: Str) -> Text {
+  connect(device)
+  set_clock(time_of_day)
+  send(device, "<presence/>").strip_suffix(here(device, device)) else panic("no echo came")
+}
+
 fn gone(from: Str, to: Str) -> Text { presence(from, to, " type='unavailable'/>") }
 
 test "a volunteer's available devices see each other, and nobody else does" {
   with_server(() => {
-    for device in ["bob/phone", "ann/phone"] { arrive(device) }
+    for device in ["bob/phone", "ann/phone"] { expect arrive_at("09:00:00", device) == "" }
     for device in ["ann/laptop", "ann/tablet"] { connect(device) }
     expect send("ann/laptop", "<presence/>")
-      == here("ann/phone", "ann/laptop") + here("ann/laptop", "ann/laptop")
+      == still_here("ann/phone", "ann/laptop", "09:00:00") + here("ann/laptop", "ann/laptop")
     expect receive("ann/phone") == here("ann/laptop", "ann/phone")
     expect receive("ann/tablet") == ""
     expect receive("bob/phone") == ""
@@ -495,24 +519,25 @@ test "canceling one direction leaves the other, and removing a contact ends both
 
 test "a watcher sees nothing until they're approved, and then each device separately" {
   with_server(() => {
-    for device in ["ann/laptop", "ann/phone", "bob/desk"] { arrive(device) }
+    for device in ["ann/laptop", "ann/phone", "bob/desk"] { _ = arrive_at("09:00:00", device) }
     expect send("bob/desk", verb("subscribe", "ann")) == ""
+    set_clock("09:30:00.900")
     _ = send("ann/phone", "<presence><show>away</show></presence>")
     expect receive("bob/desk") == ""
 
     _ = send("ann/phone", verb("subscribed", "bob"))
     expect receive("bob/desk")
       == told("subscribed", "ann", "bob")
-        + here("ann/laptop", "bob/desk")
-        + presence("ann/phone", "bob/desk", "><show>away</show></presence>")
+        + still_here("ann/laptop", "bob/desk", "09:00:00")
+        + still_here("ann/phone", "bob/desk", "09:30:00", "<show>away</show>")
 
     close("ann/phone")
     expect receive("bob/desk") == gone("ann/phone", "bob/desk")
 
     connect("bob/tablet")
     expect send("bob/tablet", "<presence/>")
-      == here("ann/laptop", "bob/tablet")
-        + here("bob/desk", "bob/tablet")
+      == still_here("ann/laptop", "bob/tablet", "09:00:00")
+        + still_here("bob/desk", "bob/tablet", "09:00:00")
         + here("bob/tablet", "bob/tablet")
 
     // Ann has let Bob see her, and has never been allowed to see him.
@@ -584,6 +609,16 @@ test "a client's own delay is left out of any presence, and the rest is passed o
       expect send("ann/phone", "<presence{kind}>{content}")
         == presence("ann/phone", "ann/phone", "{kind}>{rest}")
     }
+  })
+}
+
+test "a status is stamped with when it was last sent, even if it was the same as before" {
+  with_server(() => {
+    arrive("ann/phone")
+    set_clock("09:30:00")
+    expect send("ann/phone", "<presence>{forged_stamp}</presence>")
+      == here("ann/phone", "ann/phone")
+    expect arrive_at("10:00:00", "ann/laptop") == still_here("ann/phone", "ann/laptop", "09:30:00")
   })
 }
 
@@ -781,7 +816,10 @@ test "an approval that races with arrivals and a drop shows just the devices tha
 
 test "a cancellation that races with an update and a drop leaves nothing showing" {
   with_server(() => {
-    for device in ["ann/laptop", "ann/phone", "ann/tablet", "bob/desk"] { arrive(device) }
+    for device in ["ann/laptop", "ann/phone", "ann/tablet", "bob/desk"] {
+      _ = arrive_at("09:00:00", device)
+    }
+
     _ = send("bob/desk", verb("subscribe", "ann"))
     _ = send("ann/laptop", verb("subscribed", "bob"))
     seen = race([
@@ -790,7 +828,8 @@ test "a cancellation that races with an update and a drop leaves nothing showing
       ("ann/phone", none),
       ("ann/tablet", "<presence><show>xa</show></presence>"),
     ])
-    expect seen.contains(here("ann/phone", "bob/desk")) and not seen.contains("secret")
+    expect seen.contains(still_here("ann/phone", "bob/desk", "09:00:00"))
+      and not seen.contains("secret")
     expect left_showing(seen).is_empty()
   })
 }

@@ -1,6 +1,7 @@
 // What each device has yet to be sent. A notice is posted in the change that causes it, so every
 // device hears of events in the order that they happened, and a slow one delays nobody else.
 import server/store
+import ./devices { Status }
 import ./jid { Device, Name, Resource }
 import ./payload { Payload }
 import ./rosters { Item, Verb }
@@ -10,7 +11,8 @@ const max_backlog = 16 << 20
 const notice_overhead = 256
 
 pub type Notice =
-  | available(from: Device, payload: Frozen<Payload>)
+  | available(from: Device, status: Status)
+  | still_available(from: Device, status: Status)  // This catches a device up, so it's stamped.
   | unavailable(from: Device, payload: Frozen<Payload>)
   | subscription(from: Name, verb: Verb, payload: Frozen<Payload>)
   | roster(request_id: Text, items: Frozen<List<Item>>)
@@ -19,7 +21,8 @@ pub type Notice =
 
 fn Notice.size(self) -> Int {
   match self {
-    :available(from, payload) | :unavailable(from, payload) => from.size() + payload.size()
+    :available(from, status) | :still_available(from, status) => from.size() + status.payload.size()
+    :unavailable(from, payload) => from.size() + payload.size()
     :subscription(from, _, payload) => Text(from).size + payload.size()
     :roster(_, items) => items.sum(item => item.size())
     :item_changed(item) => item.size()

@@ -10,7 +10,7 @@ fn notice_of_size(size: Size) -> Notice {
   }
 
   stanza = Element { namespace: "jabber:client", name: "presence", children: [:element(status)] }
-  :available(phone, Frozen.of(Payload.of(stanza)))
+  :available(phone, Status { payload: Frozen.of(Payload.of(stanza)), sent_at: Moment.epoch() })
 }
 
 test "notices are taken once, in order, and only by their own device" {

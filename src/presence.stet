@@ -1,5 +1,5 @@
 // Devices coming and going, and who is told (RFC 6121, section 4).
-import ./devices { Client }
+import ./devices { Client, Status }
 import ./jid { Device, Name }
 import ./outboxes { Notice }
 import ./payload { Payload }
@@ -77,14 +77,14 @@ fn disconnect(edit state: State, device: Device) {
   state.outboxes.clear(device)
 }
 
-pub fn set_status(edit state: State, device: Device, status: Frozen<Payload>) {
+pub fn set_status(edit state: State, device: Device, status: Status) {
   claim says_only_truth(old state, state)
   claim state.outboxes.kept_all(old state.outboxes)
   claim reached_watchers(old state, state, device, :available(device, status))
   claim if state.rosters.is_valid() { tells_every_change(old state, state) }
   claim state.outboxes.gained_only(old state.outboxes, (to, notice) => {
     may_watch(state, to.name, device.name)
-      and notice is :available(_, _) | :subscription(_, :subscribe, _)
+      and notice is :available(_, _) | :still_available(_, _) | :subscription(_, :subscribe, _)
   })
 
   if not state.devices.is_available(device) { catch_up(edit state, device) }
@@ -112,7 +112,7 @@ pub fn go_unavailable(edit state: State, device: Device, last_words: Frozen<Payl
 pub fn show_devices(edit state: State, owner: Name, watcher: Name) {
   claim state.outboxes.gained_only(old state.outboxes, (to, notice) => {
     is_listening(state, to, watcher)
-      and notice is :available(from, status)
+      and notice is :still_available(from, status)
       and from.name == owner
       and identical(state.devices.status_of(from), some(status))
   })
@@ -122,7 +122,7 @@ pub fn show_devices(edit state: State, owner: Name, watcher: Name) {
     if is_listening(state, to, watcher)
         and from.name == owner
         and state.devices.status_of(from) is some(status) {
-      state.outboxes.delivered(old state.outboxes, to, :available(from, status))
+      state.outboxes.delivered(old state.outboxes, to, :still_available(from, status))
     }
   }
 
@@ -131,11 +131,15 @@ pub fn show_devices(edit state: State, owner: Name, watcher: Name) {
     invariant state.outboxes.kept_all(old state.outboxes)
     invariant every to: Device {
       not is_listening(state, to, watcher) or every i in 0..done {
-        state.outboxes.delivered(old state.outboxes, to, :available(available[i].0, available[i].1))
+        state.outboxes.delivered(
+          old state.outboxes,
+          to,
+          :still_available(available[i].0, available[i].1),
+        )
       }
     }
 
-    tell(edit state, watcher, :available(device, status))
+    tell(edit state, watcher, :still_available(device, status))
   }
 }
 
@@ -212,7 +216,7 @@ fn tell(edit state: State, watcher: Name, notice: Notice) {
 fn catch_up(edit state: State, device: Device) {
   claim state.outboxes.gained_only(old state.outboxes, (to, notice) => {
     to == device and match notice {
-      :available(from, status) => may_watch(state, to.name, from.name)
+      :still_available(from, status) => may_watch(state, to.name, from.name)
         and identical(state.devices.status_of(from), some(status))
       :subscription(from, :subscribe, payload) =>
         identical(subscription(state, to.name, from), some(:requested(payload)))
@@ -225,7 +229,7 @@ fn catch_up(edit state: State, device: Device) {
     if state.rosters.is_valid()
         and may_watch(state, device.name, from.name)
         and state.devices.status_of(from) is some(status) {
-      state.outboxes.delivered(old state.outboxes, device, :available(from, status))
+      state.outboxes.delivered(old state.outboxes, device, :still_available(from, status))
     }
   }
 
@@ -234,7 +238,7 @@ fn catch_up(edit state: State, device: Device) {
     invariant state.outboxes.kept_all(old state.outboxes)
     invariant every from: Device {
       if owners[..done].has(from.name) and state.devices.status_of(from) is some(status) {
-        state.outboxes.delivered(old state.outboxes, device, :available(from, status))
+        state.outboxes.delivered(old state.outboxes, device, :still_available(from, status))
       }
     }
 
@@ -249,7 +253,7 @@ fn catch_up(edit state: State, device: Device) {
 fn catch_up_on(edit state: State, device: Device, owner: Name) {
   claim state.outboxes.gained_only(old state.outboxes, (to, notice) => {
     to == device
-      and notice is :available(from, status)
+      and notice is :still_available(from, status)
       and from.name == owner
       and identical(state.devices.status_of(from), some(status))
   })
@@ -257,7 +261,7 @@ fn catch_up_on(edit state: State, device: Device, owner: Name) {
   claim state.outboxes.kept_all(old state.outboxes)
   claim every from: Device {
     if from.name == owner and state.devices.status_of(from) is some(status) {
-      state.outboxes.delivered(old state.outboxes, device, :available(from, status))
+      state.outboxes.delivered(old state.outboxes, device, :still_available(from, status))
     }
   }
 
@@ -268,11 +272,11 @@ fn catch_up_on(edit state: State, device: Device, owner: Name) {
       state.outboxes.delivered(
         old state.outboxes,
         device,
-        :available(available[i].0, available[i].1),
+        :still_available(available[i].0, available[i].1),
       )
     }
 
-    state.outboxes.reply(device, :available(other, status))
+    state.outboxes.reply(device, :still_available(other, status))
   }
 }
 

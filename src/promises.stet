@@ -1,6 +1,7 @@
 // What every change promises about the notices that it queues. `State.rules` has these proved of
 // each change, and they never run. They read the tables themselves, so that they can't share a
 // mistake with the code that they judge.
+import ./devices { Status }
 import ./jid { Device, Name }
 import ./outboxes { Notice }
 import ./payload { Payload }
@@ -24,7 +25,7 @@ pub spec fn may_watch(state: State, watcher: Name, owner: Name) -> Bool {
 }
 
 // The status that `viewer` should be showing for `device`.
-pub spec fn shown(state: State, viewer: Device, device: Device) -> Frozen<Payload>? {
+pub spec fn shown(state: State, viewer: Device, device: Device) -> Status? {
   if state.devices.status_of(viewer) is not none and may_watch(state, viewer.name, device.name) {
     state.devices.status_of(device)
   } else {
@@ -40,7 +41,8 @@ pub spec fn says_only_truth(before: State, after: State) -> Bool {
 
 pub spec fn is_true(before: State, after: State, to: Device, notice: Notice) -> Bool {
   match notice {
-    :available(from, status) => identical(shown(after, to, from), some(status))
+    :available(from, status) | :still_available(from, status) =>
+      identical(shown(after, to, from), some(status))
     :unavailable(from, _) => shown(before, to, from) is not none and shown(after, to, from) is none
     :subscription(from, verb, payload) => match verb {
       :subscribe => identical(subscription(after, to.name, from), some(:requested(payload)))
@@ -77,6 +79,7 @@ pub spec fn tells_every_change(before: State, after: State) -> Bool {
       or identical(shown(after, viewer, device), shown(before, viewer, device))
       or if shown(after, viewer, device) is some(status) {
         after.outboxes.delivered(before.outboxes, viewer, :available(device, status))
+          or after.outboxes.delivered(before.outboxes, viewer, :still_available(device, status))
       } else {
         any last_words: Frozen<Payload> {
           after.outboxes.delivered(before.outboxes, viewer, :unavailable(device, last_words))
@@ -105,7 +108,7 @@ pub spec fn is_in_own_words(sender: Name, notice: Notice) -> Bool {
     :unavailable(from, words) => from.name == sender or is_blank(words)
     :subscription(from, :subscribed | :unsubscribe | :unsubscribed, words) =>
       from == sender or is_blank(words)
-    :subscription(_, :subscribe, _) | :available(_, _) => true
+    :subscription(_, :subscribe, _) | :available(_, _) | :still_available(_, _) => true
     :roster(_, _) | :item_changed(_) | :item_removed(_) => true
   }
 }
@@ -154,7 +157,10 @@ pub spec fn only_withdraws(before: State, after: State) -> Bool {
       now.contacts.row(key) is none or identical(now.contacts.row(key), was.contacts.row(key))
     })
     and after.outboxes.gained_only(before.outboxes, (_, notice) => {
-      notice is not :available(_, _) | :subscription(_, :subscribe | :subscribed, _) | :roster(_, _)
+      notice is not :available(_, _)
+        | :still_available(_, _)
+        | :subscription(_, :subscribe | :subscribed, _)
+        | :roster(_, _)
     })
 }
 

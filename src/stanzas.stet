@@ -1,11 +1,12 @@
 // Writes the stanzas that the server sends.
+import time { Timestamp }
 import ./elements { Element, escape, write_attribute }
 import ./jid { bare_address, Device }
 import ./outboxes { Notice }
 import ./payload { Payload }
 import ./rosters { Item }
 import ./stanza_error { StanzaError }
-import ./stream { bind_namespace, roster_namespace }
+import ./stream { bind_namespace, delay_namespace, roster_namespace }
 
 const query_end = "</query></iq>"
 
@@ -15,8 +16,12 @@ pub fn write_notice<E>(notice: Notice, number: Int, to: Device, domain: Str, emi
     fails E {
   recipient = to.address(domain)
   match notice {
-    :available(from, payload) =>
-      emit(write_presence(from.address(domain), recipient, none, payload))
+    :available(from, status) =>
+      emit(write_presence(from.address(domain), recipient, none, status.payload))
+    :still_available(from, status) => {
+      stamp = write_stamp(status.sent_at, domain)
+      emit(write_presence(from.address(domain), recipient, none, status.payload, stamp))
+    }
     :unavailable(from, payload) =>
       emit(write_presence(from.address(domain), recipient, "unavailable", payload))
     :subscription(from, verb, payload) => {
@@ -67,13 +72,19 @@ table subscription_word(holder_sees: Bool, sees_holder: Bool) -> Str {
   true  | true  => "both"
 }
 
-fn write_presence(from: Str, to: Str, kind: Str?, payload: Payload) -> Text {
+fn write_presence(from: Str, to: Str, kind: Str?, payload: Payload, added: Str = "") -> Text {
   start = "<presence"
     + write_attribute("from", from)
     + write_attribute("to", to)
     + write_attribute("type", kind)
     + payload.attributes
-  if payload.children == "" { "{start}/>" } else { "{start}>{payload.children}</presence>" }
+  if payload.children == "" and added == "" { return "{start}/>" }
+  "{start}>{payload.children}{added}</presence>"
+}
+
+fn write_stamp(at: Moment, domain: Str) -> Text {
+  stamp = Timestamp.of(at.round_down(1s))
+  "<delay xmlns='{delay_namespace}'{write_attribute("from", domain)} stamp='{stamp}'/>"
 }
 
 pub fn write_bound(request: Element, device: Device, domain: Str) -> Text {

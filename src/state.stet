@@ -23,7 +23,8 @@ pub State is saved_state.Stored {
   fn rules(before: State, after: State, edit tx: saved_state.Tx) {
     is_private = after.outboxes.notices.all_changes(before.outboxes.notices, (key, _, notice) => {
       match notice {
-        some(:available(from, _)) => after.rosters.may_see(key.0, from.name)
+        some(:available(from, _) | :still_available(from, _)) =>
+          after.rosters.may_see(key.0, from.name)
 
         // Someone who loses approval is told that the devices they could see are gone.
         some(:unavailable(from, _)) => before.rosters.may_see(key.0, from.name)

@@ -1,4 +1,5 @@
 // These tests break each rule in `State.rules` on purpose, which the commands never do.
+import ./devices { Status }
 import ./jid { Device, Name, Resource }
 import ./payload { Payload }
 
@@ -23,12 +24,14 @@ fn apply(edit state: State, sender: Device, verb: rosters.Verb, other: Device) {
 
 test "a status can't go to someone who isn't approved" {
   payload = Frozen.of(Payload.empty())
-  expect is_allowed(state => state.outboxes.post(bob, :available(ann, payload)))
-  expect not is_allowed(state => state.outboxes.post(ann, :available(bob, payload)))
+  status = Status { payload, sent_at: Moment.epoch() }
+  expect is_allowed(state => state.outboxes.post(bob, :available(ann, status)))
+  expect not is_allowed(state => state.outboxes.post(ann, :available(bob, status)))
+  expect not is_allowed(state => state.outboxes.post(ann, :still_available(bob, status)))
   expect not is_allowed(state => state.outboxes.post(ann, :unavailable(bob, payload)))
   expect not is_allowed(state => {
     apply(edit state, ann, :unsubscribed, bob)
-    state.outboxes.post(bob, :available(ann, payload))
+    state.outboxes.post(bob, :available(ann, status))
   })
 }
 

@@ -189,7 +189,7 @@ fn respond(stanza: Element, client: Client, domain: Str) -> Text {
     change((state, tx) => {
       // Taking something back mustn't have to wait for room.
       if request.is_withdrawal() { tx.allow_when_full() }
-      commands.run(edit state, client, request)
+      commands.run(edit state, client, request, tx.now)
     })
 
     if request is :set_contact(_, _) | :remove_contact(_) {
