@@ -3,6 +3,7 @@
 import ./contacts
 import ./devices { Client, Status }
 import ./jid { Name }
+import ./last_seen { Room }
 import ./outboxes { Notice }
 import ./payload { Payload }
 import ./presence
@@ -17,7 +18,7 @@ import ./state { State }
 import ./stream { StreamError }
 import ./subscriptions
 
-pub fn run(edit state: State, client: Client, request: Request, now: Moment) {
+pub fn run(edit state: State, client: Client, request: Request, now: Moment, room: Room) {
   spec sender = client.device.name
   spec before = old state.rosters
 
@@ -51,7 +52,7 @@ pub fn run(edit state: State, client: Client, request: Request, now: Moment) {
   }
 
   // So do a device's last words.
-  claim if succeeds and request is :unavailable(last_words) {
+  claim if succeeds and request is :unavailable(last_words, _) {
     state.devices.status_of(client.device) is none
       and ((old state.devices).status_of(client.device) is none
         or reached_watchers(
@@ -63,7 +64,7 @@ pub fn run(edit state: State, client: Client, request: Request, now: Moment) {
   }
 
   // A device that signs off announces only itself as gone.
-  claim if request is :unavailable(last_words) {
+  claim if request is :unavailable(last_words, _) {
     state.outboxes.gained_only(old state.outboxes, (_, notice) => {
       identical(notice, :unavailable(client.device, last_words))
     })
@@ -125,7 +126,8 @@ pub fn run(edit state: State, client: Client, request: Request, now: Moment) {
       :remove_contact(other) => state.rosters.contacts.row((sender, other)) is none
         and subscription(state, other, sender) is none
         and subscription(state, sender, other) is none
-      :available(_) | :unavailable(_) | :get_roster(_) => identical(state.rosters, before)
+      :available(_) | :unavailable(_, _) | :get_roster(_) | :get_last_seen(_, _) =>
+        identical(state.rosters, before)
     }
   }
 
@@ -139,11 +141,14 @@ pub fn run(edit state: State, client: Client, request: Request, now: Moment) {
 
   device = client.device
   match request {
-    :available(payload) => presence.set_status(edit state, device, Status { payload, sent_at: now })
-    :unavailable(last_words) => presence.go_unavailable(edit state, device, last_words)
+    :available(payload) =>
+      presence.set_status(edit state, device, Status { payload, sent_at: now }, room)
+    :unavailable(last_words, text) =>
+      presence.go_unavailable(edit state, device, last_words, text, now, room)
     :subscription(verb, other, payload) =>
       subscriptions.handle(edit state, device, verb, other, payload)
     :get_roster(id) => contacts.send_roster(edit state, device, id)
+    :get_last_seen(id, owner) => presence.send_last_seen(edit state, device, id, owner, now)
     :set_contact(name, contact) => contacts.set(edit state, device.name, name, contact)
     :remove_contact(name) => subscriptions.remove_contact(edit state, device.name, name)
   }

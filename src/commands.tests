@@ -52,7 +52,7 @@ fn Model.client(self, device: Device) -> Client {
 }
 
 fn Model.run(self, edit state: State, client: Client, request: Request) {
-  run(edit state, client, request, @now)
+  run(edit state, client, request, @now, :ample)
 }
 
 fn Model.may_see(self, watcher: Name, owner: Name) -> Bool {
@@ -83,7 +83,7 @@ fn Model.send(edit self, me: Name, verb: Verb, other: Name) {
 fn connect(edit state: State, edit model: Model, device: Device) {
   model.sessions += 1
   model.screens[device] = Screen { session: model.sessions }
-  presence.join(edit state, model.client(device))
+  presence.join(edit state, model.client(device), model.now, :ample)
 }
 
 fn take_step(edit state: State, edit model: Model, step: Step) {
@@ -97,10 +97,10 @@ fn take_step(edit state: State, edit model: Model, step: Step) {
     :reconnect => {
       connect(edit state, edit model, device)
       expect model.run(edit state, client, :available(nothing)) fails StreamError.conflict
-      presence.leave(edit state, client)
+      presence.leave(edit state, client, model.now, :ample)
     }
     :drop => {
-      presence.leave(edit state, client)
+      presence.leave(edit state, client, model.now, :ample)
       model.screens.swap_remove(device)
     }
     :announce(n) => {
@@ -115,7 +115,7 @@ fn take_step(edit state: State, edit model: Model, step: Step) {
       model.screens[device].status = ("<status>{n}</status>", model.now)
     }
     :sign_off => {
-      model.run(edit state, client, :unavailable(nothing))
+      model.run(edit state, client, :unavailable(nothing, ""))
       _ = state.outboxes.take_notices(device)
       screen = model.screens[device]
       model.screens[device] = Screen { session: screen.session, roster: screen.roster }
@@ -164,7 +164,7 @@ fn Screen.hear(edit self, notice: Notice, now: Moment) {
     :unavailable(from, _) => expect @statuses.swap_remove(from) is not none
     :subscription(from, :subscribe, _) => expect @askers.add(from)
     :subscription(from, :unsubscribe, _) => _ = @askers.swap_remove(from)
-    :subscription(_, :subscribed | :unsubscribed, _) => {}
+    :subscription(_, :subscribed | :unsubscribed, _) | :last_seen(_, _, _) => {}
     :roster(_, items) => @roster = Map.of(items, item => (item.name, line_of(item)))
     :item_changed(item) => {
       edit lines = @roster else panic("a push came before the roster")

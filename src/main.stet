@@ -10,6 +10,7 @@ import server/saved_state
 import ./commands
 import ./jid
 import ./rosters { Rosters }
+import ./space { Gauge, Space }
 import ./state { database }
 import ./talk
 
@@ -42,7 +43,7 @@ fn main() {
   system.private_file_modes()  // so that this machine's other users can't read the rosters
   options = cli.read<Options>("roster")
   data: Path = options.data?.path() else "data"
-  with saved_state.Store = database.open_in(data) {
+  with saved_state.Store = database.open_in(data), Space = Gauge() {
     database.upkeep().run(() => run_listener(options))
   }
 }

@@ -3,7 +3,8 @@
 import tasks
 import time { Timestamp }
 import server/scenarios {
-  checkpoint, close, move_clock, power_loss, send_sigterm, set_disk_fault, start, wait, write_bytes,
+  checkpoint, close, kill, move_clock, power_loss, send_sigterm, set_disk_fault, start, wait,
+  write_bytes,
 }
 
 with scenarios
@@ -622,6 +623,174 @@ test "a status is stamped with when it was last sent, even if it was the same as
   })
 }
 
+// ## Last seen
+
+// Starts a server on which Ann has approved Bob, and nobody is connected.
+fn with_bob_approved(scenario: fn()) {
+  with_server(() => {
+    for device in ["ann/setup", "bob/setup"] { connect(device) }
+    watch("bob/setup", "ann/setup")
+    for device in ["ann/setup", "bob/setup"] { close(device) }
+    scenario()
+  })
+}
+
+fn sign_off(words: Str) -> Text {
+  "<presence type='unavailable'><status>{words}</status></presence>"
+}
+
+// Has the device become available, and sign off at that time.
+fn visit(device: Str, until: Str, words: Str) {
+  _ = send(device, "<presence/>")
+  set_clock(until)
+  expect send(device, sign_off(words)).ends_with("<status>{words}</status></presence>")
+}
+
+fn last_query(to: Str) -> Text {
+  "<iq type='get' id='1' to='{to}'><query xmlns='jabber:iq:last'/></iq>"
+}
+
+// Returns the child of the answer, which has to be all that the device is sent.
+fn ask(device: Str, owner: Str = "ann") -> Text {
+  reply = send(device, last_query(address(owner)))
+  kind = if reply.contains("<error") { "error" } else { "result" }
+  start = "<iq type='{kind}' id='1' from='{address(owner)}' to='{address(device)}'>"
+  reply.strip_prefix(start)?.strip_suffix("</iq>") else panic("no answer came")
+}
+
+// Asks halfway through that second, since a simulated request takes a few milliseconds.
+fn ask_at(time_of_day: Str, device: Str) -> Text {
+  set_clock("{time_of_day}.500")
+  ask(device)
+}
+
+fn seen(seconds: Int, words: Str = "") -> Text {
+  "<query xmlns='jabber:iq:last' seconds='{seconds}'"
+    + if words == "" { "/>" } else { ">{words}</query>" }
+}
+
+const forbidden =
+  "<error type='auth'><forbidden xmlns='urn:ietf:params:xml:ns:xmpp-stanzas'/></error>"
+
+const not_found =
+  "<error type='cancel'><item-not-found xmlns='urn:ietf:params:xml:ns:xmpp-stanzas'/></error>"
+
+test "only the last device to leave makes a record" {
+  with_bob_approved(() => {
+    for device in ["ann/phone", "ann/laptop"] { _ = arrive_at("09:00:00", device) }
+    set_clock("09:30:00")
+    _ = send("ann/laptop", "<presence><status>At the desk</status>{forged_stamp}</presence>")
+    set_clock("10:00:00")
+    _ = send("ann/phone", sign_off("Battery low"))
+    expect arrive_at("10:05:00", "bob/desk")
+      == still_here("ann/laptop", "bob/desk", "09:30:00", "<status>At the desk</status>")
+    expect ask("bob/desk") == seen(0)
+
+    set_clock("11:00:00")
+    close("ann/laptop")
+    expect receive("bob/desk") == gone("ann/laptop", "bob/desk")
+    expect ask_at("11:00:10", "bob/desk") == seen(10)
+  })
+}
+
+test "a takeover is recorded with no words" {
+  with_bob_approved(() => {
+    for device in ["ann/phone", "bob/desk"] { connect(device) }
+    _ = send("ann/phone", "<presence><status>Here</status></presence>")
+    set_clock("11:00:00")
+    _ = send("new", header_from("ann") + bind("<resource>phone</resource>"))
+    expect ask_at("11:00:10", "bob/desk") == seen(10)
+  })
+}
+
+test "someone who is approved after a sign-off sees only the next one" {
+  with_bob_approved(() => {
+    for device in ["ann/phone", "bob/desk", "cy/desk"] { connect(device) }
+    _ = send("cy/desk", verb("subscribe", "ann"))
+    visit("ann/phone", "13:00:00", "At the clinic")
+    _ = send("ann/phone", verb("subscribed", "cy"))
+    expect send("cy/desk", "<presence/>") == here("cy/desk", "cy/desk")
+    expect ask("cy/desk") == not_found
+    for device in ["bob/desk", "ann/phone"] {
+      expect ask_at("13:01:00", device) == seen(60, "At the clinic")
+    }
+
+    visit("ann/phone", "14:00:00", "Home")
+    _ = receive("cy/desk")
+    expect ask_at("14:01:00", "cy/desk") == seen(60, "Home")
+  })
+}
+
+test "a break in an approval hides the record for good" {
+  (sender, stanza) = each(
+    ("ann/phone", verb("unsubscribed", "bob")),
+    ("ann/phone", set_roster(item("bob", "remove"))),
+    ("bob/desk", verb("unsubscribe", "ann")),
+    ("bob/desk", set_roster(item("ann", "remove"))),
+  )
+  with_bob_approved(() => {
+    for device in ["ann/phone", "bob/desk"] { connect(device) }
+    visit("ann/phone", "13:00:00", "Back at 3")
+    _ = send(sender, stanza)
+    expect ask("bob/desk") == forbidden
+    watch("bob/desk", "ann/phone")
+    expect ask("bob/desk") == not_found
+
+    kill()
+    start([])
+    expect arrive_at("14:00:00", "bob/later") == ""
+    expect ask("bob/later") == not_found
+  })
+}
+
+test "asking without approval is forbidden, whatever the volunteer has done" {
+  with_bob_approved(() => {
+    connect("eve/desk")
+    _ = send("eve/desk", verb("subscribe", "ann"))
+    expect ask("eve/desk") == forbidden
+    arrive("ann/phone")
+    expect ask("eve/desk") == forbidden
+    expect receive("ann/phone") == ""
+    _ = send("ann/phone", sign_off("Back at 3"))
+    expect ask("eve/desk") == forbidden
+    expect ask("ann/phone", "bob") == forbidden
+  })
+}
+
+test "a record has 200 code points of the first status, and is at least a second old" {
+  with_bob_approved(() => {
+    for device in ["ann/phone", "bob/desk"] { arrive(device) }
+    farewell = " type='unavailable'><status>{"é".repeat(250)}</status><status>x</status></presence>"
+    set_clock("13:00:00")
+    _ = send("ann/phone", "<presence{farewell}")
+    expect receive("bob/desk") == presence("ann/phone", "bob/desk", farewell)
+    for time_of_day in ["13:00:00", "12:00:00"] {
+      expect ask_at(time_of_day, "bob/desk") == seen(1, "é".repeat(200))
+    }
+
+    // Neither of these devices is available.
+    connect("ann/tablet")
+    close("ann/tablet")
+    _ = send("ann/phone", sign_off("Again"))
+    expect ask_at("13:01:00", "bob/desk") == seen(60, "é".repeat(200))
+  })
+}
+
+test "only a get to a volunteer's bare address is answered" {
+  query = last_query("ann@center")
+  with_bob_approved(() => {
+    connect("bob/desk")
+    for stanza in ["ann@center/phone", "ann@elsewhere", "center", "a a@center"].map(
+      to => last_query(to)
+    ) + [query.replace("'get'", "'set'"), query.replace(" to='ann@center'", "")] {
+      expect is_refusal(send("bob/desk", stanza), "service-unavailable")
+    }
+
+    expect ask("bob/desk") == not_found
+    expect send("bob/desk", last_query("Ann@Center")) == send("bob/desk", query)
+  })
+}
+
 // ## What an outsider can tell
 //
 // Each scene is played twice, and only in the second do Ann's devices connect. Bob doesn't have her
@@ -644,6 +813,7 @@ table Try          | stanza: Str {
   chat             | "<message to='ann@center/phone'><body>Hi</body></message>"
   ping             | "<iq type='get' id='p' to='ann@center/phone'><ping xmlns='urn:xmpp:ping'/></iq>"
   read_anns_roster | "<iq type='get' id='r' to='ann@center'><query xmlns='jabber:iq:roster'/></iq>"
+  ask_last_seen    | "<iq type='get' id='l' to='ann@center'><query xmlns='jabber:iq:last'/></iq>"
   withdraw         | "<presence type='unsubscribe' to='ann@center'/>"
   deny             | "<presence type='unsubscribed' to='ann@center'/>"
 }
@@ -869,6 +1039,56 @@ test "on a full disk, an approval is refused and statuses still flow" {
     close("ann/phone")
     expect receive("bob/desk") == gone("ann/phone", "bob/desk")
     expect receive("cy/desk") == ""
+  })
+}
+
+test "on a full disk, devices come and go, and the record is kept up to date in memory" {
+  with_bob_approved(() => {
+    for device in ["ann/phone", "bob/desk"] { connect(device) }
+    visit("ann/phone", "12:00:00", "Saved")
+    set_disk_fault(:full)
+    arrive("ann/laptop")
+    expect ask("bob/desk") == seen(0)
+    set_clock("13:00:00")
+    expect send("new", header_from("ann") + bind("<resource>laptop</resource>"))
+      .contains("/laptop<")
+    expect ask_at("13:00:10", "bob/desk") == seen(10)
+    visit("ann/phone", "14:00:00", "Unsaved")
+    expect ask_at("14:00:10", "bob/desk") == seen(10, "Unsaved")
+
+    // Neither record is for someone who is approved once there's room.
+    set_disk_fault(:ok)
+    wait(5s)
+    connect("cy/desk")
+    watch("cy/desk", "ann/phone")
+    expect ask("cy/desk") == not_found
+    kill()
+    start([])
+    for device in ["bob/later", "cy/later"] { connect(device) }
+    expect ask("cy/later") == not_found
+    expect ask_at("15:00:00", "bob/later") == seen(3 * 3600, "Saved")
+  })
+}
+
+test "on a full disk, devices that come and go at once disturb nobody" {
+  with_bob_approved(() => {
+    for device in ["ann/phone", "bob/desk", "bob/phone", "cy/desk", "di/desk"] { arrive(device) }
+    connect("eve/desk")
+    visit("eve/desk", "12:00:00", "Saved")
+    set_disk_fault(:full)
+    heard = race([
+      ("bob/desk", "<presence/><presence/>" + last_query("ann@center")),
+      ("ann/phone", sign_off("1") + "<presence/>" + sign_off("2")),
+      ("bob/phone", "<presence/><presence/><presence/>"),
+      ("cy/desk", none),
+      ("di/desk", sign_off("1") + "<presence/>"),
+      ("eve/desk", "<presence/>"),
+    ])
+    expect not heard.contains("error") and heard.count("from='bob@center/phone'") == 4
+    expect heard.count("from='bob@center/desk'") == 2
+      and heard.count("from='ann@center/phone'") == 3
+    expect ask("bob/desk").ends_with(">2</query>")
+    for name in ["di", "eve"] { expect ask("{name}/desk", name) == seen(0) }
   })
 }
 

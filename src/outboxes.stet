@@ -3,6 +3,7 @@
 import server/store
 import ./devices { Status }
 import ./jid { Device, Name, Resource }
+import ./last_seen { Answer }
 import ./payload { Payload }
 import ./rosters { Item, Verb }
 
@@ -14,6 +15,7 @@ pub type Notice =
   | available(from: Device, status: Status)
   | still_available(from: Device, status: Status)  // This catches a device up, so it's stamped.
   | unavailable(from: Device, payload: Frozen<Payload>)
+  | last_seen(request_id: Text, owner: Name, answer: Answer)
   | subscription(from: Name, verb: Verb, payload: Frozen<Payload>)
   | roster(request_id: Text, items: Frozen<List<Item>>)
   | item_changed(Item)
@@ -23,6 +25,8 @@ fn Notice.size(self) -> Int {
   match self {
     :available(from, status) | :still_available(from, status) => from.size() + status.payload.size()
     :unavailable(from, payload) => from.size() + payload.size()
+    :last_seen(_, owner, answer) => Text(owner).size
+      + if answer is :absent(_, record) { record.words.size } else { 0 }
     :subscription(from, _, payload) => Text(from).size + payload.size()
     :roster(_, items) => items.sum(item => item.size())
     :item_changed(item) => item.size()

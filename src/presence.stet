@@ -1,6 +1,7 @@
 // Devices coming and going, and who is told (RFC 6121, section 4).
 import ./devices { Client, Status }
 import ./jid { Device, Name }
+import ./last_seen { Answer, Room }
 import ./outboxes { Notice }
 import ./payload { Payload }
 import ./promises {
@@ -9,7 +10,7 @@ import ./promises {
 import ./state { State }
 
 // A phone that has lost its link comes back under the same resource, so the newer connection wins.
-pub fn join(edit state: State, client: Client) {
+pub fn join(edit state: State, client: Client, now: Moment, room: Room) {
   claim state.devices.differs_only_at(old state.devices, client.device)
   claim identical(state.rosters, old state.rosters)
   claim if succeeds {
@@ -42,11 +43,11 @@ pub fn join(edit state: State, client: Client) {
     state.outboxes.notices.row((client.device.name, client.device.resource, at)) is none
   }
 
-  disconnect(edit state, client.device)
+  disconnect(edit state, client.device, now, room)
   state.devices.add(client)
 }
 
-pub fn leave(edit state: State, client: Client) {
+pub fn leave(edit state: State, client: Client, now: Moment, room: Room) {
   // The volunteer's other devices stay, and so does a newer connection with the same resource.
   claim not state.devices.has(client)
   claim state.devices.differs_only_at(old state.devices, client.device)
@@ -66,18 +67,18 @@ pub fn leave(edit state: State, client: Client) {
     reached_watchers(old state, state, client.device, dropped(client.device))
   }
 
-  if state.devices.has(client) { disconnect(edit state, client.device) }
+  if state.devices.has(client) { disconnect(edit state, client.device, now, room) }
 }
 
 spec fn dropped(device: Device) -> Notice { :unavailable(device, Frozen.of(Payload.empty())) }
 
-fn disconnect(edit state: State, device: Device) {
-  go_unavailable(edit state, device, Frozen.of(Payload.empty()))
+fn disconnect(edit state: State, device: Device, now: Moment, room: Room) {
+  go_unavailable(edit state, device, Frozen.of(Payload.empty()), "", now, room)
   state.devices.remove(device)
   state.outboxes.clear(device)
 }
 
-pub fn set_status(edit state: State, device: Device, status: Status) {
+pub fn set_status(edit state: State, device: Device, status: Status, room: Room) {
   claim says_only_truth(old state, state)
   claim state.outboxes.kept_all(old state.outboxes)
   claim reached_watchers(old state, state, device, :available(device, status))
@@ -89,11 +90,19 @@ pub fn set_status(edit state: State, device: Device, status: Status) {
 
   if not state.devices.is_available(device) { catch_up(edit state, device) }
   state.devices.set_status(device, status)
+  state.last_seen.discard(device.name, room)
   broadcast(edit state, device.name, :available(device, status))
 }
 
 // The device stays connected, but neither sees nor is seen.
-pub fn go_unavailable(edit state: State, device: Device, last_words: Frozen<Payload>) {
+pub fn go_unavailable(
+  edit state: State,
+  device: Device,
+  last_words: Frozen<Payload>,
+  status_text: Str,
+  now: Moment,
+  room: Room,
+) {
   claim state.outboxes.gained_only(old state.outboxes, (to, notice) => {
     identical(notice, :unavailable(device, last_words)) and shown(old state, to, device) is not none
   })
@@ -106,6 +115,32 @@ pub fn go_unavailable(edit state: State, device: Device, last_words: Frozen<Payl
   if not state.devices.is_available(device) { return }
   broadcast(edit state, device.name, :unavailable(device, last_words))
   state.devices.set_status(device, none)
+  if state.devices.available(device.name).is_empty() {
+    state.last_seen.record(device.name, status_text, now, room)
+  }
+}
+
+// Even an error goes through the outbox, so that it's in order with the device's other news.
+pub fn send_last_seen(
+  edit state: State,
+  device: Device,
+  request_id: Str,
+  owner: Name,
+  now: Moment,
+) {
+  state.outboxes.reply(
+    device,
+    :last_seen(request_id, owner, answer(state, device.name, owner, now)),
+  )
+}
+
+fn answer(state: State, asker: Name, owner: Name, now: Moment) -> Answer {
+  if not state.rosters.may_see(asker, owner) { return :forbidden }
+  if not state.devices.available(owner).is_empty() { return :available }
+  record = state.last_seen.record_for(owner, asker) else return :unknown
+
+  // 0 would say that the owner is available.
+  :absent(max((now - record.left_at).seconds(), 1), record)
 }
 
 // Shows the owner's devices to a watcher who has just been approved.

@@ -11,7 +11,7 @@ const most_watchers = 2_000
 
 pub spec fn refusal(rosters: Rosters, sender: Name, request: Request) -> StanzaError? {
   match request {
-    :available(_) | :unavailable(_) | :get_roster(_) => none
+    :available(_) | :unavailable(_, _) | :get_roster(_) | :get_last_seen(_, _) => none
     :set_contact(other, _) | :subscription(_, other, _) if other == sender => :not_allowed
     :set_contact(other, _) if lacks_room(rosters, sender, other) => :resource_constraint
     :remove_contact(other) if rosters.contacts.row((sender, other)) is none => :item_not_found

@@ -4,19 +4,26 @@ import ./jid { Jid, Name, Resource }
 import ./payload { Payload }
 import ./rosters { Contact, Groups, Label, Verb }
 import ./stanza_error { StanzaError }
-import ./stream { bind_namespace, client_namespace, roster_namespace, StreamError }
+import ./stream { bind_namespace, client_namespace, last_namespace, roster_namespace, StreamError }
 
 pub type Request =
   | available(Frozen<Payload>)
-  | unavailable(Frozen<Payload>)
+  | unavailable(Frozen<Payload>, status_text: Text)
   | subscription(Verb, Name, Frozen<Payload>)
   | get_roster(id: Text)
+  | get_last_seen(id: Text, Name)
   | set_contact(Name, Contact)
   | remove_contact(Name)
 
 // Whether it takes back an approval, a request or a status.
 pub fn Request.is_withdrawal(self) -> Bool {
-  self is :subscription(:unsubscribe | :unsubscribed, _, _) | :remove_contact(_) | :unavailable(_)
+  self is :subscription(:unsubscribe | :unsubscribed, _, _)
+    | :remove_contact(_)
+    | :unavailable(_, _)
+}
+
+pub fn Request.edits_rosters(self) -> Bool {
+  self is :subscription(_, _, _) | :set_contact(_, _) | :remove_contact(_)
 }
 
 pub fn parse(stanza: Element, sender: Name, domain: Str) -> Request {
@@ -38,7 +45,10 @@ fn parse_presence(stanza: Element, domain: Str) -> Request {
   payload = Frozen.of(Payload.of(stanza))
   match (stanza.attribute("type"), stanza.attribute("to")) {
     (none, none) => :available(payload)
-    (some("unavailable"), none) => :unavailable(payload)
+    (some("unavailable"), none) => :unavailable(
+      payload,
+      stanza.children_named(client_namespace, "status").first()?.text() else "",
+    )
 
     // Directed presence would show a status to someone whom the rosters don't name.
     (none | some("unavailable"), some(_)) => fail StanzaError.feature_not_implemented
@@ -54,6 +64,13 @@ fn parse_presence(stanza: Element, domain: Str) -> Request {
 fn parse_iq(stanza: Element, sender: Name, domain: Str) -> Request {
   (id, query) = iq_parts(stanza)
   if is_bind(stanza) { fail StanzaError.not_allowed }
+  if query.is_named(last_namespace, "query") and stanza.attribute("type") == "get" {
+    return :get_last_seen(
+      id,
+      parse_account(stanza, domain) else fail StanzaError.service_unavailable,
+    )
+  }
+
   if not query.is_named(roster_namespace, "query") { fail StanzaError.service_unavailable }
 
   own_account = Jid { name: sender, domain, resource: none }
@@ -66,6 +83,12 @@ fn parse_iq(stanza: Element, sender: Name, domain: Str) -> Request {
     (some("set"), [item]) => parse_item(item, domain)
     else => fail StanzaError.bad_request
   }
+}
+
+// Returns none unless the stanza is sent to a volunteer's bare address.
+fn parse_account(stanza: Element, domain: Str) -> Name? {
+  to = try jid.parse(try stanza.attribute("to"))
+  if to.domain == domain and to.resource is none { to.name } else { none }
 }
 
 // A client can't grant itself a subscription here: any value but "remove" is ignored.

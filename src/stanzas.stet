@@ -2,11 +2,12 @@
 import time { Timestamp }
 import ./elements { Element, escape, write_attribute }
 import ./jid { bare_address, Device }
+import ./last_seen { Answer }
 import ./outboxes { Notice }
 import ./payload { Payload }
 import ./rosters { Item }
 import ./stanza_error { StanzaError }
-import ./stream { bind_namespace, delay_namespace, roster_namespace }
+import ./stream { bind_namespace, delay_namespace, last_namespace, roster_namespace }
 
 const query_end = "</query></iq>"
 
@@ -24,6 +25,8 @@ pub fn write_notice<E>(notice: Notice, number: Int, to: Device, domain: Str, emi
     }
     :unavailable(from, payload) =>
       emit(write_presence(from.address(domain), recipient, "unavailable", payload))
+    :last_seen(id, owner, answer) =>
+      emit(write_answer(id, bare_address(owner, domain), recipient, answer))
     :subscription(from, verb, payload) => {
       sender = bare_address(from, domain)
       emit(
@@ -85,6 +88,23 @@ fn write_presence(from: Str, to: Str, kind: Str?, payload: Payload, added: Str =
 fn write_stamp(at: Moment, domain: Str) -> Text {
   stamp = Timestamp.of(at.round_down(1s))
   "<delay xmlns='{delay_namespace}'{write_attribute("from", domain)} stamp='{stamp}'/>"
+}
+
+fn write_answer(id: Str, from: Str, to: Str, answer: Answer) -> Text {
+  (kind, child) = match answer {
+    :forbidden => ("error", StanzaError.forbidden.write())
+    :available => ("result", write_last(0, ""))
+    :absent(seconds, record) => ("result", write_last(seconds, record.words))
+    :unknown => ("error", StanzaError.item_not_found.write())
+  }
+
+  addresses = write_attribute("from", from) + write_attribute("to", to)
+  "<iq type='{kind}'{write_attribute("id", id)}{addresses}>{child}</iq>"
+}
+
+fn write_last(seconds: Int, words: Str) -> Text {
+  start = "<query xmlns='{last_namespace}' seconds='{seconds}'"
+  if words == "" { "{start}/>" } else { "{start}>{escape(words)}</query>" }
 }
 
 pub fn write_bound(request: Element, device: Device, domain: Str) -> Text {

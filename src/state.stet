@@ -2,12 +2,14 @@
 import server/saved_state
 import server/store
 import ./devices { Devices }
+import ./last_seen { LastSeen }
 import ./outboxes { Outboxes }
 import ./promises
 import ./rosters { Rosters }
 
 pub type State {
   pub rosters: Rosters = Rosters(),
+  pub last_seen: LastSeen = LastSeen(),
   pub devices: Devices = Devices(),
   pub outboxes: Outboxes = Outboxes(),
 }

@@ -7,6 +7,7 @@ pub const client_namespace = "jabber:client"
 pub const bind_namespace = "urn:ietf:params:xml:ns:xmpp-bind"
 pub const roster_namespace = "jabber:iq:roster"
 pub const delay_namespace = "urn:xmpp:delay"
+pub const last_namespace = "jabber:iq:last"
 const stream_namespace = "http://etherx.jabber.org/streams"
 
 const max_stanza_size = 16 << 10

@@ -117,8 +117,14 @@ fn send(edit state: State, sender: Name, verb: Verb, other: Name, payload: Froze
   if state.rosters.item(other, sender) != others_item { contacts.push(edit state, other, sender) }
 
   match (could_see, state.rosters.may_see(watcher, owner)) {
-    (false, true) => presence.show_devices(edit state, owner, watcher)
-    (true, false) => presence.hide_devices(edit state, owner, watcher)
+    (false, true) => {
+      state.last_seen.add_approval(owner, watcher)
+      presence.show_devices(edit state, owner, watcher)
+    }
+    (true, false) => {
+      state.last_seen.remove_approval(owner, watcher)
+      presence.hide_devices(edit state, owner, watcher)
+    }
     else => {}
   }
 }

@@ -11,9 +11,11 @@ import ./commands
 import ./devices { Client, SessionId }
 import ./elements { Element }
 import ./jid { Device, Name, Resource }
+import ./last_seen { Room }
 import ./outboxes { Notice }
 import ./presence
 import ./requests { Request }
+import ./space { Space }
 import ./stanza_error { StanzaError }
 import ./stanzas
 import ./state { database, State }
@@ -21,6 +23,9 @@ import ./stream { StreamError }
 import ./xml_reader { StartTag }
 
 const retry_delay = 200ms
+const store_is_full = 507
+const full_retry_delay = 50ms
+const full_retries = 100
 const write_size = 32 << 10
 
 pub const options: listener.Options = listener.Options {
@@ -111,7 +116,7 @@ fn bind(stanza: Element, name: Name, session: SessionId) -> Attendance {
 
   // This comes first, since the task can be stopped while it waits for the change.
   attendance = Attendance { client }
-  change((state, _) => presence.join(edit state, client))
+  change(full_retries, (state, tx, room) => presence.join(edit state, client, tx.now, room))
   attendance
 }
 
@@ -156,10 +161,10 @@ fn send_notices(edit connection: Connection, edit sent_count: Int, client: Clien
 }
 
 fn take_notices(client: Client) -> List<Notice> {
-  database.change(rules.no_caller(), (state, tx) => {
+  retry_if_full(full_retries, _ => database.change(rules.no_caller(), (state, tx) => {
     tx.allow_when_full()
     commands.collect(edit state, client)
-  }) catch error.Error(_) {
+  })) catch error.Error(_) {
     fail StreamError.internal_server_error
   }
 }
@@ -186,10 +191,15 @@ fn respond(stanza: Element, client: Client, domain: Str) -> Text {
   {
     request = requests.parse(stanza, client.device.name, domain)
     check_memory(request)
-    change((state, tx) => {
-      // Taking something back mustn't have to wait for room.
-      if request.is_withdrawal() { tx.allow_when_full() }
-      commands.run(edit state, client, request, tx.now)
+
+    // An edit of a roster has to be saved, so trying it again wouldn't help.
+    change(if request.edits_rosters() { 0 } else { full_retries }, (state, tx, room) => {
+      // Taking something back mustn't have to wait for room, but no record may use up the reserve.
+      if request.is_withdrawal() and (request.edits_rosters() or room is :short) {
+        tx.allow_when_full()
+      }
+
+      commands.run(edit state, client, request, tx.now, room)
     })
 
     if request is :set_contact(_, _) | :remove_contact(_) {
@@ -206,20 +216,24 @@ fn respond(stanza: Element, client: Client, domain: Str) -> Text {
 // the notices for whoever is online. So its refusals would show who that is, and it wouldn't let a
 // device with many watchers leave.
 fn check_memory(request: Request) {
-  if request.is_withdrawal() or request is :get_roster(_) { return }
+  if request.is_withdrawal() or request is :get_roster(_) | :get_last_seen(_, _) { return }
   if config.has_memory_for_growth() { return }
   Log.line("memory is short, so a request was refused")
   fail StanzaError.internal_server_error
 }
 
-// Makes the whole change or none of it, and returns once any edits to rosters are on disk.
+// Makes the whole change or none of it, and returns once any saved edits are on disk.
 fn change(
-  apply: pure fn(edit State, edit saved_state.Tx) fails StanzaError | StreamError uses nothing,
+  retries: Int,
+  apply: pure fn(
+    edit State,
+    edit saved_state.Tx,
+    Room,
+  ) fails StanzaError | StreamError uses nothing,
 ) {
-  database.change(
-    rules.no_caller(),
-    (state, tx) => apply(edit state, edit tx),
-  ) catch error.Error(failure) {
+  retry_if_full(retries, room => {
+    database.change(rules.no_caller(), (state, tx) => apply(edit state, edit tx, room))
+  }) catch error.Error(failure) {
     Log.line("can't make a change: {failure}")
 
     // A refusal would say that nothing was saved. The client reconnects and reads its roster.
@@ -228,13 +242,29 @@ fn change(
   }
 }
 
+// Presence has to work on a full store. A record that doesn't fit fails its own change and any that
+// are made beside it, and they all fit once they're told that room is short.
+fn retry_if_full<T: Owned, E>(retries: Int, attempt: fn(Room) -> T fails E | error.Error) -> T
+    fails E | error.Error {
+  var left = retries
+  loop {
+    return attempt(space.room()) catch error.Error(failure) {
+      if failure.status != store_is_full { fail failure }
+      Space.note_full(Clock.monotonic())
+      if left == 0 or tasks.sleep(full_retry_delay) is not :woke { fail failure }
+      left -= 1
+      continue
+    }
+  }
+}
+
 // The store refuses every change while its disk is failing. Giving up would leave a ghost.
 fn leave(client: Client) {
   loop {
-    return database.change(rules.no_caller(), (state, tx) => {
-      tx.allow_when_full()
-      presence.leave(edit state, client)
-    }) catch _ {
+    return retry_if_full(full_retries, room => database.change(rules.no_caller(), (state, tx) => {
+      if room is :short { tx.allow_when_full() }
+      presence.leave(edit state, client, tx.now, room)
+    })) catch _ {
       if tasks.sleep(retry_delay) is :woke { continue }
     }
   }

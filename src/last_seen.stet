@@ -1,0 +1,67 @@
+// When each absent volunteer left, and which of their watchers may be told.
+//
+// Approvals are numbered as they're given, and a record has the latest number. So leaving writes
+// one row, however many watchers there are, and a later approval is never taken for an earlier one.
+import server/store
+import ./jid { Name }
+
+const max_words = 200  // in code points
+
+pub data Record { left_at: Moment, words: Text, last_approval: Int }
+
+// Whether the store has room to save a record. Without it, records change only in memory.
+pub type Room = ample | short
+
+// What someone who asks about a volunteer is told (XEP-0012).
+pub type Answer = forbidden | available | absent(seconds: Int, record: Frozen<Record>) | unknown
+
+pub type LastSeen {
+  pub readonly saved: store.Table<Name, Frozen<Record>> = store.Table(),
+
+  // What there was no room to save. A row here overrides the saved one until a restart.
+  pub readonly unsaved: store.Table<Name, Frozen<Record>?, store.Unsaved> = store.Table(),
+
+  // The key is the owner, and then the watcher. An approval that's older than this table has no
+  // row.
+  pub readonly approvals: store.Table<(Name, Name), Int> = store.Table(),
+  pub readonly last_approval: Int = 0,
+}
+
+pub LastSeen is store.Tables
+
+pub fn LastSeen.new() -> LastSeen { LastSeen {} }
+
+// Returns the owner's record, unless the viewer was approved after it was made. Whether they're
+// approved now is for the rosters to say.
+pub fn LastSeen.record_for(self, owner: Name, viewer: Name) -> Frozen<Record>? {
+  record = try if @unsaved.get(owner) is some(newer) { newer } else { @saved.get(owner) }
+  is_late = @approvals.get((owner, viewer)) is some(number) and number > record.last_approval
+  if is_late { none } else { record }
+}
+
+pub fn LastSeen.record(edit self, owner: Name, words: Str, now: Moment, room: Room) {
+  record = Record {
+    left_at: now,
+    words: words.first_chars(max_words),
+    last_approval: @last_approval,
+  }
+
+  @set(owner, Frozen.of(record), room)
+}
+
+pub fn LastSeen.discard(edit self, owner: Name, room: Room) { @set(owner, none, room) }
+
+fn LastSeen.set(edit self, owner: Name, record: Frozen<Record>?, room: Room) {
+  if room is :short { return @unsaved.put(owner, record) }
+  @unsaved.remove(owner)
+  if record is some(made) { @saved.put(owner, made) } else { @saved.remove(owner) }
+}
+
+pub fn LastSeen.add_approval(edit self, owner: Name, watcher: Name) {
+  @last_approval += 1
+  @approvals.put((owner, watcher), @last_approval)
+}
+
+pub fn LastSeen.remove_approval(edit self, owner: Name, watcher: Name) {
+  @approvals.remove((owner, watcher))
+}
