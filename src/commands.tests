@@ -164,7 +164,7 @@ fn Screen.hear(edit self, notice: Notice, now: Moment) {
     :unavailable(from, _) => expect @statuses.swap_remove(from) is not none
     :subscription(from, :subscribe, _) => expect @askers.add(from)
     :subscription(from, :unsubscribe, _) => _ = @askers.swap_remove(from)
-    :subscription(_, :subscribed | :unsubscribed, _) | :last_seen(_, _, _) => {}
+    :subscription(_, :subscribed | :unsubscribed, _) | :absent(_, _) | :last_seen(_, _, _) => {}
     :roster(_, items) => @roster = Map.of(items, item => (item.name, line_of(item)))
     :item_changed(item) => {
       edit lines = @roster else panic("a push came before the roster")

@@ -643,7 +643,7 @@ fn sign_off(words: Str) -> Text {
 fn visit(device: Str, until: Str, words: Str) {
   _ = send(device, "<presence/>")
   set_clock(until)
-  expect send(device, sign_off(words)).ends_with("<status>{words}</status></presence>")
+  expect send(device, sign_off(words)).contains("'{address(device)}' type='unavailable'>")
 }
 
 fn last_query(to: Str) -> Text {
@@ -674,6 +674,57 @@ const forbidden =
 
 const not_found =
   "<error type='cancel'><item-not-found xmlns='urn:ietf:params:xml:ns:xmpp-stanzas'/></error>"
+
+fn record(to: Str, left_at: Str, words: Str = "") -> Text {
+  status = if words == "" { Text() } else { "<status>{words}</status>" }
+  presence("ann", to, " type='unavailable'>{status}{stamp(left_at)}</presence>")
+}
+
+test "a device that becomes available is sent a record once, and can ask for it" {
+  words = each("Back at 3", "", "&lt;/status&gt; &amp; ]]&gt;")
+  with_bob_approved(() => {
+    connect("ann/phone")
+    visit("ann/phone", "13:00:05", words)
+    expect arrive_at("14:00:05", "bob/desk") == record("bob/desk", "13:00:05", words)
+    expect ask("bob/desk") == seen(3600, words)
+    expect send("bob/desk", "<presence/>") == here("bob/desk", "bob/desk")
+
+    // Ann isn't sent her own, and her return discards it.
+    expect arrive_at("15:00:00", "ann/laptop") == ""
+    close("ann/laptop")
+    close("bob/desk")
+    expect arrive_at("16:00:00", "bob/phone") == record("bob/phone", "15:00:00")
+  })
+}
+
+test "a record survives a crash, and someone who was available at one has none" {
+  is_power_cut = each(false, true)
+  with_bob_approved(() => {
+    connect("ann/phone")
+    visit("ann/phone", "13:00:05", "Back at 3")
+    expect arrive_at("14:00:00", "bob/1") == record("bob/1", "13:00:05", "Back at 3")
+    if is_power_cut { power_loss() } else { kill() }
+    start([])
+    expect arrive_at("15:00:00", "bob/2") == record("bob/2", "13:00:05", "Back at 3")
+
+    arrive("ann/laptop")
+    expect receive("bob/2") == here("ann/laptop", "bob/2")
+    if is_power_cut { power_loss() } else { kill() }
+    start([])
+    expect arrive_at("16:00:00", "bob/3") == ""
+    expect ask("bob/3") == not_found
+  })
+}
+
+test "an orderly stop counts as a drop" {
+  with_bob_approved(() => {
+    arrive("ann/phone")
+    set_clock("13:00:00")
+    send_sigterm()
+    start([])
+    expect arrive_at("14:00:00", "bob/desk") == record("bob/desk", "13:00:00")
+  })
+}
 
 test "only the last device to leave makes a record" {
   with_bob_approved(() => {
@@ -1001,6 +1052,46 @@ test "a cancellation that races with an update and a drop leaves nothing showing
     expect seen.contains(still_here("ann/phone", "bob/desk", "09:00:00"))
       and not seen.contains("secret")
     expect left_showing(seen).is_empty()
+  })
+}
+
+test "a device that arrives while a volunteer comes and goes ends with her latest words" {
+  with_bob_approved(() => {
+    for device in ["ann/phone", "ann/laptop", "bob/desk"] { connect(device) }
+    visit("ann/phone", "12:00:00", "Old")
+    heard = race([
+      ("bob/desk", "<presence/>" + last_query("ann@center")),
+      ("ann/phone", "<presence/>" + sign_off("New")),
+      ("ann/laptop", "<presence/>" + sign_off("New")),
+    ])
+    expect left_showing(heard) == ["bob@center/desk"]
+    expect not (heard.cut_text("from='ann@center/").1 else "").contains("Old")
+    expect ask("bob/desk").ends_with(">New</query>")
+  })
+}
+
+test "whatever fails, a record that was sent is kept, and one that was discarded stays so" {
+  is_returning = each(false, true)
+  with_bob_approved(() => {
+    for device in ["ann/phone", "bob/desk"] { connect(device) }
+    visit("ann/phone", "12:00:00", "Old")
+    if not is_returning { _ = send("ann/phone", "<presence/>") }
+    since = checkpoint()
+    heard = simulate(() => {
+      _ = send("ann/phone", if is_returning { Text("<presence/>") } else { sign_off("New") })
+      send("bob/desk", last_query("ann@center"))
+    })
+
+    power_loss()
+    start([])
+    connect("bob/later")
+    answer = ask("bob/later")
+    if not is_returning { expect not answer.contains("Old") }
+
+    // Only a full disk excuses these.
+    if since.was_logged("a write failed (full)") { return }
+    if heard.contains("New") { expect answer.ends_with(">New</query>") }
+    if heard.contains(seen(0)) { expect not answer.contains("Old") }
   })
 }
 

@@ -3,7 +3,7 @@
 import server/store
 import ./devices { Status }
 import ./jid { Device, Name, Resource }
-import ./last_seen { Answer }
+import ./last_seen { Answer, Record }
 import ./payload { Payload }
 import ./rosters { Item, Verb }
 
@@ -15,6 +15,7 @@ pub type Notice =
   | available(from: Device, status: Status)
   | still_available(from: Device, status: Status)  // This catches a device up, so it's stamped.
   | unavailable(from: Device, payload: Frozen<Payload>)
+  | absent(owner: Name, record: Frozen<Record>)
   | last_seen(request_id: Text, owner: Name, answer: Answer)
   | subscription(from: Name, verb: Verb, payload: Frozen<Payload>)
   | roster(request_id: Text, items: Frozen<List<Item>>)
@@ -25,6 +26,7 @@ fn Notice.size(self) -> Int {
   match self {
     :available(from, status) | :still_available(from, status) => from.size() + status.payload.size()
     :unavailable(from, payload) => from.size() + payload.size()
+    :absent(owner, record) => Text(owner).size + record.words.size
     :last_seen(_, owner, answer) => Text(owner).size
       + if answer is :absent(_, record) { record.words.size } else { 0 }
     :subscription(from, _, payload) => Text(from).size + payload.size()

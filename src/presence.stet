@@ -313,6 +313,12 @@ fn catch_up_on(edit state: State, device: Device, owner: Name) {
 
     state.outboxes.reply(device, :still_available(other, status))
   }
+
+  if available.is_empty()
+      and owner != device.name
+      and state.last_seen.record_for(owner, device.name) is some(record) {
+    state.outboxes.reply(device, :absent(owner, record))
+  }
 }
 
 spec fn is_listening(state: State, device: Device, name: Name) -> Bool {

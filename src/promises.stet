@@ -44,6 +44,7 @@ pub spec fn is_true(before: State, after: State, to: Device, notice: Notice) -> 
     :available(from, status) | :still_available(from, status) =>
       identical(shown(after, to, from), some(status))
     :unavailable(from, _) => shown(before, to, from) is not none and shown(after, to, from) is none
+    :absent(owner, _) => may_watch(after, to.name, owner)
     :last_seen(_, owner, answer) => (answer is :forbidden) != may_watch(after, to.name, owner)
     :subscription(from, verb, payload) => match verb {
       :subscribe => identical(subscription(after, to.name, from), some(:requested(payload)))
@@ -110,7 +111,8 @@ pub spec fn is_in_own_words(sender: Name, notice: Notice) -> Bool {
     :subscription(from, :subscribed | :unsubscribe | :unsubscribed, words) =>
       from == sender or is_blank(words)
     :subscription(_, :subscribe, _) | :available(_, _) | :still_available(_, _) => true
-    :last_seen(_, _, _) | :roster(_, _) | :item_changed(_) | :item_removed(_) => true
+    :absent(_, _) | :last_seen(_, _, _) | :roster(_, _) | :item_changed(_) | :item_removed(_) =>
+      true
   }
 }
 

@@ -25,6 +25,19 @@ pub fn write_notice<E>(notice: Notice, number: Int, to: Device, domain: Str, emi
     }
     :unavailable(from, payload) =>
       emit(write_presence(from.address(domain), recipient, "unavailable", payload))
+    :absent(owner, record) => {
+      status = if record.words == "" { Text() } else { "<status>{escape(record.words)}</status>" }
+      added = status + write_stamp(record.left_at, domain)
+      emit(
+        write_presence(
+          bare_address(owner, domain),
+          recipient,
+          "unavailable",
+          Payload.empty(),
+          added,
+        )
+      )
+    }
     :last_seen(id, owner, answer) =>
       emit(write_answer(id, bare_address(owner, domain), recipient, answer))
     :subscription(from, verb, payload) => {
