@@ -14,14 +14,16 @@ type Action =
   | reconnect
   | drop
   | announce(u8)
-  | sign_off
+  | sign_off(u8)
+  | visit(u8)  // All of a volunteer's devices arrive and sign off, which leaves a record.
+  | ask(Person)
   | fetch_roster
   | send(Verb, Person)
   | watch(Person)  // A request and its approval, which random steps seldom pair up.
   | add(Person)
   | remove(Person)
 
-data Step { person: Person, gadget: Gadget, action: Action }
+data Step { person: Person, gadget: Gadget, action: Action, room: Room = :ample }
 
 // What a roster says of a contact: whether its holder has asked, sees them and is seen by them.
 type Line = (Bool, Bool, Bool)
@@ -33,7 +35,14 @@ data Screen {
   statuses: Map<Device, (Text, Moment)> = Map(),
   askers: Set<Name> = Set(),
   roster: Map<Name, Line>? = none,
+
+  // What it has yet to be sent in this step.
+  records_due: Map<Name, (Moment, Text)> = Map(),
+  answer_due: Text? = none,
 }
+
+// `viewers` had approval when the volunteer left, and have kept it.
+data Departure { at: Moment, words: Text, viewers: Set<Name> }
 
 // A pair is (watcher, owner), or in `listed`, (holder, contact).
 data Model {
@@ -41,7 +50,9 @@ data Model {
   asked: Set<(Name, Name)> = Set(),
   approved: Set<(Name, Name)> = Set(),
   listed: Set<(Name, Name)> = Set(),
+  departures: Map<Name, Departure> = Map(),
   sessions: Int = 0,
+  room: Room = :ample,
   now: Moment = Moment.epoch(),
 }
 
@@ -52,7 +63,7 @@ fn Model.client(self, device: Device) -> Client {
 }
 
 fn Model.run(self, edit state: State, client: Client, request: Request) {
-  run(edit state, client, request, @now, :ample)
+  run(edit state, client, request, @now, @room)
 }
 
 fn Model.may_see(self, watcher: Name, owner: Name) -> Bool {
@@ -62,6 +73,29 @@ fn Model.may_see(self, watcher: Name, owner: Name) -> Bool {
 fn Model.cancel(edit self, watcher: Name, owner: Name) {
   @asked.swap_remove((watcher, owner))
   @approved.swap_remove((watcher, owner))
+  if edit @departures.get(owner) is some(departure) { departure.viewers.swap_remove(watcher) }
+}
+
+fn Model.is_available(self, name: Name) -> Bool {
+  @screens.any((device, screen) => device.name == name and screen.status is not none)
+}
+
+fn Model.end_status(edit self, device: Device, words: Str) {
+  if @screens.get(device)?.status is none { return }
+  @screens[device].status = none
+  if @is_available(device.name) { return }
+  viewers = Person.all.map(person => person.id()).filter(name => @may_see(name, device.name))
+  @departures[device.name] = Departure { at: @now, words, viewers: Set.of(viewers) }
+}
+
+fn Model.answer(self, asker: Name, owner: Name) -> Text {
+  if not @may_see(asker, owner) { return "forbidden" }
+  if @is_available(owner) { return "available" }
+  if @departures.get(owner) is some(departure) and departure.viewers.has(asker) {
+    return "{max(1, (@now - departure.at).ms() / 1000)} {departure.words}"
+  }
+
+  "unknown"
 }
 
 fn Model.send(edit self, me: Name, verb: Verb, other: Name) {
@@ -81,13 +115,15 @@ fn Model.send(edit self, me: Name, verb: Verb, other: Name) {
 }
 
 fn connect(edit state: State, edit model: Model, device: Device) {
+  model.end_status(device, "")
   model.sessions += 1
   model.screens[device] = Screen { session: model.sessions }
-  presence.join(edit state, model.client(device), model.now, :ample)
+  presence.join(edit state, model.client(device), model.now, model.room)
 }
 
 fn take_step(edit state: State, edit model: Model, step: Step) {
   model.now += 400ms
+  model.room = step.room
   me = step.person.id()
   device = Device { name: me, resource: Resource(step.gadget.name) }
   if not model.screens.has(device) { connect(edit state, edit model, device) }
@@ -97,10 +133,11 @@ fn take_step(edit state: State, edit model: Model, step: Step) {
     :reconnect => {
       connect(edit state, edit model, device)
       expect model.run(edit state, client, :available(nothing)) fails StreamError.conflict
-      presence.leave(edit state, client, model.now, :ample)
+      presence.leave(edit state, client, model.now, model.room)
     }
     :drop => {
-      presence.leave(edit state, client, model.now, :ample)
+      presence.leave(edit state, client, model.now, model.room)
+      model.end_status(device, "")
       model.screens.swap_remove(device)
     }
     :announce(n) => {
@@ -112,13 +149,31 @@ fn take_step(edit state: State, edit model: Model, step: Step) {
       }
 
       model.run(edit state, client, :available(Frozen.of(Payload.of(stanza))))
+      model.departures.swap_remove(me)
+      for owner, departure in copy model.departures {
+        if model.screens[device].status is none and departure.viewers.has(me) {
+          model.screens[device].records_due[owner] = (departure.at, departure.words)
+        }
+      }
+
       model.screens[device].status = ("<status>{n}</status>", model.now)
     }
-    :sign_off => {
-      model.run(edit state, client, :unavailable(nothing, ""))
+    :sign_off(n) => {
+      model.run(edit state, client, :unavailable(nothing, "{n}"))
+      model.end_status(device, "{n}")
       _ = state.outboxes.take_notices(device)
       screen = model.screens[device]
       model.screens[device] = Screen { session: screen.session, roster: screen.roster }
+    }
+    :visit(n) => for gadget in Gadget.all {
+      for action in [Action.announce(n), :sign_off(n)] {
+        take_step(edit state, edit model, Step { ..step, gadget, action })
+        check_screens(edit state, edit model)
+      }
+    }
+    :ask(other) => {
+      model.run(edit state, client, :get_last_seen("l", other.id()))
+      model.screens[device].answer_due = model.answer(me, other.id())
     }
     :fetch_roster => model.run(edit state, client, :get_roster("r"))
     :send(verb, other) if other != step.person => {
@@ -164,7 +219,13 @@ fn Screen.hear(edit self, notice: Notice, now: Moment) {
     :unavailable(from, _) => expect @statuses.swap_remove(from) is not none
     :subscription(from, :subscribe, _) => expect @askers.add(from)
     :subscription(from, :unsubscribe, _) => _ = @askers.swap_remove(from)
-    :subscription(_, :subscribed | :unsubscribed, _) | :absent(_, _) | :last_seen(_, _, _) => {}
+    :subscription(_, :subscribed | :unsubscribed, _) => {}
+    :absent(owner, record) =>
+      expect @records_due.swap_remove(owner) == (record.left_at, record.words)
+    :last_seen(_, _, answer) => expect @answer_due.take() == match answer {
+      :absent(seconds, record) => "{seconds} {record.words}"
+      else => "{answer}"
+    }
     :roster(_, items) => @roster = Map.of(items, item => (item.name, line_of(item)))
     :item_changed(item) => {
       edit lines = @roster else panic("a push came before the roster")
@@ -195,6 +256,7 @@ fn check_screens(edit state: State, edit model: Model) {
     }
 
     expect screen.statuses == visible
+    expect screen.records_due.is_empty() and screen.answer_due is none
 
     // An answer from another of the volunteer's devices needn't be announced.
     screen.askers.retain(asker => model.asked.has((asker, me)))
@@ -223,7 +285,15 @@ test "each device sees exactly what the model says, whatever anyone does" (
     }
   }
 
-  for step in warm_up + steps {
+  // At the end, everyone asks about everyone.
+  var questions = List<Step>()
+  for person in Person.all {
+    for other in Person.all {
+      questions.push(Step { person, gadget: :phone, action: :ask(other) })
+    }
+  }
+
+  for step in warm_up + steps + questions {
     take_step(edit state, edit model, step)
     check_screens(edit state, edit model)
   }
