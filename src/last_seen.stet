@@ -1,7 +1,8 @@
 // When each absent volunteer left, and which of their watchers may be told.
 //
-// Approvals are numbered as they're given, and a record has the latest number. So leaving writes
-// one row, however many watchers there are, and a later approval is never taken for an earlier one.
+// Each owner's approvals are numbered in order, and a record has the latest number. So leaving
+// writes one row, however many watchers there are, and a later approval is never taken for an
+// earlier one.
 import server/store
 import ./jid { Name }
 
@@ -24,7 +25,7 @@ pub type LastSeen {
   // The key is the owner, and then the watcher. An approval that's older than this table has no
   // row.
   pub readonly approvals: store.Table<(Name, Name), Int> = store.Table(),
-  pub readonly last_approval: Int = 0,
+  pub readonly last_approvals: store.Table<Name, Int> = store.Table(),
 }
 
 pub LastSeen is store.Tables
@@ -43,7 +44,7 @@ pub fn LastSeen.record(edit self, owner: Name, words: Str, now: Moment, room: Ro
   record = Record {
     left_at: now,
     words: words.first_chars(max_words),
-    last_approval: @last_approval,
+    last_approval: @last_approval(owner),
   }
 
   @set(owner, Frozen.of(record), room)
@@ -58,9 +59,12 @@ fn LastSeen.set(edit self, owner: Name, record: Frozen<Record>?, room: Room) {
 }
 
 pub fn LastSeen.add_approval(edit self, owner: Name, watcher: Name) {
-  @last_approval += 1
-  @approvals.put((owner, watcher), @last_approval)
+  number = @last_approval(owner) + 1
+  @last_approvals.put(owner, number)
+  @approvals.put((owner, watcher), number)
 }
+
+fn LastSeen.last_approval(self, owner: Name) -> Int { @last_approvals.get(owner) else 0 }
 
 pub fn LastSeen.remove_approval(edit self, owner: Name, watcher: Name) {
   @approvals.remove((owner, watcher))
