@@ -71,6 +71,13 @@ class Device:
                 errors.append(reply[0][0].tag.split("}")[1])
         return errors
 
+    def ask(self, name):
+        """Asks when a volunteer was last available, and returns the result's query."""
+        self.send(f"<iq type='get' id='l' to='{name}@center'><query xmlns='jabber:iq:last'/></iq>")
+        answer = self.next()
+        assert (answer.get("type"), answer.get("from")) == ("result", f"{name}@center")
+        return answer[0]
+
 
 def start(*flags, **settings):
     command = [os.environ["PROGRAM"], "--port", str(PORT), "--domain", "center", *flags]
@@ -82,6 +89,10 @@ def start(*flags, **settings):
 def largest_status(label):
     start, end = f"<presence><status>{label} ", "</status></presence>"
     return start + "a" * (MAX_STANZA - len(start + end)) + end
+
+
+def sign_off(words):
+    return f"<presence type='unavailable'><status>{words}</status></presence>"
 
 
 def save_the_largest_roster():

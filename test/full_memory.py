@@ -60,6 +60,7 @@ def full_memory_hides_who_is_online_and_lets_a_device_sign_off():
     for watched, _, _ in worlds.values():
         assert watched.refusals(last_words.replace(">", " type='unavailable'>", 1)) == []
     assert worlds["on"][2].senders(1, "unavailable") == {"watched-on@center/phone"}
+    assert worlds["on"][2].ask("watched-on").text == "bye " + "a" * 196
 
 
 def a_device_with_many_watchers_can_leave_when_memory_is_full():
@@ -79,6 +80,7 @@ def a_device_with_many_watchers_can_leave_when_memory_is_full():
 
     latecomer = Device("w0", "desk")
     assert latecomer.refusals(GET_ROSTER) == []
+    assert watchers[1].ask("owner").get("seconds") != "0"
 
 
 def all_that_a_device_asks_for_arrives_with_little_memory_left():

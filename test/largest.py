@@ -90,6 +90,8 @@ def rosters_are_back_and_everyone_is_offline():
     desk = Device("boss", "desk")
     desk.send(GET_ROSTER + "<presence/>")
     assert [item.get("subscription") for item in desk.next()[0]] == ["both"] * MAX_CONTACTS
+    absent = desk.senders(MAX_CONTACTS, "unavailable")
+    assert absent == {f"v{i}@center" for i in range(MAX_CONTACTS)}
     assert desk.senders(1) == {"boss@center/desk"}
 
 

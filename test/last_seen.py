@@ -1,0 +1,77 @@
+#!/usr/bin/env python3
+"""Runs the built server with the most records, and with a disk that takes no more."""
+import resource
+import sys
+from concurrent.futures import ThreadPoolExecutor
+
+sys.dont_write_bytecode = True
+from client import MAX_CONTACTS, Device, run, sign_off, start
+
+NAMES = [f"v{i}" for i in range(MAX_CONTACTS)]
+
+
+def words_of(name):
+    return name + "\U0001f600" * 4000
+
+
+def records_sent_to_di():
+    di = Device("di")
+    di.send("<presence/>")
+    stanzas = [di.next() for _ in NAMES]
+    assert di.senders(1) == {"di@center/phone"}
+    di.sync()
+    assert {(each.get("type"), len(each)) for each in stanzas} == {("unavailable", 2)}
+    return {each.get("from"): (each[0].text, each[1].get("stamp")) for each in stanzas}
+
+
+def a_full_roster_leaves_and_a_full_audience_asks():
+    global records
+    ann, di = Device("ann"), Device("di", "desk")
+    assert not di.refusals("".join(f"<presence type='subscribe' to='{n}@center'/>" for n in NAMES))
+    volunteers = [Device(name) for name in NAMES]
+    for name, volunteer in zip(NAMES, volunteers):
+        volunteer.send(
+            "<presence type='subscribed' to='di@center'/><presence type='subscribe' to='ann@center'/>"
+            "<presence/>" + sign_off(words_of(name))
+        )
+    for volunteer in volunteers:
+        assert not volunteer.refusals("")
+
+    approvals = "".join(f"<presence type='subscribed' to='{name}@center'/>" for name in NAMES)
+    assert not ann.refusals(approvals + "<presence/>" + sign_off("Back at 3"))
+    for volunteer in volunteers:
+        assert volunteer.ask("ann").text == "Back at 3"
+
+    records = records_sent_to_di()
+    assert {sender: words for sender, (words, _) in records.items()} == {
+        f"{name}@center": words_of(name)[:200] for name in NAMES
+    }
+
+
+def the_records_are_back():
+    assert records_sent_to_di() == records
+
+
+def a_crowd_comes_and_goes_on_a_full_disk():
+    def come_and_go(name, device):
+        for i in range(100):
+            assert device.refusals("<presence/>" + sign_off(i)) == []
+            assert device.ask(name).text == str(i)
+
+    crowd = [Device(name) for name in NAMES[:30]]
+    resource.prlimit(server.pid, resource.RLIMIT_FSIZE, (4096, resource.RLIM_INFINITY))
+    with ThreadPoolExecutor(len(crowd)) as pool:
+        list(pool.map(come_and_go, NAMES, crowd))
+    refusals = crowd[0].refusals("<presence type='subscribe' to='x@center'/>")
+    assert refusals == ["internal-server-error"]
+
+
+server = start()
+try:
+    run(a_full_roster_leaves_and_a_full_audience_asks)
+    server.kill()
+    server.wait()
+    server = start()
+    run(the_records_are_back, a_crowd_comes_and_goes_on_a_full_disk)
+finally:
+    server.kill()
