@@ -11,6 +11,7 @@ import ./promises {
   may_watch, passes_on_only, reached_watchers, says_only_truth, speaks_only_for, subscription,
   tells_every_change,
 }
+import ./record_promises { sent_records }
 import ./refusals { refusal }
 import ./requests { Request }
 import ./stanza_error { StanzaError }
@@ -61,6 +62,24 @@ pub fn run(edit state: State, client: Client, request: Request, now: Moment, roo
           client.device,
           :unavailable(client.device, last_words),
         ))
+  }
+
+  // A device that becomes available is sent each record that it may see.
+  claim if succeeds
+      and before.is_valid()
+      and request is :available(_)
+      and (old state.devices).status_of(client.device) is none {
+    sent_records(old state, state, client.device)
+  }
+
+  // Only the asker hears of a question about when someone was last available.
+  claim if request is :get_last_seen(id, owner) {
+    state.outboxes.gained_only(old state.outboxes, (to, notice) => {
+      to == client.device
+        and notice is :last_seen(answered, about, _)
+        and answered == id
+        and about == owner
+    })
   }
 
   // A device that signs off announces only itself as gone.

@@ -49,6 +49,17 @@ pub fn Devices.is_available(self, device: Device) -> Bool {
   @sessions.get(device.key()) is some(session) and session.status is not none
 }
 
+pub fn Devices.has_available(self, name: Name) -> Bool {
+  claim result == any device: Device { device.name == name and @status_of(device) is not none }
+
+  available = @available(name)
+  prove if available.first() is some(found) {
+    found.0.name == name and @status_of(found.0) is not none
+  }
+
+  not available.is_empty()
+}
+
 // Returns each of a volunteer's available devices, with its status.
 pub fn Devices.available(self, name: Name) -> List<(Device, Status)> {
   claim every found in result {

@@ -7,6 +7,7 @@ import ./payload { Payload }
 import ./promises {
   may_watch, reached_watchers, says_only_truth, shown, subscription, tells_every_change,
 }
+import ./record_promises { is_right_answer, may_be_sent, sent_record, sent_records }
 import ./state { State }
 
 // A phone that has lost its link comes back under the same resource, so the newer connection wins.
@@ -85,8 +86,15 @@ pub fn set_status(edit state: State, device: Device, status: Status, room: Room)
   claim if state.rosters.is_valid() { tells_every_change(old state, state) }
   claim state.outboxes.gained_only(old state.outboxes, (to, notice) => {
     may_watch(state, to.name, device.name)
-      and notice is :available(_, _) | :still_available(_, _) | :subscription(_, :subscribe, _)
+      and notice is :absent(_, _)
+        | :available(_, _)
+        | :still_available(_, _)
+        | :subscription(_, :subscribe, _)
   })
+
+  claim if state.rosters.is_valid() and (old state.devices).status_of(device) is none {
+    sent_records(old state, state, device)
+  }
 
   if not state.devices.is_available(device) { catch_up(edit state, device) }
   state.devices.set_status(device, status)
@@ -115,7 +123,7 @@ pub fn go_unavailable(
   if not state.devices.is_available(device) { return }
   broadcast(edit state, device.name, :unavailable(device, last_words))
   state.devices.set_status(device, none)
-  if state.devices.available(device.name).is_empty() {
+  if not state.devices.has_available(device.name) {
     state.last_seen.record(device.name, status_text, now, room)
   }
 }
@@ -135,8 +143,10 @@ pub fn send_last_seen(
 }
 
 fn answer(state: State, asker: Name, owner: Name, now: Moment) -> Answer {
+  claim is_right_answer(state, asker, owner, result)
+
   if not state.rosters.may_see(asker, owner) { return :forbidden }
-  if not state.devices.available(owner).is_empty() { return :available }
+  if state.devices.has_available(owner) { return :available }
   record = state.last_seen.record_for(owner, asker) else return :unknown
 
   // 0 would say that the owner is available.
@@ -253,6 +263,7 @@ fn catch_up(edit state: State, device: Device) {
     to == device and match notice {
       :still_available(from, status) => may_watch(state, to.name, from.name)
         and identical(state.devices.status_of(from), some(status))
+      :absent(owner, record) => owner != to.name and may_be_sent(state, to.name, owner, record)
       :subscription(from, :subscribe, payload) =>
         identical(subscription(state, to.name, from), some(:requested(payload)))
       else => false
@@ -268,6 +279,8 @@ fn catch_up(edit state: State, device: Device) {
     }
   }
 
+  claim if state.rosters.is_valid() { sent_records(old state, state, device) }
+
   owners = state.rosters.visible_to(device.name)
   for done, owner in owners {
     invariant state.outboxes.kept_all(old state.outboxes)
@@ -277,7 +290,10 @@ fn catch_up(edit state: State, device: Device) {
       }
     }
 
+    invariant every i in 0..done { sent_record(old state, state, device, owners[i]) }
+
     catch_up_on(edit state, device, owner)
+    if owner != device.name { send_record(edit state, device, owner) }
   }
 
   for (watcher, payload) in state.rosters.open_requests(device.name) {
@@ -313,12 +329,12 @@ fn catch_up_on(edit state: State, device: Device, owner: Name) {
 
     state.outboxes.reply(device, :still_available(other, status))
   }
+}
 
-  if available.is_empty()
-      and owner != device.name
-      and state.last_seen.record_for(owner, device.name) is some(record) {
-    state.outboxes.reply(device, :absent(owner, record))
-  }
+fn send_record(edit state: State, device: Device, owner: Name) {
+  if state.devices.has_available(owner) { return }
+  record = state.last_seen.record_for(owner, device.name) else return
+  state.outboxes.reply(device, :absent(owner, record))
 }
 
 spec fn is_listening(state: State, device: Device, name: Name) -> Bool {

@@ -5,6 +5,7 @@ import ./devices { Status }
 import ./jid { Device, Name }
 import ./outboxes { Notice }
 import ./payload { Payload }
+import ./record_promises { is_right_answer, may_be_sent }
 import ./rosters { Item, Standing, Subscription }
 import ./state { State }
 
@@ -44,8 +45,8 @@ pub spec fn is_true(before: State, after: State, to: Device, notice: Notice) -> 
     :available(from, status) | :still_available(from, status) =>
       identical(shown(after, to, from), some(status))
     :unavailable(from, _) => shown(before, to, from) is not none and shown(after, to, from) is none
-    :absent(owner, _) => may_watch(after, to.name, owner)
-    :last_seen(_, owner, answer) => (answer is :forbidden) != may_watch(after, to.name, owner)
+    :absent(owner, record) => owner != to.name and may_be_sent(after, to.name, owner, record)
+    :last_seen(_, owner, answer) => is_right_answer(after, to.name, owner, answer)
     :subscription(from, verb, payload) => match verb {
       :subscribe => identical(subscription(after, to.name, from), some(:requested(payload)))
       :subscribed => subscription(after, from, to.name) is some(:approved)
@@ -160,7 +161,9 @@ pub spec fn only_withdraws(before: State, after: State) -> Bool {
       now.contacts.row(key) is none or identical(now.contacts.row(key), was.contacts.row(key))
     })
     and after.outboxes.gained_only(before.outboxes, (_, notice) => {
-      notice is not :available(_, _)
+      notice is not :absent(_, _)
+        | :last_seen(_, _, _)
+        | :available(_, _)
         | :still_available(_, _)
         | :subscription(_, :subscribe | :subscribed, _)
         | :roster(_, _)

@@ -28,6 +28,9 @@ pub State is saved_state.Stored {
         some(:available(from, _) | :still_available(from, _)) =>
           after.rosters.may_see(key.0, from.name)
 
+        some(:absent(owner, _) | :last_seen(_, owner, :available | :absent(_, _) | :unknown)) =>
+          after.rosters.may_see(key.0, owner)
+
         // Someone who loses approval is told that the devices they could see are gone.
         some(:unavailable(from, _)) => before.rosters.may_see(key.0, from.name)
         else => true

@@ -1,6 +1,7 @@
 // These tests break each rule in `State.rules` on purpose, which the commands never do.
 import ./devices { Status }
 import ./jid { Device, Name, Resource }
+import ./last_seen { Record }
 import ./payload { Payload }
 
 const ann = Device { name: Name("ann"), resource: Resource("phone") }
@@ -33,6 +34,15 @@ test "a status can't go to someone who isn't approved" {
     apply(edit state, ann, :unsubscribed, bob)
     state.outboxes.post(bob, :available(ann, status))
   })
+}
+
+test "nor can a record, or any answer but a refusal" {
+  record = Frozen.of(Record { left_at: Moment.epoch(), words: "", last_approval: 0 })
+  expect is_allowed(state => state.outboxes.post(bob, :absent(ann.name, record)))
+  expect not is_allowed(state => state.outboxes.post(ann, :absent(bob.name, record)))
+  expect is_allowed(state => state.outboxes.post(ann, :last_seen("1", bob.name, :forbidden)))
+  answer: last_seen.Answer = each(:available, :absent(1, record), :unknown)
+  expect not is_allowed(state => state.outboxes.post(ann, :last_seen("1", bob.name, answer)))
 }
 
 test "an approval has to answer an earlier request" {
