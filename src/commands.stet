@@ -3,7 +3,7 @@
 import ./contacts
 import ./devices { Client, Status }
 import ./jid { Name }
-import ./last_seen { Room }
+import ./last_seen { Answer, Room }
 import ./outboxes { Notice }
 import ./payload { Payload }
 import ./presence
@@ -11,7 +11,7 @@ import ./promises {
   may_watch, passes_on_only, reached_watchers, says_only_truth, speaks_only_for, subscription,
   tells_every_change,
 }
-import ./record_promises { sent_records }
+import ./record_promises { keeps_records, records_words, sent_records }
 import ./refusals { refusal }
 import ./requests { Request }
 import ./stanza_error { StanzaError }
@@ -37,6 +37,26 @@ pub fn run(edit state: State, client: Client, request: Request, now: Moment, roo
   claim if succeeds { says_only_truth(old state, state) }
   claim if succeeds and before.is_valid() { state.rosters.is_valid() }
   claim if succeeds and before.is_valid() { tells_every_change(old state, state) }
+
+  // Someone without approval learns nothing of when a volunteer was last available.
+  claim if succeeds {
+    state.outboxes.gained_only(old state.outboxes, (to, notice) => match notice {
+      :last_seen(_, _, :forbidden) => true
+      :absent(owner, _) | :last_seen(_, owner, _) => state.rosters.may_see(to.name, owner)
+      else => true
+    })
+  }
+
+  claim if succeeds { keeps_records(old state, state, now) }
+  claim if succeeds {
+    records_words(
+      old state,
+      state,
+      sender,
+      if request is :unavailable(_, text) { text[..] } else { "" },
+      room,
+    )
+  }
 
   // No request takes a notice out of a queue, or writes over one.
   claim state.outboxes.kept_all(old state.outboxes)
@@ -80,6 +100,16 @@ pub fn run(edit state: State, client: Client, request: Request, now: Moment, roo
         and answered == id
         and about == owner
     })
+  }
+
+  // It's answered, with the whole seconds since they left.
+  claim if succeeds and request is :get_last_seen(id, owner) {
+    any answer: Answer {
+      state.outboxes.delivered(old state.outboxes, client.device, :last_seen(id, owner, answer))
+        and if answer is :absent(seconds, record) {
+          seconds == max((now - record.left_at).seconds(), 1)
+        }
+    }
   }
 
   // A device that signs off announces only itself as gone.
@@ -182,6 +212,7 @@ pub fn collect(edit state: State, client: Client) -> List<Notice> {
   claim state.outboxes.kept_all_but(before, client.device)
   claim state.outboxes.gained_only(before, (_, _) => false)
   claim identical(state.rosters, old state.rosters) and identical(state.devices, old state.devices)
+  claim identical(state.last_seen, old state.last_seen)
 
   // The stream ends if the connection has been replaced, or if a notice may have been dropped.
   claim succeeds == (state.devices.has(client) and not before.is_overrun(client.device))

@@ -32,6 +32,18 @@ pub LastSeen is store.Tables
 
 pub fn LastSeen.new() -> LastSeen { LastSeen {} }
 
+// No record or approval has a number that has yet to be given, and nobody approves themselves.
+pub spec fn LastSeen.is_valid(self) -> Bool {
+  every owner: Name, watcher: Name {
+    last = @last_approvals.row(owner) else 0
+    (if @saved.row(owner) is some(record) { record.last_approval <= last })
+      and (if @unsaved.row(owner) is some(some(record)) { record.last_approval <= last })
+      and if @approvals.row((owner, watcher)) is some(number) {
+        number <= last and watcher != owner
+      }
+  }
+}
+
 // Returns the owner's record, unless the viewer was approved after it was made. Whether they're
 // approved now is for the rosters to say.
 pub fn LastSeen.record_for(self, owner: Name, viewer: Name) -> Frozen<Record>? {

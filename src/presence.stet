@@ -7,7 +7,9 @@ import ./payload { Payload }
 import ./promises {
   may_watch, reached_watchers, says_only_truth, shown, subscription, tells_every_change,
 }
-import ./record_promises { is_right_answer, may_be_sent, sent_record, sent_records }
+import ./record_promises {
+  is_right_answer, keeps_records, may_be_sent, records_words, sent_record, sent_records,
+}
 import ./state { State }
 
 // A phone that has lost its link comes back under the same resource, so the newer connection wins.
@@ -16,6 +18,11 @@ pub fn join(edit state: State, client: Client, now: Moment, room: Room) {
   claim identical(state.rosters, old state.rosters)
   claim if succeeds {
     says_only_truth(old state, state) and tells_every_change(old state, state)
+  }
+
+  claim if succeeds { keeps_records(old state, state, now) }
+  claim if succeeds {
+    records_words(old state, state, client.device.name, "", room)
   }
 
   // It's only refused if the volunteer has 16 other devices.
@@ -55,6 +62,8 @@ pub fn leave(edit state: State, client: Client, now: Moment, room: Room) {
   claim if not (old state.devices).has(client) { identical(state, old state) }
   claim identical(state.rosters, old state.rosters)
   claim says_only_truth(old state, state) and tells_every_change(old state, state)
+  claim keeps_records(old state, state, now)
+  claim records_words(old state, state, client.device.name, "", room)
 
   // No other device is announced as gone.
   claim state.outboxes.gained_only(old state.outboxes, (_, notice) => {

@@ -73,6 +73,15 @@ spec fn is_own_item(before: State, after: State, holder: Name, item: Item) -> Bo
       or item.sees_holder == (standing(after, holder, item.name) is :approved))
 }
 
+// A status has the time when it was set.
+pub spec fn stamps_are_true(before: State, after: State, now: Moment) -> Bool {
+  every device: Device {
+    if after.devices.status_of(device) is some(status) {
+      status.sent_at == now or identical(before.devices.status_of(device), some(status))
+    }
+  }
+}
+
 // ## Nothing is left unsaid
 
 // Whenever what an available device should be showing changes, it's told.

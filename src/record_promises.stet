@@ -1,7 +1,7 @@
 // What every change promises about last-seen records. Like those in promises.stet, these never run,
 // and they read the tables themselves.
 import ./jid { Device, Name }
-import ./last_seen { Answer, Record }
+import ./last_seen { Answer, Record, Room }
 import ./promises { may_watch }
 import ./state { State }
 
@@ -43,16 +43,17 @@ spec fn if_allowed(
 // ## What's sent
 
 pub spec fn may_be_sent(state: State, viewer: Name, owner: Name, record: Frozen<Record>) -> Bool {
-  identical(seen(state, viewer, owner), some(record)) and not is_online(state, owner)
+  may_watch(state, viewer, owner)
+    and identical(seen(state, viewer, owner), some(record))
+    and not is_online(state, owner)
 }
 
 pub spec fn is_right_answer(state: State, asker: Name, owner: Name, answer: Answer) -> Bool {
-  may_ask = may_watch(state, asker, owner)
-  match answer {
-    :forbidden => not may_ask
-    :available => may_ask and is_online(state, owner)
+  (answer is :forbidden) != may_watch(state, asker, owner) and match answer {
+    :forbidden => true
+    :available => is_online(state, owner)
     :absent(seconds, record) => may_be_sent(state, asker, owner, record) and seconds >= 1
-    :unknown => may_ask and not is_online(state, owner) and seen(state, asker, owner) is none
+    :unknown => not is_online(state, owner) and seen(state, asker, owner) is none
   }
 }
 
@@ -67,4 +68,83 @@ pub spec fn sent_record(before: State, after: State, device: Device, owner: Name
       and seen(before, device.name, owner) is some(record) {
     after.outboxes.delivered(before.outboxes, device, :absent(owner, record))
   }
+}
+
+// ## Who may see a record
+
+// Someone comes to see a record only as its owner leaves, and only if they have her approval then.
+// They see it until they lose that or she comes back, so once they stop, they never see it again.
+pub spec fn follows_departures(before: State, after: State, now: Moment) -> Bool {
+  every viewer: Name, owner: Name {
+    was_seen = seen(before, viewer, owner)
+    is_seen = seen(after, viewer, owner)
+    match (is_online(before, owner), is_online(after, owner)) {
+      (true, false) => if is_seen is some(record) {
+        may_watch(before, viewer, owner) and record.left_at == now
+      } else {
+        not may_watch(before, viewer, owner)
+      }
+      (false, false) => if may_watch(after, viewer, owner) {
+        identical(is_seen, was_seen)
+      } else {
+        is_seen is none
+      }
+      (false, true) => is_seen is none
+      (true, true) => is_seen is none or identical(is_seen, was_seen)
+    }
+  }
+}
+
+// What the viewer would see after a restart. It differs only if there was no room to save.
+spec fn seen_on_disk(state: State, viewer: Name, owner: Name) -> Frozen<Record>? {
+  if_allowed(state, viewer, owner, state.last_seen.saved.row(owner))
+}
+
+// Nor does an older record that's left on disk ever gain a viewer.
+pub spec fn disk_shows_no_more(before: State, after: State) -> Bool {
+  every viewer: Name, owner: Name {
+    on_disk = seen_on_disk(after, viewer, owner)
+    on_disk is none
+      or identical(on_disk, seen_on_disk(before, viewer, owner))
+      or identical(on_disk, seen(after, viewer, owner))
+  }
+}
+
+pub spec fn keeps_records(before: State, after: State, now: Moment) -> Bool {
+  if before.last_seen.is_valid() {
+    after.last_seen.is_valid()
+      and follows_departures(before, after, now)
+      and disk_shows_no_more(before, after)
+  }
+}
+
+// Whether a change to the rosters leaves each record to those who saw it and still have approval.
+pub spec fn only_loses_viewers(before: State, after: State) -> Bool {
+  if before.last_seen.is_valid() {
+    after.last_seen.is_valid() and every viewer: Name, owner: Name {
+      if may_watch(after, viewer, owner) {
+        identical(seen(after, viewer, owner), seen(before, viewer, owner))
+          and identical(seen_on_disk(after, viewer, owner), seen_on_disk(before, viewer, owner))
+      }
+    }
+  }
+}
+
+// ## What a record says
+
+// If the volunteer has just left, her record has these words. If there's room, what has just
+// happened to it is on disk.
+pub spec fn records_words(
+  before: State,
+  after: State,
+  owner: Name,
+  words: Str,
+  room: Room,
+) -> Bool {
+  (if is_online(before, owner) and not is_online(after, owner) {
+    record_of(after, owner) is some(record) and record.words == words.first_chars(200)
+  })
+    and if room is :ample and is_online(before, owner) != is_online(after, owner) {
+      identical(after.last_seen.saved.row(owner), record_of(after, owner))
+    }
 }

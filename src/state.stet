@@ -5,6 +5,7 @@ import ./devices { Devices }
 import ./last_seen { LastSeen }
 import ./outboxes { Outboxes }
 import ./promises
+import ./record_promises
 import ./rosters { Rosters }
 
 pub type State {
@@ -16,7 +17,9 @@ pub type State {
 
 pub State is store.Tables
 
-pub proof fn new_state_is_valid() { claim State {}.rosters.is_valid() }
+pub proof fn new_state_is_valid() {
+  claim State {}.rosters.is_valid() and State {}.last_seen.is_valid()
+}
 
 pub const database = saved_state.Database<State>.new()
 
@@ -53,6 +56,8 @@ pub State is saved_state.Stored {
       proved require if before.rosters.is_valid() { promises.tells_every_change(before, after) }
 
       proved require promises.says_only_truth(before, after)
+      proved require record_promises.keeps_records(before, after, tx.now)
+      proved require promises.stamps_are_true(before, after, tx.now)
     }
   }
 }

@@ -8,6 +8,7 @@ import ./promises {
   only_withdraws, passes_on_only, says_only_truth, speaks_only_for, tells_every_change,
   withdrawals_add_up,
 }
+import ./record_promises { only_loses_viewers }
 import ./refusals { refusal }
 import ./rosters { Verb }
 import ./stanza_error { StanzaError }
@@ -39,6 +40,8 @@ pub fn remove_contact(edit state: State, holder: Name, name: Name) {
   claim state.outboxes.kept_all(old state.outboxes)
   claim if succeeds { speaks_only_for(old state, state, holder) }
   claim if succeeds { passes_on_only(old state, state, Frozen.of(Payload.empty())) }
+
+  claim if succeeds { only_loses_viewers(old state, state) }
 
   // Just that contact goes, with the two directions between them.
   claim every key: (Name, Name) {
@@ -84,6 +87,8 @@ fn send(edit state: State, sender: Name, verb: Verb, other: Name, payload: Froze
 
   claim if succeeds { speaks_only_for(old state, state, sender) }
   claim if succeeds { passes_on_only(old state, state, payload) }
+
+  claim if succeeds { only_loses_viewers(old state, state) }
 
   // It may add a contact, but never changes one.
   claim every key: (Name, Name) {
