@@ -1198,6 +1198,17 @@ test "a cancellation that can't be saved is refused, and works once there's room
   })
 }
 
+test "a cancellation isn't refused because the store was full for a moment" {
+  with_bob_approved(() => {
+    for device in ["ann/phone", "bob/desk"] { connect(device) }
+    set_disk_fault(:full)
+    expect write_bytes("ann/phone", verb("unsubscribed", "bob"), 100ms).bytes().is_empty()
+    set_disk_fault(:ok)
+    expect receive("ann/phone") == ""
+    expect ask("bob/desk") == forbidden
+  })
+}
+
 test "a device that drops while the disk is failing is announced once the disk is back" {
   with_server(() => {
     for device in ["ann/phone", "bob/desk"] { arrive(device) }

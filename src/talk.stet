@@ -26,6 +26,7 @@ const retry_delay = 200ms
 const store_is_full = 507
 const full_retry_delay = 50ms
 const full_retries = 100
+const cancellation_retries = 5
 const write_size = 32 << 10
 
 pub const options: listener.Options = listener.Options {
@@ -191,9 +192,7 @@ fn respond(stanza: Element, client: Client, domain: Str) -> Text {
   {
     request = requests.parse(stanza, client.device.name, domain)
     check_memory(request)
-
-    // An edit of a roster has to be saved, so trying it again wouldn't help.
-    change(if request.edits_rosters() { 0 } else { full_retries }, (state, tx, room) => {
+    change(retries_for(request), (state, tx, room) => {
       // Taking something back mustn't have to wait for room, but no record may use up the reserve.
       if request.is_withdrawal() and (request.edits_rosters() or room is :short) {
         tx.allow_when_full()
@@ -210,6 +209,13 @@ fn respond(stanza: Element, client: Client, domain: Str) -> Text {
   } catch StanzaError(error) {
     stanzas.write_refusal(stanza, error)
   }
+}
+
+// An edit of a roster has to be saved, so trying it again only helps a cancellation, which can use
+// the store's reserve but may have failed beside a record.
+fn retries_for(request: Request) -> Int {
+  if not request.edits_rosters() { return full_retries }
+  if request.is_withdrawal() { cancellation_retries } else { 0 }
 }
 
 // Stops growth a little before the store would. The store judges a change by its size, which counts
