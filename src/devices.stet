@@ -52,12 +52,7 @@ pub fn Devices.is_available(self, device: Device) -> Bool {
 pub fn Devices.has_available(self, name: Name) -> Bool {
   claim result == any device: Device { device.name == name and @status_of(device) is not none }
 
-  available = @available(name)
-  prove if available.first() is some(found) {
-    found.0.name == name and @status_of(found.0) is not none
-  }
-
-  not available.is_empty()
+  not @available(name).is_empty()
 }
 
 // Returns each of a volunteer's available devices, with its status.
