@@ -1,7 +1,5 @@
 // Whether the store has room for records. A write that doesn't fit makes the store refuse every
 // change for a moment, so after one, records aren't saved for a while.
-import server/config
-import ./last_seen { Room }
 
 const pause = 1s
 
@@ -16,11 +14,3 @@ pub fn Gauge.is_paused(self, now: MonotonicTime) -> Bool {
 }
 
 pub fn Gauge.note_full(edit self, now: MonotonicTime) { @last_full = now }
-
-pub fn room() -> Room {
-  if Space.is_paused(Clock.monotonic()) or not config.has_memory_for_growth() {
-    :short
-  } else {
-    :ample
-  }
-}

@@ -25,7 +25,7 @@ import ./xml_reader { StartTag }
 const retry_delay = 200ms
 const store_is_full = 507
 const full_retry_delay = 50ms
-const full_retries = 100
+const full_retries = 40
 const cancellation_retries = 5
 const write_size = 32 << 10
 
@@ -254,8 +254,11 @@ fn retry_if_full<T: Owned, E>(retries: Int, attempt: fn(Room) -> T fails E | err
     fails E | error.Error {
   var left = retries
   loop {
-    return attempt(space.room()) catch error.Error(failure) {
-      if failure.status != store_is_full { fail failure }
+    // While memory is short no records are being saved, so a refusal is final.
+    has_memory = config.has_memory_for_growth()
+    room: Room = if has_memory and not Space.is_paused(Clock.monotonic()) { :ample } else { :short }
+    return attempt(room) catch error.Error(failure) {
+      if failure.status != store_is_full or not has_memory { fail failure }
       Space.note_full(Clock.monotonic())
       if left == 0 or tasks.sleep(full_retry_delay) is not :woke { fail failure }
       left -= 1
