@@ -54,10 +54,10 @@ None.
   saved, the stream ends with that error, and the client should reconnect and read its roster.
 - Statuses keep flowing on a full disk. After a failed sync they stop until the disk recovers, and a
   device that was about to be sent something is disconnected with `internal-server-error`.
-- Once 70% of memory is in use, a status, a subscription request, an approval or an edit of a contact
-  gets `internal-server-error`, whoever is online. Connecting, reading the roster, signing off,
-  canceling and removing a contact still work. To read a roster that's at every limit, the memory
-  limit (`STET_MEMORY`) then has to be 256 MB or more.
+- Once 70% of memory is in use, a status, a subscription request, an approval or an edit of a
+  contact gets `internal-server-error`, whoever is online. Connecting, reading the roster, asking
+  about last seen, signing off, canceling and removing a contact still work. To read a roster that's
+  at every limit, the memory limit (`STET_MEMORY`) then has to be 256 MB or more.
 - From 75% of memory, a new connection is refused too. If a burst takes memory that far, any device
   may be cut off with no error, and is announced as gone.
 - After a busy connection ends, new ones may be let in at only 50 to 100 a second.
@@ -77,5 +77,7 @@ None.
   A record is at least 1 second old, even if the clock has been set back.
 - A record that was queued for a device before she came back or canceled still arrives, ahead of
   that news.
-- When the disk or memory is full, devices arrive and leave as before, and records are made and
-  discarded only in memory. After a restart such a record is gone, and an older one may be back.
+- Arriving and leaving wait for the disk when they discard or make a record.
+- While the disk is full, for 1 s after it last refused a write, and from 70% of memory, records are
+  made and discarded only in memory. They aren't saved later, but her next status or departure puts
+  the disk right. A write that doesn't fit can hold up everyone's presence for a moment.

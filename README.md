@@ -5,8 +5,9 @@ tracks each of their devices separately, and needs an approval for each directio
     stet build
     tmp/main --port 5222 --domain center
 
-It listens only on 127.0.0.1, and **believes whatever name a connection gives**. Rosters are saved in
-the folder that `--data` names, or `data`. Statuses aren't, so after a restart everyone is offline.
+It listens only on 127.0.0.1, and **believes whatever name a connection gives**. Rosters and last-seen
+records are saved in the folder that `--data` names, or `data`. Statuses aren't, so after a restart
+everyone is offline.
 
 ## Try it
 A connection names its volunteer in the stream header's `from`, and then binds a resource. In bash,
@@ -28,7 +29,8 @@ with the server running:
 Bob's stream ends with Ann's approval, and her phone appearing, going away and dropping:
 
     <presence from='ann@center' to='bob@center' type='subscribed'/>
-    <presence from='ann@center/phone' to='bob@center/desk'/>
+    <presence from='ann@center/phone' to='bob@center/desk'><delay xmlns='urn:xmpp:delay'
+      from='center' stamp='2027-01-06T13:00:05Z'/></presence>
     <presence from='ann@center/phone' to='bob@center/desk'><show>away</show></presence>
     <presence from='ann@center/phone' to='bob@center/desk' type='unavailable'/>
 
@@ -38,23 +40,33 @@ Bob's stream ends with Ann's approval, and her phone appearing, going away and d
   and shown to each device that becomes available until it's answered.
 - **Presence:** initial, later and unavailable, with `show`, `status`, `priority` and any extensions.
   A device that becomes available is sent the current status of every device that it may see.
+- **Stamps:** a status that catches a device up, on its arrival or on an approval, ends with a `delay`
+  that says when it was last sent. A client's own `delay` is left out.
+- **Last seen:** when a volunteer's last available device leaves, the server records the time and her
+  parting words, until she's available again. The record is for her, and for those who had her
+  approval then and have kept it. They're sent it on becoming available, as a stamped `unavailable`
+  from her bare address, and she or they can ask for it with `jabber:iq:last` (XEP-0012).
 - **Malformed XML** gets a stream error, and ends that connection. So does XML that XMPP forbids,
   such as a comment or a DTD. A stanza that's well formed but wrong gets a stanza error.
 
 **Left out:** chat, encryption (TLS), sign-in (SASL), other servers, directed presence, probes from
-clients, pre-approval, roster versioning, stream resumption, and any `iq` but binding and the roster.
-Most ready-made clients insist on SASL, so they won't connect as they are.
+clients, pre-approval, roster versioning, stream resumption, and any `iq` but binding, the roster and
+last seen. Most ready-made clients insist on SASL, so they won't connect as they are.
 
 **Limits:** a stanza or a status may take 16 KB and nest 32 deep. A volunteer may have 16 devices,
 2,000 contacts, and 2,000 watchers and waiting requests. A contact may be in 16 groups, and its name
-and each group may take 256 bytes.
+and each group may take 256 bytes. Parting words are cut to 200 code points. Requests have no quota.
+
+**When the disk or memory is full,** records change only in memory, so that they never stop a device
+from coming or going. After a restart such a record is gone, and an older one may be back, even for
+someone who was available. It's still shown only to those who may see it.
 
 ## What's proved
 The proofs start where a stanza has been parsed into a request, and end where a connection collects
 its notices to write them. They assume that the store works as documented, and say nothing of a
 change that panics, or that's refused for lack of memory or a bad disk.
 
-**Of every change to the store** (src/state.stet and src/promises.stet):
+**Of every change to the store** (src/state.stet, src/promises.stet and src/record_promises.stet):
 - A device's status, or word that it's gone, is queued only for its own volunteer and for those whom
   that volunteer has approved. Someone who has just lost approval gets only the second.
 - A status that's queued is the current one of the device that it names. A device is announced as
@@ -63,8 +75,15 @@ change that panics, or that's refused for lack of memory or a bad disk.
   an update, a drop, a takeover, a sign-off, an approval, a cancellation and its own arrival.
 - A roster or a push holds only the recipient's own contacts, names and groups.
 - Nobody is approved who hasn't asked.
+- Someone comes to see a record only as its owner's last available device leaves, and only if they're
+  the owner or have her approval then. They see it until they lose that or she comes back, and never
+  after. An older record that a full disk leaves behind gains no viewers either.
+- A record is queued only for someone who may see it, and never while its owner is available. An
+  answer about last seen is the right one of the four, and `forbidden` for anyone without approval.
+- A status's time and a record's time are the server's clock at the change that made them.
 
-The store also checks the first and last of these as it runs.
+The store also checks, as it runs, that nobody is approved unasked, and that no status or record is
+queued without approval.
 
 **Of each request, and of connecting and leaving** (src/commands.stet and src/presence.stet):
 - Someone comes to see a volunteer only when that volunteer approves them by name. They stop only
@@ -80,20 +99,29 @@ The store also checks the first and last of these as it runs.
 - A subscription request, an answer or a cancellation carries only the words that were sent with
   it.
 - A contact's name and groups last until their holder edits or removes that contact.
+- A record has the first 200 code points of the sign-off's words, and none after a drop or a takeover.
+  If the store has room, it's made and discarded in the saved table.
+- A device that becomes available has each record of another volunteer that it may see queued for it.
+- A question about last seen is answered to the asker alone, with the whole seconds and at least 1.
 - A notice stays in its queue until its device collects it, leaves or is taken over. A connection
   collects all of its own device's notices and no others, and none once it has been replaced.
 
-**Two conditions:**
+**Three conditions:**
 - Nothing is queued for a device whose backlog is over the limit. It's proved that its next attempt
   to collect fails. That the limit is 16 MB, and that it's then disconnected, is only tested.
 - That notices are queued, and which requests are refused, rest on each watcher having the owner as
   a contact, and on nobody being their own. That's proved of a new store and kept by every change,
   but isn't checked of the rosters that are loaded.
+- Who comes to see a record rests on approvals being numbered in order. That too is proved of a new
+  store and kept by every change, but isn't checked of what's loaded.
 
 ## What's only tested
 - That a connection wakes, and writes its notices in order, each once and to the right socket.
 - That subscription notices, pushes and rosters do arrive, and are complete. After each of many
   random steps, every device's picture is compared with a plain model's.
+- That a client's `delay` is left out, which statuses are stamped and how a stamp is written, which
+  `status` gives the parting words, and that a record is sent only once.
+- That records survive a restart, and that a full disk disturbs nobody's coming and going.
 - That a device leaves however its connection ends.
 - That someone without approval is sent the same bytes, refusals included, whether or not a volunteer
   is online and whatever their status says. Fixed and random scenes are played both ways.
@@ -103,6 +131,7 @@ The store also checks the first and last of these as it runs.
 - The limits on sizes, and full memory. test/largest.py runs the built server with 2,000 volunteers
   online, the largest roster and a flood. test/full_memory.py checks that refusals don't show who
   is online, and that a device can still read its roster, sign off or be announced as gone.
+  test/last_seen.py has 2,000 records, 2,000 watchers who ask, and a crowd on a full disk.
 
 **Not hidden:** an outsider who times many replies can tell whether a volunteer is online (NOTES.md).
 
