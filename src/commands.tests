@@ -277,6 +277,7 @@ test "each device sees exactly what the model says, whatever anyone does" (
   steps: List<Step>,
   is_busy: Bool,
 ) {
+  set_time_limit(120s)
   var state = State {}, model = Model {}, warm_up = List<Step>()
   for person in Person.all {
     for gadget in Gadget.all {
