@@ -21,6 +21,8 @@ None.
 12. Every stamp is the server's own.
 13. A record that anyone has been sent survives a crash, and so does who may see it. Someone who was
     available at a crash has no record. Only a full disk or full memory excuses either.
+14. Only I can change my parting words.
+15. Changing my words never makes me seem available, and never changes when I left.
 
 ## Other rules
 - Any valid name is a volunteer. A request to a mistyped name waits until it's withdrawn.
@@ -70,14 +72,20 @@ None.
 - When a volunteer's last available device signs off, drops or is taken over, the time is recorded,
   with the first 200 code points of a sign-off's first `status`. An orderly stop may count as a drop.
   The record is discarded when any of her devices becomes available.
+- A sign-off from any of her devices that isn't available changes the record's words to the first 200
+  code points of its first `status`, and an empty one clears them. Each available device that may see
+  the record is sent it once, and she gets no reply. Nothing happens if there's no `status`, no record
+  or no change in the words. A sign-off that's invalid or too large is refused, as any presence is.
 - Someone who is approved after a record was made, even for a second time, sees only the next one.
+  Changing the words doesn't make a new record, so they aren't told of that either (rule 10).
 - A device that becomes available is sent each record of another volunteer that it may see.
 - Any bound device may ask with `jabber:iq:last`, and the volunteer isn't told. It gets `forbidden`
   without her approval, 0 seconds if she's available, a record that it may see, or `item-not-found`.
   A record is at least 1 second old, even if the clock has been set back.
 - A record that was queued for a device before she came back or canceled still arrives, ahead of
   that news.
-- Arriving and leaving wait for the disk when they discard or make a record.
+- Arriving, leaving and changing the words wait for the disk when they discard, make or change a record.
 - While the disk is full, for 1 s after it last refused a write, and from 70% of memory, records are
-  made and discarded only in memory. They aren't saved later, but her next status or departure puts
-  the disk right. A write that doesn't fit can hold up everyone's presence for a moment.
+  made, changed and discarded only in memory. They aren't saved later, but her next status, departure
+  or change of words puts the disk right. A write that doesn't fit can hold up everyone's presence
+  for a moment.
