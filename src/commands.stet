@@ -53,7 +53,7 @@ pub fn run(edit state: State, client: Client, request: Request, now: Moment, roo
       old state,
       state,
       sender,
-      if request is :unavailable(_, text) { text[..] } else { "" },
+      if request is :unavailable(_, some(text)) { text[..] } else { "" },
       room,
     )
   }
@@ -192,8 +192,10 @@ pub fn run(edit state: State, client: Client, request: Request, now: Moment, roo
   match request {
     :available(payload) =>
       presence.set_status(edit state, device, Status { payload, sent_at: now }, room)
+    :unavailable(_, some(text)) if not state.devices.is_available(device) =>
+      presence.change_words(edit state, device.name, text, room)
     :unavailable(last_words, text) =>
-      presence.go_unavailable(edit state, device, last_words, text, now, room)
+      presence.go_unavailable(edit state, device, last_words, text else "", now, room)
     :subscription(verb, other, payload) =>
       subscriptions.handle(edit state, device, verb, other, payload)
     :get_roster(id) => contacts.send_roster(edit state, device, id)

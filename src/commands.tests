@@ -10,12 +10,15 @@ import ./rosters { Contact, Item, Verb }
 type Person = ann | bob | cy
 type Gadget = phone | laptop
 
+// There are few of these, so that they often repeat. The last two are the same once they're cut.
+type Words = blank | soon | later | long | longer
+
 type Action =
   | reconnect
   | drop
   | announce(u8)
-  | sign_off(u8)
-  | visit(u8)  // All of a volunteer's devices arrive and sign off, which leaves a record.
+  | sign_off(Words?)
+  | visit(Words)  // All of a volunteer's devices arrive and sign off, which leaves a record.
   | ask(Person)
   | fetch_roster
   | send(Verb, Person)
@@ -58,6 +61,19 @@ data Model {
 
 fn Person.id(self) -> Name { Name(@name) }
 
+fn Words.text(self) -> Text {
+  match self {
+    :blank => ""
+    :soon | :later => @name
+    :long => "é".repeat(200)
+    :longer => "é".repeat(201)
+  }
+}
+
+fn Words.once_cut(self) -> Text {
+  if self is :longer { Words.long.text() } else { @text() }
+}
+
 fn Model.client(self, device: Device) -> Client {
   Client { device, session: SessionId("{@screens[device].session}") }
 }
@@ -86,6 +102,17 @@ fn Model.end_status(edit self, device: Device, words: Str) {
   if @is_available(device.name) { return }
   viewers = Person.all.map(person => person.id()).filter(name => @may_see(name, device.name))
   @departures[device.name] = Departure { at: @now, words, viewers: Set.of(viewers) }
+}
+
+fn Model.change_words(edit self, owner: Name, words: Str) {
+  edit departure = @departures.get(owner) else return
+  if departure.words == words { return }
+  departure.words = words
+  for device in @screens.keys() {
+    if @screens[device].status is not none and departure.viewers.has(device.name) {
+      @screens[device].records_due[owner] = (departure.at, words)
+    }
+  }
 }
 
 fn Model.answer(self, asker: Name, owner: Name) -> Text {
@@ -158,15 +185,20 @@ fn take_step(edit state: State, edit model: Model, step: Step) {
 
       model.screens[device].status = ("<status>{n}</status>", model.now)
     }
-    :sign_off(n) => {
-      model.run(edit state, client, :unavailable(nothing, "{n}"))
-      model.end_status(device, "{n}")
+    :sign_off(words) => {
+      model.run(edit state, client, :unavailable(nothing, words?.text()))
+      if model.screens[device].status is none {
+        if words is some(changed) { model.change_words(me, changed.once_cut()) }
+        return
+      }
+
+      model.end_status(device, words?.once_cut() else "")
       _ = state.outboxes.take_notices(device)
       screen = model.screens[device]
       model.screens[device] = Screen { session: screen.session, roster: screen.roster }
     }
-    :visit(n) => for gadget in Gadget.all {
-      for action in [Action.announce(n), :sign_off(n)] {
+    :visit(words) => for gadget in Gadget.all {
+      for action in [Action.announce(0), :sign_off(words)] {
         take_step(edit state, edit model, Step { ..step, gadget, action })
         check_screens(edit state, edit model)
       }

@@ -47,9 +47,13 @@ pub spec fn LastSeen.is_valid(self) -> Bool {
 // Returns the owner's record, unless the viewer was approved after it was made. Whether they're
 // approved now is for the rosters to say.
 pub fn LastSeen.record_for(self, owner: Name, viewer: Name) -> Frozen<Record>? {
-  record = try if @unsaved.get(owner) is some(newer) { newer } else { @saved.get(owner) }
+  record = try @current(owner)
   is_late = @approvals.get((owner, viewer)) is some(number) and number > record.last_approval
   if is_late { none } else { record }
+}
+
+fn LastSeen.current(self, owner: Name) -> Frozen<Record>? {
+  if @unsaved.get(owner) is some(newer) { newer } else { @saved.get(owner) }
 }
 
 pub fn LastSeen.record(edit self, owner: Name, words: Str, now: Moment, room: Room) {
@@ -60,6 +64,15 @@ pub fn LastSeen.record(edit self, owner: Name, words: Str, now: Moment, room: Ro
   }
 
   @set(owner, Frozen.of(record), room)
+}
+
+// Returns whether the record changed. It keeps its time and its number, and so its viewers.
+pub fn LastSeen.change_words(edit self, owner: Name, text: Str, room: Room) -> Bool {
+  record = @current(owner) else return false
+  words = text.first_chars(max_words)
+  if words == record.words { return false }
+  @set(owner, Frozen.of(Record { ..record, words }), room)
+  true
 }
 
 pub fn LastSeen.discard(edit self, owner: Name, room: Room) { @set(owner, none, room) }

@@ -137,6 +137,16 @@ pub fn go_unavailable(
   }
 }
 
+// Changes an absent volunteer's parting words, and tells those who may see her record.
+pub fn change_words(edit state: State, owner: Name, text: Str, room: Room) {
+  if state.devices.has_available(owner) { return }
+  if not state.last_seen.change_words(owner, text, room) { return }
+  for watcher in state.rosters.audience(owner) {
+    record = state.last_seen.record_for(owner, watcher) else continue
+    tell(edit state, watcher, :absent(owner, record))
+  }
+}
+
 // Even an error goes through the outbox, so that it's in order with the device's other news.
 pub fn send_last_seen(
   edit state: State,

@@ -8,7 +8,7 @@ import ./stream { bind_namespace, client_namespace, last_namespace, roster_names
 
 pub type Request =
   | available(Frozen<Payload>)
-  | unavailable(Frozen<Payload>, status_text: Text)
+  | unavailable(Frozen<Payload>, status_text: Text?)
   | subscription(Verb, Name, Frozen<Payload>)
   | get_roster(id: Text)
   | get_last_seen(id: Text, Name)
@@ -45,10 +45,8 @@ fn parse_presence(stanza: Element, domain: Str) -> Request {
   payload = Frozen.of(Payload.of(stanza))
   match (stanza.attribute("type"), stanza.attribute("to")) {
     (none, none) => :available(payload)
-    (some("unavailable"), none) => :unavailable(
-      payload,
-      stanza.children_named(client_namespace, "status").first()?.text() else "",
-    )
+    (some("unavailable"), none) =>
+      :unavailable(payload, stanza.children_named(client_namespace, "status").first()?.text())
 
     // Directed presence would show a status to someone whom the rosters don't name.
     (none | some("unavailable"), some(_)) => fail StanzaError.feature_not_implemented
