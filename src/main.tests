@@ -959,6 +959,22 @@ test "changed words don't reach someone who was approved after she left" {
   })
 }
 
+test "changed words survive a crash, and can be changed again after it" {
+  is_power_cut = each(false, true)
+  with_bob_watching(() => {
+    ann_leaves("13:00:05", "Back at 3")
+    expect bob_hears("ann/phone", sign_off("Back at 4"))
+      == record("bob/desk", "13:00:05", "Back at 4")
+    if is_power_cut { power_loss() } else { kill() }
+    start([])
+    expect arrive_at("14:00:00", "bob/later") == record("bob/later", "13:00:05", "Back at 4")
+
+    connect("ann/later")
+    expect send("ann/later", sign_off("Tomorrow")) == ""
+    expect receive("bob/later") == record("bob/later", "13:00:05", "Tomorrow")
+  })
+}
+
 // ## What an outsider can tell
 //
 // Each scene is played twice, and only in the second do Ann's devices connect. Bob doesn't have her
@@ -966,7 +982,7 @@ test "changed words don't reach someone who was approved after she left" {
 
 type History = strangers | bob_asked | ann_asked | ann_watches | bob_was_canceled
 type Gadget = phone | laptop
-type Secret = arrive | set_status(u8) | sign_off | drop | take_over | name_a_contact
+type Secret = arrive | set_status(u8) | sign_off | change_words | drop | take_over | name_a_contact
 
 table Try          | stanza: Str {
   set_status       | "<presence><show>chat</show></presence>"
@@ -1034,6 +1050,7 @@ fn do_secretly(edit connected: Set<Text>, device: Str, secret: Secret) {
     :arrive => _ = send(device, "<presence/>")
     :set_status(n) => _ = send(device, "<presence><status>{"z".repeat(n)}</status></presence>")
     :sign_off => _ = send(device, "<presence type='unavailable'><status>Ill</status></presence>")
+    :change_words => _ = send(device, sign_off("Ill") + sign_off("Worse"))
     :name_a_contact =>
       expect send(device, set_roster("<item jid='dee@center' name='Doctor'/>")).contains(done)
     :drop | :take_over => {
@@ -1187,6 +1204,59 @@ test "a device that arrives while a volunteer comes and goes ends with her lates
   })
 }
 
+test "a device that arrives while two others change the words hears each once, and the last last" {
+  with_bob_approved(() => {
+    for device in ["ann/phone", "ann/laptop", "bob/desk"] { connect(device) }
+    visit("ann/phone", "12:00:00", "Old")
+    heard = race([
+      ("bob/desk", "<presence/>"),
+      ("ann/phone", sign_off("Soon")),
+      ("ann/laptop", sign_off("Later")),
+    ]).replace(here("bob/desk", "bob/desk"), "")
+    (first, last) = if ask("bob/desk").contains("Soon") {
+      ("Later", "Soon")
+    } else {
+      ("Soon", "Later")
+    }
+
+    records = ["Old", first, last].map(words => record("bob/desk", "12:00:00", words))
+    expect [0, 1, 2].any(missed => heard == records[missed..].join(""))
+  })
+}
+
+test "words that race with her return or a cancellation never come after that news" {
+  (stanza, news) = each(
+    (Text("<presence/>"), here("ann/laptop", "bob/desk")),
+    (verb("unsubscribed", "bob"), told("unsubscribed", "ann", "bob")),
+  )
+  with_bob_watching(() => {
+    ann_leaves("12:00:00", "Old")
+    connect("ann/laptop")
+    heard = race([("bob/desk", " "), ("ann/phone", sign_off("New")), ("ann/laptop", stanza)])
+    expect heard == news or heard == record("bob/desk", "12:00:00", "New") + news
+  })
+}
+
+test "whatever fails, changed words that were sent are kept, with the time when she left" {
+  with_bob_watching(() => {
+    ann_leaves("12:00:00", "Old")
+    set_clock("13:00:00")
+    since = checkpoint()
+    heard = simulate(() => {
+      _ = send("ann/phone", sign_off("New"))
+      receive("bob/desk")
+    })
+
+    power_loss()
+    start([])
+    kept = arrive_at("14:00:00", "bob/later")
+    if kept != record("bob/later", "12:00:00", "New") {
+      expect kept == record("bob/later", "12:00:00", "Old")
+      expect not heard.contains("New") or since.was_logged("a write failed (full)")
+    }
+  })
+}
+
 test "whatever fails, a record that was sent is kept, and one that was discarded stays so" {
   is_returning = each(false, true)
   with_bob_approved(() => {
@@ -1275,6 +1345,24 @@ test "on a full disk, devices come and go, and the record is kept up to date in 
     for device in ["bob/later", "cy/later"] { connect(device) }
     expect ask("cy/later") == not_found
     expect ask_at("15:00:00", "bob/later") == seen(3 * 3600, "Saved")
+  })
+}
+
+test "on a full disk, words change in memory, and her next change puts the disk right" {
+  changes_again = each(false, true)
+  with_bob_watching(() => {
+    ann_leaves("12:00:00", "Saved")
+    set_disk_fault(:full)
+    expect bob_hears("ann/phone", sign_off("Unsaved")) == record("bob/desk", "12:00:00", "Unsaved")
+    expect ask_at("12:01:00", "bob/desk") == seen(60, "Unsaved")
+
+    set_disk_fault(:ok)
+    wait(5s)
+    if changes_again { expect send("ann/phone", sign_off("Again")) == "" }
+    kill()
+    start([])
+    expect arrive_at("13:00:00", "bob/later")
+      == record("bob/later", "12:00:00", if changes_again { "Again" } else { "Saved" })
   })
 }
 
