@@ -60,6 +60,8 @@ None.
   contact gets `internal-server-error`, whoever is online. Connecting, reading the roster, asking
   about last seen, signing off, canceling and removing a contact still work. To read a roster that's
   at every limit, the memory limit (`STET_MEMORY`) then has to be 256 MB or more.
+- From 70% of memory, a change of parting words is still announced at once, but that connection's next
+  stanza waits 1 s, so that a flood of changes can't use up the rest.
 - From 75% of memory, a new connection is refused too. If a burst takes memory that far, any device
   may be cut off with no error, and is announced as gone.
 - After a busy connection ends, new ones may be let in at only 50 to 100 a second.

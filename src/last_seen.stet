@@ -66,12 +66,18 @@ pub fn LastSeen.record(edit self, owner: Name, words: Str, now: Moment, room: Ro
   @set(owner, Frozen.of(record), room)
 }
 
-// Returns whether the record changed. It keeps its time and its number, and so its viewers.
-pub fn LastSeen.change_words(edit self, owner: Name, text: Str, room: Room) -> Bool {
-  record = @current(owner) else return false
+// Returns the owner's record with these words, unless she has none or it has them already. It keeps
+// its time and its number, and so its viewers.
+pub fn LastSeen.reworded(self, owner: Name, text: Str) -> Record? {
+  record = try @current(owner)
   words = text.first_chars(max_words)
-  if words == record.words { return false }
-  @set(owner, Frozen.of(Record { ..record, words }), room)
+  if words == record.words { none } else { Record { ..record, words } }
+}
+
+// Returns whether the record changed.
+pub fn LastSeen.change_words(edit self, owner: Name, text: Str, room: Room) -> Bool {
+  record = @reworded(owner, text) else return false
+  @set(owner, Frozen.of(record), room)
   true
 }
 

@@ -27,6 +27,7 @@ const store_is_full = 507
 const full_retry_delay = 50ms
 const full_retries = 40
 const cancellation_retries = 5
+const pause_after_words = 1s
 const write_size = 32 << 10
 
 pub const options: listener.Options = listener.Options {
@@ -192,6 +193,7 @@ fn respond(stanza: Element, client: Client, domain: Str) -> Text {
   {
     request = requests.parse(stanza, client.device.name, domain)
     check_memory(request)
+    must_pause = needs_pause(request, client.device.name)
     change(retries_for(request), (state, tx, room) => {
       // Taking something back mustn't have to wait for room, but no record may use up the reserve.
       if request.is_withdrawal() and (request.edits_rosters() or room is :short) {
@@ -201,6 +203,7 @@ fn respond(stanza: Element, client: Client, domain: Str) -> Text {
       commands.run(edit state, client, request, tx.now, room)
     })
 
+    if must_pause { _ = tasks.sleep(pause_after_words) }
     if request is :set_contact(_, _) | :remove_contact(_) {
       stanzas.write_done(stanza)
     } else {
@@ -226,6 +229,14 @@ fn check_memory(request: Request) {
   if config.has_memory_for_growth() { return }
   Log.line("memory is short, so a request was refused")
   fail StanzaError.internal_server_error
+}
+
+// A change of words isn't refused when memory is short, yet it can be repeated and is queued for
+// every watcher. A flood of them would use up the memory that others need to leave or cancel.
+fn needs_pause(request: Request, sender: Name) -> Bool {
+  request is :unavailable(_, some(text))
+    and not config.has_memory_for_growth()
+    and database.state().last_seen.reworded(sender, text) is not none
 }
 
 // Makes the whole change or none of it, and returns once any saved edits are on disk.

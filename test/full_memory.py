@@ -1,10 +1,11 @@
 #!/usr/bin/env python3
 """Runs the built server with its memory full."""
 import sys
+import time
 
 sys.dont_write_bytecode = True
 from client import (
-    GET_ROSTER, MAX_CONTACTS, Device, largest_status, run, save_the_largest_roster, start,
+    GET_ROSTER, MAX_CONTACTS, Device, largest_status, run, save_the_largest_roster, sign_off, start,
 )
 
 
@@ -63,7 +64,7 @@ def full_memory_hides_who_is_online_and_lets_a_device_sign_off():
     assert worlds["on"][2].ask("watched-on").text == "bye " + "a" * 196
 
 
-def a_device_with_many_watchers_can_leave_when_memory_is_full():
+def an_owner_and_her_watchers():
     owner, watchers = Device("owner"), [Device(f"w{i}") for i in range(300)]
     for i, watcher in enumerate(watchers):
         watcher.refusals("<presence/><presence type='subscribe' to='owner@center'/>")
@@ -72,7 +73,11 @@ def a_device_with_many_watchers_can_leave_when_memory_is_full():
     for watcher in watchers:
         watcher.senders(1, "subscribed")
         watcher.senders(1)
+    return owner, watchers
 
+
+def a_device_with_many_watchers_can_leave_when_memory_is_full():
+    owner, watchers = an_owner_and_her_watchers()
     _ballast = fill_the_store()
     owner.socket.close()
     for watcher in watchers:
@@ -81,6 +86,26 @@ def a_device_with_many_watchers_can_leave_when_memory_is_full():
     latecomer = Device("w0", "desk")
     assert latecomer.refusals(GET_ROSTER) == []
     assert watchers[1].ask("owner").get("seconds") != "0"
+
+
+def words_change_when_memory_is_full_and_a_flood_of_them_stops_nobody_else():
+    owner, watchers = an_owner_and_her_watchers()
+    owner.refusals(sign_off("Back at 3"))
+    reader = watchers[0]
+    reader.senders(1, "unavailable")
+
+    _ballast = fill_the_store()
+    assert owner.refusals(sign_off("Back at 4")) == []
+    assert reader.next()[0].text == reader.ask("owner").text == "Back at 4"
+
+    # The other watchers read none of this.
+    words = [f"{i} ".ljust(200, "&") for i in range(200)]
+    started = time.monotonic()
+    owner.send("".join(sign_off(f"<![CDATA[{each}]]>") for each in words))
+    assert [reader.next()[0].text for _ in range(4)] == words[:4]
+    assert time.monotonic() - started >= 3
+    assert Device("w0", "desk").refusals(GET_ROSTER) == []
+    assert reader.refusals("<presence type='unsubscribe' to='owner@center'/>") == []
 
 
 def all_that_a_device_asks_for_arrives_with_little_memory_left():
@@ -114,6 +139,7 @@ for check, memory in [
     (an_approval_can_be_taken_back_when_memory_is_full, "128M"),
     (full_memory_hides_who_is_online_and_lets_a_device_sign_off, "128M"),
     (a_device_with_many_watchers_can_leave_when_memory_is_full, "128M"),
+    (words_change_when_memory_is_full_and_a_flood_of_them_stops_nobody_else, "128M"),
     (all_that_a_device_asks_for_arrives_with_little_memory_left, "256M"),
 ]:
     server = start("--data", check.__name__, STET_MEMORY=memory)
