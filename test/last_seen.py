@@ -52,11 +52,36 @@ def the_records_are_back():
     assert records_sent_to_di() == records
 
 
+def a_full_audience_hears_changed_words_once():
+    ann, watchers = Device("ann"), [Device(name) for name in NAMES]
+    for watcher in watchers:
+        assert not watcher.refusals("<presence/><presence type='subscribe' to='ann@center'/>")
+    approvals = "".join(f"<presence type='subscribed' to='{name}@center'/>" for name in NAMES)
+    assert not ann.refusals(approvals + "<presence/>" + sign_off("Back at 3"))
+    for watcher in watchers:
+        watcher.senders(1, "subscribed")
+        assert watcher.senders(1) == watcher.senders(1, "unavailable") == {"ann@center/phone"}
+
+    stamps = set()
+    for words in ["Back at 4", words_of("ann")]:
+        ann.send(sign_off(words))
+        ann.sync()
+        for watcher in watchers:
+            record = watcher.next()
+            assert (record.get("from"), record.get("type")) == ("ann@center", "unavailable")
+            assert record[0].text == words[:200]
+            stamps.add(record[1].get("stamp"))
+            watcher.sync()
+    assert len(stamps) == 1
+
+
 def a_crowd_comes_and_goes_on_a_full_disk():
     def come_and_go(name, device):
         for i in range(100):
             assert device.refusals("<presence/>" + sign_off(i)) == []
             assert device.ask(name).text == str(i)
+            assert device.refusals(sign_off(f"{i} again")) == []
+            assert device.ask(name).text == f"{i} again"
 
     crowd = [Device(name) for name in NAMES[:30]]
     resource.prlimit(server.pid, resource.RLIMIT_FSIZE, (4096, resource.RLIM_INFINITY))
@@ -73,5 +98,9 @@ try:
     server.wait()
     server = start()
     run(the_records_are_back, a_crowd_comes_and_goes_on_a_full_disk)
+    server.kill()
+    server.wait()
+    server = start("--data", "new")
+    run(a_full_audience_hears_changed_words_once)
 finally:
     server.kill()
