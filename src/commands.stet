@@ -11,7 +11,9 @@ import ./promises {
   may_watch, passes_on_only, reached_watchers, says_only_truth, speaks_only_for, subscription,
   tells_every_change,
 }
-import ./record_promises { keeps_records, records_words, sent_records }
+import ./record_promises {
+  changes_words, keeps_records, leaves_records_alone, records_words, sent_records,
+}
 import ./refusals { refusal }
 import ./requests { Request }
 import ./stanza_error { StanzaError }
@@ -56,6 +58,21 @@ pub fn run(edit state: State, client: Client, request: Request, now: Moment, roo
       if request is :unavailable(_, some(text)) { text[..] } else { "" },
       room,
     )
+  }
+
+  // Only a volunteer can change her parting words, and only by a sign-off that has some.
+  claim leaves_records_alone(old state, state, sender, request is :unavailable(_, some(_)))
+
+  // A sign-off from a device that isn't available can change the words, and leaves it unavailable.
+  claim if succeeds
+      and request is :unavailable(_, text)
+      and (old state.devices).status_of(client.device) is none {
+    identical(state.devices, old state.devices)
+      and if text is some(words) {
+        changes_words(old state, state, sender, words, room)
+      } else {
+        identical(state, old state)
+      }
   }
 
   // No request takes a notice out of a queue, or writes over one.
@@ -112,10 +129,15 @@ pub fn run(edit state: State, client: Client, request: Request, now: Moment, roo
     }
   }
 
-  // A device that signs off announces only itself as gone.
+  // A device that signs off announces only itself as gone. If it's gone already, nothing is sent
+  // but its volunteer's record.
   claim if request is :unavailable(last_words, _) {
     state.outboxes.gained_only(old state.outboxes, (_, notice) => {
-      identical(notice, :unavailable(client.device, last_words))
+      if (old state.devices).status_of(client.device) is none {
+        notice is :absent(owner, _) and owner == sender
+      } else {
+        identical(notice, :unavailable(client.device, last_words))
+      }
     })
   }
 

@@ -9,6 +9,7 @@ import server/listener
 import server/saved_state
 import ./commands
 import ./jid
+import ./last_seen { LastSeen }
 import ./rosters { Rosters }
 import ./space { Gauge, Space }
 import ./state { database }
@@ -18,6 +19,9 @@ import ./talk
 claim never uses Rosters.apply except [commands.run]
 claim never uses Rosters.set_contact except [commands.run]
 claim never uses Rosters.remove_contact except [commands.run]
+
+// The same goes for a change of parting words.
+claim never uses LastSeen.change_words except [commands.run]
 
 type Domain = Text where jid.parse_domain(it) == it, "must be a domain name in lower case"
 

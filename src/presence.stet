@@ -8,7 +8,8 @@ import ./promises {
   may_watch, reached_watchers, says_only_truth, shown, subscription, tells_every_change,
 }
 import ./record_promises {
-  is_right_answer, keeps_records, may_be_sent, records_words, sent_record, sent_records,
+  changes_words, is_right_answer, keeps_records, leaves_records_alone, may_be_sent, records_words,
+  sent_record, sent_records,
 }
 import ./state { State }
 
@@ -24,6 +25,8 @@ pub fn join(edit state: State, client: Client, now: Moment, room: Room) {
   claim if succeeds {
     records_words(old state, state, client.device.name, "", room)
   }
+
+  claim leaves_records_alone(old state, state, client.device.name, gave_words: false)
 
   // It's only refused if the volunteer has 16 other devices.
   spec sessions = (old state.devices).sessions
@@ -64,6 +67,7 @@ pub fn leave(edit state: State, client: Client, now: Moment, room: Room) {
   claim says_only_truth(old state, state) and tells_every_change(old state, state)
   claim keeps_records(old state, state, now)
   claim records_words(old state, state, client.device.name, "", room)
+  claim leaves_records_alone(old state, state, client.device.name, gave_words: false)
 
   // No other device is announced as gone.
   claim state.outboxes.gained_only(old state.outboxes, (_, notice) => {
@@ -139,9 +143,31 @@ pub fn go_unavailable(
 
 // Changes an absent volunteer's parting words, and tells those who may see her record.
 pub fn change_words(edit state: State, owner: Name, text: Str, room: Room) {
+  claim changes_words(old state, state, owner, text, room)
+  claim identical(state.devices, old state.devices) and identical(state.rosters, old state.rosters)
+  claim leaves_records_alone(old state, state, owner, gave_words: true)
+  claim every now: Moment { keeps_records(old state, state, now) }
+  claim state.outboxes.kept_all(old state.outboxes)
+  claim state.outboxes.gained_only(old state.outboxes, (to, notice) => {
+    notice is :absent(from, record)
+      and from == owner
+      and to.name != owner
+      and may_be_sent(state, to.name, owner, record)
+  })
+
   if state.devices.has_available(owner) { return }
   if not state.last_seen.change_words(owner, text, room) { return }
-  for watcher in state.rosters.audience(owner) {
+  audience = state.rosters.audience(owner)
+  for done, watcher in audience {
+    invariant state.outboxes.kept_all(old state.outboxes)
+    invariant every to: Device {
+      if state.devices.status_of(to) is not none
+          and audience[..done].has(to.name)
+          and state.last_seen.record_for(owner, to.name) is some(record) {
+        state.outboxes.delivered(old state.outboxes, to, :absent(owner, record))
+      }
+    }
+
     record = state.last_seen.record_for(owner, watcher) else continue
     tell(edit state, watcher, :absent(owner, record))
   }

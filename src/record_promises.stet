@@ -74,6 +74,7 @@ pub spec fn sent_record(before: State, after: State, device: Device, owner: Name
 
 // Someone comes to see a record only as its owner leaves, and only if they have her approval then.
 // They see it until they lose that or she comes back, so once they stop, they never see it again.
+// Meanwhile only its words can change.
 pub spec fn follows_departures(before: State, after: State, now: Moment) -> Bool {
   every viewer: Name, owner: Name {
     was_seen = seen(before, viewer, owner)
@@ -85,13 +86,21 @@ pub spec fn follows_departures(before: State, after: State, now: Moment) -> Bool
         not may_watch(before, viewer, owner)
       }
       (false, false) => if may_watch(after, viewer, owner) {
-        identical(is_seen, was_seen)
+        is_same_departure(is_seen, was_seen)
       } else {
         is_seen is none
       }
       (false, true) => is_seen is none
       (true, true) => is_seen is none or identical(is_seen, was_seen)
     }
+  }
+}
+
+spec fn is_same_departure(one: Frozen<Record>?, other: Frozen<Record>?) -> Bool {
+  match (one, other) {
+    (none, none) => true
+    (some(a), some(b)) => a.left_at == b.left_at and a.last_approval == b.last_approval
+    else => false
   }
 }
 
@@ -147,4 +156,41 @@ pub spec fn records_words(
     and if room is :ample and is_online(before, owner) != is_online(after, owner) {
       identical(after.last_seen.saved.row(owner), record_of(after, owner))
     }
+}
+
+// ## Changing the words
+
+// Whether no record but this volunteer's has changed, in memory or on disk. Hers hasn't either if
+// she has stayed away and given no words.
+pub spec fn leaves_records_alone(
+  before: State,
+  after: State,
+  name: Name,
+  gave_words: Bool,
+) -> Bool {
+  every owner: Name {
+    (owner == name and (gave_words or is_online(before, name) or is_online(after, name)))
+      or (identical(record_of(after, owner), record_of(before, owner))
+        and identical(after.last_seen.saved.row(owner), before.last_seen.saved.row(owner)))
+  }
+}
+
+// If the volunteer is away and her record has other words, it takes these and keeps its time. It's
+// saved if there's room, and sent to all who see it. Otherwise nothing happens.
+pub spec fn changes_words(before: State, after: State, owner: Name, text: Str, room: Room) -> Bool {
+  if not is_online(before, owner)
+      and record_of(before, owner) is some(was)
+      and was.words != text.first_chars(200) {
+    record_of(after, owner) is some(record)
+      and record.words == text.first_chars(200)
+      and record.left_at == was.left_at
+      and (if room is :ample { identical(after.last_seen.saved.row(owner), some(record)) })
+      and every to: Device {
+        if before.devices.status_of(to) is not none and seen(before, to.name, owner) is not none {
+          after.outboxes.delivered(before.outboxes, to, :absent(owner, record))
+        }
+      }
+  } else {
+    identical(after, before)
+  }
 }
