@@ -46,6 +46,9 @@ Bob's stream ends with Ann's approval, and her phone appearing, going away and d
   parting words, until she's available again. The record is for her, and for those who had her
   approval then and have kept it. They're sent it on becoming available, as a stamped `unavailable`
   from her bare address, and she or they can ask for it with `jabber:iq:last` (XEP-0012).
+- **Changing parting words:** while she's away, any of her devices can send another sign-off with a
+  `status`, which replaces the record's words, or clears them if it's empty. The time stays, and each
+  available device that may see the record is sent it again.
 - **Malformed XML** gets a stream error, and ends that connection. So does XML that XMPP forbids,
   such as a comment or a DTD. A stanza that's well formed but wrong gets a stanza error.
 
@@ -58,8 +61,9 @@ last seen. Most ready-made clients insist on SASL, so they won't connect as they
 and each group may take 256 bytes. Parting words are cut to 200 code points. Requests have no quota.
 
 **When the disk or memory is full,** records change only in memory, so that they never stop a device
-from coming or going. After a restart such a record is gone, and an older one may be back, even for
-someone who was available. It's still shown only to those who may see it.
+from coming or going. After a restart such a record is gone, and an older one or older words may be
+back, even for someone who was available. It's still shown only to those who may see it. While memory
+is full, a connection can change its words once a second.
 
 ## What's proved
 The proofs start where a stanza has been parsed into a request, and end where a connection collects
@@ -80,7 +84,8 @@ change that panics, or that's refused for lack of memory or a bad disk.
   after. An older record that a full disk leaves behind gains no viewers either.
 - A record is queued only for someone who may see it, and never while its owner is available. An
   answer about last seen is the right one of the four, and `forbidden` for anyone without approval.
-- A status's time and a record's time are the server's clock at the change that made them.
+- A status's time and a record's time are the server's clock at the change that made them. While a
+  volunteer stays away, her record keeps that time.
 
 The store also checks, as it runs, that nobody is approved unasked, and that no status or record is
 queued without approval.
@@ -101,6 +106,11 @@ queued without approval.
 - A contact's name and groups last until their holder edits or removes that contact.
 - A record has the first 200 code points of the sign-off's words, and none after a drop or a takeover.
   If the store has room, it's made and discarded in the saved table.
+- Nobody changes another's record. While a volunteer stays away, hers changes only by her own sign-off
+  with a status, which changes no device and queues nothing but her record.
+- That sign-off gives the record the first 200 code points of its words, in the saved table if the
+  store has room, and queues it for each available device that may see it. With no status, no record
+  or the same words, a sign-off from a device that isn't available changes nothing.
 - A device that becomes available has each record of another volunteer that it may see queued for it.
 - A question about last seen is answered to the asker alone, with the whole seconds and at least 1.
 - A notice stays in its queue until its device collects it, leaves or is taken over. A connection
@@ -121,7 +131,7 @@ queued without approval.
   random steps, every device's picture is compared with a plain model's.
 - That a client's `delay` is left out, which statuses are stamped and how a stamp is written, which
   `status` gives the parting words, and that a record is sent only once.
-- That records survive a restart, and that a full disk disturbs nobody's coming and going.
+- That records and changed words survive a restart, and that a full disk disturbs nobody's coming and going.
 - That a device leaves however its connection ends.
 - That someone without approval is sent the same bytes, refusals included, whether or not a volunteer
   is online and whatever their status says. Fixed and random scenes are played both ways.
@@ -130,8 +140,9 @@ queued without approval.
 - Races between clients, crashes, power cuts and a bad disk, in simulation.
 - The limits on sizes, and full memory. test/largest.py runs the built server with 2,000 volunteers
   online, the largest roster and a flood. test/full_memory.py checks that refusals don't show who
-  is online, and that a device can still read its roster, sign off or be announced as gone.
-  test/last_seen.py has 2,000 records, 2,000 watchers who ask, and a crowd on a full disk.
+  is online, that a device can still read its roster, sign off, change its words or be announced as
+  gone, and that a flood of changed words is slowed. test/last_seen.py has 2,000 records, 2,000
+  watchers who ask or hear changed words, and a crowd on a full disk.
 
 **Not hidden:** an outsider who times many replies can tell whether a volunteer is online (NOTES.md).
 
