@@ -66,64 +66,72 @@ back, even for someone who was available. It's still shown only to those who may
 is full, a connection can change its words once a second.
 
 ## What's proved
-The proofs start where a stanza has been parsed into a request, and end where a connection collects
-its notices to write them. They assume that the store works as documented, and say nothing of a
-change that panics, or that's refused for lack of memory or a bad disk.
+The server parses each stanza into a *request*, and carries it out by putting *notices* in a queue
+for each device that should hear of it. The device's connection then collects them and writes them.
+The proofs start at the request and end at the collecting. So they say who may be told as a notice
+is queued, and one that's already queued still arrives after a cancellation.
 
-**Of every change to the store** (src/state.stet, src/promises.stet and src/record_promises.stet):
+**Statuses**
 - A device's status, or word that it's gone, is queued only for its own volunteer and for those whom
-  that volunteer has approved. Someone who has just lost approval gets only the second.
+  that volunteer has approved. Someone who has just lost approval is only told that it's gone.
 - A status that's queued is the current one of the device that it names. A device is announced as
   gone only if it has just stopped being available, or the watcher has just lost approval.
 - Whenever what an available device should be showing changes, a notice is queued for it. That covers
-  an update, a drop, a takeover, a sign-off, an approval, a cancellation and its own arrival.
-- A roster or a push holds only the recipient's own contacts, names and groups.
-- Nobody is approved who hasn't asked.
-- Someone comes to see a record only as its owner's last available device leaves, and only if they're
-  the owner or have her approval then. They see it until they lose that or she comes back, and never
-  after. An older record that a full disk leaves behind gains no viewers either.
-- A record is queued only for someone who may see it, and never while its owner is available. An
-  answer about last seen is the right one of the four, and `forbidden` for anyone without approval.
-- A status's time and a record's time are the server's clock at the change that made them. While a
-  volunteer stays away, her record keeps that time.
-
-The store also checks, as it runs, that nobody is approved unasked, and that no status or record is
-queued without approval.
-
-**Of each request, and of connecting and leaving** (src/commands.stet and src/presence.stet):
-- Someone comes to see a volunteer only when that volunteer approves them by name. They stop only
-  when one of the two cancels that direction, or removes the other as a contact. Connecting, leaving
-  and collecting notices keep the rosters as they were.
-- Asking, approving or canceling changes just its own direction.
+  an update, a drop, a sign-off, an approval, a cancellation, its own arrival, and a takeover, in
+  which a new connection replaces one with the same resource.
 - When a device leaves, is taken over or signs off, no other device is changed or announced as gone.
   No request changes another device either.
-- A valid request is accepted and takes effect. Whether it's refused, and why, depends only on the
-  rosters (src/refusals.stet), unless its connection has been replaced. A device can connect unless
-  its volunteer has 16 others.
+- A status's time is the server's clock when it was sent.
+
+**Approvals and rosters**
+- Someone comes to see a volunteer only when they've asked and she approves them by name. They stop
+  only when one of the two cancels that direction, or removes the other as a contact.
+- Asking, approving or canceling changes just its own direction, and carries no words but those that
+  were sent with it.
 - Nobody edits another's contacts, or has words queued or saved under another's name.
-- A subscription request, an answer or a cancellation carries only the words that were sent with
-  it.
-- A contact's name and groups last until their holder edits or removes that contact.
-- A record has the first 200 code points of the sign-off's words, and none after a drop or a takeover.
-  If the store has room, it's made and discarded in the saved table.
-- Nobody changes another's record. While a volunteer stays away, hers changes only by her own sign-off
-  with a status, which changes no device and queues nothing but her record.
-- That sign-off gives the record the first 200 code points of its words, in the saved table if the
-  store has room, and queues it for each available device that may see it. With no status, no record
-  or the same words, a sign-off from a device that isn't available changes nothing.
-- A device that becomes available has each record of another volunteer that it may see queued for it.
-- A question about last seen is answered to the asker alone, with the whole seconds and at least 1.
+- A roster or a push holds only the recipient's own contacts, names and groups.
+- A contact's name and groups last until their holder edits or removes that contact. Connecting,
+  leaving and collecting notices change no roster.
+
+**Last seen**
+- When a volunteer's last available device leaves, her record gets the server's time and the first
+  200 code points of her parting words. After a drop or a takeover it has no words.
+- Only she and those who have her approval at that moment may see the record, and only until they
+  lose it or she comes back. An older record that a full disk leaves behind gains no viewers.
+- A record is queued only for someone who may see it, and never while its owner is available. When a
+  device becomes available, each record that it may see of another volunteer is queued for it.
+- Nobody changes another's record. While a volunteer stays away, hers keeps its time, and its words
+  change only by her own sign-off with a status.
+- That sign-off gives the record the first 200 code points of its words, and queues the record for
+  each available device that may see it. It changes no device, and queues nothing else.
+- A sign-off from a device that isn't available changes nothing if it has no status, if there's no
+  record, or if the words are the same.
+- A question about last seen is answered to the asker alone. The answer is `forbidden` without
+  approval, and otherwise 0 seconds if she's available. If she isn't, it's her words and the whole
+  seconds since she left (at least 1), or `item-not-found` if there's no record that the asker may see.
+
+**Requests and connections**
+- A valid request is accepted, and makes the change that it asks for. Whether it's refused, and why,
+  depends only on the rosters, unless its connection has been replaced.
+- A device can connect unless its volunteer has 16 others.
 - A notice stays in its queue until its device collects it, leaves or is taken over. A connection
   collects all of its own device's notices and no others, and none once it has been replaced.
 
-**Three conditions:**
-- Nothing is queued for a device whose backlog is over the limit. It's proved that its next attempt
-  to collect fails. That the limit is 16 MB, and that it's then disconnected, is only tested.
-- That notices are queued, and which requests are refused, rest on each watcher having the owner as
-  a contact, and on nobody being their own. That's proved of a new store and kept by every change,
-  but isn't checked of the rosters that are loaded.
-- Who comes to see a record rests on approvals being numbered in order. That too is proved of a new
-  store and kept by every change, but isn't checked of what's loaded.
+**Where the proofs stop**
+- They assume that the store works as documented. They say nothing of a change that panics, or of a
+  request or a connection that's refused for lack of memory or a bad disk.
+- They don't cover a restart. It's proved that a record is saved, changed or discarded on disk
+  whenever the server judges that there's room, but that judgment is only tested. Without room, a
+  restart can bring back an older record, or words that were changed or cleared.
+- Nothing is queued for a device that has fallen too far behind, and it's proved that its next
+  attempt to collect fails. That this takes 16 MB, and that it's then disconnected, is only tested.
+- Some rest on the saved data being consistent: each watcher has the owner as a contact, nobody is
+  their own contact, and approvals are numbered in order. That's proved of a new store and kept by
+  every change, but isn't checked of the data that's loaded.
+
+The claims are in src/state.stet, src/commands.stet and src/presence.stet, and their terms are in
+src/promises.stet, src/record_promises.stet and src/refusals.stet. The store also checks, as it runs,
+that nobody is approved unasked, and that no status or record is queued without approval.
 
 ## What's only tested
 - That a connection wakes, and writes its notices in order, each once and to the right socket.
@@ -131,7 +139,8 @@ queued without approval.
   random steps, every device's picture is compared with a plain model's.
 - That a client's `delay` is left out, which statuses are stamped and how a stamp is written, which
   `status` gives the parting words, and that a record is sent only once.
-- That records and changed words survive a restart, and that a full disk disturbs nobody's coming and going.
+- That records and changed words survive a restart, and that devices come and go on a full disk.
+- That a request counts as its connection's, whatever the stanza's `from` says.
 - That a device leaves however its connection ends.
 - That someone without approval is sent the same bytes, refusals included, whether or not a volunteer
   is online and whatever their status says. Fixed and random scenes are played both ways.
