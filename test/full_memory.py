@@ -9,14 +9,14 @@ from client import (
 )
 
 
-def fill_the_store():
+def fill_the_store(ballast_count=200):
     """Returns connections that hold memory well over the line, for as long as they're kept."""
     request = largest_status("please").replace("a" * 100, "", 1)
     fillers = [Device(f"filler{i}") for i in range(20)]
     for i in range(20_000):
         stanza = request.replace("<presence", f"<presence type='subscribe' to='x{i}@center'")
         if fillers[i // 1000].refusals(stanza):
-            return fillers + [Device(f"{i:01023}", "r" * 1023) for i in range(200)]
+            return fillers + [Device(f"{i:01023}", "r" * 1023) for i in range(ballast_count)]
     raise AssertionError("the store never filled")
 
 
@@ -76,9 +76,21 @@ def an_owner_and_her_watchers():
     return owner, watchers
 
 
+def fill_the_store_but_leave_room_to_connect():
+    """Connecting only works up to 75% of memory, which is 6.4 MB over the line.
+
+    This ballast takes about 2.5 MB of that, and waking the watchers can briefly take over 1 MB.
+    """
+    return fill_the_store(ballast_count=100)
+
+
+def assert_memory_is_short(device):
+    assert device.refusals("<presence/>") == ["internal-server-error"]
+
+
 def a_device_with_many_watchers_can_leave_when_memory_is_full():
     owner, watchers = an_owner_and_her_watchers()
-    _ballast = fill_the_store()
+    ballast = fill_the_store_but_leave_room_to_connect()
     owner.socket.close()
     for watcher in watchers:
         assert watcher.senders(1, "unavailable") == {"owner@center/phone"}
@@ -86,6 +98,7 @@ def a_device_with_many_watchers_can_leave_when_memory_is_full():
     latecomer = Device("w0", "desk")
     assert latecomer.refusals(GET_ROSTER) == []
     assert watchers[1].ask("owner").get("seconds") != "0"
+    assert_memory_is_short(ballast[0])
 
 
 def words_change_when_memory_is_full_and_a_flood_of_them_stops_nobody_else():
@@ -94,7 +107,7 @@ def words_change_when_memory_is_full_and_a_flood_of_them_stops_nobody_else():
     reader = watchers[0]
     reader.senders(1, "unavailable")
 
-    _ballast = fill_the_store()
+    ballast = fill_the_store_but_leave_room_to_connect()
     assert owner.refusals(sign_off("Back at 4")) == []
     assert reader.next()[0].text == reader.ask("owner").text == "Back at 4"
 
@@ -106,6 +119,7 @@ def words_change_when_memory_is_full_and_a_flood_of_them_stops_nobody_else():
     assert time.monotonic() - started >= 3
     assert Device("w0", "desk").refusals(GET_ROSTER) == []
     assert reader.refusals("<presence type='unsubscribe' to='owner@center'/>") == []
+    assert_memory_is_short(ballast[0])
 
 
 def all_that_a_device_asks_for_arrives_with_little_memory_left():
