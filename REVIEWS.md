@@ -61,3 +61,8 @@ Each of these was seen, and is either documented or could fairly be wanted.
 11. **Timing shows who's online,** as NOTES.md says: a median of 1.04 ms against 0.90 ms. Counting how
     many large requests still fit in nearly full memory may hint at it too. One more fit just after
     Ann arrived, in four rounds of four, though the count also drifted by itself.
+
+### A script that failed once in the gate
+In test/full_memory.py, a new connection was refused just after a drop with 300 watchers. The script's
+own ballast left about 1.3 MB before 75% of memory, where NOTES.md says that connecting stops, and
+under load such a drop was seen to take that much. The ballast is now smaller. The server is unchanged.
