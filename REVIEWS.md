@@ -66,3 +66,75 @@ Each of these was seen, and is either documented or could fairly be wanted.
 In test/full_memory.py, a new connection was refused just after a drop with 300 watchers. The script's
 own ballast left about 1.3 MB before 75% of memory, where NOTES.md says that connecting stops, and
 under load such a drop was seen to take that much. The ballast is now smaller. The server is unchanged.
+
+## 2027-01-06, of 9214bdc
+A second look, where the review above didn't go. Two bugs, and both need memory to run short, though
+neither needs strangers to fill it. Everything was tried on the built server, with disk errors
+injected by strace. A power cut and a change of the clock weren't tried.
+
+**Tried, with no fault:**
+- Writes and syncs that fail with `EIO` or `ENOSPC` and then recover, around a cancellation, a
+  sign-off and a drop. 25 kills while eight clients edited rosters, which lost no confirmed edit.
+- Restarting under the same limit with memory full of each of four kinds of row. Opening data that was
+  written before last seen, with a client's `delay` in a waiting request.
+- 2,000 watchers with seven devices each, and 1,023-byte names and resources (6 to 8 s an update).
+- A watcher's own stanzas while it's sent 10,000 updates a second. 15,000 short connections. Ten
+  clients who trickle stanzas under 1,200 namespace declarations.
+- Half-closing after the last stanza, and sending a whole session without reading. Odd addresses,
+  priorities and character references, and Greek, Korean and Devanagari names.
+
+### Bug: when a crowd drops with memory nearly short, the server shuts everyone out and doesn't recover
+**Input.** With no memory limit, have `v0` to `v609` all approve each other. Restart with
+`STET_MEMORY=128M`, of which the log says that 72 MB is in use. Each connects one device, sends
+`<presence/>`, a few at a time, and reads all that it's sent. `v0` also binds a desk, which can still
+add a contact, so memory is under 70%. Then close the 610 sockets together.
+
+**Right answer.** They're all gone within seconds, each has a record, and the server carries on, as it
+does with 500 volunteers under the same limit. NOTES.md lets a burst take memory to where connections
+are refused, but here the clients have left, and nobody is sending anything.
+
+**What it did.** After 15 s, and still after six minutes, a new connection couldn't bind, and each of
+the desk's 31 questions about last seen got `internal-server-error`. All that time the server kept a
+core busy and held 494 files open. The desk could still cancel an approval. A restart cured it, and
+`v0` was then sent 121 records of 609. Connecting failed in four runs of four, and the other three
+were watched for 30 to 150 s.
+
+### Bug: a device that's cut off or drops when memory is short can stay available for good
+**Input.** Start with `STET_MEMORY=128M` and no data. Ann has approved Bob and 950 watchers. The
+watchers are available, and stop reading. Her phone sends statuses of 16,000 bytes, each once the last
+has been handled, until the server resets its connection. That takes about 460 of them, or 10 s. Close
+every connection, and wait 90 s. Bob then connects, becomes available and asks about Ann.
+
+**Right answer.** Bob gets her record, and more than 90 seconds. Rules 4 and 5 say that a dropped
+device is announced as gone and doesn't stay available. NOTES.md says so too of one that's cut off
+when a burst fills memory.
+
+**What it did.** Bob was sent `ann@center/phone` as available, and `seconds='0'`, in four runs of
+four. So he was with 256 MB and 1,999 watchers, but not with 128 MB and 600. The log had a line that
+began `cleanup failed`.
+
+A plain drop does it too, with no flood. Give Ann and the 950 watchers 1,023-byte names and resources,
+fill memory with other names' requests until one is refused, and close her socket. No watcher was
+told. With those requests withdrawn and the watchers gone, she was still available 70 s later. She was
+announced as gone only when a new connection took her resource. With 700 watchers it worked.
+
+### For the owner to decide
+Each of these was seen, and is either documented or could fairly be wanted.
+1. **A client that hangs up without waiting can lose its last stanzas, even cancellations.** Ann's
+   phone had fetched its roster. It sent 200 `unsubscribed` and `</stream:stream>`, and closed its
+   socket. 62 watchers kept their approval, and the one that was available got her laptop's next
+   status (five runs of five). With just two cancellations, and the same resource reconnecting at once,
+   the second was lost in nine runs of ten. A sign-off's words are lost in both ways too. The lost
+   changes were never confirmed, and waiting for the server to close the stream lost none of the 200.
+   Should what has arrived be carried out, or should README.md tell clients to wait?
+2. **While syncs are failing, a new connection hangs.** Its request to bind got no answer in 60 s,
+   where a connected device gets `internal-server-error` at once.
+3. **A coordinator who reads at full speed can be dropped as too far behind.** When 2,000 volunteers
+   sent 16,000-byte statuses together, it got `resource-constraint` in two runs of four.
+4. **The limits don't mention connections.** The server takes 704 under a hard limit of 1,024 open
+   files, 1,024 with 128 MB and 2,048 with 256 MB. The next is closed with no error. The log says why.
+5. **Turkish names don't always ignore case.** `IŞIK` and `Işık` are two volunteers, and so are `İpek`
+   and `ipek`, so a request to one never reaches the other.
+6. **A data folder that's swapped for a copy while in use isn't noticed at once.** A cancellation just
+   afterwards was announced, and Bob had his approval back after a restart. One that was sent 70 s
+   after the swap was refused.
