@@ -1366,6 +1366,23 @@ test "on a full disk, words change in memory, and her next change puts the disk 
   })
 }
 
+test "words that were cleared on a full disk are saved when she clears them again" {
+  stop = each("kill", "sigterm")
+  clearing = "<presence type='unavailable'><status/></presence>"
+  with_bob_watching(() => {
+    ann_leaves("13:00:05", "At the clinic")
+    set_disk_fault(:full)
+    expect bob_hears("ann/phone", clearing) == record("bob/desk", "13:00:05")
+
+    set_disk_fault(:ok)
+    wait(15s)
+    expect bob_hears("ann/phone", clearing) == ""
+    if stop == "kill" { kill() } else { send_sigterm() }
+    start([])
+    expect arrive_at("14:00:00", "bob/later") == record("bob/later", "13:00:05")
+  })
+}
+
 test "on a full disk, devices that come and go at once disturb nobody" {
   with_bob_approved(() => {
     for device in ["ann/phone", "bob/desk", "bob/phone", "cy/desk", "di/desk"] { arrive(device) }
