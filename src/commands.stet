@@ -12,7 +12,8 @@ import ./promises {
   tells_every_change,
 }
 import ./record_promises {
-  changes_words, keeps_records, leaves_records_alone, records_words, sent_records,
+  changes_words, is_online, is_saved, keeps_records, leaves_records_alone, record_of, records_words,
+  sent_records,
 }
 import ./refusals { refusal }
 import ./requests { Request }
@@ -58,6 +59,17 @@ pub fn run(edit state: State, client: Client, request: Request, now: Moment, roo
       if request is :unavailable(_, some(text)) { text[..] } else { "" },
       room,
     )
+  }
+
+  // Whatever a volunteer says of herself while there's room, a restart can't bring back something
+  // older.
+  claim if succeeds and room is :ample {
+    match request {
+      :available(_) => is_saved(state, sender)
+      :unavailable(_, some(_)) =>
+        is_online(state, sender) or record_of(state, sender) is none or is_saved(state, sender)
+      else => true
+    }
   }
 
   // Only a volunteer can change her parting words, and only by a sign-off that has some.

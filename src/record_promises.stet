@@ -154,8 +154,13 @@ pub spec fn records_words(
     record_of(after, owner) is some(record) and record.words == words.first_chars(200)
   })
     and if room is :ample and is_online(before, owner) != is_online(after, owner) {
-      identical(after.last_seen.saved.row(owner), record_of(after, owner))
+      is_saved(after, owner)
     }
+}
+
+// Whether a restart would bring back the owner's record just as it stands.
+pub spec fn is_saved(state: State, owner: Name) -> Bool {
+  identical(state.last_seen.saved.row(owner), record_of(state, owner))
 }
 
 // ## Changing the words
@@ -176,18 +181,23 @@ pub spec fn leaves_records_alone(
 }
 
 // If the volunteer is away and her record has other words, it takes these and keeps its time. It's
-// saved if there's room, and sent to all who see it. Otherwise nothing happens.
+// saved if there's room, and sent to all who see it. If it has these already and there's room, it's
+// only saved. Otherwise nothing happens.
 pub spec fn changes_words(before: State, after: State, owner: Name, text: Str, room: Room) -> Bool {
   if not is_online(before, owner)
       and record_of(before, owner) is some(was)
-      and was.words != text.first_chars(200) {
+      and (was.words != text.first_chars(200) or room is :ample) {
     record_of(after, owner) is some(record)
       and record.words == text.first_chars(200)
       and record.left_at == was.left_at
-      and (if room is :ample { identical(after.last_seen.saved.row(owner), some(record)) })
-      and every to: Device {
-        if before.devices.status_of(to) is not none and seen(before, to.name, owner) is not none {
-          after.outboxes.delivered(before.outboxes, to, :absent(owner, record))
+      and (if room is :ample { is_saved(after, owner) })
+      and if was.words == record.words {
+        identical(record, was) and identical(after.outboxes, before.outboxes)
+      } else {
+        every to: Device {
+          if before.devices.status_of(to) is not none and seen(before, to.name, owner) is not none {
+            after.outboxes.delivered(before.outboxes, to, :absent(owner, record))
+          }
         }
       }
   } else {
