@@ -76,8 +76,9 @@ None.
   The record is discarded when any of her devices becomes available.
 - A sign-off from any of her devices that isn't available changes the record's words to the first 200
   code points of its first `status`, and an empty one clears them. Each available device that may see
-  the record is sent it once, and she gets no reply. Nothing happens if there's no `status`, no record
-  or no change in the words. A sign-off that's invalid or too large is refused, as any presence is.
+  the record is sent it once, and she gets no reply. Nothing happens if there's no `status` or no
+  record, and nobody is sent anything if the words are the same. A sign-off that's invalid or too
+  large is refused, as any presence is.
 - Someone who is approved after a record was made, even for a second time, sees only the next one.
   Changing the words doesn't make a new record, so they aren't told of that either (rule 10).
 - A device that becomes available is sent each record of another volunteer that it may see.
@@ -89,5 +90,5 @@ None.
 - Arriving, leaving and changing the words wait for the disk when they discard, make or change a record.
 - While the disk is full, for 1 s after it last refused a write, and from 70% of memory, records are
   made, changed and discarded only in memory. They aren't saved later, but her next status, departure
-  or change of words puts the disk right. A write that doesn't fit can hold up everyone's presence
-  for a moment.
+  or sign-off with a `status` puts the disk right, even if it gives the same words. A write that
+  doesn't fit can hold up everyone's presence for a moment.

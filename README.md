@@ -104,8 +104,9 @@ is queued, and one that's already queued still arrives after a cancellation.
   change only by her own sign-off with a status.
 - That sign-off gives the record the first 200 code points of its words, and queues the record for
   each available device that may see it. It changes no device, and queues nothing else.
-- A sign-off from a device that isn't available changes nothing if it has no status, if there's no
-  record, or if the words are the same.
+- A sign-off from a device that isn't available changes nothing if it has no status or there's no
+  record. If the words are the same, it queues nothing and leaves the record as it stands, and with
+  room, that record is then on disk.
 - A question about last seen is answered to the asker alone. The answer is `forbidden` without
   approval, and otherwise 0 seconds if she's available. If she isn't, it's her words and the whole
   seconds since she left (at least 1), or `item-not-found` if there's no record that the asker may see.

@@ -74,11 +74,15 @@ pub fn LastSeen.reworded(self, owner: Name, text: Str) -> Record? {
   if words == record.words { none } else { Record { ..record, words } }
 }
 
-// Returns whether the record changed.
+// Returns whether the record changed. Even if it didn't, it's saved if there's now room for that.
 pub fn LastSeen.change_words(edit self, owner: Name, text: Str, room: Room) -> Bool {
-  record = @reworded(owner, text) else return false
-  @set(owner, Frozen.of(record), room)
-  true
+  if @reworded(owner, text) is some(record) {
+    @set(owner, Frozen.of(record), room)
+    return true
+  }
+
+  if room is :ample and @unsaved.get(owner) is some(some(record)) { @set(owner, record, room) }
+  false
 }
 
 pub fn LastSeen.discard(edit self, owner: Name, room: Room) { @set(owner, none, room) }
