@@ -1,23 +1,13 @@
 #!/usr/bin/env python3
 """Runs the built server with its memory full."""
 import sys
-import time
 
 sys.dont_write_bytecode = True
-from client import (
-    GET_ROSTER, MAX_CONTACTS, Device, largest_status, run, save_the_largest_roster, sign_off, start,
+from client import GET_ROSTER, MAX_CONTACTS, Device, largest_status, save_the_largest_roster
+from memory import (
+    an_owner_and_her_watchers, assert_memory_is_short, fill_the_store,
+    fill_the_store_but_leave_room_to_connect, run_with_limit,
 )
-
-
-def fill_the_store(ballast_count=200):
-    """Returns connections that hold memory well over the line, for as long as they're kept."""
-    request = largest_status("please").replace("a" * 100, "", 1)
-    fillers = [Device(f"filler{i}") for i in range(20)]
-    for i in range(20_000):
-        stanza = request.replace("<presence", f"<presence type='subscribe' to='x{i}@center'")
-        if fillers[i // 1000].refusals(stanza):
-            return fillers + [Device(f"{i:01023}", "r" * 1023) for i in range(ballast_count)]
-    raise AssertionError("the store never filled")
 
 
 def an_approval_can_be_taken_back_when_memory_is_full():
@@ -64,30 +54,6 @@ def full_memory_hides_who_is_online_and_lets_a_device_sign_off():
     assert worlds["on"][2].ask("watched-on").text == "bye " + "a" * 196
 
 
-def an_owner_and_her_watchers():
-    owner, watchers = Device("owner"), [Device(f"w{i}") for i in range(300)]
-    for i, watcher in enumerate(watchers):
-        watcher.refusals("<presence/><presence type='subscribe' to='owner@center'/>")
-        owner.refusals(f"<presence type='subscribed' to='w{i}@center'/>")
-    owner.refusals("<presence/>")
-    for watcher in watchers:
-        watcher.senders(1, "subscribed")
-        watcher.senders(1)
-    return owner, watchers
-
-
-def fill_the_store_but_leave_room_to_connect():
-    """Connecting only works up to 75% of memory, which is 6.4 MB over the line.
-
-    This ballast takes about 2.5 MB of that, and waking the watchers can briefly take over 1 MB.
-    """
-    return fill_the_store(ballast_count=100)
-
-
-def assert_memory_is_short(device):
-    assert device.refusals("<presence/>") == ["internal-server-error"]
-
-
 def a_device_with_many_watchers_can_leave_when_memory_is_full():
     owner, watchers = an_owner_and_her_watchers()
     ballast = fill_the_store_but_leave_room_to_connect()
@@ -98,27 +64,6 @@ def a_device_with_many_watchers_can_leave_when_memory_is_full():
     latecomer = Device("w0", "desk")
     assert latecomer.refusals(GET_ROSTER) == []
     assert watchers[1].ask("owner").get("seconds") != "0"
-    assert_memory_is_short(ballast[0])
-
-
-def words_change_when_memory_is_full_and_a_flood_of_them_stops_nobody_else():
-    owner, watchers = an_owner_and_her_watchers()
-    owner.refusals(sign_off("Back at 3"))
-    reader = watchers[0]
-    reader.senders(1, "unavailable")
-
-    ballast = fill_the_store_but_leave_room_to_connect()
-    assert owner.refusals(sign_off("Back at 4")) == []
-    assert reader.next()[0].text == reader.ask("owner").text == "Back at 4"
-
-    # The other watchers read none of this.
-    words = [f"{i} ".ljust(200, "&") for i in range(200)]
-    started = time.monotonic()
-    owner.send("".join(sign_off(f"<![CDATA[{each}]]>") for each in words))
-    assert [reader.next()[0].text for _ in range(4)] == words[:4]
-    assert time.monotonic() - started >= 3
-    assert Device("w0", "desk").refusals(GET_ROSTER) == []
-    assert reader.refusals("<presence type='unsubscribe' to='owner@center'/>") == []
     assert_memory_is_short(ballast[0])
 
 
@@ -149,16 +94,7 @@ def all_that_a_device_asks_for_arrives_with_little_memory_left():
     assert len(desk.senders(MAX_CONTACTS, "subscribe")) == MAX_CONTACTS
 
 
-for check, memory in [
-    (an_approval_can_be_taken_back_when_memory_is_full, "128M"),
-    (full_memory_hides_who_is_online_and_lets_a_device_sign_off, "128M"),
-    (a_device_with_many_watchers_can_leave_when_memory_is_full, "128M"),
-    (words_change_when_memory_is_full_and_a_flood_of_them_stops_nobody_else, "128M"),
-    (all_that_a_device_asks_for_arrives_with_little_memory_left, "256M"),
-]:
-    server = start("--data", check.__name__, STET_MEMORY=memory)
-    try:
-        run(check)
-    finally:
-        server.kill()
-        server.wait()
+run_with_limit("128M", an_approval_can_be_taken_back_when_memory_is_full)
+run_with_limit("128M", full_memory_hides_who_is_online_and_lets_a_device_sign_off)
+run_with_limit("128M", a_device_with_many_watchers_can_leave_when_memory_is_full)
+run_with_limit("256M", all_that_a_device_asks_for_arrives_with_little_memory_left)

@@ -1,0 +1,58 @@
+#!/usr/bin/env python3
+"""Changes parting words on the built server, with its memory short."""
+import sys
+import time
+from concurrent.futures import ThreadPoolExecutor
+
+sys.dont_write_bytecode = True
+from client import GET_ROSTER, Device, sign_off
+from memory import (
+    an_owner_and_her_watchers, assert_memory_is_short, fill_the_store_but_leave_room_to_connect,
+    run_with_limit,
+)
+
+
+def words_change_once_a_second_and_stop_nobody_else():
+    owner, watchers = an_owner_and_her_watchers()
+    owner.refusals(sign_off("Home"))
+    reader, cy = watchers[0], Device("cy")
+    reader.senders(1, "unavailable")
+    others = [Device("owner", f"other{i}") for i in range(14)]
+
+    ballast = fill_the_store_but_leave_room_to_connect()
+    refused = ["internal-server-error"]
+    assert owner.refusals(sign_off("Back at 3") + sign_off("Back at 4")) == refused
+    changed_by = time.monotonic()
+    laptop = Device("owner", "laptop")
+    assert laptop.refusals(sign_off("Tomorrow")) == refused
+    assert reader.next()[0].text == reader.ask("owner").text == "Back at 3"
+    time.sleep(max(changed_by + 1.1 - time.monotonic(), 0))
+    started = time.monotonic()
+    assert laptop.refusals(sign_off("Tomorrow")) == []
+    assert reader.next()[0].text == "Tomorrow"
+
+    # The other watchers read none of this.
+    def flood(number, device):
+        words = [f"{number} {i} ".ljust(200, "&") for i in range(60)]
+        return device.refusals("".join(sign_off(f"<![CDATA[{each}]]>") for each in words))
+
+    devices, accepted = [owner, laptop, *others], 0
+    with ThreadPoolExecutor(len(devices)) as pool:
+        for _ in range(10):
+            floods = pool.map(flood, range(len(devices)), devices)
+            for _ in range(5):
+                assert cy.refusals(GET_ROSTER) == []
+                time.sleep(0.2)
+            refusals = sum(floods, [])
+            assert set(refusals) == set(refused)
+            accepted += 60 * len(devices) - len(refusals)
+
+    assert 5 <= accepted <= time.monotonic() - started
+    assert reader.senders(accepted, "unavailable") == {"owner@center"}
+    reader.sync()
+    assert Device("w0", "desk").refusals(GET_ROSTER) == []
+    assert reader.refusals("<presence type='unsubscribe' to='owner@center'/>") == []
+    assert_memory_is_short(ballast[0])
+
+
+run_with_limit("128M", words_change_once_a_second_and_stop_nobody_else)
