@@ -1,11 +1,12 @@
 #!/usr/bin/env python3
 """Changes parting words on the built server, with its memory short."""
+import random
 import sys
 import time
 from concurrent.futures import ThreadPoolExecutor
 
 sys.dont_write_bytecode = True
-from client import GET_ROSTER, Device, sign_off
+from client import GET_ROSTER, Device, largest_status, sign_off
 from memory import (
     an_owner_and_her_watchers, assert_memory_is_short, fill_the_store_but_leave_room_to_connect,
     run_with_limit,
@@ -55,4 +56,48 @@ def words_change_once_a_second_and_stop_nobody_else():
     assert_memory_is_short(ballast[0])
 
 
+def no_flood_of_words_stops_others_from_reading_canceling_or_leaving():
+    """The watchers have long names and are behind, so each change takes much and keeps it."""
+    owner, _watchers = an_owner_and_her_watchers(size=250)
+    cy, friends = Device("cy"), [Device(f"friend{i}") for i in range(10)]
+    cy.refusals("<presence/>")
+    for i, friend in enumerate(friends):
+        cy.refusals(f"<presence type='subscribe' to='friend{i}@center'/>")
+        friend.refusals("<presence type='subscribed' to='cy@center'/><presence/>")
+    for i in range(25):
+        owner.refusals(largest_status(i))
+    owner.refusals(sign_off("Home"))
+    _ballast = fill_the_store_but_leave_room_to_connect()
+    ends_at = time.monotonic() + len(friends)
+
+    def flood(number):
+        """Draws how many changes to send, and whether to reconnect or pause before the next."""
+        draw, device = random.Random(number), None
+        while time.monotonic() < ends_at:
+            try:
+                if device is None or draw.random() < number / 15:
+                    device = Device("owner", f"other{number}")
+                count = draw.choice([1, 2, 60])
+                device.refusals("".join(sign_off(draw.random()) for _ in range(count)))
+            except (AssertionError, OSError):  # Her own connections may be refused or cut off.
+                device = None
+            time.sleep(draw.choice([0, 0.01, 0.3]))
+
+    with ThreadPoolExecutor(15) as pool:
+        floods = pool.map(flood, range(15))
+        for i, friend in enumerate(friends):
+            for _ in range(5):
+                assert cy.refusals(GET_ROSTER) == []
+                time.sleep(0.2)
+            if i % 2:
+                friend.socket.close()
+            else:
+                assert friend.refusals("<presence type='unsubscribed' to='cy@center'/>") == []
+            while (stanza := cy.next()).get("type") != "unavailable":
+                pass
+            assert stanza.get("from") == f"friend{i}@center/phone"
+        list(floods)
+
+
 run_with_limit("128M", words_change_once_a_second_and_stop_nobody_else)
+run_with_limit("128M", no_flood_of_words_stops_others_from_reading_canceling_or_leaving)
