@@ -1,7 +1,11 @@
 # Notes
 
 ## Open questions
-None.
+- Should changes of words stop altogether a little under 75% of memory? Rule 16 holds with the pace
+  that was asked for, except in one case. If hundreds of watchers have stopped reading, even one
+  change a second can take memory from 70% to 75%. Until they're disconnected, within 60 s, only small
+  things then get through: a short roster, a cancellation, or a departure with few watchers. Stopping
+  earlier would refuse changes that the pace allows, so it isn't done.
 
 ## Rules that must always hold
 1. Nobody sees my status unless I've approved them. My own devices always see each other.
@@ -23,6 +27,7 @@ None.
     available at a crash has no record. Only a full disk or full memory excuses either.
 14. Only I can change my parting words.
 15. Changing my words never makes me seem available, and never changes when I left.
+16. My changing my words never stops anyone else from reading their roster, canceling or leaving.
 
 ## Other rules
 - Any valid name is a volunteer. A request to a mistyped name waits until it's withdrawn.
@@ -60,8 +65,10 @@ None.
   contact gets `internal-server-error`, whoever is online. Connecting, reading the roster, asking
   about last seen, signing off, canceling and removing a contact still work. To read a roster that's
   at every limit, the memory limit (`STET_MEMORY`) then has to be 256 MB or more.
-- From 70% of memory, a change of parting words is still announced at once, but that connection's next
-  stanza waits 1 s, so that a flood of changes can't use up the rest.
+- From 70% of memory, a volunteer may change her parting words once a second, counting all her
+  connections, old and new. The second runs from her last change, even if there was more memory then.
+  A sooner change gets `internal-server-error` at once, whoever is online, and doesn't restart the
+  second. Giving the same words isn't a change, and nor is a sign-off from an available device.
 - From 75% of memory, a new connection is refused too. If a burst takes memory that far, any device
   may be cut off with no error, and is announced as gone.
 - After a busy connection ends, new ones may be let in at only 50 to 100 a second.

@@ -63,7 +63,7 @@ and each group may take 256 bytes. Parting words are cut to 200 code points. Req
 **When the disk or memory is full,** records change only in memory, so that they never stop a device
 from coming or going. After a restart such a record is gone, and an older one or older words may be
 back, even for someone who was available. It's still shown only to those who may see it. While memory
-is full, a connection can change its words once a second.
+is short, a volunteer can change her words once a second.
 
 ## What's proved
 The server parses each stanza into a *request*, and carries it out by putting *notices* in a queue
@@ -107,6 +107,8 @@ is queued, and one that's already queued still arrives after a cancellation.
 - A sign-off from a device that isn't available changes nothing if it has no status or there's no
   record. If the words are the same, it queues nothing and leaves the record as it stands, and with
   room, that record is then on disk.
+- The check on her pace refuses just a change of words that comes, with memory short, within a second
+  of her last accepted one. That each request goes through that check is only tested.
 - A question about last seen is answered to the asker alone. The answer is `forbidden` without
   approval, and otherwise 0 seconds if she's available. If she isn't, it's her words and the whole
   seconds since she left (at least 1), or `item-not-found` if there's no record that the asker may see.
@@ -130,9 +132,9 @@ is queued, and one that's already queued still arrives after a cancellation.
   their own contact, and approvals are numbered in order. That's proved of a new store and kept by
   every change, but isn't checked of the data that's loaded.
 
-The claims are in src/state.stet, src/commands.stet and src/presence.stet, and their terms are in
-src/promises.stet, src/record_promises.stet and src/refusals.stet. The store also checks, as it runs,
-that nobody is approved unasked, and that no status or record is queued without approval.
+The claims are in src/state.stet, src/commands.stet, src/presence.stet and src/pace.stet, and their
+terms are in src/promises.stet, src/record_promises.stet and src/refusals.stet. The store also checks,
+as it runs, that nobody is approved unasked, and that no status or record is queued without approval.
 
 ## What's only tested
 - That a connection wakes, and writes its notices in order, each once and to the right socket.
@@ -150,9 +152,10 @@ that nobody is approved unasked, and that no status or record is queued without 
 - Races between clients, crashes, power cuts and a bad disk, in simulation.
 - The limits on sizes, and full memory. test/largest.py runs the built server with 2,000 volunteers
   online, the largest roster and a flood. test/full_memory.py checks that refusals don't show who
-  is online, that a device can still read its roster, sign off, change its words or be announced as
-  gone, and that a flood of changed words is slowed. test/last_seen.py has 2,000 records, 2,000
-  watchers who ask or hear changed words, and a crowd on a full disk.
+  is online, and that a device can still read its roster, sign off or be announced as gone.
+  test/paced_words.py checks that floods of changed words are refused, and stop nobody else.
+  test/last_seen.py has 2,000 records, 2,000 watchers who ask or hear changed words, and a crowd on a
+  full disk.
 
 **Not hidden:** an outsider who times many replies can tell whether a volunteer is online (NOTES.md).
 

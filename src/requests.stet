@@ -22,6 +22,8 @@ pub fn Request.is_withdrawal(self) -> Bool {
     | :unavailable(_, _)
 }
 
+pub fn Request.is_question(self) -> Bool { self is :get_roster(_) | :get_last_seen(_, _) }
+
 pub fn Request.edits_rosters(self) -> Bool {
   self is :subscription(_, _, _) | :set_contact(_, _) | :remove_contact(_)
 }

@@ -4,6 +4,7 @@ import server/store
 import ./devices { Devices }
 import ./last_seen { LastSeen }
 import ./outboxes { Outboxes }
+import ./pace { Pace }
 import ./promises
 import ./record_promises
 import ./rosters { Rosters }
@@ -13,6 +14,7 @@ pub type State {
   pub last_seen: LastSeen = LastSeen(),
   pub devices: Devices = Devices(),
   pub outboxes: Outboxes = Outboxes(),
+  pub pace: Pace = Pace(),
 }
 
 pub State is store.Tables

@@ -13,6 +13,7 @@ import ./elements { Element }
 import ./jid { Device, Name, Resource }
 import ./last_seen { Room }
 import ./outboxes { Notice }
+import ./pace
 import ./presence
 import ./requests { Request }
 import ./space { Space }
@@ -27,7 +28,6 @@ const store_is_full = 507
 const full_retry_delay = 50ms
 const full_retries = 40
 const cancellation_retries = 5
-const pause_after_words = 1s
 const write_size = 32 << 10
 
 pub const options: listener.Options = listener.Options {
@@ -192,18 +192,15 @@ fn respond(stanza: Element, client: Client, domain: Str) -> Text {
   if requests.is_response(stanza) { return "" }
   {
     request = requests.parse(stanza, client.device.name, domain)
-    check_memory(request)
-    must_pause = needs_pause(request, client.device.name)
+    is_memory_short = not config.has_memory_for_growth()
+    if is_memory_short { check_adds_nothing(request) }
+    arrived_at = Clock.monotonic()
     change(retries_for(request), (state, tx, room) => {
-      // Taking something back mustn't have to wait for room, but no record may use up the reserve.
-      if request.is_withdrawal() and (request.edits_rosters() or room is :short) {
-        tx.allow_when_full()
-      }
-
+      if may_use_reserve(request, room) { tx.allow_when_full() }
+      pace.admit(edit state, client.device.name, request, arrived_at, is_memory_short)
       commands.run(edit state, client, request, tx.now, room)
     })
 
-    if must_pause { _ = tasks.sleep(pause_after_words) }
     if request is :set_contact(_, _) | :remove_contact(_) {
       stanzas.write_done(stanza)
     } else {
@@ -212,6 +209,12 @@ fn respond(stanza: Element, client: Client, domain: Str) -> Text {
   } catch StanzaError(error) {
     stanzas.write_refusal(stanza, error)
   }
+}
+
+// Asking or taking something back mustn't have to wait for room, but no record may use up the
+// reserve.
+fn may_use_reserve(request: Request, room: Room) -> Bool {
+  request.is_question() or (request.is_withdrawal() and (request.edits_rosters() or room is :short))
 }
 
 // An edit of a roster has to be saved, so trying it again only helps a cancellation, which can use
@@ -224,19 +227,10 @@ fn retries_for(request: Request) -> Int {
 // Stops growth a little before the store would. The store judges a change by its size, which counts
 // the notices for whoever is online. So its refusals would show who that is, and it wouldn't let a
 // device with many watchers leave.
-fn check_memory(request: Request) {
-  if request.is_withdrawal() or request is :get_roster(_) | :get_last_seen(_, _) { return }
-  if config.has_memory_for_growth() { return }
+fn check_adds_nothing(request: Request) {
+  if request.is_withdrawal() or request.is_question() { return }
   Log.line("memory is short, so a request was refused")
   fail StanzaError.internal_server_error
-}
-
-// A change of words isn't refused when memory is short, yet it can be repeated and is queued for
-// every watcher. A flood of them would use up the memory that others need to leave or cancel.
-fn needs_pause(request: Request, sender: Name) -> Bool {
-  request is :unavailable(_, some(text))
-    and not config.has_memory_for_growth()
-    and database.state().last_seen.reworded(sender, text) is not none
 }
 
 // Makes the whole change or none of it, and returns once any saved edits are on disk.

@@ -1,5 +1,6 @@
 #!/usr/bin/env python3
 """Changes parting words on the built server, with its memory short."""
+import itertools
 import random
 import sys
 import time
@@ -33,14 +34,14 @@ def words_change_once_a_second_and_stop_nobody_else():
     assert reader.next()[0].text == "Tomorrow"
 
     # The other watchers read none of this.
-    def flood(number, device):
-        words = [f"{number} {i} ".ljust(200, "&") for i in range(60)]
+    def flood(device):
+        words = [f"{next(numbers)} ".ljust(200, "&") for _ in range(60)]
         return device.refusals("".join(sign_off(f"<![CDATA[{each}]]>") for each in words))
 
-    devices, accepted = [owner, laptop, *others], 0
+    devices, numbers, accepted = [owner, laptop, *others], itertools.count(), 0
     with ThreadPoolExecutor(len(devices)) as pool:
         for _ in range(10):
-            floods = pool.map(flood, range(len(devices)), devices)
+            floods = pool.map(flood, devices)
             for _ in range(5):
                 assert cy.refusals(GET_ROSTER) == []
                 time.sleep(0.2)
@@ -58,13 +59,13 @@ def words_change_once_a_second_and_stop_nobody_else():
 
 def no_flood_of_words_stops_others_from_reading_canceling_or_leaving():
     """The watchers have long names and are behind, so each change takes much and keeps it."""
-    owner, _watchers = an_owner_and_her_watchers(size=250)
+    owner, _watchers = an_owner_and_her_watchers(size=500)
     cy, friends = Device("cy"), [Device(f"friend{i}") for i in range(10)]
     cy.refusals("<presence/>")
     for i, friend in enumerate(friends):
         cy.refusals(f"<presence type='subscribe' to='friend{i}@center'/>")
         friend.refusals("<presence type='subscribed' to='cy@center'/><presence/>")
-    for i in range(25):
+    for i in range(32):
         owner.refusals(largest_status(i))
     owner.refusals(sign_off("Home"))
     _ballast = fill_the_store_but_leave_room_to_connect()
