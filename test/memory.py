@@ -25,13 +25,13 @@ def assert_memory_is_short(device):
     assert device.refusals("<presence/>") == ["internal-server-error"]
 
 
-def an_owner_and_her_watchers(count=300, size=0):
+def an_owner_and_her_watchers(count=300, size=0, name="owner", label="phone"):
     """The watchers' names and resources are padded to this size."""
     names = [f"w{i}".ljust(size, "x") for i in range(count)]
-    owner, watchers = Device("owner"), [Device(name, "phone".ljust(size, "x")) for name in names]
-    for name, watcher in zip(names, watchers):
-        watcher.refusals("<presence/><presence type='subscribe' to='owner@center'/>")
-        owner.refusals(f"<presence type='subscribed' to='{name}@center'/>")
+    owner, watchers = Device(name, label), [Device(each, "phone".ljust(size, "x")) for each in names]
+    for asker, watcher in zip(names, watchers):
+        watcher.refusals(f"<presence/><presence type='subscribe' to='{name}@center'/>")
+        owner.refusals(f"<presence type='subscribed' to='{asker}@center'/>")
     owner.refusals("<presence/>")
     for watcher in watchers:
         watcher.senders(1, "subscribed")

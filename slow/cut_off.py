@@ -1,0 +1,54 @@
+#!/usr/bin/env python3
+"""Ends a device's connection while the built server has too little memory to announce it."""
+import os
+import sys
+import time
+
+sys.dont_write_bytecode = True
+sys.path.append(os.path.join(os.path.dirname(__file__), "../test"))
+from client import Device, largest_status
+from memory import an_owner_and_her_watchers, fill_the_store, run_with_limit
+
+
+def a_device_whose_statuses_fill_memory_is_gone_once_everyone_has_left():
+    owner, watchers = an_owner_and_her_watchers(950)
+    bob = Device("bob")
+    bob.refusals("<presence type='subscribe' to='owner@center'/>")
+    owner.refusals("<presence type='subscribed' to='bob@center'/>")
+    try:
+        for i in range(1500):
+            owner.refusals(largest_status(i))
+    except (AssertionError, OSError):  # She has been cut off.
+        pass
+
+    for device in [owner, bob, *watchers]:
+        device.socket.close()
+    time.sleep(90)
+    bob = Device("bob", "desk")
+    bob.send("<presence/>")
+    assert bob.senders(1, "unavailable") == {"owner@center"}
+    assert bob.senders(1) == {"bob@center/desk"}
+    assert int(bob.ask("owner").get("seconds")) >= 60
+
+
+def a_drop_that_takes_too_much_memory_is_announced_once_there_is_room():
+    name, label = "o" * 1023, "r" * 1023
+    owner, watchers = an_owner_and_her_watchers(950, size=1023, name=name, label=label)
+    fillers = fill_the_store(ballast_count=0)
+    owner.socket.close()
+    time.sleep(30)
+    for number, filler in enumerate(fillers):
+        asked = range(number * 1000, number * 1000 + 1000)
+        withdrawals = (f"<presence type='unsubscribe' to='x{i}@center'/>" for i in asked)
+        assert filler.refusals("".join(withdrawals)) == []
+
+    started = time.monotonic()
+    for watcher in watchers:
+        assert watcher.senders(1, "unavailable") == {f"{name}@center/{label}"}
+    assert time.monotonic() - started < 10
+    for watcher in watchers:
+        assert watcher.ask(name).get("seconds") != "0"
+
+
+run_with_limit("128M", a_device_whose_statuses_fill_memory_is_gone_once_everyone_has_left)
+run_with_limit("128M", a_drop_that_takes_too_much_memory_is_announced_once_there_is_room)
