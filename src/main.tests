@@ -1,5 +1,6 @@
 // These tests run the real main on a simulated network, disk and clock. Each connection is named
 // after its device, as in "ann/phone".
+import runtime
 import tasks
 import time { Timestamp }
 import server/scenarios {
@@ -1442,6 +1443,33 @@ test "a device that drops while the disk is failing is announced once the disk i
     set_disk_fault(:ok)
     wait(5s)
     expect receive("bob/desk") == gone("ann/phone", "bob/desk")
+  })
+}
+
+test "however a connection ends, and whatever stops its leaving, it's gone once there's room" {
+  set_time_limit(120s)
+  goodbye = each("", "</stream:stream>", "<>")
+  is_memory_full = each(false, true)
+
+  // A store that's short of memory refuses a notice with so long an address.
+  watcher = "bob/{"d".repeat(1000)}"
+  with_bob_approved(() => {
+    for device in ["ann/phone", watcher] { arrive(device) }
+    runtime.simulate_memory_shortage(is_memory_full)
+    simulate(only: [:task_panic], () => {
+      _ = send("ann/phone", goodbye)
+      close("ann/phone")
+      wait(20s)
+    })
+
+    runtime.simulate_memory_shortage(false)
+    wait(9s)
+
+    // The watcher's own connection may be the one that was stopped.
+    heard = write_bytes(watcher, "", 1s)
+    expect heard.is_closed() or heard.bytes() == gone("ann/phone", watcher)
+    connect("bob/later")
+    expect send("bob/later", "<presence/>").starts_with("<presence from='ann@center' ")
   })
 }
 
