@@ -11,7 +11,8 @@
 1. Nobody sees my status unless I've approved them. My own devices always see each other.
 2. Only I can approve someone, and only after they've asked.
 3. Letting someone see me never lets me see them, and canceling one direction leaves the other alone.
-4. When one of my devices drops, it's announced as gone, and my other devices stay as they were.
+4. However one of my devices' connections ends, it's announced as gone, and my other devices stay as
+   they were. If memory is too short for that at once, it happens within 10 s of there being room.
 5. What I'm shown is current: I get every update from those who approved me, in order, and nobody
    stays "available" to me after they've left or I've lost their approval.
 6. A roster change that I've been told about survives a crash.
@@ -71,6 +72,9 @@
   second. Giving the same words isn't a change, and nor is a sign-off from an available device.
 - From 75% of memory, a new connection is refused too. If a burst takes memory that far, any device
   may be cut off with no error, and is announced as gone.
+- A device that there's no room to announce still shows as available, and its record has the time of
+  the announcement. That takes room for a notice to each watcher's device, all at once: under 75% of
+  memory, about 17 KB each with the longest names and resources.
 - After a busy connection ends, new ones may be let in at only 50 to 100 a second.
 
 ### Last seen

@@ -144,7 +144,8 @@ as it runs, that nobody is approved unasked, and that no status or record is que
   `status` gives the parting words, and that a record is sent only once.
 - That records and changed words survive a restart, and that devices come and go on a full disk.
 - That a request counts as its connection's, whatever the stanza's `from` says.
-- That a device leaves however its connection ends.
+- That a device leaves however its connection ends, even if its task is stopped or memory is short
+  at the time. slow/cut_off.py does that to the built server, with 950 watchers.
 - That someone without approval is sent the same bytes, refusals included, whether or not a volunteer
   is online and whatever their status says. Fixed and random scenes are played both ways.
 - Reading and writing XML, and comparing names. What a stranger can send is also read by expat.

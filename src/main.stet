@@ -11,6 +11,7 @@ import ./commands
 import ./jid
 import ./last_seen { LastSeen }
 import ./rosters { Rosters }
+import ./sessions { Register, Sessions }
 import ./space { Gauge, Space }
 import ./state { database }
 import ./talk
@@ -39,6 +40,7 @@ fn run_listener(options: Options) {
     port => Console.line("listening on 127.0.0.1:{port}"),
     connection => talk.handle_connection(edit connection, options.domain),
     talk.send_goodbye,
+    background: talk.finish_departures,
   )
   if not has_listened { tasks.quit(1) }
 }
@@ -47,7 +49,7 @@ fn main() {
   system.private_file_modes()  // so that this machine's other users can't read the rosters
   options = cli.read<Options>("roster")
   data: Path = options.data?.path() else "data"
-  with saved_state.Store = database.open_in(data), Space = Gauge() {
+  with saved_state.Store = database.open_in(data), Space = Gauge(), Sessions = Register() {
     database.upkeep().run(() => run_listener(options))
   }
 }

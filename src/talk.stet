@@ -16,6 +16,7 @@ import ./outboxes { Notice }
 import ./pace
 import ./presence
 import ./requests { Request }
+import ./sessions { Sessions }
 import ./space { Space }
 import ./stanza_error { StanzaError }
 import ./stanzas
@@ -23,7 +24,7 @@ import ./state { database, State }
 import ./stream { StreamError }
 import ./xml_reader { StartTag }
 
-const retry_delay = 200ms
+const sweep_interval = 1s
 const store_is_full = 507
 const full_retry_delay = 50ms
 const full_retries = 40
@@ -37,7 +38,7 @@ pub const options: listener.Options = listener.Options {
   memory_per_connection: 64 << 10,
 }
 
-// However a connection ends, even in a panic, this is dropped and its device leaves.
+// However a connection ends, even in a panic, this is dropped and its device tries to leave.
 unique type Attendance { client: Client } cleanup leave(client)
 
 pub fn handle_connection(edit connection: Connection, domain: Str) {
@@ -99,7 +100,7 @@ fn wait_for_bind(
       :keepalive => {}
       :end => return none
       :stanza(stanza) => {
-        attendance = bind(stanza, name, session) catch StanzaError(error) {
+        attendance = bind(stanza, name, session, connection.socket) catch StanzaError(error) {
           connection.send(stanzas.write_refusal(stanza, error))
           continue
         }
@@ -111,12 +112,13 @@ fn wait_for_bind(
   }
 }
 
-fn bind(stanza: Element, name: Name, session: SessionId) -> Attendance {
+fn bind(stanza: Element, name: Name, session: SessionId, socket: net.ConnId) -> Attendance {
   if not requests.is_bind(stanza) { fail StreamError.not_authorized }
   resource = requests.parse_bind(stanza) else Resource(random_id())
   client = Client { device: Device { name, resource }, session }
 
-  // This comes first, since the task can be stopped while it waits for the change.
+  // These come first, since the task can be stopped while it waits for the change.
+  Sessions.add(client, socket)
   attendance = Attendance { client }
   change(full_retries, (state, tx, room) => presence.join(edit state, client, tx.now, room))
   attendance
@@ -272,14 +274,26 @@ fn retry_if_full<T: Owned, E>(retries: Int, attempt: fn(Room) -> T fails E | err
   }
 }
 
-// The store refuses every change while its disk is failing. Giving up would leave a ghost.
+// If this fails or is stopped, `finish_departures` tries again.
 fn leave(client: Client) {
-  loop {
-    return retry_if_full(full_retries, room => database.change(rules.no_caller(), (state, tx) => {
-      if room is :short { tx.allow_when_full() }
-      presence.leave(edit state, client, tx.now, room)
-    })) catch _ {
-      if tasks.sleep(retry_delay) is :woke { continue }
+  retry_if_full(full_retries, room => database.change(rules.no_caller(), (state, tx) => {
+    if room is :short { tx.allow_when_full() }
+    presence.leave(edit state, client, tx.now, room)
+  })) catch _ {
+    return
+  }
+
+  Sessions.remove(client.session)
+}
+
+// Runs beside the listener, for the devices that couldn't leave because memory was short or the
+// disk was failing. They go one at a time, so that each has all the room that there is.
+pub fn finish_departures() {
+  while tasks.sleep(sweep_interval) is :woke {
+    for session in Sessions.closed() {
+      tasks.isolated(() => if Sessions.client(session) is some(client) {
+        leave(client)
+      }) catch tasks.StopReport(_) {}
     }
   }
 }
