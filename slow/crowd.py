@@ -1,0 +1,79 @@
+#!/usr/bin/env python3
+"""Drops a crowd who all watch each other, on a built server whose memory they nearly fill."""
+import os
+import selectors
+import sys
+import time
+
+sys.dont_write_bytecode = True
+sys.path.append(os.path.join(os.path.dirname(__file__), "../test"))
+from client import Device, run, start
+
+NAMES = [f"v{i}" for i in range(610)]
+
+
+def everyone_approves_everyone():
+    devices = [Device(name) for name in NAMES]
+    for verb in ["subscribe", "subscribed"]:
+        for name, device in zip(NAMES, devices):
+            others = (other for other in NAMES if other != name)
+            device.send("".join(f"<presence type='{verb}' to='{each}@center'/>" for each in others))
+        for device in devices:
+            device.socket.settimeout(300)
+            device.sync()
+
+
+def the_crowd_arrives():
+    """Returns their devices, which have read all that they were sent."""
+    crowd, sockets = [], selectors.DefaultSelector()
+    for name in NAMES:
+        crowd.append(Device(name))
+        assert crowd[-1].refusals("<presence/>") == []
+        sockets.register(crowd[-1].socket, selectors.EVENT_READ)
+        while ready := sockets.select(1 if name == NAMES[-1] else 0):
+            for key, _ in ready:
+                assert key.fileobj.recv(1 << 16)
+    return crowd
+
+
+def cpu_seconds():
+    with open(f"/proc/{server.pid}/stat") as stat:
+        return sum(map(int, stat.read().split()[13:15])) / os.sysconf("SC_CLK_TCK")
+
+
+def assert_all_are_gone_within_a_minute(desk, names):
+    started = time.monotonic()
+    for name in names:
+        question = f"<iq type='get' id='l' to='{name}@center'><query xmlns='jabber:iq:last'/></iq>"
+        while True:
+            assert time.monotonic() - started < 60, f"{name} has no record"
+            desk.send(question)
+            if (answer := desk.next()).get("type") == "result" and answer[0].get("seconds") != "0":
+                break
+            time.sleep(0.2)
+
+    Device("newcomer").sync()
+    time.sleep(2)
+    before = cpu_seconds()
+    time.sleep(2)
+    assert cpu_seconds() - before < 0.5
+    assert time.monotonic() - started < 60
+
+
+def the_whole_crowd_drops_together():
+    crowd, desk = the_crowd_arrives(), Device("v0", "desk")
+    for device in crowd:
+        device.socket.close()
+    assert_all_are_gone_within_a_minute(desk, NAMES)
+
+
+server = start()
+try:
+    run(everyone_approves_everyone)
+    for check in [the_whole_crowd_drops_together]:
+        server.terminate()
+        server.wait()
+        server = start(STET_MEMORY="128M")
+        run(check)
+finally:
+    server.kill()
