@@ -1,7 +1,11 @@
 #!/usr/bin/env python3
 """Drops a crowd who all watch each other, on a built server whose memory they nearly fill."""
 import os
+import random
 import selectors
+import signal
+import socket
+import struct
 import sys
 import time
 
@@ -67,10 +71,26 @@ def the_whole_crowd_drops_together():
     assert_all_are_gone_within_a_minute(desk, NAMES)
 
 
+def any_crowd_ends_its_connections_at_the_same_instant():
+    """Draws who leaves, and how. The rest stay, and stop reading."""
+    crowd, desk = the_crowd_arrives(), Device("v0", "desk")
+    leavers = draw.sample(range(len(NAMES)), next(sizes))
+    server.send_signal(signal.SIGSTOP)
+    for i in leavers:
+        crowd[i].send(draw.choice(["", "</stream:stream>", "<>", "<presence"]))
+        if draw.random() < 0.5:  # This makes the close a reset.
+            crowd[i].socket.setsockopt(socket.SOL_SOCKET, socket.SO_LINGER, struct.pack("ii", 1, 0))
+        crowd[i].socket.close()
+    server.send_signal(signal.SIGCONT)
+    assert_all_are_gone_within_a_minute(desk, [NAMES[i] for i in leavers])
+
+
+draw, sizes = random.Random(1), iter([610, 550, 300])
 server = start()
 try:
     run(everyone_approves_everyone)
-    for check in [the_whole_crowd_drops_together]:
+    drawn = [any_crowd_ends_its_connections_at_the_same_instant] * 3
+    for check in [the_whole_crowd_drops_together, *drawn]:
         server.terminate()
         server.wait()
         server = start(STET_MEMORY="128M")
