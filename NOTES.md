@@ -29,6 +29,7 @@
 14. Only I can change my parting words.
 15. Changing my words never makes me seem available, and never changes when I left.
 16. My changing my words never stops anyone else from reading their roster, canceling or leaving.
+17. Once a burst is over, the server recovers by itself.
 
 ## Other rules
 - Any valid name is a volunteer. A request to a mistyped name waits until it's withdrawn.

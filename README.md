@@ -117,8 +117,9 @@ is queued, and one that's already queued still arrives after a cancellation.
 - A valid request is accepted, and makes the change that it asks for. Whether it's refused, and why,
   depends only on the rosters, unless its connection has been replaced.
 - A device can connect unless its volunteer has 16 others.
-- A notice stays in its queue until its device collects it, leaves or is taken over. A connection
-  collects all of its own device's notices and no others, and none once it has been replaced.
+- A notice stays in its queue until its device collects it, stops collecting, leaves or is taken over.
+  A connection collects all of its own device's notices and no others, and none once it has been
+  replaced. When it stops collecting, its own queue is emptied and closed, and no other.
 
 **Where the proofs stop**
 - They assume that the store works as documented. They say nothing of a change that panics, or of a
@@ -126,8 +127,9 @@ is queued, and one that's already queued still arrives after a cancellation.
 - They don't cover a restart. It's proved that a record is saved, changed or discarded on disk
   whenever the server judges that there's room, but that judgment is only tested. Without room, a
   restart can bring back an older record, or words that were changed or cleared.
-- Nothing is queued for a device that has fallen too far behind, and it's proved that its next
-  attempt to collect fails. That this takes 16 MB, and that it's then disconnected, is only tested.
+- Nothing is queued for a device whose queue is closed, and it's proved that its next attempt to
+  collect fails. That a queue closes only when its connection ends or it's 16 MB behind, and that the
+  device is then disconnected, is only tested.
 - Some rest on the saved data being consistent: each watcher has the owner as a contact, nobody is
   their own contact, and approvals are numbered in order. That's proved of a new store and kept by
   every change, but isn't checked of the data that's loaded.
@@ -146,6 +148,7 @@ as it runs, that nobody is approved unasked, and that no status or record is que
 - That a request counts as its connection's, whatever the stanza's `from` says.
 - That a device leaves however its connection ends, even if its task is stopped or memory is short
   at the time. slow/cut_off.py does that to the built server, with 950 watchers.
+- That the server recovers from a crowd's leaving. slow/crowd.py has 610 who all watch each other.
 - That someone without approval is sent the same bytes, refusals included, whether or not a volunteer
   is online and whatever their status says. Fixed and random scenes are played both ways.
 - Reading and writing XML, and comparing names. What a stranger can send is also read by expat.

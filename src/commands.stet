@@ -2,7 +2,7 @@
 // because the store discards its edits.
 import ./contacts
 import ./devices { Client, Status }
-import ./jid { Name }
+import ./jid { Device, Name }
 import ./last_seen { Answer, Room }
 import ./outboxes { Notice }
 import ./payload { Payload }
@@ -251,8 +251,33 @@ pub fn collect(edit state: State, client: Client) -> List<Notice> {
   claim identical(state.last_seen, old state.last_seen)
 
   // The stream ends if the connection has been replaced, or if a notice may have been dropped.
-  claim succeeds == (state.devices.has(client) and not before.is_overrun(client.device))
+  claim succeeds == (state.devices.has(client) and not before.is_closed(client.device))
 
   if not state.devices.has(client) { fail StreamError.conflict }
   state.outboxes.take_notices(client.device) else fail StreamError.resource_constraint
+}
+
+// Frees the outbox of a client that will collect no more. Unlike leaving, this adds nothing for
+// others, so it works however short memory is.
+pub fn stop_collecting(edit state: State, client: Client) {
+  spec before = old state.outboxes
+
+  // Nothing is left waiting for its device, and no other loses a notice.
+  claim if state.devices.has(client) {
+    state.outboxes.is_closed(client.device) and state.outboxes.holds_just(client.device, [])
+  }
+
+  claim state.outboxes.kept_all_but(before, client.device)
+  claim every other: Device {
+    other == client.device or state.outboxes.is_closed(other) == before.is_closed(other)
+  }
+
+  claim state.outboxes.gained_only(before, (_, _) => false)
+  claim identical(state.rosters, old state.rosters) and identical(state.devices, old state.devices)
+  claim identical(state.last_seen, old state.last_seen)
+
+  // A connection that has been replaced leaves its successor's outbox alone.
+  claim if not state.devices.has(client) { identical(state, old state) }
+
+  if state.devices.has(client) { state.outboxes.close(client.device) }
 }

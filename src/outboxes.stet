@@ -36,7 +36,9 @@ fn Notice.size(self) -> Int {
   }
 }
 
-data Backlog { count: Int = 0, size: Int = 0 }
+// Nothing more is queued once it's closed, which it is if the device falls too far behind or its
+// connection ends.
+data Backlog { count: Int = 0, size: Int = 0, is_closed: Bool = false }
 
 pub type Outboxes {
   backlogs: store.Table<(Name, Resource), Backlog, store.Unsaved> = store.Table(),
@@ -64,18 +66,16 @@ pub spec fn Outboxes.gained_only(
 // The position that a device's next notice will take.
 spec fn Outboxes.end(self, device: Device) -> Int { @backlog(device).count }
 
-pub spec fn Outboxes.is_overrun(self, device: Device) -> Bool {
-  @backlog(device).size > max_backlog
-}
+pub spec fn Outboxes.is_closed(self, device: Device) -> Bool { @backlog(device).is_closed }
 
 spec fn Outboxes.backlog(self, device: Device) -> Backlog {
   @backlogs.row((device.name, device.resource)) else Backlog {}
 }
 
-// Whether the notice has been put behind all that the device had `before`, unless the device has
-// fallen so far behind that it's going to be disconnected.
+// Whether the notice has been put behind all that the device had `before`, unless its outbox is
+// closed.
 pub spec fn Outboxes.delivered(self, before: Outboxes, to: Device, notice: Notice) -> Bool {
-  @is_overrun(to) or any at in before.end(to)..@end(to) {
+  @is_closed(to) or any at in before.end(to)..@end(to) {
     identical(@notices.row((to.name, to.resource, at)), some(notice))
   }
 }
@@ -83,7 +83,7 @@ pub spec fn Outboxes.delivered(self, before: Outboxes, to: Device, notice: Notic
 // Whether this device's queue still has all that it had `before`, in the same places.
 pub spec fn Outboxes.kept(self, before: Outboxes, device: Device) -> Bool {
   @end(device) >= before.end(device)
-    and (@is_overrun(device) or not before.is_overrun(device))
+    and (@is_closed(device) or not before.is_closed(device))
     and every at: Int {
       at >= before.end(device)
         or identical(
@@ -121,7 +121,7 @@ spec fn is_for(key: (Name, Resource, Int), device: Device) -> Bool {
 
 // A connection sleeps until this is true.
 pub fn Outboxes.has_notices(self, device: Device) -> Bool {
-  claim if @end(device) > 0 or @is_overrun(device) { result }
+  claim if @end(device) > 0 or @is_closed(device) { result }
 
   @backlogs.has(device.key())
 }
@@ -140,18 +140,23 @@ fn Outboxes.add(edit self, to: Device, notice: Notice, size: Int) {
   claim @delivered(old self, to, notice) and @has_notices(to)
 
   backlog = @backlogs.get(to.key()) else Backlog {}
-  if backlog.size > max_backlog { return }
+  if backlog.is_closed { return }
   @notices.put((to.name, to.resource, backlog.count), notice)
-  @backlogs.put(to.key(), Backlog { count: backlog.count + 1, size: backlog.size + size })
+  total = backlog.size + size
+  @backlogs.put(to.key(), Backlog {
+    count: backlog.count + 1,
+    size: total,
+    is_closed: total > max_backlog,
+  })
 }
 
-// Returns none if the device has fallen so far behind that notices may have been dropped.
+// Returns none if the outbox is closed, since notices may have been dropped.
 pub fn Outboxes.take_notices(edit self, device: Device) -> List<Notice>? {
-  claim (result is none) == (old self).is_overrun(device)
+  claim (result is none) == (old self).is_closed(device)
   claim if result is some(taken) { (old self).holds_just(device, taken) }
   claim @kept_all_but(old self, device) and @gained_only(old self, (_, _) => false)
 
-  if @backlogs.get(device.key()) is some(backlog) and backlog.size > max_backlog { return none }
+  if @backlogs.get(device.key()) is some(backlog) and backlog.is_closed { return none }
   notices = @queue(device)
   @clear(device)
   notices
@@ -161,6 +166,12 @@ fn Outboxes.queue(self, device: Device) -> List<Notice> {
   claim @holds_just(device, result)
 
   @notices.all().under(device.key()).values()
+}
+
+// Drops what the device has yet to be sent, and all that's posted to it until it's cleared.
+pub fn Outboxes.close(edit self, device: Device) {
+  @clear(device)
+  @backlogs.put(device.key(), Backlog { is_closed: true })
 }
 
 pub fn Outboxes.clear(edit self, device: Device) {

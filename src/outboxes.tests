@@ -33,3 +33,17 @@ test "a device can't fall more than 16 MB behind, except with what it asked for"
   expect outboxes.take_notices(phone) is none
   expect outboxes.notices.size() < 1100
 }
+
+test "a closed outbox keeps nothing, until it's cleared for the next connection" {
+  var outboxes = Outboxes()
+  notice = notice_of_size(1)
+  outboxes.post(phone, notice)
+  outboxes.close(phone)
+  outboxes.post(phone, notice)
+  outboxes.reply(phone, notice)
+  expect outboxes.notices.size() == 0 and outboxes.take_notices(phone) is none
+
+  outboxes.clear(phone)
+  outboxes.post(phone, notice)
+  expect outboxes.take_notices(phone)?.size == 1
+}

@@ -274,8 +274,18 @@ fn retry_if_full<T: Owned, E>(retries: Int, attempt: fn(Room) -> T fails E | err
   }
 }
 
+// Otherwise a crowd that leaves would fill memory with notices for each other, and then have no
+// room to go.
+fn stop_collecting(client: Client) {
+  database.change(rules.no_caller(), (state, tx) => {
+    tx.allow_when_full()
+    commands.stop_collecting(edit state, client)
+  }) catch _ {}  // It only saves memory, and the next attempt to leave repeats it.
+}
+
 // If this fails or is stopped, `finish_departures` tries again.
 fn leave(client: Client) {
+  stop_collecting(client)
   retry_if_full(full_retries, room => database.change(rules.no_caller(), (state, tx) => {
     if room is :short { tx.allow_when_full() }
     presence.leave(edit state, client, tx.now, room)
