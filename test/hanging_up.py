@@ -1,0 +1,125 @@
+#!/usr/bin/env python3
+"""Hangs up on the built server without waiting. Only a real socket can be read after a reset."""
+import signal
+import sys
+import threading
+import time
+
+sys.dont_write_bytecode = True
+from client import CLIENT, GET_ROSTER, Device, largest_status, run, sign_off, start
+
+END = "</stream:stream>"
+
+
+def approved_by(owner, names):
+    """Returns a bound device for each name, and the owner's available phone."""
+    phone, watchers = Device(owner), [Device(name, "desk") for name in names]
+    for name, watcher in zip(names, watchers):
+        watcher.refusals(f"<presence type='subscribe' to='{owner}@center'/>")
+        phone.refusals(f"<presence type='subscribed' to='{name}@center'/>")
+    phone.refusals(GET_ROSTER + "<presence/>")
+    return watchers, phone
+
+
+def cancel(names):
+    return "".join(f"<presence type='unsubscribed' to='{name}@center'/>" for name in names)
+
+
+def watchers_of(device):
+    device.send(GET_ROSTER)
+    return [item.get("jid") for item in device.next()[0] if item.get("subscription") == "from"]
+
+
+def wait_until_gone(watcher, address):
+    while ((stanza := watcher.next()).get("from"), stanza.get("type")) != (address, "unavailable"):
+        pass
+
+
+def assert_laptop_is_seen_only_if(is_approved, owner, bob):
+    laptop = Device(owner, "laptop")
+    laptop.refusals("<presence><status>Secret</status></presence>")
+    assert watchers_of(laptop) == ([f"bob-{owner}@center"] if is_approved else [])
+    if is_approved:
+        assert bob.next()[0].text == "Secret"
+    bob.sync()
+
+
+def each_whole_cancellation_is_carried_out():
+    for number, ending in enumerate(["end", "close", "unfinished", "reset"]):
+        owner = f"ann{number}"
+        names = [f"w{i}" for i in range(199)] + [f"bob-{owner}"]
+        (*_, bob), phone = approved_by(owner, names)
+        bob.refusals("<presence/>")
+        text = cancel(names)
+        if ending == "reset":
+            # With a reply unread the close is a reset, which the server finds beside the stanzas.
+            phone.send(GET_ROSTER)
+            time.sleep(0.2)
+            server.send_signal(signal.SIGSTOP)
+        phone.send({"end": text + END, "unfinished": text[:-1]}.get(ending, text))
+        phone.socket.close()
+        server.send_signal(signal.SIGCONT)
+        wait_until_gone(bob, f"{owner}@center/phone")
+        assert_laptop_is_seen_only_if(ending == "unfinished", owner, bob)
+
+
+def a_replaced_connection_finishes_first():
+    for number in range(10):
+        owner = f"replaced{number}"
+        (bob, cy, di), phone = approved_by(owner, ["bob", "cy", "di"])
+        phone.send(cancel(["cy", "di"]) + sign_off("Back at 3") + END)
+        phone.socket.close()
+        assert watchers_of(Device(owner)) == ["bob@center"]
+        assert bob.ask(owner).text == "Back at 3"
+        question = f"<iq type='get' id='l' to='{owner}@center'><query xmlns='jabber:iq:last'/></iq>"
+        assert cy.refusals(question) == di.refusals(question) == ["forbidden"]
+
+
+def a_connection_that_keeps_sending_is_replaced_all_the_same():
+    def flood():
+        while not is_replaced.is_set():
+            phone.send("<presence><status>Still here</status></presence>" * 100)
+
+    phone, is_replaced = Device("busy"), threading.Event()
+    flooder = threading.Thread(target=flood)
+    flooder.start()
+    time.sleep(1)
+    started = time.monotonic()
+    successor = Device("busy")
+    is_replaced.set()
+    assert time.monotonic() - started < 6
+    while (stanza := phone.next()).tag == CLIENT + "presence":
+        pass
+    assert stanza[0].tag.endswith("}conflict")
+    flooder.join()
+    successor.sync()
+
+
+def a_device_that_has_stopped_reading_can_still_cancel():
+    (bob,), phone = approved_by("stalled", ["bob-stalled"])
+    bob.refusals("<presence/>")
+    request = largest_status("please").replace("a" * 100, "", 1)
+    stranger = Device("stranger")
+    for _ in range(600):
+        stranger.refusals(
+            request.replace("<presence", "<presence type='subscribe' to='stalled@center'")
+            + "<presence type='unsubscribe' to='stalled@center'/>"
+        )
+
+    # The kernel may take a little more at any time, so have the server start on the whole backlog.
+    for _ in range(60):
+        phone.next()
+    phone.send(cancel(["bob-stalled"]))
+    time.sleep(5)
+    phone.socket.close()
+    wait_until_gone(bob, "stalled@center/phone")
+    assert_laptop_is_seen_only_if(False, "stalled", bob)
+
+
+server = start()
+try:
+    run(each_whole_cancellation_is_carried_out, a_replaced_connection_finishes_first)
+    run(a_connection_that_keeps_sending_is_replaced_all_the_same)
+    run(a_device_that_has_stopped_reading_can_still_cancel)
+finally:
+    server.kill()
