@@ -5,7 +5,7 @@ import tasks
 import time { Timestamp }
 import server/scenarios {
   checkpoint, close, kill, move_clock, power_loss, send_sigterm, set_disk_fault, start, wait,
-  write_bytes,
+  write_bytes, write_bytes_until,
 }
 
 with scenarios
@@ -1123,6 +1123,113 @@ test "on a full disk too, Bob is sent the same" {
   for change in RosterMove.all { moves.push(:bob_edits(change)) }
   expect play(history, moves, true, is_disk_full: true)
     == play(history, moves, false, is_disk_full: true)
+}
+
+// ## Hanging up
+//
+// Each scene is played twice. In the first, Ann's phone waits for each stanza to be dealt with, and
+// then closes. In the second it sends them all at once, and its connection ends some other way.
+
+table Errand  | stanza: Str {
+  cancel_bob  | "<presence type='unsubscribed' to='bob@center'/>"
+  cancel_cy   | "<presence type='unsubscribed' to='cy@center'/>"
+  approve_di  | "<presence type='subscribed' to='di@center'/>"
+  read_roster | "<iq type='get' id='r'><query xmlns='jabber:iq:roster'/></iq>"
+  set_status  | "<presence><show>away</show></presence>"
+  sign_off    | "<presence type='unavailable'><status>Back at 3</status></presence>"
+  reword      | "<presence type='unavailable'><status>Back at 4</status></presence>"
+  chat        | "<message/>"
+}
+
+type Errands = List<Errand> where it.size <= 6
+
+// None of these may cancel Eve's approval.
+table Tail      | text: Str {
+  nothing       | ""
+  unfinished    | "<presence type='unsubscribed' to='eve@center'/"
+  after_end     | "</stream:stream><presence type='unsubscribed' to='eve@center'/>"
+  after_bad_xml | "<><presence type='unsubscribed' to='eve@center'/>"
+  after_other   | "<hello/><presence type='unsubscribed' to='eve@center'/>"
+}
+
+type Ending = closes | is_replaced | is_replaced_while_stalled | stalls
+
+// Sends text, and doesn't wait for a reply.
+fn send_only(device: Str, text: Str) { _ = write_bytes_until(device, text, 0s, _ => true) }
+
+// Has a stranger send Ann's phone more than the server can write to it.
+fn stall_phone() {
+  connect("stranger/desk")
+  request = "<presence type='subscribe' to='ann@center'><x>{"a".repeat(16_000)}</x></presence>"
+  for _ in 0..20 {
+    _ = send_briefly("stranger/desk", request + verb("unsubscribe", "ann"))
+  }
+
+  // It reads a little, so that the server starts on the whole backlog.
+  send_only("ann/phone", "")
+  wait(1s)
+}
+
+fn send_briefly(device: Str, text: Str) -> Text {
+  write_bytes(device, text, 100ms).bytes().utf8_lossy()
+}
+
+fn without_times(stanzas: Str) -> Text {
+  stanzas.split_text(" stamp='").map(part => part.cut('Z').1 else part).join("")
+}
+
+// Returns all that Bob's desk is sent, Ann's roster, and the words of her record.
+fn outcome_of(hang_up: fn()) -> List<Text> {
+  var outcome = List<Text>()
+  with_bob_watching(() => {
+    for device in ["cy/desk", "di/desk", "eve/desk"] { connect(device) }
+    for device in ["cy/desk", "eve/desk"] { watch(device, "ann/phone") }
+    _ = send("di/desk", verb("subscribe", "ann"))
+    _ = send("ann/phone", get_roster + "<presence/>")
+    set_disk_fault(:slow(50ms), optional: true)
+    hang_up()
+
+    wait(3s)
+    connect("ann/later")
+    words = ask("eve/desk").cut('>').1 else ""
+    outcome = [without_times(receive("bob/desk")), roster("ann/later"), words]
+  })
+
+  outcome
+}
+
+fn check_nothing_is_lost(errands: [Errand], tail: Tail, ending: Ending) {
+  patient = outcome_of(() => {
+    for errand in errands { _ = send("ann/phone", errand.stanza) }
+    close("ann/phone")
+  })
+
+  hasty = outcome_of(() => {
+    if ending is :is_replaced_while_stalled | :stalls { stall_phone() }
+    send_only("ann/phone", errands.map(errand => errand.stanza).join("") + tail.text)
+    match ending {
+      :closes => close("ann/phone")
+      :is_replaced | :is_replaced_while_stalled =>
+        _ = send("new", header_from("ann") + bind("<resource>phone</resource>"))
+      :stalls => wait(70s)
+    }
+  })
+
+  expect hasty == patient
+}
+
+test "however a connection ends, each whole stanza that it sent is carried out, and no more" {
+  errands: List<Errand> = [:read_roster, :cancel_cy, :approve_di, :sign_off, :reword, :cancel_bob]
+  check_nothing_is_lost(errands, each(Tail.all), each(Ending.all))
+}
+
+test "whatever a device sends, not waiting changes nothing" (
+  errands: Errands,
+  tail: Tail,
+  is_replaced: Bool,
+) {
+  set_time_limit(120s)
+  check_nothing_is_lost(errands, tail, if is_replaced { :is_replaced } else { :closes })
 }
 
 // ## Races and failures
