@@ -30,6 +30,7 @@
 15. Changing my words never makes me seem available, and never changes when I left.
 16. My changing my words never stops anyone else from reading their roster, canceling or leaving.
 17. Once a burst is over, the server recovers by itself.
+18. A cancellation or a sign-off that reached the server isn't lost because I hung up straight after.
 
 ## Other rules
 - Any valid name is a volunteer. A request to a mistyped name waits until it's withdrawn.
@@ -38,7 +39,9 @@
 - Rosters are saved by name, so they carry over if `--domain` changes.
 - A stanza's `from` is ignored, and the server writes the connection's own address.
 - A new connection with a resource that's in use replaces the old one, which gets `conflict` and is
-  announced as gone.
+  announced as gone. The old one ends even if the new one is then refused for lack of room.
+- Stanzas that are carried out for a connection that's been replaced, or disconnected for not reading,
+  get no replies. If it goes on sending, only about a socket buffer's worth more is read.
 - A device sees statuses and requests only while it's available itself.
 - Nobody can subscribe to themselves, or be their own contact.
 - An approval that nobody asked for is ignored. Asking again while a request waits does nothing, and

@@ -60,6 +60,20 @@ last seen. Most ready-made clients insist on SASL, so they won't connect as they
 2,000 contacts, and 2,000 watchers and waiting requests. A contact may be in 16 groups, and its name
 and each group may take 256 bytes. Parting words are cut to 200 code points. Requests have no quota.
 
+**Hanging up.** When a client hangs up, is replaced or is disconnected for not reading, each whole
+stanza that has reached the server is carried out, in order, before the device is announced as gone.
+An unfinished stanza does nothing, and nor does whatever follows malformed XML or the stream's end.
+A stanza can still be lost if:
+- **a new connection has waited 5 s** for the same resource. What the old one has left is discarded.
+- it hadn't reached the server. A client's system may discard what it has yet to send once the socket
+  is closed, so a long burst can lose its end.
+- it's refused, as on a full disk or with memory short, and nobody is there to read the error.
+- the server crashes or is stopped, its disk is failing, or it cuts the connection off for lack of memory.
+
+To make sure, send `</stream:stream>`, and read until the server sends its own before you close or
+reconnect. If no error came first, every stanza was carried out. Otherwise connect again, and check
+the roster and your own last-seen record.
+
 **When the disk or memory is full,** records change only in memory, so that they never stop a device
 from coming or going. After a restart such a record is gone, and an older one or older words may be
 back, even for someone who was available. It's still shown only to those who may see it. While memory
@@ -146,6 +160,8 @@ as it runs, that nobody is approved unasked, and that no status or record is que
   `status` gives the parting words, and that a record is sent only once.
 - That records and changed words survive a restart, and that devices come and go on a full disk.
 - That a request counts as its connection's, whatever the stanza's `from` says.
+- That a connection's last stanzas are carried out however it ends, and that its replacement waits
+  for that. Random scenes are compared with a patient client's, and test/hanging_up.py has real resets.
 - That a device leaves however its connection ends, even if its task is stopped or memory is short
   at the time. slow/cut_off.py does that to the built server, with 950 watchers.
 - That the server recovers from a crowd's leaving. slow/crowd.py has 610 who all watch each other.

@@ -1152,22 +1152,23 @@ table Tail      | text: Str {
   after_other   | "<hello/><presence type='unsubscribed' to='eve@center'/>"
 }
 
-type Ending = closes | is_replaced | is_replaced_while_stalled | stalls
+type Ending = closes | is_replaced | closes_while_stalled | is_replaced_while_stalled | stalls
 
 // Sends text, and doesn't wait for a reply.
 fn send_only(device: Str, text: Str) { _ = write_bytes_until(device, text, 0s, _ => true) }
 
-// Has a stranger send Ann's phone more than the server can write to it.
-fn stall_phone() {
-  connect("stranger/desk")
-  request = "<presence type='subscribe' to='ann@center'><x>{"a".repeat(16_000)}</x></presence>"
-  for _ in 0..20 {
-    _ = send_briefly("stranger/desk", request + verb("unsubscribe", "ann"))
-  }
+// Ann's phone asks for more than the server can write to it, and sends the text behind that. A
+// scene reads while it sends, so the replies have to be held up by a slow disk.
+fn stall_phone(text: Str) {
+  groups = List.filled_by(16, i => "<group>{i} {"a".repeat(250)}</group>").join("")
+  large = set_roster("<item jid='zed@center'>{groups}</item>")
+  send_only("ann/phone", large + get_roster.repeat(25) + set_roster(item("zed", "remove")) + text)
+  wait(2s)
 
-  // It reads a little, so that the server starts on the whole backlog.
-  send_only("ann/phone", "")
-  wait(1s)
+  // The contact is still there, so the server has stopped reading.
+  connect("ann/clerk")
+  expect roster("ann/clerk").contains("zed")
+  close("ann/clerk")
 }
 
 fn send_briefly(device: Str, text: Str) -> Text {
@@ -1186,7 +1187,7 @@ fn outcome_of(hang_up: fn()) -> List<Text> {
     for device in ["cy/desk", "eve/desk"] { watch(device, "ann/phone") }
     _ = send("di/desk", verb("subscribe", "ann"))
     _ = send("ann/phone", get_roster + "<presence/>")
-    set_disk_fault(:slow(50ms), optional: true)
+    set_disk_fault(:slow(200ms), optional: true)
     hang_up()
 
     wait(3s)
@@ -1205,10 +1206,10 @@ fn check_nothing_is_lost(errands: [Errand], tail: Tail, ending: Ending) {
   })
 
   hasty = outcome_of(() => {
-    if ending is :is_replaced_while_stalled | :stalls { stall_phone() }
-    send_only("ann/phone", errands.map(errand => errand.stanza).join("") + tail.text)
+    text = errands.map(errand => errand.stanza).join("") + tail.text
+    if ending is :closes | :is_replaced { send_only("ann/phone", text) } else { stall_phone(text) }
     match ending {
-      :closes => close("ann/phone")
+      :closes | :closes_while_stalled => close("ann/phone")
       :is_replaced | :is_replaced_while_stalled =>
         _ = send("new", header_from("ann") + bind("<resource>phone</resource>"))
       :stalls => wait(70s)
@@ -1230,6 +1231,55 @@ test "whatever a device sends, not waiting changes nothing" (
 ) {
   set_time_limit(120s)
   check_nothing_is_lost(errands, tail, if is_replaced { :is_replaced } else { :closes })
+}
+
+test "an old connection delays its replacement by 5 s, and what's left is then discarded" {
+  with_bob_watching(() => {
+    set_disk_fault(:slow(400ms))
+    edits = List.filled_by(40, i => set_roster(item("c{i}", "none"))).join("")
+    send_only("ann/phone", edits + verb("unsubscribed", "bob"))
+    _ = send_briefly("new", header_from("ann") + bind("<resource>phone</resource>"))
+    wait(4500ms)
+    expect send_briefly("new", "") == ""
+    expect write_bytes("new", "", 1400ms).bytes().contains("/phone<")
+
+    wait(20s)
+    expect receive("ann/phone").ends_with(stream_error("conflict"))
+    expect receive("bob/desk") == ""
+    expect send("new", get_roster).contains(item("c5", "none"))
+  })
+}
+
+test "a connection that's replaced while it isn't reading gets whole stanzas, and then conflict" {
+  with_bob_watching(() => {
+    _ = send("ann/phone", "<presence/>")
+    set_disk_fault(:slow(200ms))
+    stall_phone("")
+    _ = send("new", header_from("ann") + bind("<resource>phone</resource>"))
+    expect receive("new").contains("/phone<")
+    expect receive("bob/desk").ends_with(gone("ann/phone", "bob/desk"))
+    heard = receive("ann/phone")
+    expect heard.ends_with("</query></iq>" + stream_error("conflict"))
+    expect heard.count("<group>") == 16 * heard.count("<iq type='result' id='r'")
+  })
+}
+
+test "when several want one resource at once, each is heard, and one of them is left" {
+  with_bob_watching(() => {
+    names = ["cy", "di", "eve"]
+    opening = header_from("ann") + bind("<resource>phone</resource>")
+    replies = simulate(only: [], () => tasks.map(names, name => {
+      send(name, opening + set_roster(item(name, "none")) + "<presence/>") + receive(name)
+    }))
+
+    expect receive("ann/phone") == stream_error("conflict")
+    expect replies.count(reply => reply.ends_with(stream_error("conflict"))) == 2
+    comings = List.filled(3, here("ann/phone", "bob/desk"))
+    expect receive("bob/desk") == comings.join(gone("ann/phone", "bob/desk"))
+    connect("ann/laptop")
+    expect roster("ann/laptop")
+      == item("bob", "from") + names.map(name => item(name, "none")).join("")
+  })
 }
 
 // ## Races and failures

@@ -2,6 +2,7 @@
 import codec
 import error
 import net
+import sockets { Sockets }
 import tasks
 import server/config
 import server/listener { Connection, EndReason }
@@ -24,12 +25,14 @@ import ./state { database, State }
 import ./stream { StreamError }
 import ./xml_reader { StartTag }
 
+const longest_handover = 5s
 const sweep_interval = 1s
 const store_is_full = 507
 const full_retry_delay = 50ms
 const full_retries = 40
 const cancellation_retries = 5
 const write_size = 32 << 10
+const largest_packet = 64 << 10
 
 pub const options: listener.Options = listener.Options {
   request_read_timeout: 30s,
@@ -41,25 +44,37 @@ pub const options: listener.Options = listener.Options {
 // However a connection ends, even in a panic, this is dropped and its device tries to leave.
 unique type Attendance { client: Client } cleanup leave(client)
 
+// A client that has bound a resource, and what it takes to read its stanzas.
+data Peer { client: Client, header: StartTag, domain: Text }
+
 pub fn handle_connection(edit connection: Connection, domain: Str) {
   session = SessionId(random_id())
-  var opening = stream.write_header(domain, Text(session))
+  var unsent = stream.write_header(domain, Text(session))
 
   // This outlasts the farewell, because leaving can have to wait for the disk.
   var attendance: Attendance? = none
   farewell = {
     header = read_header(edit connection)
     name = stream.identify(header, domain)
-    connection.send(replace(edit opening, "") + stream.features)
+    write(connection.socket, replace(edit unsent, "") + stream.features)
     attendance = wait_for_bind(edit connection, header, name, session, domain)
-    if attendance is some(bound) { serve_client(edit connection, header, bound.client, domain) }
+    if attendance is some(bound) {
+      peer = Peer { client: bound.client, header, domain }
+      serve_client(edit connection, edit unsent, peer) catch reason {
+        finish_input(edit connection, peer)
+        fail reason
+      }
+    }
+
     Text(stream.closing_tag)
   } catch StreamError(error) {
     stream.write_error(error)
   }
 
+  Sessions.end_turn(session)
+
   // An error has to be inside a stream, even if it's about the client's header.
-  connection.send(opening + farewell)
+  connection.send(unsent + farewell)
   connection.flush()
 }
 
@@ -101,11 +116,11 @@ fn wait_for_bind(
       :end => return none
       :stanza(stanza) => {
         attendance = bind(stanza, name, session, connection.socket) catch StanzaError(error) {
-          connection.send(stanzas.write_refusal(stanza, error))
+          write(connection.socket, stanzas.write_refusal(stanza, error))
           continue
         }
 
-        connection.send(stanzas.write_bound(stanza, attendance.client.device, domain))
+        write(connection.socket, stanzas.write_bound(stanza, attendance.client.device, domain))
         return attendance
       }
     }
@@ -120,48 +135,132 @@ fn bind(stanza: Element, name: Name, session: SessionId, socket: net.ConnId) -> 
   // These come first, since the task can be stopped while it waits for the change.
   Sessions.add(client, socket)
   attendance = Attendance { client }
+  wait_for_turn(session)
   change(full_retries, (state, tx, room) => presence.join(edit state, client, tx.now, room))
   attendance
 }
 
+// Lets older connections with the same resource carry out what they were sent.
+fn wait_for_turn(session: SessionId) {
+  _ = sessions.key(session)
+    .wait_until(longest_handover, () => Sessions.place(session) is none | some(0))
+  Sessions.end_earlier_turns(session)
+  if Sessions.place(session) is none { fail StreamError.conflict }
+}
+
 // Returns when the client closes its stream.
-fn serve_client(edit connection: Connection, header: StartTag, client: Client, domain: Str) {
+fn serve_client(edit connection: Connection, edit unsent: Text, peer: Peer) {
   connection.idle_timeout = forever  // A coordinator may only watch.
-  var sent_count = 0
-  loop {
+  client = peer.client
+  var sent_count = 0, has_more_input = false
+  while not Sessions.is_replaced(client.session) {
     if has_news(database.state(), client) {
-      send_notices(edit connection, edit sent_count, client, domain)
+      add_notices(edit connection, edit unsent, edit sent_count, peer)
     }
 
+    // The replies to stanzas that came together are sent together.
+    if not has_more_input or unsent.size >= write_size {
+      send(edit connection, peer, replace(edit unsent, ""))
+    }
+
+    has_more_input = false
     connection.mark_idle()
     news = database.watch(state => has_news(state, client)) catch _ { fail EndReason.aborted }
-    if connection.wait_for_more_input_or(news.key, forever, () => news.is_due()) is not :input {
-      continue
+    Sessions.set_alarm(client.session, news.key)
+    waited = connection.wait_for_more_input_or(news.key, forever, () => {
+      news.is_due() or Sessions.is_replaced(client.session)
+    })
+
+    if waited is not :input or Sessions.is_replaced(client.session) { continue }
+    frame = take_frame(edit connection, peer.header) else continue
+    match frame {
+      :keepalive => {}
+      :end => return
+      :stanza(stanza) => unsent.add(respond(stanza, client, peer.domain))
     }
 
-    match take_frame(edit connection, header) {
-      none | some(:keepalive) => {}
+    has_more_input = connection.buffered_size() > 0
+  }
+
+  fail StreamError.conflict
+}
+
+// Carries out the whole stanzas that have arrived, with no replies, and ends the session's turn.
+fn finish_input(edit connection: Connection, peer: Peer) {
+  if not has_turn(peer) { return }
+  stop_collecting(peer.client)
+  carry_out_unread(edit connection, peer) catch _ {}  // The connection is ending anyway.
+  Sessions.end_turn(peer.client.session)
+}
+
+fn has_turn(peer: Peer) -> Bool { Sessions.place(peer.client.session) is some(0) }
+
+fn carry_out_unread(edit connection: Connection, peer: Peer) {
+  // A client that goes on sending mustn't keep this going.
+  var left = most_unread(connection.socket)
+  while tasks.yield_now() and has_turn(peer) {
+    match take_frame(edit connection, peer.header) {
+      some(:keepalive) => {}
       some(:end) => return
-      some(:stanza(stanza)) => connection.send(respond(stanza, client, domain))
+      some(:stanza(stanza)) => _ = respond(stanza, peer.client, peer.domain)
+      none => {
+        had = connection.buffered_size()
+        key = sessions.key(peer.client.session)
+        if left <= 0 or connection.wait_for_more_input_or(key, 0s, () => false) is not :input {
+          return
+        }
+
+        left -= connection.buffered_size() - had
+      }
     }
   }
+}
+
+// The system holds up to twice the size that it reports, and can go over that by one packet.
+fn most_unread(socket: net.ConnId) -> Int {
+  :ok(:number(size)) = Sockets.get_option(socket, :receive_buffer) else return 0
+  2 * size + largest_packet
 }
 
 fn has_news(state: State, client: Client) -> Bool {
   not state.devices.has(client) or state.outboxes.has_notices(client.device)
 }
 
-fn send_notices(edit connection: Connection, edit sent_count: Int, client: Client, domain: Str) {
-  var output = ""
-  for notice in take_notices(client) {
+fn add_notices(edit connection: Connection, edit unsent: Text, edit sent_count: Int, peer: Peer) {
+  for notice in take_notices(peer.client) {
     sent_count += 1
-    stanzas.write_notice(notice, sent_count, client.device, domain, piece => {
-      output.add(piece)
-      if output.size >= write_size { connection.send(replace(edit output, "")) }
+    stanzas.write_notice(notice, sent_count, peer.client.device, peer.domain, piece => {
+      unsent.add(piece)
+      if unsent.size >= write_size { send(edit connection, peer, replace(edit unsent, "")) }
     })
   }
+}
 
-  connection.send(output)
+// A client that isn't reading mustn't hold up its replacement. So once there is one, its input is
+// finished first, and the write then goes on from where it was.
+fn send(edit connection: Connection, peer: Peer, text: Str) {
+  session = peer.client.session
+  if text.is_empty() { return }
+  var sent = 0
+  if not Sessions.is_replaced(session) {
+    (result, count) = tasks.cancel_on_wake(sessions.key(session), () => {
+      net.write_counted(connection.socket, text, options.write_timeout)
+    })
+
+    if result is :sent | :closed { return }
+    if result is :timed_out { fail EndReason.aborted }
+    sent = count
+  }
+
+  if Sessions.is_replaced(session) { finish_input(edit connection, peer) }
+  write(connection.socket, text.bytes[sent..])
+}
+
+// A client that has hung up may have sent more first, so that's left for a read to find. That's why
+// this doesn't use `Connection.send`, which stops all reading once it has failed.
+fn write(socket: net.ConnId, bytes: [u8]) {
+  (result, _) = net.write_counted(socket, bytes, options.write_timeout)
+  if result is not :sent | :closed { fail EndReason.aborted }
 }
 
 fn take_notices(client: Client) -> List<Notice> {
@@ -181,11 +280,12 @@ fn wait_for_frame(edit connection: Connection, header: StartTag) -> stream.Frame
   }
 }
 
-// Returns none unless a whole frame has arrived.
+// Returns none unless a whole frame has arrived. A bad one isn't skipped, so nothing is read past
+// it.
 fn take_frame(edit connection: Connection, header: StartTag) -> stream.Frame? {
   (frame, size) = try stream.read_frame(connection.buffered(), header)
-  connection.skip(size)
   if frame is :stanza(element) { requests.check_is_stanza(element) }
+  connection.skip(size)
   frame
 }
 
@@ -285,6 +385,7 @@ fn stop_collecting(client: Client) {
 
 // If this fails or is stopped, `finish_departures` tries again.
 fn leave(client: Client) {
+  Sessions.end_turn(client.session)
   stop_collecting(client)
   retry_if_full(full_retries, room => database.change(rules.no_caller(), (state, tx) => {
     if room is :short { tx.allow_when_full() }

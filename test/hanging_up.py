@@ -95,31 +95,41 @@ def a_connection_that_keeps_sending_is_replaced_all_the_same():
     successor.sync()
 
 
-def a_device_that_has_stopped_reading_can_still_cancel():
-    (bob,), phone = approved_by("stalled", ["bob-stalled"])
+def stall_and_cancel(owner, request_count):
+    (bob,), phone = approved_by(owner, [f"bob-{owner}"])
     bob.refusals("<presence/>")
     request = largest_status("please").replace("a" * 100, "", 1)
     stranger = Device("stranger")
-    for _ in range(600):
+    for i in range(request_count):
         stranger.refusals(
-            request.replace("<presence", "<presence type='subscribe' to='stalled@center'")
-            + "<presence type='unsubscribe' to='stalled@center'/>"
+            request.replace("<presence", f"<presence type='subscribe' to='{owner}@center'")
+            + f"<presence type='unsubscribe' to='{owner}@center'/>"
         )
 
-    # The kernel may take a little more at any time, so have the server start on the whole backlog.
-    for _ in range(60):
-        phone.next()
-    phone.send(cancel(["bob-stalled"]))
+        # The kernel may take a little more at any time, so have the server start on a long backlog.
+        if i == 500:
+            for _ in range(60):
+                phone.next()
+
+    phone.send(cancel([f"bob-{owner}"]))
     time.sleep(5)
     phone.socket.close()
-    wait_until_gone(bob, "stalled@center/phone")
-    assert_laptop_is_seen_only_if(False, "stalled", bob)
+    wait_until_gone(bob, f"{owner}@center/phone")
+    assert_laptop_is_seen_only_if(False, owner, bob)
+
+
+def a_device_that_has_stopped_reading_can_still_cancel():
+    stall_and_cancel("stalled", 600)
+
+
+def so_can_one_that_is_over_16_mb_behind():
+    stall_and_cancel("overrun", 1700)
 
 
 server = start()
 try:
     run(each_whole_cancellation_is_carried_out, a_replaced_connection_finishes_first)
     run(a_connection_that_keeps_sending_is_replaced_all_the_same)
-    run(a_device_that_has_stopped_reading_can_still_cancel)
+    run(a_device_that_has_stopped_reading_can_still_cancel, so_can_one_that_is_over_16_mb_behind)
 finally:
     server.kill()
