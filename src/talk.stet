@@ -42,10 +42,10 @@ pub const options: listener.Options = listener.Options {
 }
 
 // However a connection ends, even in a panic, this is dropped and its device tries to leave.
-unique type Attendance { client: Client } cleanup leave(client)
+unique type Attendance { client: Client } cleanup leave(client.session)
 
 // A client that has bound a resource, and what it takes to read its stanzas.
-data Peer { client: Client, header: StartTag, domain: Text }
+type Peer { client: read Client, header: read StartTag, domain: Str }
 
 pub fn handle_connection(edit connection: Connection, domain: Str) {
   session = SessionId(random_id())
@@ -383,28 +383,26 @@ fn stop_collecting(client: Client) {
   }) catch _ {}  // It only saves memory, and the next attempt to leave repeats it.
 }
 
-// If this fails or is stopped, `finish_departures` tries again.
-fn leave(client: Client) {
-  Sessions.end_turn(client.session)
-  stop_collecting(client)
-  retry_if_full(full_retries, room => database.change(rules.no_caller(), (state, tx) => {
-    if room is :short { tx.allow_when_full() }
-    presence.leave(edit state, client, tx.now, room)
-  })) catch _ {
-    return
-  }
+// If this fails, `finish_departures` tries again. It's a unit of work of its own, since a cleanup
+// that's stopped for taking too much memory would be run again and again.
+fn leave(session: SessionId) {
+  Sessions.end_turn(session)
+  tasks.isolated(() => {
+    client = Sessions.client(session) else return
+    stop_collecting(client)
+    retry_if_full(full_retries, room => database.change(rules.no_caller(), (state, tx) => {
+      if room is :short { tx.allow_when_full() }
+      presence.leave(edit state, client, tx.now, room)
+    }))
 
-  Sessions.remove(client.session)
+    Sessions.remove(session)
+  }) catch _ {}
 }
 
 // Runs beside the listener, for the devices that couldn't leave because memory was short or the
 // disk was failing. They go one at a time, so that each has all the room that there is.
 pub fn finish_departures() {
   while tasks.sleep(sweep_interval) is :woke {
-    for session in Sessions.closed() {
-      tasks.isolated(() => if Sessions.client(session) is some(client) {
-        leave(client)
-      }) catch tasks.StopReport(_) {}
-    }
+    for session in Sessions.closed() { leave(session) }
   }
 }
