@@ -77,8 +77,8 @@
 - From 75% of memory, a new connection is refused too. If a burst takes memory that far, any device
   may be cut off with no error, and is announced as gone.
 - A device that there's no room to announce still shows as available, and its record has the time of
-  the announcement. That takes room for a notice to each watcher's device, all at once: under 75% of
-  memory, about 17 KB each with the longest names and resources.
+  the announcement. That takes room for a notice to each watcher's device, all at once, which is about
+  7 KB each with the longest names and resources. While memory is being freed, it waits up to 8 s more.
 - After a busy connection ends, new ones may be let in at only 50 to 100 a second.
 
 ### Last seen

@@ -2,6 +2,7 @@
 import codec
 import error
 import net
+import runtime
 import sockets { Sockets }
 import tasks
 import server/config
@@ -27,6 +28,7 @@ import ./xml_reader { StartTag }
 
 const longest_handover = 5s
 const sweep_interval = 1s
+const most_skipped_sweeps = 7  // A device has to be gone within 10 s of there being room.
 const store_is_full = 507
 const full_retry_delay = 50ms
 const full_retries = 40
@@ -402,7 +404,17 @@ fn leave(session: SessionId) {
 // Runs beside the listener, for the devices that couldn't leave because memory was short or the
 // disk was failing. They go one at a time, so that each has all the room that there is.
 pub fn finish_departures() {
+  var used = 0, skipped = 0
   while tasks.sleep(sweep_interval) is :woke {
+    // One that only just fits would take others' connections down, so let more room come if it's
+    // coming.
+    had_used = replace(edit used, runtime.read(:memory_long_lived) else 0)
+    if used < had_used and skipped < most_skipped_sweeps {
+      skipped += 1
+      continue
+    }
+
+    skipped = 0
     for session in Sessions.closed() { leave(session) }
   }
 }
