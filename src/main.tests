@@ -1269,7 +1269,9 @@ test "when several want one resource at once, each is heard, and one of them is 
     names = ["cy", "di", "eve"]
     opening = header_from("ann") + bind("<resource>phone</resource>")
     replies = simulate(only: [], () => tasks.map(names, name => {
-      send(name, opening + set_roster(item(name, "none")) + "<presence/>") + receive(name)
+      first = send(name, opening + set_roster(item(name, "none")) + "<presence/>")
+      wait(2s)
+      first + receive(name)
     }))
 
     expect receive("ann/phone") == stream_error("conflict")

@@ -206,12 +206,9 @@ fn carry_out_unread(edit connection: Connection, peer: Peer) {
       some(:end) => return
       some(:stanza(stanza)) => _ = respond(stanza, peer.client, peer.domain)
       none => {
+        if left <= 0 or Net.peek(connection.socket) is :quiet { return }
         had = connection.buffered_size()
-        key = sessions.key(peer.client.session)
-        if left <= 0 or connection.wait_for_more_input_or(key, 0s, () => false) is not :input {
-          return
-        }
-
+        connection.fill_buffer()
         left -= connection.buffered_size() - had
       }
     }

@@ -95,6 +95,18 @@ def a_connection_that_keeps_sending_is_replaced_all_the_same():
     successor.sync()
 
 
+def so_does_one_that_the_server_is_stuck_writing_to():
+    names = [f"w{i}".ljust(1000, "x") for i in range(50)]
+    _watchers, phone = approved_by("stuck", names)
+    phone.send(GET_ROSTER * 40)  # One read takes all of these, so the server has seen no more input.
+    time.sleep(1)
+    phone.send(cancel(names))
+    assert watchers_of(Device("stuck")) == []
+    while (stanza := phone.next()).tag == CLIENT + "iq":
+        assert len(stanza[0]) == len(names)
+    assert stanza[0].tag.endswith("}conflict")
+
+
 def stall_and_cancel(owner, request_count):
     (bob,), phone = approved_by(owner, [f"bob-{owner}"])
     bob.refusals("<presence/>")
@@ -129,6 +141,7 @@ def so_can_one_that_is_over_16_mb_behind():
 server = start()
 try:
     run(each_whole_cancellation_is_carried_out, a_replaced_connection_finishes_first)
+    run(so_does_one_that_the_server_is_stuck_writing_to)
     run(a_connection_that_keeps_sending_is_replaced_all_the_same)
     run(a_device_that_has_stopped_reading_can_still_cancel, so_can_one_that_is_over_16_mb_behind)
 finally:
