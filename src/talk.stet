@@ -189,7 +189,7 @@ fn serve_client(edit connection: Connection, edit unsent: Text, peer: Peer) {
 
 // Carries out the whole stanzas that have arrived, with no replies, and ends the session's turn.
 fn finish_input(edit connection: Connection, peer: Peer) {
-  if not has_turn(peer) { return }
+  if not has_turn(peer) or tasks.is_canceled() { return }
   stop_collecting(peer.client)
   carry_out_unread(edit connection, peer) catch _ {}  // The connection is ending anyway.
   Sessions.end_turn(peer.client.session)
