@@ -68,7 +68,8 @@ A stanza can still be lost if:
 - it hadn't reached the server. A client's system may discard what it has yet to send once the socket
   is closed, so a long burst can lose its end.
 - it's refused, as on a full disk or with memory short, and nobody is there to read the error.
-- the server crashes or is stopped, its disk is failing, or it cuts the connection off for lack of memory.
+- the server crashes or is stopped, its disk is failing, or it cuts the connection off for lack of
+  memory.
 
 To make sure, send `</stream:stream>`, and read until the server sends its own before you close or
 reconnect. If no error came first, every stanza was carried out. Otherwise connect again, and check
@@ -122,7 +123,8 @@ is queued, and one that's already queued still arrives after a cancellation.
   record. If the words are the same, it queues nothing and leaves the record as it stands, and with
   room, that record is then on disk.
 - The check on her pace refuses just a change of words that comes, with memory short, within a second
-  of her last accepted one. That each request goes through that check is only tested.
+  of her last accepted one. That each request goes through it, with the right time and the right
+  judgment of memory, is only tested.
 - A question about last seen is answered to the asker alone. The answer is `forbidden` without
   approval, and otherwise 0 seconds if she's available. If she isn't, it's her words and the whole
   seconds since she left (at least 1), or `item-not-found` if there's no record that the asker may see.
@@ -173,7 +175,8 @@ as it runs, that nobody is approved unasked, and that no status or record is que
 - The limits on sizes, and full memory. test/largest.py runs the built server with 2,000 volunteers
   online, the largest roster and a flood. test/full_memory.py checks that refusals don't show who
   is online, and that a device can still read its roster, sign off or be announced as gone.
-  test/paced_words.py checks that floods of changed words are refused, and stop nobody else.
+  test/paced_words.py checks that floods of changed words are refused, and stop nobody else from
+  reading a short roster, canceling or leaving.
   test/last_seen.py has 2,000 records, 2,000 watchers who ask or hear changed words, and a crowd on a
   full disk.
 
