@@ -163,7 +163,8 @@ as it runs, that nobody is approved unasked, and that no status or record is que
 - That records and changed words survive a restart, and that devices come and go on a full disk.
 - That a request counts as its connection's, whatever the stanza's `from` says.
 - That a connection's last stanzas are carried out however it ends, and that its replacement waits
-  for that. Random scenes are compared with a patient client's, and test/hanging_up.py has real resets.
+  for that. Random scenes are compared with a patient client's. test/hanging_up.py and
+  slow/stalled.py do it with real sockets.
 - That a device leaves however its connection ends, even if its task is stopped or memory is short
   at the time. slow/cut_off.py does that to the built server, with 950 watchers.
 - That the server recovers from a crowd's leaving. slow/crowd.py has 610 who all watch each other.

@@ -33,6 +33,7 @@ const store_is_full = 507
 const full_retry_delay = 50ms
 const full_retries = 40
 const cancellation_retries = 5
+const read_size = 16 << 10
 const write_size = 32 << 10
 const largest_packet = 64 << 10
 
@@ -63,7 +64,7 @@ pub fn handle_connection(edit connection: Connection, domain: Str) {
     if attendance is some(bound) {
       peer = Peer { client: bound.client, header, domain }
       serve_client(edit connection, edit unsent, peer) catch reason {
-        finish_input(edit connection, peer)
+        finish_input(connection, peer)
         fail reason
       }
     }
@@ -157,12 +158,12 @@ fn serve_client(edit connection: Connection, edit unsent: Text, peer: Peer) {
   var sent_count = 0, has_more_input = false
   while not Sessions.is_replaced(client.session) {
     if has_news(database.state(), client) {
-      add_notices(edit connection, edit unsent, edit sent_count, peer)
+      add_notices(connection, edit unsent, edit sent_count, peer)
     }
 
     // The replies to stanzas that came together are sent together.
     if not has_more_input or unsent.size >= write_size {
-      send(edit connection, peer, replace(edit unsent, ""))
+      send(connection, peer, replace(edit unsent, ""))
     }
 
     has_more_input = false
@@ -188,29 +189,34 @@ fn serve_client(edit connection: Connection, edit unsent: Text, peer: Peer) {
 }
 
 // Carries out the whole stanzas that have arrived, with no replies, and ends the session's turn.
-fn finish_input(edit connection: Connection, peer: Peer) {
+fn finish_input(connection: Connection, peer: Peer) {
   if not has_turn(peer) or tasks.is_canceled() { return }
   stop_collecting(peer.client)
-  carry_out_unread(edit connection, peer) catch _ {}  // The connection is ending anyway.
+  carry_out_unread(connection, peer) catch _ {}  // The connection is ending anyway.
   Sessions.end_turn(peer.client.session)
 }
 
 fn has_turn(peer: Peer) -> Bool { Sessions.place(peer.client.session) is some(0) }
 
-fn carry_out_unread(edit connection: Connection, peer: Peer) {
+// This reads the socket itself, since the connection's own time limits may have run out.
+fn carry_out_unread(connection: Connection, peer: Peer) {
+  var input = copy connection.buffered()
+
   // A client that goes on sending mustn't keep this going.
   var left = most_unread(connection.socket)
   while tasks.yield_now() and has_turn(peer) {
-    match take_frame(edit connection, peer.header) {
-      some(:keepalive) => {}
-      some(:end) => return
-      some(:stanza(stanza)) => _ = respond(stanza, peer.client, peer.domain)
-      none => {
-        if left <= 0 or Net.peek(connection.socket) is :quiet { return }
-        had = connection.buffered_size()
-        connection.fill_buffer()
-        left -= connection.buffered_size() - had
-      }
+    (frame, size) = parse_frame(input, peer.header) else {
+      :ok(count) = Net.read_some(connection.socket, edit input, min(left, read_size)) else return
+      if count == 0 { return }
+      left -= count
+      continue
+    }
+
+    input.remove_range(0, size)
+    match frame {
+      :keepalive => {}
+      :end => return
+      :stanza(stanza) => _ = respond(stanza, peer.client, peer.domain)
     }
   }
 }
@@ -225,19 +231,19 @@ fn has_news(state: State, client: Client) -> Bool {
   not state.devices.has(client) or state.outboxes.has_notices(client.device)
 }
 
-fn add_notices(edit connection: Connection, edit unsent: Text, edit sent_count: Int, peer: Peer) {
+fn add_notices(connection: Connection, edit unsent: Text, edit sent_count: Int, peer: Peer) {
   for notice in take_notices(peer.client) {
     sent_count += 1
     stanzas.write_notice(notice, sent_count, peer.client.device, peer.domain, piece => {
       unsent.add(piece)
-      if unsent.size >= write_size { send(edit connection, peer, replace(edit unsent, "")) }
+      if unsent.size >= write_size { send(connection, peer, replace(edit unsent, "")) }
     })
   }
 }
 
 // A client that isn't reading mustn't hold up its replacement. So once there is one, its input is
 // finished first, and the write then goes on from where it was.
-fn send(edit connection: Connection, peer: Peer, text: Str) {
+fn send(connection: Connection, peer: Peer, text: Str) {
   session = peer.client.session
   if text.is_empty() { return }
   var sent = 0
@@ -251,7 +257,7 @@ fn send(edit connection: Connection, peer: Peer, text: Str) {
     sent = count
   }
 
-  if Sessions.is_replaced(session) { finish_input(edit connection, peer) }
+  if Sessions.is_replaced(session) { finish_input(connection, peer) }
   write(connection.socket, text.bytes[sent..])
 }
 
@@ -282,10 +288,15 @@ fn wait_for_frame(edit connection: Connection, header: StartTag) -> stream.Frame
 // Returns none unless a whole frame has arrived. A bad one isn't skipped, so nothing is read past
 // it.
 fn take_frame(edit connection: Connection, header: StartTag) -> stream.Frame? {
-  (frame, size) = try stream.read_frame(connection.buffered(), header)
-  if frame is :stanza(element) { requests.check_is_stanza(element) }
+  (frame, size) = try parse_frame(connection.buffered(), header)
   connection.skip(size)
   frame
+}
+
+fn parse_frame(input: [u8], header: StartTag) -> (stream.Frame, Int)? {
+  (frame, size) = try stream.read_frame(input, header)
+  if frame is :stanza(element) { requests.check_is_stanza(element) }
+  (frame, size)
 }
 
 // Returns the direct reply, if there is one. Everything else goes through the outboxes.

@@ -1,0 +1,43 @@
+#!/usr/bin/env python3
+"""Has the built server disconnect a device for not reading, which takes a minute."""
+import os
+import sys
+import time
+
+sys.dont_write_bytecode = True
+sys.path.append(os.path.join(os.path.dirname(__file__), "../test"))
+from client import GET_ROSTER, Device, largest_status, run, start
+
+
+def its_cancellations_are_carried_out_even_if_one_was_begun_before_the_stall():
+    names = [f"w{i}" for i in range(1000)]
+    phone, watchers = Device("ann"), [Device(name) for name in names]
+    for name, watcher in zip(names, watchers):
+        watcher.refusals("<presence type='subscribe' to='ann@center'/>")
+        phone.refusals(f"<presence type='subscribed' to='{name}@center'/>")
+    phone.refusals("<presence/>")
+    text = "".join(f"<presence type='unsubscribed' to='{name}@center'/>" for name in names)
+    phone.send(text[:20])
+
+    # The kernel may take a little more at any time, so have the server start on a long backlog.
+    laptop = Device("ann", "laptop")
+    for i in range(800):
+        laptop.refusals(largest_status(i))
+    for _ in range(100):
+        phone.next()
+    time.sleep(1)
+    phone.send(text[20:])
+
+    started = time.monotonic()
+    laptop.socket.settimeout(180)
+    assert laptop.senders(1, "unavailable") == {"ann@center/phone"}
+    assert time.monotonic() - started > 50
+    laptop.send(GET_ROSTER)
+    assert [item.get("subscription") for item in laptop.next()[0]] == ["none"] * len(names)
+
+
+server = start()
+try:
+    run(its_cancellations_are_carried_out_even_if_one_was_begun_before_the_stall)
+finally:
+    server.kill()
