@@ -1,36 +1,31 @@
 # Notes
 
-## Open questions
-- Should changes of words stop altogether a little under 75% of memory? Rule 16 holds with the pace
-  that was asked for, except in one case. If hundreds of watchers have stopped reading, even one
-  change a second can take memory from 70% to 75%. Until they're disconnected, within 60 s, only small
-  things then get through: a short roster, a cancellation, or a departure with few watchers. Stopping
-  earlier would refuse changes that the pace allows, so it isn't done.
-
 ## Rules that must always hold
-1. Nobody sees my status unless I've approved them. My own devices always see each other.
+1. Nobody sees my status unless I've approved them, and they can't tell from what they're sent, even
+   a refusal, whether I'm online. My own devices always see each other.
 2. Only I can approve someone, and only after they've asked.
 3. Letting someone see me never lets me see them, and canceling one direction leaves the other alone.
-4. However one of my devices' connections ends, it's announced as gone, and my other devices stay as
-   they were. If memory is too short for that at once, it happens within 10 s of there being room.
-5. What I'm shown is current: I get every update from those who approved me, in order, and nobody
-   stays "available" to me after they've left or I've lost their approval.
-6. A roster change that I've been told about survives a crash.
-7. Nothing that one connection sends can pass for someone else's words, break another client's
-   XML parser, or bring the server down.
-8. Someone I haven't approved can't tell from what they're sent, even a refusal, whether I'm online.
-9. Only I see the names and groups in my roster.
-10. My last-seen time and parting words reach only me and those who had my approval when I left and
-    have kept it since.
-11. While I'm available, nobody is sent a record of my leaving.
-12. Every stamp is the server's own.
-13. A record that anyone has been sent survives a crash, and so does who may see it. Someone who was
-    available at a crash has no record. Only a full disk or full memory excuses either.
-14. Only I can change my parting words.
-15. Changing my words never makes me seem available, and never changes when I left.
-16. My changing my words never stops anyone else from reading their roster, canceling or leaving.
-17. Once a burst is over, the server recovers by itself.
-18. A cancellation or a sign-off that reached the server isn't lost because I hung up straight after.
+4. What I'm shown is current. I get every update from those who approved me, in order, and nobody
+   stays "available" to me after they've left or I've lost their approval. However a device's
+   connection ends, it's announced as gone, and its volunteer's other devices stay as they were. If
+   memory is too short for that at once, it happens within 10 s of there being room.
+5. A roster change that I've been told about survives a crash. So does a record that anyone has been
+   sent, along with who may see it, and someone who was available at a crash has no record. Only a
+   full disk or full memory excuses a record from that.
+6. Nothing that one connection sends can pass for someone else's words, break another client's
+   XML parser, or bring the server down. Every stamp is the server's own.
+7. Only I see the names and groups in my roster.
+8. My last-seen time and parting words reach only me and those who had my approval when I left and
+   have kept it since. While I'm available, nobody is sent a record of my leaving.
+9. Only I can change my parting words. That never makes me seem available, and never changes when
+   I left.
+10. My changing my words never stops anyone else from reading their roster, canceling or leaving.
+    The one exception is when hundreds of my watchers have stopped reading, since even one change a
+    second can then take memory from 70% to 75%. Until they're disconnected, within 60 s, only small
+    things get through: a short roster, a cancellation, or a departure with few watchers. Changes
+    aren't stopped earlier to prevent that.
+11. Once a burst is over, the server recovers by itself.
+12. A cancellation or a sign-off that reached the server isn't lost because I hung up straight after.
 
 ## Other rules
 - Any valid name is a volunteer. A request to a mistyped name waits until it's withdrawn.
@@ -95,7 +90,7 @@
   record, and nobody is sent anything if the words are the same. A sign-off that's invalid or too
   large is refused, as any presence is.
 - Someone who is approved after a record was made, even for a second time, sees only the next one.
-  Changing the words doesn't make a new record, so they aren't told of that either (rule 10).
+  Changing the words doesn't make a new record, so they aren't told of that either (rule 8).
 - A device that becomes available is sent each record of another volunteer that it may see.
 - Any bound device may ask with `jabber:iq:last`, and the volunteer isn't told. It gets `forbidden`
   without her approval, 0 seconds if she's available, a record that it may see, or `item-not-found`.
