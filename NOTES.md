@@ -29,8 +29,10 @@
 
 ## Other rules
 - Any valid name is a volunteer. A request to a mistyped name waits until it's withdrawn.
-- Names ignore case and how an accent was typed. Resources keep their case. A name can't have spaces,
-  invisible characters, or symbols outside ASCII.
+- Names ignore case and how an accent was typed, by the same rule in every language. So `Weiß` and
+  `Weiss` are both `weiss`, while `IŞIK` is `işik` and `Işık` is `işık`, who is someone else. The
+  full-width `ａｎｎ` isn't `ann`. A name can't have spaces, invisible characters, or symbols outside
+  ASCII. Resources keep their case.
 - Rosters are saved by name, so they carry over if `--domain` changes.
 - A stanza's `from` is ignored, and the server writes the connection's own address.
 - A new connection with a resource that's in use replaces the old one, which gets `conflict` and is
@@ -100,5 +102,4 @@
 - Arriving, leaving and changing the words wait for the disk when they discard, make or change a record.
 - While the disk is full, for 1 s after it last refused a write, and from 70% of memory, records are
   made, changed and discarded only in memory. They aren't saved later, but her next status, departure
-  or sign-off with a `status` puts the disk right, even if it gives the same words. A write that
-  doesn't fit can hold up everyone's presence for a moment.
+  or sign-off with a `status` puts the disk right, even if it gives the same words.

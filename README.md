@@ -80,6 +80,18 @@ from coming or going. After a restart such a record is gone, and an older one or
 back, even for someone who was available. It's still shown only to those who may see it. While memory
 is short, a volunteer can change her words once a second.
 
+## Known limits
+- The number of connections is limited by open files and by memory. The server takes 1,024 with
+  128 MB, and 2,048 with 256 MB. The next is closed with no error.
+- A journal that's cut short after a crash, or a data folder that's swapped while it's in use, can
+  bring back an approval that was canceled.
+- On a full disk, a cancellation can be refused, and one client can hold the others up for seconds.
+  While syncs are failing, a new connection may be unable to bind.
+- A sign-off that's refused leaves the device available.
+- The obsolete `jabber:x:delay`, and a `delay` inside another element, are passed on as the client
+  wrote them, so neither is the server's stamp.
+- A burst of over 16 MB can drop even a device that reads quickly.
+
 ## What's proved
 The server parses each stanza into a *request*, and carries it out by putting *notices* in a queue
 for each device that should hear of it. The device's connection then collects them and writes them.
