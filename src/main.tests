@@ -4,8 +4,8 @@ import runtime
 import tasks
 import time { Timestamp }
 import server/scenarios {
-  checkpoint, close, kill, move_clock, power_loss, send_sigterm, set_disk_fault, start, wait,
-  write_bytes, write_bytes_until,
+  checkpoint, close, kill, move_clock, power_loss, run_command, send_sigterm, set_disk_fault, start,
+  wait, write_bytes, write_bytes_until,
 }
 
 with scenarios
@@ -48,6 +48,17 @@ fn is_refusal(reply: Str, condition: Str) -> Bool {
     and reply.contains("<{condition} xmlns='urn:ietf:params:xml:ns:xmpp-stanzas'/></error>")
 }
 
+// ## Starting
+
+test "a domain that isn't in lower case is refused before any file is made" {
+  scenarios.run(main, autostart: false, () => {
+    result = run_command("--port 5222 --domain Center")
+    expect result.exit_code == 2 and result.stdout == ""
+    expect result.stderr == "error: --domain: must be a domain name in lower case\n"
+    scenarios.main_host().edit_disk(disk => expect disk.files.is_empty())
+  })
+}
+
 // ## Streams
 
 test "a client says who it is, binds a resource and closes its stream" {
@@ -71,6 +82,20 @@ test "the server chooses a resource if the client doesn't, and only one can be b
     expect is_refusal(send("a", header_from("ann") + bind("<resource/>")), "bad-request")
     expect send("a", bind("")).contains("<jid>ann@center/")
     expect is_refusal(send("a", bind("")), "not-allowed")
+  })
+}
+
+test "a connection is bound under the one spelling of its name" {
+  with_server(() => {
+    for (typed, bound) in [
+      ("Weiß", "weiss"),
+      ("Weiss", "weiss"),
+      ("IŞIK", "işik"),
+      ("Işık", "işık"),
+      ("ａｎｎ", "ａｎｎ"),
+    ] {
+      expect try_to_connect("{typed}/phone").contains("<jid>{bound}@center/phone</jid>")
+    }
   })
 }
 
@@ -162,6 +187,21 @@ test "a client may be silent between stanzas, but not inside one" {
     expect receive("bob/phone") == stream_error("connection-timeout")
     send_sigterm()
     expect receive("ann/phone") == stream_error("system-shutdown")
+  })
+}
+
+test "a client has 60 s to ask for a resource" {
+  with_server(() => {
+    arrive("bob/desk")
+    expect send("a", header_from("ann")).ends_with("</stream:features>")
+    wait(54s)
+    silence = write_bytes("a", "", 1s)
+    expect silence.bytes().is_empty() and not silence.is_closed()
+
+    wait(8s)
+    reply = write_bytes("a", "", 1s)
+    expect reply.bytes() == stream_error("connection-timeout") and reply.is_closed()
+    expect roster("bob/desk") == ""
   })
 }
 
@@ -563,6 +603,22 @@ test "a watcher who loses approval sees the devices leave, and is still seen" {
   })
 }
 
+test "a cancellation is announced to the devices that are available or have fetched the roster" {
+  with_bob_watching(() => {
+    _ = send("ann/phone", "<presence/>")
+    for device in ["bob/tablet", "bob/kiosk"] { connect(device) }
+    expect roster("bob/tablet") == item("ann", "to")
+    expect receive("bob/desk") == here("ann/phone", "bob/desk")
+
+    canceled = told("unsubscribed", "ann", "bob")
+    expect bob_hears("ann/phone", verb("unsubscribed", "bob"))
+      == canceled + gone("ann/phone", "bob/desk")
+    expect without_ids(receive("bob/tablet")) == canceled + push("bob/tablet", item("ann", "none"))
+    expect receive("bob/kiosk") == ""
+    expect roster("bob/kiosk") == item("ann", "none")
+  })
+}
+
 test "a takeover or a sign-off is announced to a watcher for that device alone" {
   with_server(() => {
     for device in ["ann/laptop", "ann/phone", "ann/tablet", "bob/desk"] { arrive(device) }
@@ -611,6 +667,19 @@ test "a client's own delay is left out of any presence, and the rest is passed o
       expect send("ann/phone", "<presence{kind}>{content}")
         == presence("ann/phone", "ann/phone", "{kind}>{rest}")
     }
+  })
+}
+
+test "an obsolete delay is passed on as it was written, ahead of the server's own" {
+  obsolete = "<x xmlns='jabber:x:delay' stamp='20010101T00:00:00'/>"
+  with_bob_watching(() => {
+    _ = send("ann/phone", "<presence/>")
+    expect receive("bob/desk") == here("ann/phone", "bob/desk")
+    set_clock("09:30:00")
+    _ = send("ann/phone", "<presence>{obsolete}</presence>")
+    expect receive("bob/desk") == presence("ann/phone", "bob/desk", ">{obsolete}</presence>")
+    expect arrive_at("10:00:00", "bob/tablet")
+      .starts_with(still_here("ann/phone", "bob/tablet", "09:30:00", obsolete))
   })
 }
 
@@ -717,6 +786,23 @@ test "a record survives a crash, and someone who was available at one has none" 
   })
 }
 
+test "rosters and records carry over to another domain" {
+  with_bob_watching(() => {
+    ann_leaves("13:00:05", "Back at 3")
+    start(["--port", "8090", "--domain", "hall"])
+    opening = header("version='1.0' from='bob@hall'") + bind("<resource>desk</resource>")
+    expect send("hall", opening).contains("<jid>bob@hall/desk</jid>")
+    expect send("hall", get_roster)
+      .ends_with("roster'><item jid='ann@hall' subscription='to'/></query></iq>")
+    expect send("hall", "<presence/>")
+      == (record("bob/desk", "13:00:05", "Back at 3") + here("bob/desk", "bob/desk")).replace(
+        "center",
+        "hall",
+      )
+    expect is_refusal(send("hall", verb("subscribe", "cy")), "remote-server-not-found")
+  })
+}
+
 test "an orderly stop counts as a drop" {
   with_bob_approved(() => {
     arrive("ann/phone")
@@ -724,6 +810,23 @@ test "an orderly stop counts as a drop" {
     send_sigterm()
     start([])
     expect arrive_at("14:00:00", "bob/desk") == record("bob/desk", "13:00:00")
+  })
+}
+
+test "a sign-off that's refused leaves her available" {
+  with_bob_watching(() => {
+    _ = send("ann/phone", "<presence/>")
+    expect receive("bob/desk") == here("ann/phone", "bob/desk")
+    invalid = "<presence type='unavailable'><show/><status>Home</status></presence>"
+    expect is_refusal(send("ann/phone", invalid), "bad-request")
+    expect receive("bob/desk") == ""
+    expect ask("bob/desk") == seen(0)
+
+    set_clock("13:00:00")
+    _ = send("ann/phone", sign_off("Home"))
+    expect receive("bob/desk")
+      == presence("ann/phone", "bob/desk", " type='unavailable'><status>Home</status></presence>")
+    expect ask_at("13:01:00", "bob/desk") == seen(60, "Home")
   })
 }
 

@@ -1,6 +1,7 @@
 #!/usr/bin/env python3
 """Hangs up on the built server without waiting. Only a real socket can be read after a reset."""
 import signal
+import socket
 import sys
 import threading
 import time
@@ -61,6 +62,20 @@ def each_whole_cancellation_is_carried_out():
         server.send_signal(signal.SIGCONT)
         wait_until_gone(bob, f"{owner}@center/phone")
         assert_laptop_is_seen_only_if(ending == "unfinished", owner, bob)
+
+
+def a_client_that_shuts_only_its_sending_half_gets_every_reply():
+    phone, desk = Device("ann"), Device("bob", "desk")
+    assert desk.refusals("<presence/><presence type='subscribe' to='ann@center'/>") == []
+    assert phone.refusals("<presence/><presence type='subscribed' to='bob@center'/>") == []
+    phone.send(cancel(["bob"]) + "<presence type='subscribe' to='ann@center'/>" + GET_ROSTER + END)
+    phone.socket.shutdown(socket.SHUT_WR)
+    assert phone.socket.makefile().read() == (
+        "<presence type='error' from='ann@center'><error type='cancel'>"
+        "<not-allowed xmlns='urn:ietf:params:xml:ns:xmpp-stanzas'/></error></presence>"
+        "<iq type='result' id='r' to='ann@center/phone'><query xmlns='jabber:iq:roster'>"
+        "<item jid='bob@center' subscription='none'/></query></iq>" + END
+    )
 
 
 def a_replaced_connection_finishes_first():
@@ -141,6 +156,7 @@ def so_can_one_that_is_over_16_mb_behind():
 server = start()
 try:
     run(each_whole_cancellation_is_carried_out, a_replaced_connection_finishes_first)
+    run(a_client_that_shuts_only_its_sending_half_gets_every_reply)
     run(so_does_one_that_the_server_is_stuck_writing_to)
     run(a_connection_that_keeps_sending_is_replaced_all_the_same)
     run(a_device_that_has_stopped_reading_can_still_cancel, so_can_one_that_is_over_16_mb_behind)
