@@ -3,7 +3,7 @@
 import ./contacts
 import ./devices { Client, Status }
 import ./jid { Device, Name }
-import ./last_seen { Answer, Room }
+import ./last_seen { Answer }
 import ./outboxes { Notice }
 import ./payload { Payload }
 import ./presence
@@ -17,6 +17,7 @@ import ./record_promises {
 }
 import ./refusals { refusal }
 import ./requests { Request }
+import ./room { Room }
 import ./stanza_error { StanzaError }
 import ./state { State }
 import ./stream { StreamError }

@@ -5,13 +5,11 @@
 // earlier one.
 import server/store
 import ./jid { Name }
+import ./room { Room }
 
 const max_words = 200  // in code points
 
 pub data Record { left_at: Moment, words: Text, last_approval: Int }
-
-// Whether the store has room to save a record. Without it, records change only in memory.
-pub type Room = ample | short
 
 // What someone who asks about a volunteer is told (XEP-0012).
 pub type Answer = forbidden | available | absent(seconds: Int, record: Frozen<Record>) | unknown
@@ -88,7 +86,7 @@ pub fn LastSeen.change_words(edit self, owner: Name, text: Str, room: Room) -> B
 pub fn LastSeen.discard(edit self, owner: Name, room: Room) { @set(owner, none, room) }
 
 fn LastSeen.set(edit self, owner: Name, record: Frozen<Record>?, room: Room) {
-  if room is :short { return @unsaved.put(owner, record) }
+  if room is not :ample { return @unsaved.put(owner, record) }
   @unsaved.remove(owner)
   if record is some(made) { @saved.put(owner, made) } else { @saved.remove(owner) }
 }

@@ -10,9 +10,9 @@ import server/saved_state
 import ./commands
 import ./jid
 import ./last_seen { LastSeen }
+import ./room { FullDisk, LastFullDisk }
 import ./rosters { Rosters }
 import ./sessions { Register, Sessions }
-import ./space { Gauge, Space }
 import ./state { database }
 import ./talk
 
@@ -49,7 +49,9 @@ fn main() {
   system.private_file_modes()  // so that this machine's other users can't read the rosters
   options = cli.read<Options>("roster")
   data: Path = options.data?.path() else "data"
-  with saved_state.Store = database.open_in(data), Space = Gauge(), Sessions = Register() {
+  with saved_state.Store = database.open_in(data),
+      FullDisk = LastFullDisk(),
+      Sessions = Register() {
     database.upkeep().run(() => run_listener(options))
   }
 }

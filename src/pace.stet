@@ -4,6 +4,7 @@ import server/store
 import ./jid { Name }
 import ./record_promises { is_online, record_of }
 import ./requests { Request }
+import ./room { Room }
 import ./stanza_error { StanzaError }
 import ./state { State }
 
@@ -17,18 +18,15 @@ pub fn Pace.new() -> Pace { Pace {} }
 
 // Refuses a change of words that comes too soon, and otherwise notes its time. Call it in the same
 // change as the request, so that one that isn't carried out doesn't count.
-pub fn admit(
-  edit state: State,
-  sender: Name,
-  request: Request,
-  now: MonotonicTime,
-  is_memory_short: Bool,
-) {
+pub fn admit(edit state: State, sender: Name, request: Request, now: MonotonicTime, room: Room) {
   spec is_change = gives_new_words(old state, sender, request)
   spec last_changes = (old state).pace.last_changes
 
   claim fails
-    == (is_memory_short and is_change and last_changes.row(sender) is some(at) and now - at < 1s)
+    == (room is :short_of_memory
+      and is_change
+      and last_changes.row(sender) is some(at)
+      and now - at < 1s)
 
   // Only her own change starts her second, and only if it's accepted.
   claim every name: Name {
@@ -41,7 +39,7 @@ pub fn admit(
     return
   }
 
-  if is_memory_short
+  if room is :short_of_memory
       and state.pace.last_changes.get(sender) is some(at)
       and now - at < shortest_gap {
     fail StanzaError.internal_server_error

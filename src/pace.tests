@@ -32,14 +32,14 @@ fn is_accepted(
   device: Str,
   request: Request,
   now: MonotonicTime,
-  is_memory_short: Bool = true,
+  room: Room = :short_of_memory,
 ) -> Bool {
-  admit(edit state, client(device).device.name, request, now, is_memory_short) catch error {
+  admit(edit state, client(device).device.name, request, now, room) catch error {
     expect error is :internal_server_error
     return false
   }
 
-  commands.run(edit state, client(device), request, Moment.epoch(), :short)
+  commands.run(edit state, client(device), request, Moment.epoch(), room)
   true
 }
 
@@ -63,8 +63,9 @@ test "while memory is short, each volunteer's words change once a second" {
 test "there's no limit while there's memory, or on a sign-off from an available device" {
   var state = everyone_away()
   now = Clock.monotonic()
+  room: Room = each(:ample, :short_of_disk)
   for words in ["1", "2"] {
-    expect is_accepted(edit state, "ann/phone", sign_off(words), now, is_memory_short: false)
+    expect is_accepted(edit state, "ann/phone", sign_off(words), now, room)
   }
 
   expect not is_accepted(edit state, "ann/phone", sign_off("3"), now)

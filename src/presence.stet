@@ -1,7 +1,7 @@
 // Devices coming and going, and who is told (RFC 6121, section 4).
 import ./devices { Client, Status }
 import ./jid { Device, Name }
-import ./last_seen { Answer, Room }
+import ./last_seen { Answer }
 import ./outboxes { Notice }
 import ./payload { Payload }
 import ./promises {
@@ -11,6 +11,7 @@ import ./record_promises {
   changes_words, is_right_answer, keeps_records, leaves_records_alone, may_be_sent, records_words,
   sent_record, sent_records,
 }
+import ./room { Room }
 import ./state { State }
 
 // A phone that has lost its link comes back under the same resource, so the newer connection wins.

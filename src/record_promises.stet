@@ -1,8 +1,9 @@
 // What every change promises about last-seen records. Like those in promises.stet, these never run,
 // and they read the tables themselves.
 import ./jid { Device, Name }
-import ./last_seen { Answer, Record, Room }
+import ./last_seen { Answer, Record }
 import ./promises { may_watch }
+import ./room { Room }
 import ./state { State }
 
 pub spec fn is_online(state: State, name: Name) -> Bool {

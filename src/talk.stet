@@ -5,7 +5,6 @@ import net
 import runtime
 import sockets { Sockets }
 import tasks
-import server/config
 import server/listener { Connection, EndReason }
 import server/rules
 import server/saved_state
@@ -13,13 +12,12 @@ import ./commands
 import ./devices { Client, SessionId }
 import ./elements { Element }
 import ./jid { Device, Name, Resource }
-import ./last_seen { Room }
 import ./outboxes { Notice }
 import ./pace
 import ./presence
 import ./requests { Request }
+import ./room { FullDisk, measure_room, Room }
 import ./sessions { Sessions }
-import ./space { Space }
 import ./stanza_error { StanzaError }
 import ./stanzas
 import ./state { database, State }
@@ -304,12 +302,12 @@ fn respond(stanza: Element, client: Client, domain: Str) -> Text {
   if requests.is_response(stanza) { return "" }
   {
     request = requests.parse(stanza, client.device.name, domain)
-    is_memory_short = not config.has_memory_for_growth()
-    if is_memory_short { check_adds_nothing(request) }
+    room_on_arrival = measure_room()
+    if room_on_arrival is :short_of_memory { check_adds_nothing(request) }
     arrived_at = Clock.monotonic()
     change(retries_for(request), (state, tx, room) => {
       if may_use_reserve(request, room) { tx.allow_when_full() }
-      pace.admit(edit state, client.device.name, request, arrived_at, is_memory_short)
+      pace.admit(edit state, client.device.name, request, arrived_at, room_on_arrival)
       commands.run(edit state, client, request, tx.now, room)
     })
 
@@ -326,7 +324,8 @@ fn respond(stanza: Element, client: Client, domain: Str) -> Text {
 // Asking or taking something back mustn't have to wait for room, but no record may use up the
 // reserve.
 fn may_use_reserve(request: Request, room: Room) -> Bool {
-  request.is_question() or (request.is_withdrawal() and (request.edits_rosters() or room is :short))
+  request.is_question()
+    or (request.is_withdrawal() and (request.edits_rosters() or room is not :ample))
 }
 
 // An edit of a roster has to be saved, so trying it again only helps a cancellation, which can use
@@ -372,11 +371,10 @@ fn retry_if_full<T: Owned, E>(retries: Int, attempt: fn(Room) -> T fails E | err
   var left = retries
   loop {
     // While memory is short no records are being saved, so a refusal is final.
-    has_memory = config.has_memory_for_growth()
-    room: Room = if has_memory and not Space.is_paused(Clock.monotonic()) { :ample } else { :short }
+    room = measure_room()
     return attempt(room) catch error.Error(failure) {
-      if failure.status != store_is_full or not has_memory { fail failure }
-      Space.note_full(Clock.monotonic())
+      if failure.status != store_is_full or room is :short_of_memory { fail failure }
+      FullDisk.note(Clock.monotonic())
       if left == 0 or tasks.sleep(full_retry_delay) is not :woke { fail failure }
       left -= 1
       continue
@@ -401,7 +399,7 @@ fn leave(session: SessionId) {
     client = Sessions.client(session) else return
     stop_collecting(client)
     retry_if_full(full_retries, room => database.change(rules.no_caller(), (state, tx) => {
-      if room is :short { tx.allow_when_full() }
+      if room is not :ample { tx.allow_when_full() }
       presence.leave(edit state, client, tx.now, room)
     }))
 
