@@ -8,6 +8,7 @@ import tasks
 import server/listener
 import server/saved_state
 import ./commands
+import ./departures
 import ./jid
 import ./last_seen { LastSeen }
 import ./room { FullDisk, LastFullDisk }
@@ -40,7 +41,7 @@ fn run_listener(options: Options) {
     port => Console.line("listening on 127.0.0.1:{port}"),
     connection => talk.handle_connection(edit connection, options.domain),
     talk.send_goodbye,
-    background: talk.finish_departures,
+    background: departures.sweep,
   )
   if not has_listened { tasks.quit(1) }
 }

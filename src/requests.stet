@@ -15,19 +15,6 @@ pub type Request =
   | set_contact(Name, Contact)
   | remove_contact(Name)
 
-// Whether it takes back an approval, a request or a status.
-pub fn Request.is_withdrawal(self) -> Bool {
-  self is :subscription(:unsubscribe | :unsubscribed, _, _)
-    | :remove_contact(_)
-    | :unavailable(_, _)
-}
-
-pub fn Request.is_question(self) -> Bool { self is :get_roster(_) | :get_last_seen(_, _) }
-
-pub fn Request.edits_rosters(self) -> Bool {
-  self is :subscription(_, _, _) | :set_contact(_, _) | :remove_contact(_)
-}
-
 pub fn parse(stanza: Element, sender: Name, domain: Str) -> Request {
   match stanza.name {
     "presence" => parse_presence(stanza, domain)

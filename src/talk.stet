@@ -1,22 +1,15 @@
 // Handles one connection: it opens the stream, binds a resource, and then serves stanzas.
 import codec
-import error
 import net
-import runtime
 import sockets { Sockets }
 import tasks
 import server/listener { Connection, EndReason }
-import server/rules
-import server/saved_state
-import ./commands
+import ./changes
+import ./departures
 import ./devices { Client, SessionId }
 import ./elements { Element }
 import ./jid { Device, Name, Resource }
-import ./outboxes { Notice }
-import ./pace
-import ./presence
-import ./requests { Request }
-import ./room { FullDisk, measure_room, Room }
+import ./requests
 import ./sessions { Sessions }
 import ./stanza_error { StanzaError }
 import ./stanzas
@@ -25,12 +18,6 @@ import ./stream { StreamError }
 import ./xml_reader { StartTag }
 
 const longest_handover = 5s
-const sweep_interval = 1s
-const most_skipped_sweeps = 7  // A device has to be gone within 10 s of there being room.
-const store_is_full = 507
-const full_retry_delay = 50ms
-const full_retries = 40
-const cancellation_retries = 5
 const read_size = 16 << 10
 const write_size = 32 << 10
 const largest_packet = 64 << 10
@@ -43,7 +30,7 @@ pub const options: listener.Options = listener.Options {
 }
 
 // However a connection ends, even in a panic, this is dropped and its device tries to leave.
-unique type Attendance { client: Client } cleanup leave(client.session)
+unique type Attendance { client: Client } cleanup departures.leave(client.session)
 
 // A client that has bound a resource, and what it takes to read its stanzas.
 type Peer { client: read Client, header: read StartTag, domain: Str }
@@ -137,7 +124,7 @@ fn bind(stanza: Element, name: Name, session: SessionId, socket: net.ConnId) -> 
   Sessions.add(client, socket)
   attendance = Attendance { client }
   wait_for_turn(session)
-  change(full_retries, (state, tx, room) => presence.join(edit state, client, tx.now, room))
+  changes.join(client)
   attendance
 }
 
@@ -189,7 +176,7 @@ fn serve_client(edit connection: Connection, edit unsent: Text, peer: Peer) {
 // Carries out the whole stanzas that have arrived, with no replies, and ends the session's turn.
 fn finish_input(connection: Connection, peer: Peer) {
   if not has_turn(peer) or tasks.is_canceled() { return }
-  stop_collecting(peer.client)
+  changes.stop_collecting(peer.client)
   carry_out_unread(connection, peer) catch _ {}  // The connection is ending anyway.
   Sessions.end_turn(peer.client.session)
 }
@@ -230,7 +217,7 @@ fn has_news(state: State, client: Client) -> Bool {
 }
 
 fn add_notices(connection: Connection, edit unsent: Text, edit sent_count: Int, peer: Peer) {
-  for notice in take_notices(peer.client) {
+  for notice in changes.collect(peer.client) {
     sent_count += 1
     stanzas.write_notice(notice, sent_count, peer.client.device, peer.domain, piece => {
       unsent.add(piece)
@@ -266,15 +253,6 @@ fn write(socket: net.ConnId, bytes: [u8]) {
   if result is not :sent | :closed { fail EndReason.aborted }
 }
 
-fn take_notices(client: Client) -> List<Notice> {
-  retry_if_full(full_retries, _ => database.change(rules.no_caller(), (state, tx) => {
-    tx.allow_when_full()
-    commands.collect(edit state, client)
-  })) catch error.Error(_) {
-    fail StreamError.internal_server_error
-  }
-}
-
 fn wait_for_frame(edit connection: Connection, header: StartTag) -> stream.Frame {
   connection.mark_idle()  // Doing this for each piece would restart the frame's time limit.
   loop {
@@ -302,15 +280,7 @@ fn respond(stanza: Element, client: Client, domain: Str) -> Text {
   if requests.is_response(stanza) { return "" }
   {
     request = requests.parse(stanza, client.device.name, domain)
-    room_on_arrival = measure_room()
-    if room_on_arrival is :short_of_memory { check_adds_nothing(request) }
-    arrived_at = Clock.monotonic()
-    change(retries_for(request), (state, tx, room) => {
-      if may_use_reserve(request, room) { tx.allow_when_full() }
-      pace.admit(edit state, client.device.name, request, arrived_at, room_on_arrival)
-      commands.run(edit state, client, request, tx.now, room)
-    })
-
+    changes.run(client, request)
     if request is :set_contact(_, _) | :remove_contact(_) {
       stanzas.write_done(stanza)
     } else {
@@ -318,109 +288,5 @@ fn respond(stanza: Element, client: Client, domain: Str) -> Text {
     }
   } catch StanzaError(error) {
     stanzas.write_refusal(stanza, error)
-  }
-}
-
-// Asking or taking something back mustn't have to wait for room, but no record may use up the
-// reserve.
-fn may_use_reserve(request: Request, room: Room) -> Bool {
-  request.is_question()
-    or (request.is_withdrawal() and (request.edits_rosters() or room is not :ample))
-}
-
-// An edit of a roster has to be saved, so trying it again only helps a cancellation, which can use
-// the store's reserve but may have failed beside a record.
-fn retries_for(request: Request) -> Int {
-  if not request.edits_rosters() { return full_retries }
-  if request.is_withdrawal() { cancellation_retries } else { 0 }
-}
-
-// Stops growth a little before the store would. The store judges a change by its size, which counts
-// the notices for whoever is online. So its refusals would show who that is, and it wouldn't let a
-// device with many watchers leave.
-fn check_adds_nothing(request: Request) {
-  if request.is_withdrawal() or request.is_question() { return }
-  Log.line("memory is short, so a request was refused")
-  fail StanzaError.internal_server_error
-}
-
-// Makes the whole change or none of it, and returns once any saved edits are on disk.
-fn change(
-  retries: Int,
-  apply: pure fn(
-    edit State,
-    edit saved_state.Tx,
-    Room,
-  ) fails StanzaError | StreamError uses nothing,
-) {
-  retry_if_full(retries, room => {
-    database.change(rules.no_caller(), (state, tx) => apply(edit state, edit tx, room))
-  }) catch error.Error(failure) {
-    Log.line("can't make a change: {failure}")
-
-    // A refusal would say that nothing was saved. The client reconnects and reads its roster.
-    if not failure.had_no_effect() { fail StreamError.internal_server_error }
-    fail StanzaError.internal_server_error
-  }
-}
-
-// Presence has to work on a full store. A record that doesn't fit fails its own change and any that
-// are made beside it, and they all fit once they're told that room is short.
-fn retry_if_full<T: Owned, E>(retries: Int, attempt: fn(Room) -> T fails E | error.Error) -> T
-    fails E | error.Error {
-  var left = retries
-  loop {
-    // While memory is short no records are being saved, so a refusal is final.
-    room = measure_room()
-    return attempt(room) catch error.Error(failure) {
-      if failure.status != store_is_full or room is :short_of_memory { fail failure }
-      FullDisk.note(Clock.monotonic())
-      if left == 0 or tasks.sleep(full_retry_delay) is not :woke { fail failure }
-      left -= 1
-      continue
-    }
-  }
-}
-
-// Otherwise a crowd that leaves would fill memory with notices for each other, and then have no
-// room to go.
-fn stop_collecting(client: Client) {
-  database.change(rules.no_caller(), (state, tx) => {
-    tx.allow_when_full()
-    commands.stop_collecting(edit state, client)
-  }) catch _ {}  // It only saves memory, and the next attempt to leave repeats it.
-}
-
-// If this fails, `finish_departures` tries again. It's a unit of work of its own, since a cleanup
-// that's stopped for taking too much memory would be run again and again.
-fn leave(session: SessionId) {
-  Sessions.end_turn(session)
-  tasks.isolated(() => {
-    client = Sessions.client(session) else return
-    stop_collecting(client)
-    retry_if_full(full_retries, room => database.change(rules.no_caller(), (state, tx) => {
-      if room is not :ample { tx.allow_when_full() }
-      presence.leave(edit state, client, tx.now, room)
-    }))
-
-    Sessions.remove(session)
-  }) catch _ {}
-}
-
-// Runs beside the listener, for the devices that couldn't leave because memory was short or the
-// disk was failing. They go one at a time, so that each has all the room that there is.
-pub fn finish_departures() {
-  var used = 0, skipped = 0
-  while tasks.sleep(sweep_interval) is :woke {
-    // One that only just fits would take others' connections down, so let more room come if it's
-    // coming.
-    had_used = replace(edit used, runtime.read(:memory_long_lived) else 0)
-    if used < had_used and skipped < most_skipped_sweeps {
-      skipped += 1
-      continue
-    }
-
-    skipped = 0
-    for session in Sessions.closed() { leave(session) }
   }
 }
