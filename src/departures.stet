@@ -8,8 +8,8 @@ import ./sessions { Sessions }
 const sweep_interval = 1s
 const most_skipped_sweeps = 7  // A device has to be gone within 10 s of there being room.
 
-// If this fails, `sweep` tries again. It's a unit of work of its own, since a cleanup that's stopped
-// for taking too much memory would be run again and again.
+// If this fails, `sweep` tries again. It's a unit of work of its own, since a cleanup that's
+// stopped for taking too much memory would be run again and again.
 pub fn leave(session: SessionId) {
   Sessions.end_turn(session)
   tasks.isolated(() => {

@@ -44,7 +44,7 @@ pub fn handle_connection(edit connection: Connection, domain: Str) {
   farewell = {
     header = read_header(edit connection)
     name = stream.identify(header, domain)
-    write(connection.socket, replace(edit unsent, "") + stream.features)
+    write_whole(connection.socket, replace(edit unsent, "") + stream.features)
     attendance = wait_for_bind(edit connection, header, name, session, domain)
     if attendance is some(bound) {
       peer = Peer { client: bound.client, header, domain }
@@ -77,6 +77,8 @@ pub fn send_goodbye(socket: net.Conn, reason: EndReason) {
 
 fn random_id() -> Text { codec.hex(Random.bytes(16)) }
 
+// ## Opening
+
 fn read_header(edit connection: Connection) -> StartTag {
   connection.mark_idle()
   loop {
@@ -104,11 +106,14 @@ fn wait_for_bind(
       :end => return none
       :stanza(stanza) => {
         attendance = bind(stanza, name, session, connection.socket) catch StanzaError(error) {
-          write(connection.socket, stanzas.write_refusal(stanza, error))
+          write_whole(connection.socket, stanzas.write_refusal(stanza, error))
           continue
         }
 
-        write(connection.socket, stanzas.write_bound(stanza, attendance.client.device, domain))
+        write_whole(
+          connection.socket,
+          stanzas.write_bound(stanza, attendance.client.device, domain),
+        )
         return attendance
       }
     }
@@ -136,6 +141,8 @@ fn wait_for_turn(session: SessionId) {
   if Sessions.place(session) is none { fail StreamError.conflict }
 }
 
+// ## Serving
+
 // Returns when the client closes its stream.
 fn serve_client(edit connection: Connection, edit unsent: Text, peer: Peer) {
   connection.idle_timeout = forever  // A coordinator may only watch.
@@ -148,7 +155,7 @@ fn serve_client(edit connection: Connection, edit unsent: Text, peer: Peer) {
 
     // The replies to stanzas that came together are sent together.
     if not has_more_input or unsent.size >= write_size {
-      send(connection, peer, replace(edit unsent, ""))
+      write_or_hand_over(connection, peer, replace(edit unsent, ""))
     }
 
     has_more_input = false
@@ -161,17 +168,109 @@ fn serve_client(edit connection: Connection, edit unsent: Text, peer: Peer) {
 
     if waited is not :input or Sessions.is_replaced(client.session) { continue }
     frame = take_frame(edit connection, peer.header) else continue
-    match frame {
-      :keepalive => {}
-      :end => return
-      :stanza(stanza) => unsent.add(respond(stanza, client, peer.domain))
-    }
-
+    unsent.add(carry_out(frame, peer) else return)
     has_more_input = connection.buffered_size() > 0
   }
 
   fail StreamError.conflict
 }
+
+fn has_news(state: State, client: Client) -> Bool {
+  not state.devices.has(client) or state.outboxes.has_notices(client.device)
+}
+
+// Returns the direct reply, which may be empty, or none if the client has closed its stream.
+// Everything else goes through the outboxes.
+fn carry_out(frame: stream.Frame, peer: Peer) -> Text? {
+  match frame {
+    :keepalive => ""
+    :end => none
+    :stanza(stanza) => respond(stanza, peer.client, peer.domain)
+  }
+}
+
+fn respond(stanza: Element, client: Client, domain: Str) -> Text {
+  if requests.is_response(stanza) { return "" }
+  {
+    request = requests.parse(stanza, client.device.name, domain)
+    changes.run(client, request)
+    if request is :set_contact(_, _) | :remove_contact(_) {
+      stanzas.write_done(stanza)
+    } else {
+      Text()
+    }
+  } catch StanzaError(error) {
+    stanzas.write_refusal(stanza, error)
+  }
+}
+
+// ## Reading
+
+fn wait_for_frame(edit connection: Connection, header: StartTag) -> stream.Frame {
+  connection.mark_idle()  // Doing this for each piece would restart the frame's time limit.
+  loop {
+    if take_frame(edit connection, header) is some(frame) { return frame }
+    connection.fill_buffer()
+  }
+}
+
+// Returns none unless a whole frame has arrived. A bad one isn't skipped, so nothing is read past
+// it.
+fn take_frame(edit connection: Connection, header: StartTag) -> stream.Frame? {
+  (frame, size) = try parse_frame(connection.buffered(), header)
+  connection.skip(size)
+  frame
+}
+
+fn parse_frame(input: [u8], header: StartTag) -> (stream.Frame, Int)? {
+  (frame, size) = try stream.read_frame(input, header)
+  if frame is :stanza(element) { requests.check_is_stanza(element) }
+  (frame, size)
+}
+
+// ## Writing
+
+fn add_notices(connection: Connection, edit unsent: Text, edit sent_count: Int, peer: Peer) {
+  for notice in changes.collect(peer.client) {
+    sent_count += 1
+    stanzas.write_notice(notice, sent_count, peer.client.device, peer.domain, piece => {
+      unsent.add(piece)
+      if unsent.size >= write_size {
+        write_or_hand_over(connection, peer, replace(edit unsent, ""))
+      }
+    })
+  }
+}
+
+// A client that isn't reading mustn't hold up its replacement. So once there is one, its input is
+// finished first, and the write then goes on from where it was.
+fn write_or_hand_over(connection: Connection, peer: Peer, text: Str) {
+  session = peer.client.session
+  if text.is_empty() { return }
+  var sent = 0
+  if not Sessions.is_replaced(session) {
+    (result, count) = tasks.cancel_on_wake(sessions.key(session), () => {
+      net.write_counted(connection.socket, text, options.write_timeout)
+    })
+
+    if result is :sent | :closed { return }
+    if result is :timed_out { fail EndReason.aborted }
+    sent = count
+  }
+
+  if Sessions.is_replaced(session) { finish_input(connection, peer) }
+  write_whole(connection.socket, text.bytes[sent..])
+}
+
+// Waits until all of it is written, or the client has gone. A client that has hung up may have sent
+// more first, so that's left for a read to find. That's why this doesn't use `Connection.send`,
+// which stops all reading once it has failed.
+fn write_whole(socket: net.ConnId, bytes: [u8]) {
+  (result, _) = net.write_counted(socket, bytes, options.write_timeout)
+  if result is not :sent | :closed { fail EndReason.aborted }
+}
+
+// ## Finishing
 
 // Carries out the whole stanzas that have arrived, with no replies, and ends the session's turn.
 fn finish_input(connection: Connection, peer: Peer) {
@@ -198,11 +297,7 @@ fn carry_out_unread(connection: Connection, peer: Peer) {
     }
 
     input.remove_range(0, size)
-    match frame {
-      :keepalive => {}
-      :end => return
-      :stanza(stanza) => _ = respond(stanza, peer.client, peer.domain)
-    }
+    if carry_out(frame, peer) is none { return }
   }
 }
 
@@ -210,83 +305,4 @@ fn carry_out_unread(connection: Connection, peer: Peer) {
 fn most_unread(socket: net.ConnId) -> Int {
   :ok(:number(size)) = Sockets.get_option(socket, :receive_buffer) else return 0
   2 * size + largest_packet
-}
-
-fn has_news(state: State, client: Client) -> Bool {
-  not state.devices.has(client) or state.outboxes.has_notices(client.device)
-}
-
-fn add_notices(connection: Connection, edit unsent: Text, edit sent_count: Int, peer: Peer) {
-  for notice in changes.collect(peer.client) {
-    sent_count += 1
-    stanzas.write_notice(notice, sent_count, peer.client.device, peer.domain, piece => {
-      unsent.add(piece)
-      if unsent.size >= write_size { send(connection, peer, replace(edit unsent, "")) }
-    })
-  }
-}
-
-// A client that isn't reading mustn't hold up its replacement. So once there is one, its input is
-// finished first, and the write then goes on from where it was.
-fn send(connection: Connection, peer: Peer, text: Str) {
-  session = peer.client.session
-  if text.is_empty() { return }
-  var sent = 0
-  if not Sessions.is_replaced(session) {
-    (result, count) = tasks.cancel_on_wake(sessions.key(session), () => {
-      net.write_counted(connection.socket, text, options.write_timeout)
-    })
-
-    if result is :sent | :closed { return }
-    if result is :timed_out { fail EndReason.aborted }
-    sent = count
-  }
-
-  if Sessions.is_replaced(session) { finish_input(connection, peer) }
-  write(connection.socket, text.bytes[sent..])
-}
-
-// A client that has hung up may have sent more first, so that's left for a read to find. That's why
-// this doesn't use `Connection.send`, which stops all reading once it has failed.
-fn write(socket: net.ConnId, bytes: [u8]) {
-  (result, _) = net.write_counted(socket, bytes, options.write_timeout)
-  if result is not :sent | :closed { fail EndReason.aborted }
-}
-
-fn wait_for_frame(edit connection: Connection, header: StartTag) -> stream.Frame {
-  connection.mark_idle()  // Doing this for each piece would restart the frame's time limit.
-  loop {
-    if take_frame(edit connection, header) is some(frame) { return frame }
-    connection.fill_buffer()
-  }
-}
-
-// Returns none unless a whole frame has arrived. A bad one isn't skipped, so nothing is read past
-// it.
-fn take_frame(edit connection: Connection, header: StartTag) -> stream.Frame? {
-  (frame, size) = try parse_frame(connection.buffered(), header)
-  connection.skip(size)
-  frame
-}
-
-fn parse_frame(input: [u8], header: StartTag) -> (stream.Frame, Int)? {
-  (frame, size) = try stream.read_frame(input, header)
-  if frame is :stanza(element) { requests.check_is_stanza(element) }
-  (frame, size)
-}
-
-// Returns the direct reply, if there is one. Everything else goes through the outboxes.
-fn respond(stanza: Element, client: Client, domain: Str) -> Text {
-  if requests.is_response(stanza) { return "" }
-  {
-    request = requests.parse(stanza, client.device.name, domain)
-    changes.run(client, request)
-    if request is :set_contact(_, _) | :remove_contact(_) {
-      stanzas.write_done(stanza)
-    } else {
-      Text()
-    }
-  } catch StanzaError(error) {
-    stanzas.write_refusal(stanza, error)
-  }
 }
