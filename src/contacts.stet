@@ -48,7 +48,7 @@ pub fn push(edit state: State, holder: Name, name: Name) {
     :item_removed(name)
   }
 
-  for device in state.devices.matching(holder, session => session.follows_roster) {
+  for device in state.devices.matching(holder, row => row.follows_roster) {
     state.outboxes.post(device, notice)
   }
 }

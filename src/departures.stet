@@ -3,7 +3,7 @@ import runtime
 import tasks
 import ./changes
 import ./devices { SessionId }
-import ./sessions { Sessions }
+import ./lines { Lines }
 
 const sweep_interval = 1s
 const most_skipped_sweeps = 7  // A device has to be gone within 10 s of there being room.
@@ -11,12 +11,12 @@ const most_skipped_sweeps = 7  // A device has to be gone within 10 s of there b
 // If this fails, `sweep` tries again. It's a unit of work of its own, since a cleanup that's
 // stopped for taking too much memory would be run again and again.
 pub fn leave(session: SessionId) {
-  Sessions.end_turn(session)
+  Lines.end_turn(session)
   tasks.isolated(() => {
-    client = Sessions.client(session) else return
+    client = Lines.client(session) else return
     changes.stop_collecting(client)
     changes.leave(client)
-    Sessions.remove(session)
+    Lines.remove(session)
   }) catch _ {}
 }
 
@@ -34,6 +34,6 @@ pub fn sweep() {
     }
 
     skipped = 0
-    for session in Sessions.closed() { leave(session) }
+    for session in Lines.closed() { leave(session) }
   }
 }

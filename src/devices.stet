@@ -6,7 +6,7 @@ import ./stanza_error { StanzaError }
 
 const max_devices_each = 16
 
-// Tells a connection from an earlier one that had the same resource.
+// A session is one connection's stay. This tells it from an earlier one that had the same resource.
 pub type SessionId = distinct Text
 
 // A connection that has bound a resource.
@@ -15,10 +15,10 @@ pub data Client { device: Device, session: SessionId }
 pub data Status { payload: Frozen<Payload>, sent_at: Moment }
 
 // A device is available while it has a status, and follows the roster once it has asked for it.
-pub data Session { id: SessionId, status: Status? = none, follows_roster: Bool = false }
+pub data DeviceState { session: SessionId, status: Status? = none, follows_roster: Bool = false }
 
 pub type Devices {
-  pub readonly sessions: store.Table<(Name, Resource), Session, store.Unsaved> = store.Table(),
+  pub readonly connected: store.Table<(Name, Resource), DeviceState, store.Unsaved> = store.Table(),
 }
 
 pub Devices is store.Tables
@@ -28,25 +28,26 @@ pub fn Devices.new() -> Devices { Devices {} }
 // Whether every device but this one is just as it was `before`.
 pub spec fn Devices.differs_only_at(self, before: Devices, device: Device) -> Bool {
   every key: (Name, Resource) {
-    key == (device.name, device.resource) or identical(@sessions.row(key), before.sessions.row(key))
+    key == (device.name, device.resource)
+      or identical(@connected.row(key), before.connected.row(key))
   }
 }
 
 pub spec fn Devices.status_of(self, device: Device) -> Status? {
-  if @sessions.row((device.name, device.resource)) is some(session) { session.status } else { none }
+  if @connected.row((device.name, device.resource)) is some(row) { row.status } else { none }
 }
 
 // This is false once the client has left, or a newer connection has taken its resource.
 pub fn Devices.has(self, client: Client) -> Bool {
   claim result
-    == (@sessions.row((client.device.name, client.device.resource)) is some(session)
-      and session.id == client.session)
+    == (@connected.row((client.device.name, client.device.resource)) is some(row)
+      and row.session == client.session)
 
-  @sessions.get(client.device.key())?.id == client.session
+  @connected.get(client.device.key())?.session == client.session
 }
 
 pub fn Devices.is_available(self, device: Device) -> Bool {
-  @sessions.get(device.key()) is some(session) and session.status is not none
+  @connected.get(device.key()) is some(row) and row.status is not none
 }
 
 pub fn Devices.has_available(self, name: Name) -> Bool {
@@ -67,49 +68,46 @@ pub fn Devices.available(self, name: Name) -> List<(Device, Status)> {
     }
   }
 
-  @sessions_of(name).filter_map(((key, session)) => {
-    some((Device { name, resource: key.1 }, try session.status))
-  })
+  @rows_of(name)
+    .filter_map(((key, row)) => { some((Device { name, resource: key.1 }, try row.status)) })
 }
 
-pub fn Devices.matching(self, name: Name, accepts: fn(Session) -> Bool) -> List<Device> {
+pub fn Devices.matching(self, name: Name, accepts: fn(DeviceState) -> Bool) -> List<Device> {
   claim every device in result { device.name == name }
 
-  @sessions_of(name).filter_map(((key, session)) => {
-    if accepts(session) { some(Device { name, resource: key.1 }) } else { none }
+  @rows_of(name).filter_map(((key, row)) => {
+    if accepts(row) { some(Device { name, resource: key.1 }) } else { none }
   })
 }
 
-fn Devices.sessions_of(self, name: Name) -> List<((Name, Resource), Session)> {
-  claim every (key, session) in result {
-    key.0 == name and identical(@sessions.row(key), some(session))
-  }
+fn Devices.rows_of(self, name: Name) -> List<((Name, Resource), DeviceState)> {
+  claim every (key, row) in result { key.0 == name and identical(@connected.row(key), some(row)) }
 
   claim every key: (Name, Resource) {
-    if key.0 == name and @sessions.row(key) is not none {
-      any row in result { row.0 == key }
+    if key.0 == name and @connected.row(key) is not none {
+      any found in result { found.0 == key }
     }
   }
 
-  @sessions.all().under(name).to_list()
+  @connected.all().under(name).to_list()
 }
 
 pub fn Devices.add(edit self, client: Client) {
-  if @sessions.count_under(client.device.name) >= max_devices_each {
+  if @connected.count_under(client.device.name) >= max_devices_each {
     fail StanzaError.resource_constraint
   }
 
-  @sessions.put(client.device.key(), Session { id: client.session })
+  @connected.put(client.device.key(), DeviceState { session: client.session })
 }
 
-pub fn Devices.remove(edit self, device: Device) { @sessions.remove(device.key()) }
+pub fn Devices.remove(edit self, device: Device) { @connected.remove(device.key()) }
 
 pub fn Devices.set_status(edit self, device: Device, status: Status?) {
-  is_connected = @sessions.update(device.key(), session => { session.status = status })
+  is_connected = @connected.update(device.key(), row => { row.status = status })
   if not is_connected { panic("only a connected device has a status") }
 }
 
 pub fn Devices.follow_roster(edit self, device: Device) {
-  is_connected = @sessions.update(device.key(), session => { session.follows_roster = true })
+  is_connected = @connected.update(device.key(), row => { row.follows_roster = true })
   if not is_connected { panic("only a connected device asks for its roster") }
 }

@@ -13,7 +13,7 @@ import ./jid
 import ./last_seen { LastSeen }
 import ./room { FullDisk, LastFullDisk }
 import ./rosters { Rosters }
-import ./sessions { Register, Sessions }
+import ./lines { LineKeeper, Lines }
 import ./state { database }
 import ./talk
 
@@ -50,9 +50,7 @@ fn main() {
   system.private_file_modes()  // so that this machine's other users can't read the rosters
   options = cli.read<Options>("roster")
   data: Path = options.data?.path() else "data"
-  with saved_state.Store = database.open_in(data),
-      FullDisk = LastFullDisk(),
-      Sessions = Register() {
+  with saved_state.Store = database.open_in(data), FullDisk = LastFullDisk(), Lines = LineKeeper() {
     database.upkeep().run(() => run_listener(options))
   }
 }

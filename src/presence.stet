@@ -30,10 +30,10 @@ pub fn join(edit state: State, client: Client, now: Moment, room: Room) {
   claim leaves_records_alone(old state, state, client.device.name, gave_words: false)
 
   // It's only refused if the volunteer has 16 other devices.
-  spec sessions = (old state.devices).sessions
-  spec is_takeover = sessions.row((client.device.name, client.device.resource)) is not none
+  spec connected = (old state.devices).connected
+  spec is_takeover = connected.row((client.device.name, client.device.resource)) is not none
   claim succeeds
-    == (sessions.count_in(:under(client.device.name)) < if is_takeover { 17 } else { 16 })
+    == (connected.count_in(:under(client.device.name)) < if is_takeover { 17 } else { 16 })
 
   // No other device is announced as gone.
   claim state.outboxes.gained_only(old state.outboxes, (_, notice) => {

@@ -1,6 +1,6 @@
 // Asking, approving and canceling, and who is told (RFC 6121, section 3).
 import ./contacts
-import ./devices { Session }
+import ./devices { DeviceState }
 import ./jid { Device, Name }
 import ./payload { Payload }
 import ./presence
@@ -140,12 +140,12 @@ fn pass_on(edit state: State, sender: Name, verb: Verb, other: Name, payload: Fr
     to.name == other and identical(notice, :subscription(sender, verb, payload))
   })
 
-  for device in state.devices.matching(other, session => hears(session, verb)) {
+  for device in state.devices.matching(other, row => hears(row, verb)) {
     state.outboxes.post(device, :subscription(sender, verb, payload))
   }
 }
 
 // A request is kept for the devices that aren't available yet, so they mustn't get it now as well.
-fn hears(session: Session, verb: Verb) -> Bool {
-  session.status is not none or (session.follows_roster and verb is not :subscribe)
+fn hears(device: DeviceState, verb: Verb) -> Bool {
+  device.status is not none or (device.follows_roster and verb is not :subscribe)
 }

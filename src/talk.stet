@@ -10,7 +10,7 @@ import ./devices { Client, SessionId }
 import ./elements { Element }
 import ./jid { Device, Name, Resource }
 import ./requests
-import ./sessions { Sessions }
+import ./lines { Lines }
 import ./stanza_error { StanzaError }
 import ./stanzas
 import ./state { database, State }
@@ -59,7 +59,7 @@ pub fn handle_connection(edit connection: Connection, domain: Str) {
     stream.write_error(error)
   }
 
-  Sessions.end_turn(session)
+  Lines.end_turn(session)
 
   // An error has to be inside a stream, even if it's about the client's header.
   connection.send(unsent + farewell)
@@ -126,7 +126,7 @@ fn bind(stanza: Element, name: Name, session: SessionId, socket: net.ConnId) -> 
   client = Client { device: Device { name, resource }, session }
 
   // These come first, since the task can be stopped while it waits for the change.
-  Sessions.add(client, socket)
+  Lines.add(client, socket)
   attendance = Attendance { client }
   wait_for_turn(session)
   changes.join(client)
@@ -135,10 +135,9 @@ fn bind(stanza: Element, name: Name, session: SessionId, socket: net.ConnId) -> 
 
 // Lets older connections with the same resource carry out what they were sent.
 fn wait_for_turn(session: SessionId) {
-  _ = sessions.key(session)
-    .wait_until(longest_handover, () => Sessions.place(session) is none | some(0))
-  Sessions.end_earlier_turns(session)
-  if Sessions.place(session) is none { fail StreamError.conflict }
+  _ = lines.key(session).wait_until(longest_handover, () => Lines.place(session) is none | some(0))
+  Lines.end_earlier_turns(session)
+  if Lines.place(session) is none { fail StreamError.conflict }
 }
 
 // ## Serving
@@ -148,7 +147,7 @@ fn serve_client(edit connection: Connection, edit unsent: Text, peer: Peer) {
   connection.idle_timeout = forever  // A coordinator may only watch.
   client = peer.client
   var sent_count = 0, has_more_input = false
-  while not Sessions.is_replaced(client.session) {
+  while not Lines.is_replaced(client.session) {
     if has_news(database.state(), client) {
       add_notices(connection, edit unsent, edit sent_count, peer)
     }
@@ -161,12 +160,12 @@ fn serve_client(edit connection: Connection, edit unsent: Text, peer: Peer) {
     has_more_input = false
     connection.mark_idle()
     news = database.watch(state => has_news(state, client)) catch _ { fail EndReason.aborted }
-    Sessions.set_alarm(client.session, news.key)
+    Lines.set_alarm(client.session, news.key)
     waited = connection.wait_for_more_input_or(news.key, forever, () => {
-      news.is_due() or Sessions.is_replaced(client.session)
+      news.is_due() or Lines.is_replaced(client.session)
     })
 
-    if waited is not :input or Sessions.is_replaced(client.session) { continue }
+    if waited is not :input or Lines.is_replaced(client.session) { continue }
     frame = take_frame(edit connection, peer.header) else continue
     unsent.add(carry_out(frame, peer) else return)
     has_more_input = connection.buffered_size() > 0
@@ -248,8 +247,8 @@ fn write_or_hand_over(connection: Connection, peer: Peer, text: Str) {
   session = peer.client.session
   if text.is_empty() { return }
   var sent = 0
-  if not Sessions.is_replaced(session) {
-    (result, count) = tasks.cancel_on_wake(sessions.key(session), () => {
+  if not Lines.is_replaced(session) {
+    (result, count) = tasks.cancel_on_wake(lines.key(session), () => {
       net.write_counted(connection.socket, text, options.write_timeout)
     })
 
@@ -258,7 +257,7 @@ fn write_or_hand_over(connection: Connection, peer: Peer, text: Str) {
     sent = count
   }
 
-  if Sessions.is_replaced(session) { finish_input(connection, peer) }
+  if Lines.is_replaced(session) { finish_input(connection, peer) }
   write_whole(connection.socket, text.bytes[sent..])
 }
 
@@ -277,10 +276,10 @@ fn finish_input(connection: Connection, peer: Peer) {
   if not has_turn(peer) or tasks.is_canceled() { return }
   changes.stop_collecting(peer.client)
   carry_out_unread(connection, peer) catch _ {}  // The connection is ending anyway.
-  Sessions.end_turn(peer.client.session)
+  Lines.end_turn(peer.client.session)
 }
 
-fn has_turn(peer: Peer) -> Bool { Sessions.place(peer.client.session) is some(0) }
+fn has_turn(peer: Peer) -> Bool { Lines.place(peer.client.session) is some(0) }
 
 // This reads the socket itself, since the connection's own time limits may have run out.
 fn carry_out_unread(connection: Connection, peer: Peer) {
