@@ -5,7 +5,7 @@ import ./devices { Client, Status }
 import ./jid { Device, Name }
 import ./last_seen { Answer }
 import ./outboxes { Notice }
-import ./payload { Payload }
+import ./payload { no_payload, Payload }
 import ./presence
 import ./promises {
   may_watch, passes_on_only, reached_watchers, says_only_truth, speaks_only_for, subscription,
@@ -194,7 +194,7 @@ pub fn run(edit state: State, client: Client, request: Request, now: Moment, roo
   }
 
   claim if succeeds and request is :remove_contact(_) {
-    passes_on_only(old state, state, Frozen.of(Payload.empty()))
+    passes_on_only(old state, state, no_payload())
   }
 
   // An accepted request takes effect.

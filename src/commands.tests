@@ -4,7 +4,7 @@ import ./devices { SessionId }
 import ./elements { Element }
 import ./jid { Device, Resource }
 import ./outboxes { Notice }
-import ./payload { Payload }
+import ./payload { no_payload, Payload }
 import ./rosters { Contact, Item, Verb }
 
 type Person = ann | bob | cy
@@ -155,11 +155,10 @@ fn take_step(edit state: State, edit model: Model, step: Step) {
   device = Device { name: me, resource: Resource(step.gadget.name) }
   if not model.screens.has(device) { connect(edit state, edit model, device) }
   client = model.client(device)
-  nothing = Frozen.of(Payload.empty())
   match step.action {
     :reconnect => {
       connect(edit state, edit model, device)
-      expect model.run(edit state, client, :available(nothing)) fails StreamError.conflict
+      expect model.run(edit state, client, :available(no_payload())) fails StreamError.conflict
       presence.leave(edit state, client, model.now, model.room)
     }
     :drop => {
@@ -186,7 +185,7 @@ fn take_step(edit state: State, edit model: Model, step: Step) {
       model.screens[device].status = ("<status>{n}</status>", model.now)
     }
     :sign_off(words) => {
-      model.run(edit state, client, :unavailable(nothing, words?.text()))
+      model.run(edit state, client, :unavailable(no_payload(), words?.text()))
       if model.screens[device].status is none {
         if words is some(changed) { model.change_words(me, changed.once_cut()) }
         return
@@ -209,7 +208,7 @@ fn take_step(edit state: State, edit model: Model, step: Step) {
     }
     :fetch_roster => model.run(edit state, client, :get_roster("r"))
     :send(verb, other) if other != step.person => {
-      model.run(edit state, client, :subscription(verb, other.id(), nothing))
+      model.run(edit state, client, :subscription(verb, other.id(), no_payload()))
       model.send(me, verb, other.id())
     }
     :watch(other) => {
@@ -231,7 +230,8 @@ fn take_step(edit state: State, edit model: Model, step: Step) {
       model.cancel(other.id(), me)
       model.listed.swap_remove((me, other.id()))
     }
-    :send(verb, _) => expect model.run(edit state, client, :subscription(verb, me, nothing)) fails _
+    :send(verb, _) =>
+      expect model.run(edit state, client, :subscription(verb, me, no_payload())) fails _
     :add(_) => expect model.run(edit state, client, :set_contact(me, Contact {})) fails _
     :remove(other) => expect model.run(edit state, client, :remove_contact(other.id())) fails _
   }

@@ -1,7 +1,7 @@
 import ./commands
 import ./devices { Client, SessionId }
 import ./jid { Device, Resource }
-import ./payload { Payload }
+import ./payload { no_payload }
 import ./presence
 
 fn client(device: Str) -> Client {
@@ -12,14 +12,14 @@ fn client(device: Str) -> Client {
   }
 }
 
-fn sign_off(words: Str) -> Request { :unavailable(Frozen.of(Payload.empty()), words) }
+fn sign_off(words: Str) -> Request { :unavailable(no_payload(), words) }
 
 // Ann and Bob have signed off with "Home", and their devices are still connected.
 fn everyone_away() -> State {
   var state = State {}
   for device in ["ann/phone", "ann/laptop", "bob/desk"] {
     presence.join(edit state, client(device), Moment.epoch(), :ample)
-    for request in [Request.available(Frozen.of(Payload.empty())), sign_off("Home")] {
+    for request in [Request.available(no_payload()), sign_off("Home")] {
       commands.run(edit state, client(device), request, Moment.epoch(), :ample)
     }
   }
@@ -69,6 +69,6 @@ test "there's no limit while there's memory, or on a sign-off from an available 
   }
 
   expect not is_accepted(edit state, "ann/phone", sign_off("3"), now)
-  expect is_accepted(edit state, "ann/phone", :available(Frozen.of(Payload.empty())), now)
+  expect is_accepted(edit state, "ann/phone", :available(no_payload()), now)
   expect is_accepted(edit state, "ann/phone", sign_off("4"), now)
 }

@@ -12,7 +12,12 @@ const max_size = 16 << 10
 pub type Payload { pub readonly attributes: Text = "", pub readonly children: Text = "" }
 pub Payload is store.Row, Equal
 
-pub fn Payload.empty() -> Payload { Payload {} }
+// What the server says when it speaks for someone.
+pub fn no_payload() -> Frozen<Payload> {
+  claim result.attributes == "" and result.children == ""
+
+  Frozen.of(Payload {})
+}
 
 pub fn Payload.of(presence: Element) -> Payload {
   if not is_valid(presence) { fail StanzaError.bad_request }

@@ -3,7 +3,7 @@ import ./devices { Client, Status }
 import ./jid { Device, Name }
 import ./last_seen { Answer }
 import ./outboxes { Notice }
-import ./payload { Payload }
+import ./payload { no_payload, Payload }
 import ./promises {
   may_watch, reached_watchers, says_only_truth, shown, subscription, tells_every_change,
 }
@@ -85,10 +85,10 @@ pub fn leave(edit state: State, client: Client, now: Moment, room: Room) {
   if state.devices.has(client) { disconnect(edit state, client.device, now, room) }
 }
 
-spec fn dropped(device: Device) -> Notice { :unavailable(device, Frozen.of(Payload.empty())) }
+spec fn dropped(device: Device) -> Notice { :unavailable(device, no_payload()) }
 
 fn disconnect(edit state: State, device: Device, now: Moment, room: Room) {
-  go_unavailable(edit state, device, Frozen.of(Payload.empty()), "", now, room)
+  go_unavailable(edit state, device, no_payload(), "", now, room)
   state.devices.remove(device)
   state.outboxes.clear(device)
 }
@@ -259,7 +259,7 @@ pub fn hide_devices(edit state: State, owner: Name, watcher: Name) {
       }
     }
 
-    tell(edit state, watcher, :unavailable(device, Frozen.of(Payload.empty())))
+    tell(edit state, watcher, :unavailable(device, no_payload()))
   }
 }
 

@@ -4,7 +4,7 @@ import ./elements { Element, escape, write_attribute }
 import ./jid { bare_address, Device }
 import ./last_seen { Answer }
 import ./outboxes { Notice }
-import ./payload { Payload }
+import ./payload { no_payload, Payload }
 import ./rosters { Item }
 import ./stanza_error { StanzaError }
 import ./stream { bind_namespace, delay_namespace, last_namespace, roster_namespace }
@@ -29,13 +29,7 @@ pub fn write_notice<E>(notice: Notice, number: Int, to: Device, domain: Str, emi
       status = if record.words == "" { Text() } else { "<status>{escape(record.words)}</status>" }
       added = status + write_stamp(record.left_at, domain)
       emit(
-        write_presence(
-          bare_address(owner, domain),
-          recipient,
-          "unavailable",
-          Payload.empty(),
-          added,
-        )
+        write_presence(bare_address(owner, domain), recipient, "unavailable", no_payload(), added)
       )
     }
     :last_seen(id, owner, answer) =>

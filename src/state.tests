@@ -2,7 +2,7 @@
 import ./devices { Status }
 import ./jid { Device, Name, Resource }
 import ./last_seen { Record }
-import ./payload { Payload }
+import ./payload { no_payload }
 
 const ann = Device { name: Name("ann"), resource: Resource("phone") }
 const bob = Device { name: Name("bob"), resource: Resource("desk") }
@@ -20,16 +20,15 @@ fn is_allowed(make_edit: fn(edit State)) -> Bool {
 }
 
 fn apply(edit state: State, sender: Device, verb: rosters.Verb, other: Device) {
-  expect state.rosters.apply(sender.name, verb, other.name, Frozen.of(Payload.empty()))
+  expect state.rosters.apply(sender.name, verb, other.name, no_payload())
 }
 
 test "a status can't go to someone who isn't approved" {
-  payload = Frozen.of(Payload.empty())
-  status = Status { payload, sent_at: Moment.epoch() }
+  status = Status { payload: no_payload(), sent_at: Moment.epoch() }
   expect is_allowed(state => state.outboxes.post(bob, :available(ann, status)))
   expect not is_allowed(state => state.outboxes.post(ann, :available(bob, status)))
   expect not is_allowed(state => state.outboxes.post(ann, :still_available(bob, status)))
-  expect not is_allowed(state => state.outboxes.post(ann, :unavailable(bob, payload)))
+  expect not is_allowed(state => state.outboxes.post(ann, :unavailable(bob, no_payload())))
   expect not is_allowed(state => {
     apply(edit state, ann, :unsubscribed, bob)
     state.outboxes.post(bob, :available(ann, status))

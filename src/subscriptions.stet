@@ -2,7 +2,7 @@
 import ./contacts
 import ./devices { DeviceState }
 import ./jid { Device, Name }
-import ./payload { Payload }
+import ./payload { no_payload, Payload }
 import ./presence
 import ./promises {
   only_withdraws, passes_on_only, says_only_truth, speaks_only_for, tells_every_change,
@@ -23,10 +23,7 @@ pub fn handle(
 ) {
   if verb is :subscribe and state.rosters.standing(other, device.name) is :approved {
     // The server answers for someone who has already said yes.
-    return state.outboxes.reply(
-      device,
-      :subscription(other, :subscribed, Frozen.of(Payload.empty())),
-    )
+    return state.outboxes.reply(device, :subscription(other, :subscribed, no_payload()))
   }
 
   send(edit state, device.name, verb, other, payload)
@@ -39,7 +36,7 @@ pub fn remove_contact(edit state: State, holder: Name, name: Name) {
   claim if succeeds and (old state.rosters).is_valid() { state.rosters.is_valid() }
   claim state.outboxes.kept_all(old state.outboxes)
   claim if succeeds { speaks_only_for(old state, state, holder) }
-  claim if succeeds { passes_on_only(old state, state, Frozen.of(Payload.empty())) }
+  claim if succeeds { passes_on_only(old state, state, no_payload()) }
 
   claim if succeeds { only_loses_viewers(old state, state) }
 
@@ -62,9 +59,9 @@ pub fn remove_contact(edit state: State, holder: Name, name: Name) {
 
   contacts.remove(edit state, holder, name)
   spec unlisted = state
-  send(edit state, holder, :unsubscribe, name, Frozen.of(Payload.empty()))
+  send(edit state, holder, :unsubscribe, name, no_payload())
   spec unsubscribed = state
-  send(edit state, holder, :unsubscribed, name, Frozen.of(Payload.empty()))
+  send(edit state, holder, :unsubscribed, name, no_payload())
   proof withdrawals_add_up(old state, unlisted, unsubscribed)
   proof withdrawals_add_up(old state, unsubscribed, state)
 }
