@@ -15,6 +15,7 @@ import ./record_promises {
   changes_words, is_online, is_saved, keeps_records, leaves_records_alone, record_of, records_words,
   sent_records,
 }
+import ./records
 import ./refusals { refusal }
 import ./requests { Request }
 import ./room { Room }
@@ -228,13 +229,13 @@ pub fn run(edit state: State, client: Client, request: Request, now: Moment, roo
     :available(payload) =>
       presence.set_status(edit state, device, Status { payload, sent_at: now }, room)
     :unavailable(_, some(text)) if not state.devices.is_available(device) =>
-      presence.change_words(edit state, device.name, text, room)
+      records.change_words(edit state, device.name, text, room)
     :unavailable(last_words, text) =>
       presence.go_unavailable(edit state, device, last_words, text else "", now, room)
     :subscription(verb, other, payload) =>
       subscriptions.handle(edit state, device, verb, other, payload)
     :get_roster(id) => contacts.send_roster(edit state, device, id)
-    :get_last_seen(id, owner) => presence.send_last_seen(edit state, device, id, owner, now)
+    :get_last_seen(id, owner) => records.send_answer(edit state, device, id, owner, now)
     :set_contact(name, contact) => contacts.set(edit state, device.name, name, contact)
     :remove_contact(name) => subscriptions.remove_contact(edit state, device.name, name)
   }

@@ -53,7 +53,14 @@ pub fn Devices.is_available(self, device: Device) -> Bool {
 pub fn Devices.has_available(self, name: Name) -> Bool {
   claim result == any device: Device { device.name == name and @status_of(device) is not none }
 
-  not @available(name).is_empty()
+  for row in @connected.all().under(name) {
+    if row.value().status is not none {
+      prove @status_of(Device { name, resource: row.key().1 }) is not none
+      return true
+    }
+  }
+
+  false
 }
 
 // Returns each of a volunteer's available devices, with its status.

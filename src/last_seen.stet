@@ -72,15 +72,18 @@ pub fn LastSeen.reworded(self, owner: Name, text: Str) -> Record? {
   if words == record.words { none } else { Record { ..record, words } }
 }
 
-// Returns whether the record changed. Even if it didn't, it's saved if there's now room for that.
+// Returns false, and writes nothing, if there are no words to change.
 pub fn LastSeen.change_words(edit self, owner: Name, text: Str, room: Room) -> Bool {
-  if @reworded(owner, text) is some(record) {
-    @set(owner, Frozen.of(record), room)
-    return true
-  }
+  claim result or identical(self, old self)
 
+  record = @reworded(owner, text) else return false
+  @set(owner, Frozen.of(record), room)
+  true
+}
+
+// Saves a record that's only in memory, if there's now room for it.
+pub fn LastSeen.save_if_unsaved(edit self, owner: Name, room: Room) {
   if room is :ample and @unsaved.get(owner) is some(some(record)) { @set(owner, record, room) }
-  false
 }
 
 pub fn LastSeen.discard(edit self, owner: Name, room: Room) { @set(owner, none, room) }

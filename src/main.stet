@@ -24,6 +24,7 @@ claim never uses Rosters.remove_contact except [commands.run]
 
 // The same goes for a change of parting words.
 claim never uses LastSeen.change_words except [commands.run]
+claim never uses LastSeen.save_if_unsaved except [commands.run]
 
 type Domain = Text where jid.parse_domain(it) == it, "must be a domain name in lower case"
 

@@ -1,16 +1,16 @@
 // Devices coming and going, and who is told (RFC 6121, section 4).
+import ./audience { broadcast, is_listening, tell }
 import ./devices { Client, Status }
 import ./jid { Device, Name }
-import ./last_seen { Answer }
 import ./outboxes { Notice }
 import ./payload { no_payload, Payload }
 import ./promises {
   may_watch, reached_watchers, says_only_truth, shown, subscription, tells_every_change,
 }
 import ./record_promises {
-  changes_words, is_right_answer, keeps_records, leaves_records_alone, may_be_sent, records_words,
-  sent_record, sent_records,
+  keeps_records, leaves_records_alone, may_be_sent, records_words, sent_record, sent_records,
 }
+import ./records
 import ./room { Room }
 import ./state { State }
 
@@ -112,7 +112,7 @@ pub fn set_status(edit state: State, device: Device, status: Status, room: Room)
 
   if not state.devices.is_available(device) { catch_up(edit state, device) }
   state.devices.set_status(device, status)
-  state.last_seen.discard(device.name, room)
+  records.note_arrival(edit state, device.name, room)
   broadcast(edit state, device.name, :available(device, status))
 }
 
@@ -137,66 +137,7 @@ pub fn go_unavailable(
   if not state.devices.is_available(device) { return }
   broadcast(edit state, device.name, :unavailable(device, last_words))
   state.devices.set_status(device, none)
-  if not state.devices.has_available(device.name) {
-    state.last_seen.record(device.name, status_text, now, room)
-  }
-}
-
-// Changes an absent volunteer's parting words, and tells those who may see her record.
-pub fn change_words(edit state: State, owner: Name, text: Str, room: Room) {
-  claim changes_words(old state, state, owner, text, room)
-  claim identical(state.devices, old state.devices) and identical(state.rosters, old state.rosters)
-  claim leaves_records_alone(old state, state, owner, gave_words: true)
-  claim every now: Moment { keeps_records(old state, state, now) }
-  claim state.outboxes.kept_all(old state.outboxes)
-  claim state.outboxes.gained_only(old state.outboxes, (to, notice) => {
-    notice is :absent(from, record)
-      and from == owner
-      and to.name != owner
-      and may_be_sent(state, to.name, owner, record)
-  })
-
-  if state.devices.has_available(owner) { return }
-  if not state.last_seen.change_words(owner, text, room) { return }
-  audience = state.rosters.audience(owner)
-  for done, watcher in audience {
-    invariant state.outboxes.kept_all(old state.outboxes)
-    invariant every to: Device {
-      if state.devices.status_of(to) is not none
-          and audience[..done].has(to.name)
-          and state.last_seen.record_for(owner, to.name) is some(record) {
-        state.outboxes.delivered(old state.outboxes, to, :absent(owner, record))
-      }
-    }
-
-    record = state.last_seen.record_for(owner, watcher) else continue
-    tell(edit state, watcher, :absent(owner, record))
-  }
-}
-
-// Even an error goes through the outbox, so that it's in order with the device's other news.
-pub fn send_last_seen(
-  edit state: State,
-  device: Device,
-  request_id: Str,
-  owner: Name,
-  now: Moment,
-) {
-  state.outboxes.reply(
-    device,
-    :last_seen(request_id, owner, answer(state, device.name, owner, now)),
-  )
-}
-
-fn answer(state: State, asker: Name, owner: Name, now: Moment) -> Answer {
-  claim is_right_answer(state, asker, owner, result)
-
-  if not state.rosters.may_see(asker, owner) { return :forbidden }
-  if state.devices.has_available(owner) { return :available }
-  record = state.last_seen.record_for(owner, asker) else return :unknown
-
-  // 0 would say that the owner is available.
-  :absent(max((now - record.left_at).seconds(), 1), record)
+  records.note_departure(edit state, device.name, status_text, now, room)
 }
 
 // Shows the owner's devices to a watcher who has just been approved.
@@ -263,46 +204,6 @@ pub fn hide_devices(edit state: State, owner: Name, watcher: Name) {
   }
 }
 
-fn broadcast(edit state: State, owner: Name, notice: Notice) {
-  claim state.outboxes.gained_only(old state.outboxes, (to, added) => {
-    identical(added, notice)
-      and state.devices.status_of(to) is not none
-      and may_watch(state, to.name, owner)
-  })
-
-  claim state.outboxes.kept_all(old state.outboxes)
-  claim every to: Device {
-    if state.devices.status_of(to) is not none and may_watch(state, to.name, owner) {
-      state.outboxes.delivered(old state.outboxes, to, notice)
-    }
-  }
-
-  audience = state.rosters.audience(owner)
-  for done, watcher in audience {
-    invariant state.outboxes.kept_all(old state.outboxes)
-    invariant every to: Device {
-      if state.devices.status_of(to) is not none and audience[..done].has(to.name) {
-        state.outboxes.delivered(old state.outboxes, to, notice)
-      }
-    }
-
-    tell(edit state, watcher, notice)
-  }
-}
-
-fn tell(edit state: State, watcher: Name, notice: Notice) {
-  claim state.outboxes.gained_only(old state.outboxes, (to, added) => {
-    identical(added, notice) and is_listening(state, to, watcher)
-  })
-
-  claim state.outboxes.kept_all(old state.outboxes)
-  claim every to: Device {
-    if is_listening(state, to, watcher) { state.outboxes.delivered(old state.outboxes, to, notice) }
-  }
-
-  for (device, _) in state.devices.available(watcher) { state.outboxes.post(device, notice) }
-}
-
 // Tells a device that's about to become available what it has missed.
 fn catch_up(edit state: State, device: Device) {
   claim state.outboxes.gained_only(old state.outboxes, (to, notice) => {
@@ -339,7 +240,7 @@ fn catch_up(edit state: State, device: Device) {
     invariant every i in 0..done { sent_record(old state, state, device, owners[i]) }
 
     catch_up_on(edit state, device, owner)
-    if owner != device.name { send_record(edit state, device, owner) }
+    records.catch_up(edit state, device, owner)
   }
 
   for (watcher, payload) in state.rosters.open_requests(device.name) {
@@ -375,14 +276,4 @@ fn catch_up_on(edit state: State, device: Device, owner: Name) {
 
     state.outboxes.reply(device, :still_available(other, status))
   }
-}
-
-fn send_record(edit state: State, device: Device, owner: Name) {
-  if state.devices.has_available(owner) { return }
-  record = state.last_seen.record_for(owner, device.name) else return
-  state.outboxes.reply(device, :absent(owner, record))
-}
-
-spec fn is_listening(state: State, device: Device, name: Name) -> Bool {
-  device.name == name and state.devices.status_of(device) is not none
 }
