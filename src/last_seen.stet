@@ -20,13 +20,13 @@ pub type LastSeen {
   // What there was no room to save. A row here overrides the saved one until a restart.
   pub readonly unsaved: store.Table<Name, Frozen<Record>?, store.Unsaved> = store.Table(),
 
-  // The key is the owner, and then the watcher. An approval that's older than this table has no
-  // row.
-  pub readonly approvals: store.Table<(Name, Name), Int> = store.Table(),
+  // Only the rosters say who is approved, and this just says in what order. The key is the owner,
+  // and then the watcher. An approval that's older than this table has no row.
+  pub readonly approval_numbers: store.Table<(Name, Name), Int> = store.Table(),
   pub readonly last_approvals: store.Table<Name, Int> = store.Table(),
 }
 
-pub LastSeen is store.Tables
+pub LastSeen is store.Tables { approval_numbers as "approvals" }
 
 pub fn LastSeen.new() -> LastSeen { LastSeen {} }
 
@@ -36,7 +36,7 @@ pub spec fn LastSeen.is_valid(self) -> Bool {
     last = @last_approvals.row(owner) else 0
     (if @saved.row(owner) is some(record) { record.last_approval <= last })
       and (if @unsaved.row(owner) is some(some(record)) { record.last_approval <= last })
-      and if @approvals.row((owner, watcher)) is some(number) {
+      and if @approval_numbers.row((owner, watcher)) is some(number) {
         number <= last and watcher != owner
       }
   }
@@ -46,7 +46,7 @@ pub spec fn LastSeen.is_valid(self) -> Bool {
 // approved now is for the rosters to say.
 pub fn LastSeen.record_for(self, owner: Name, viewer: Name) -> Frozen<Record>? {
   record = try @current(owner)
-  is_late = @approvals.get((owner, viewer)) is some(number) and number > record.last_approval
+  is_late = @approval_numbers.get((owner, viewer)) is some(number) and number > record.last_approval
   if is_late { none } else { record }
 }
 
@@ -94,14 +94,14 @@ fn LastSeen.set(edit self, owner: Name, record: Frozen<Record>?, room: Room) {
   if record is some(made) { @saved.put(owner, made) } else { @saved.remove(owner) }
 }
 
-pub fn LastSeen.add_approval(edit self, owner: Name, watcher: Name) {
+pub fn LastSeen.number_approval(edit self, owner: Name, watcher: Name) {
   number = @last_approval(owner) + 1
   @last_approvals.put(owner, number)
-  @approvals.put((owner, watcher), number)
+  @approval_numbers.put((owner, watcher), number)
 }
 
 fn LastSeen.last_approval(self, owner: Name) -> Int { @last_approvals.get(owner) else 0 }
 
-pub fn LastSeen.remove_approval(edit self, owner: Name, watcher: Name) {
-  @approvals.remove((owner, watcher))
+pub fn LastSeen.forget_approval(edit self, owner: Name, watcher: Name) {
+  @approval_numbers.remove((owner, watcher))
 }

@@ -33,7 +33,7 @@ spec fn if_allowed(
 ) -> Frozen<Record>? {
   if record is some(made)
       and may_watch(state, viewer, owner)
-      and not (state.last_seen.approvals.row((owner, viewer)) is some(number)
+      and not (state.last_seen.approval_numbers.row((owner, viewer)) is some(number)
         and number > made.last_approval) {
     record
   } else {
@@ -136,6 +136,19 @@ pub spec fn only_loses_viewers(before: State, after: State) -> Bool {
         identical(seen(after, viewer, owner), seen(before, viewer, owner))
           and identical(seen_on_disk(after, viewer, owner), seen_on_disk(before, viewer, owner))
       }
+    }
+  }
+}
+
+// Whether each approval that began was given a number, each that ended lost its own, and no other
+// number changed.
+pub spec fn numbers_follow_approvals(before: State, after: State) -> Bool {
+  every owner: Name, watcher: Name {
+    number = after.last_seen.approval_numbers.row((owner, watcher))
+    match (may_watch(before, watcher, owner), may_watch(after, watcher, owner)) {
+      (false, true) => number is not none
+      (true, false) => number is none
+      else => number == before.last_seen.approval_numbers.row((owner, watcher))
     }
   }
 }

@@ -8,7 +8,7 @@ import ./promises {
   only_withdraws, passes_on_only, says_only_truth, speaks_only_for, tells_every_change,
   withdrawals_add_up,
 }
-import ./record_promises { only_loses_viewers }
+import ./record_promises { numbers_follow_approvals, only_loses_viewers }
 import ./refusals { refusal }
 import ./rosters { Verb }
 import ./stanza_error { StanzaError }
@@ -86,6 +86,7 @@ fn send(edit state: State, sender: Name, verb: Verb, other: Name, payload: Froze
   claim if succeeds { passes_on_only(old state, state, payload) }
 
   claim if succeeds { only_loses_viewers(old state, state) }
+  claim if succeeds { numbers_follow_approvals(old state, state) }
 
   // It may add a contact, but never changes one.
   claim every key: (Name, Name) {
@@ -118,17 +119,22 @@ fn send(edit state: State, sender: Name, verb: Verb, other: Name, payload: Froze
   if state.rosters.item(sender, other) != senders_item { contacts.push(edit state, sender, other) }
   if state.rosters.item(other, sender) != others_item { contacts.push(edit state, other, sender) }
 
-  match (could_see, state.rosters.may_see(watcher, owner)) {
-    (false, true) => {
-      state.last_seen.add_approval(owner, watcher)
-      presence.show_devices(edit state, owner, watcher)
-    }
-    (true, false) => {
-      state.last_seen.remove_approval(owner, watcher)
-      presence.hide_devices(edit state, owner, watcher)
-    }
-    else => {}
-  }
+  can_see = state.rosters.may_see(watcher, owner)
+  if can_see and not could_see { begin_watching(edit state, owner, watcher) }
+  if could_see and not can_see { stop_watching(edit state, owner, watcher) }
+}
+
+// The watcher sees the owner's devices at once. Any record of hers is older than this approval, and
+// the number is what keeps it from them.
+fn begin_watching(edit state: State, owner: Name, watcher: Name) {
+  state.last_seen.number_approval(owner, watcher)
+  presence.show_devices(edit state, owner, watcher)
+}
+
+// The rosters now hide her record, so the number would only take up room.
+fn stop_watching(edit state: State, owner: Name, watcher: Name) {
+  state.last_seen.forget_approval(owner, watcher)
+  presence.hide_devices(edit state, owner, watcher)
 }
 
 fn pass_on(edit state: State, sender: Name, verb: Verb, other: Name, payload: Frozen<Payload>) {
