@@ -2,224 +2,87 @@
 // because the store discards its edits.
 import ./contacts
 import ./devices { Client, Status }
-import ./jid { Device, Name }
-import ./last_seen { Answer }
+import ./jid { Device }
 import ./outboxes { Notice }
-import ./payload { no_payload, Payload }
 import ./presence
-import ./promises {
-  may_watch, passes_on_only, reached_watchers, says_only_truth, speaks_only_for, subscription,
-  tells_every_change,
-}
+import ./promises { says_only_truth, speaks_only_for, tells_every_change }
 import ./record_promises {
-  changes_words, is_online, is_saved, keeps_records, leaves_records_alone, record_of, records_words,
-  sent_records,
+  arrival_is_sent_records, keeps_records, late_sign_off_only_changes_words, latest_is_saved,
+  leaves_records_alone, parting_words, question_is_answered, question_is_for_asker_only,
+  records_are_for_watchers_only, records_words,
 }
 import ./records
 import ./refusals { refusal }
 import ./requests { Request }
 import ./room { Room }
+import ./roster_promises {
+  approvals_last_until_canceled, contacts_last_until_edited, only_owners_approve,
+  roster_edit_adds_no_words, roster_edit_takes_effect,
+}
+import ./status_promises {
+  sign_off_is_announced, sign_off_sends_nothing_else, status_is_announced,
+  status_is_for_watchers_only,
+}
 import ./stanza_error { StanzaError }
 import ./state { State }
 import ./stream { StreamError }
 import ./subscriptions
 
 pub fn run(edit state: State, client: Client, request: Request, now: Moment, room: Room) {
-  spec sender = client.device.name
-  spec before = old state.rosters
+  spec before = old state
+  spec from = client.device
+  spec sender = from.name
+  spec was_valid = before.rosters.is_valid()
 
-  // Every valid request is accepted, and only the rosters decide which are valid.
-  claim if before.is_valid() and (old state.devices).has(client) {
-    if refusal(before, sender, request) is some(reason) {
+  // Refusals. Every valid request is accepted, and only the rosters decide which are valid.
+  claim if not before.devices.has(client) { fails StreamError.conflict }
+  claim if was_valid and before.devices.has(client) {
+    if refusal(before.rosters, sender, request) is some(reason) {
       fails StanzaError(error) and error == reason
     } else {
       succeeds
     }
   }
 
-  claim if not (old state.devices).has(client) { fails StreamError.conflict }
+  // Notices. Each is true and in its sender's own words, and none is taken out of a queue.
+  claim if succeeds { says_only_truth(before, state) }
+  claim if succeeds { speaks_only_for(before, state, sender) }
+  claim state.outboxes.kept_all(before.outboxes)
 
-  claim if succeeds { says_only_truth(old state, state) }
-  claim if succeeds and before.is_valid() { state.rosters.is_valid() }
-  claim if succeeds and before.is_valid() { tells_every_change(old state, state) }
+  // Statuses. A request changes no other device, and just its watchers are told of this one.
+  claim state.devices.differs_only_at(before.devices, from)
+  claim if succeeds and was_valid { tells_every_change(before, state) }
+  claim if succeeds { status_is_announced(before, state, from, request, now) }
+  claim status_is_for_watchers_only(before, state, from, request)
+  claim if succeeds { sign_off_is_announced(before, state, from, request) }
+  claim sign_off_sends_nothing_else(before, state, from, request)
 
-  // Someone without approval learns nothing of when a volunteer was last available.
+  // Rosters. They change just as the sender asks, and only where that's the sender's right.
+  claim if succeeds and was_valid { state.rosters.is_valid() }
+  claim if succeeds { roster_edit_takes_effect(before, state, sender, request) }
+  claim if succeeds { roster_edit_adds_no_words(before, state, request) }
+  claim only_owners_approve(before, state, sender, request)
+  claim approvals_last_until_canceled(before, state, sender, request)
+  claim contacts_last_until_edited(before, state, sender, request)
+
+  // What a record says. Only its owner can change her words, and only by a sign-off that has some.
   claim if succeeds {
-    state.outboxes.gained_only(old state.outboxes, (to, notice) => match notice {
-      :last_seen(_, _, :forbidden) => true
-      :absent(owner, _) | :last_seen(_, owner, _) => state.rosters.may_see(to.name, owner)
-      else => true
-    })
+    records_words(before, state, sender, parting_words(request), room)
   }
 
-  claim if succeeds { keeps_records(old state, state, now) }
+  claim leaves_records_alone(before, state, sender, request is :unavailable(_, some(_)))
   claim if succeeds {
-    records_words(
-      old state,
-      state,
-      sender,
-      if request is :unavailable(_, some(text)) { text[..] } else { "" },
-      room,
-    )
+    late_sign_off_only_changes_words(before, state, from, request, room)
   }
 
-  // Whatever a volunteer says of herself while there's room, a restart can't bring back something
-  // older.
-  claim if succeeds and room is :ample {
-    match request {
-      :available(_) => is_saved(state, sender)
-      :unavailable(_, some(_)) =>
-        is_online(state, sender) or record_of(state, sender) is none or is_saved(state, sender)
-      else => true
-    }
-  }
+  claim if succeeds and room is :ample { latest_is_saved(state, sender, request) }
 
-  // Only a volunteer can change her parting words, and only by a sign-off that has some.
-  claim leaves_records_alone(old state, state, sender, request is :unavailable(_, some(_)))
-
-  // A sign-off from a device that isn't available can change the words, and leaves it unavailable.
-  claim if succeeds
-      and request is :unavailable(_, text)
-      and (old state.devices).status_of(client.device) is none {
-    identical(state.devices, old state.devices)
-      and if text is some(words) {
-        changes_words(old state, state, sender, words, room)
-      } else {
-        identical(state, old state)
-      }
-  }
-
-  // No request takes a notice out of a queue, or writes over one.
-  claim state.outboxes.kept_all(old state.outboxes)
-
-  // No request changes another device.
-  claim state.devices.differs_only_at(old state.devices, client.device)
-
-  // A status is recorded as and when it was sent, and goes to every watcher, even if it's the same
-  // as before.
-  claim if succeeds and request is :available(payload) {
-    status = Status { payload, sent_at: now }
-    identical(state.devices.status_of(client.device), some(status))
-      and reached_watchers(old state, state, client.device, :available(client.device, status))
-  }
-
-  // So do a device's last words.
-  claim if succeeds and request is :unavailable(last_words, _) {
-    state.devices.status_of(client.device) is none
-      and ((old state.devices).status_of(client.device) is none
-        or reached_watchers(
-          old state,
-          state,
-          client.device,
-          :unavailable(client.device, last_words),
-        ))
-  }
-
-  // A device that becomes available is sent each record that it may see.
-  claim if succeeds
-      and before.is_valid()
-      and request is :available(_)
-      and (old state.devices).status_of(client.device) is none {
-    sent_records(old state, state, client.device)
-  }
-
-  // Only the asker hears of a question about when someone was last available.
-  claim if request is :get_last_seen(id, owner) {
-    state.outboxes.gained_only(old state.outboxes, (to, notice) => {
-      to == client.device
-        and notice is :last_seen(answered, about, _)
-        and answered == id
-        and about == owner
-    })
-  }
-
-  // It's answered, with the whole seconds since they left.
-  claim if succeeds and request is :get_last_seen(id, owner) {
-    any answer: Answer {
-      state.outboxes.delivered(old state.outboxes, client.device, :last_seen(id, owner, answer))
-        and if answer is :absent(seconds, record) {
-          seconds == max((now - record.left_at).seconds(), 1)
-        }
-    }
-  }
-
-  // A device that signs off announces only itself as gone. If it's gone already, nothing is sent
-  // but its volunteer's record.
-  claim if request is :unavailable(last_words, _) {
-    state.outboxes.gained_only(old state.outboxes, (_, notice) => {
-      if (old state.devices).status_of(client.device) is none {
-        notice is :absent(owner, _) and owner == sender
-      } else {
-        identical(notice, :unavailable(client.device, last_words))
-      }
-    })
-  }
-
-  // Someone comes to see a volunteer only when that volunteer approves them by name.
-  claim every owner: Name, watcher: Name {
-    if state.rosters.may_see(watcher, owner) and not before.may_see(watcher, owner) {
-      owner == sender and request is :subscription(:subscribed, approved, _) and approved == watcher
-    }
-  }
-
-  // Someone stops seeing a volunteer only when one of the two ends that direction, or removes the
-  // other from their roster.
-  claim every owner: Name, watcher: Name {
-    if before.may_see(watcher, owner) and not state.rosters.may_see(watcher, owner) {
-      match request {
-        :subscription(:unsubscribe, other, _) => sender == watcher and other == owner
-        :subscription(:unsubscribed, other, _) => sender == owner and other == watcher
-        :remove_contact(other) =>
-          (sender, other) == (owner, watcher) or (sender, other) == (watcher, owner)
-        else => false
-      }
-    }
-  }
-
-  // Nobody edits another's contacts, or asks or speaks in another's name.
-  claim if succeeds { speaks_only_for(old state, state, sender) }
-
-  // A contact's name and groups stay as they are, unless it's edited or removed by name.
-  claim every holder: Name, name: Name {
-    if before.contacts.row((holder, name)) is some(contact) {
-      identical(state.rosters.contacts.row((holder, name)), some(contact))
-        or (holder == sender
-          and request is :set_contact(named, _) | :remove_contact(named)
-          and named == name)
-    }
-  }
-
-  // Asking, approving, canceling or removing a contact says nothing that the sender didn't write.
-  claim if succeeds and request is :subscription(_, _, words) {
-    passes_on_only(old state, state, words)
-  }
-
-  claim if succeeds and request is :remove_contact(_) {
-    passes_on_only(old state, state, no_payload())
-  }
-
-  // An accepted request takes effect.
-  claim if succeeds {
-    match request {
-      :subscription(:subscribe, other, _) => subscription(state, other, sender) is not none
-      :subscription(:subscribed, other, _) => subscription(old state, sender, other) is none
-        or subscription(state, sender, other) is some(:approved)
-      :subscription(:unsubscribe, other, _) => subscription(state, other, sender) is none
-      :subscription(:unsubscribed, other, _) => subscription(state, sender, other) is none
-      :set_contact(other, contact) =>
-        identical(state.rosters.contacts.row((sender, other)), some(contact))
-      :remove_contact(other) => state.rosters.contacts.row((sender, other)) is none
-        and subscription(state, other, sender) is none
-        and subscription(state, sender, other) is none
-      :available(_) | :unavailable(_, _) | :get_roster(_) | :get_last_seen(_, _) =>
-        identical(state.rosters, before)
-    }
-  }
-
-  // Only its watchers' queues show that a device has set a status.
-  claim if request is :available(_) {
-    state.outboxes.gained_only(old state.outboxes, (to, _) => may_watch(state, to.name, sender))
-  }
+  // Who learns of a record. It's for those who had its owner's approval, and have kept it.
+  claim if succeeds { keeps_records(before, state, now) }
+  claim if succeeds { records_are_for_watchers_only(before, state) }
+  claim if succeeds and was_valid { arrival_is_sent_records(before, state, from, request) }
+  claim if succeeds { question_is_answered(before, state, from, request, now) }
+  claim question_is_for_asker_only(before, state, from, request)
 
   // A connection that has just been replaced mustn't speak for its successor.
   if not state.devices.has(client) { fail StreamError.conflict }

@@ -2,7 +2,7 @@
 // just the notices that it's sent, and after every step that has to be what the model says is true.
 import ./devices { SessionId }
 import ./elements { Element }
-import ./jid { Device, Resource }
+import ./jid { Device, Name, Resource }
 import ./outboxes { Notice }
 import ./payload { no_payload, Payload }
 import ./rosters { Contact, Item, Verb }

@@ -1,8 +1,9 @@
-// What every change promises about last-seen records. Like those in promises.stet, these never run,
-// and they read the tables themselves.
+// What changes promise about last-seen records. Like those in promises.stet, these never run, and
+// they read the tables themselves.
 import ./jid { Device, Name }
 import ./last_seen { Answer, Record }
 import ./promises { may_watch }
+import ./requests { Request }
 import ./room { Room }
 import ./state { State }
 
@@ -216,5 +217,95 @@ pub spec fn changes_words(before: State, after: State, owner: Name, text: Str, r
       }
   } else {
     identical(after, before)
+  }
+}
+
+// ## What a request does
+
+// Someone without approval learns nothing of when a volunteer was last available.
+pub spec fn records_are_for_watchers_only(before: State, after: State) -> Bool {
+  after.outboxes.gained_only(before.outboxes, (to, notice) => match notice {
+    :last_seen(_, _, :forbidden) => true
+    :absent(owner, _) | :last_seen(_, owner, _) => may_watch(after, to.name, owner)
+    else => true
+  })
+}
+
+// Returns "" unless the request is a sign-off with a status.
+pub spec fn parting_words(request: Request) -> Str {
+  if request is :unavailable(_, some(text)) { text[..] } else { "" }
+}
+
+// Whatever a volunteer says of herself while there's room, a restart can't bring back something
+// older.
+pub spec fn latest_is_saved(after: State, sender: Name, request: Request) -> Bool {
+  match request {
+    :available(_) => is_saved(after, sender)
+    :unavailable(_, some(_)) =>
+      is_online(after, sender) or record_of(after, sender) is none or is_saved(after, sender)
+    else => true
+  }
+}
+
+// A sign-off from a device that isn't available can change the words, and leaves it unavailable.
+pub spec fn late_sign_off_only_changes_words(
+  before: State,
+  after: State,
+  device: Device,
+  request: Request,
+  room: Room,
+) -> Bool {
+  if request is :unavailable(_, text) and before.devices.status_of(device) is none {
+    identical(after.devices, before.devices)
+      and if text is some(words) {
+        changes_words(before, after, device.name, words, room)
+      } else {
+        identical(after, before)
+      }
+  }
+}
+
+// A device that becomes available is sent each record that it may see.
+pub spec fn arrival_is_sent_records(
+  before: State,
+  after: State,
+  device: Device,
+  request: Request,
+) -> Bool {
+  if request is :available(_) and before.devices.status_of(device) is none {
+    sent_records(before, after, device)
+  }
+}
+
+// A question about when someone was last available is answered, with the whole seconds since they
+// left.
+pub spec fn question_is_answered(
+  before: State,
+  after: State,
+  asker: Device,
+  request: Request,
+  now: Moment,
+) -> Bool {
+  if request is :get_last_seen(id, owner) {
+    any answer: Answer {
+      after.outboxes.delivered(before.outboxes, asker, :last_seen(id, owner, answer))
+        and if answer is :absent(seconds, record) {
+          seconds == max((now - record.left_at).seconds(), 1)
+        }
+    }
+  }
+}
+
+// Only the asker hears of it.
+pub spec fn question_is_for_asker_only(
+  before: State,
+  after: State,
+  asker: Device,
+  request: Request,
+) -> Bool {
+  if request is :get_last_seen(id, owner) {
+    after.outboxes.gained_only(before.outboxes, (to, notice) => {
+      to == asker and notice is :last_seen(answered, about, _) and answered == id and about == owner
+    })
   }
 }
