@@ -2,49 +2,27 @@
 import ./audience { broadcast, is_listening, tell }
 import ./devices { Client, Status }
 import ./jid { Device, Name }
-import ./outboxes { Notice }
 import ./payload { no_payload, Payload }
 import ./promises {
   may_watch, reached_watchers, says_only_truth, shown, subscription, tells_every_change,
 }
-import ./record_promises {
-  keeps_records, leaves_records_alone, may_be_sent, records_words, sent_record, sent_records,
-}
+import ./record_promises { drop_is_recorded, may_be_sent, sent_record, sent_records }
 import ./records
 import ./room { Room }
 import ./state { State }
+import ./status_promises { drop_is_announced, drop_leaves_others_alone, dropped }
 
 // A phone that has lost its link comes back under the same resource, so the newer connection wins.
 pub fn join(edit state: State, client: Client, now: Moment, room: Room) {
-  claim state.devices.differs_only_at(old state.devices, client.device)
-  claim identical(state.rosters, old state.rosters)
-  claim if succeeds {
-    says_only_truth(old state, state) and tells_every_change(old state, state)
-  }
-
-  claim if succeeds { keeps_records(old state, state, now) }
-  claim if succeeds {
-    records_words(old state, state, client.device.name, "", room)
-  }
-
-  claim leaves_records_alone(old state, state, client.device.name, gave_words: false)
+  claim drop_is_announced(old state, state, client.device)
+  claim drop_is_recorded(old state, state, client.device.name, now, room)
+  claim drop_leaves_others_alone(old state, state, client.device)
 
   // It's only refused if the volunteer has 16 other devices.
   spec connected = (old state.devices).connected
   spec is_takeover = connected.row((client.device.name, client.device.resource)) is not none
   claim succeeds
     == (connected.count_in(:under(client.device.name)) < if is_takeover { 17 } else { 16 })
-
-  // No other device is announced as gone.
-  claim state.outboxes.gained_only(old state.outboxes, (_, notice) => {
-    notice is :unavailable(from, _) and from == client.device
-  })
-
-  // If it was available, all who could see it are told that it's gone, and none loses a notice.
-  claim state.outboxes.kept_all_but(old state.outboxes, client.device)
-  claim if (old state.devices).status_of(client.device) is not none {
-    reached_watchers(old state, state, client.device, dropped(client.device))
-  }
 
   // The new connection is neither available nor sent what was queued for the one before it.
   claim if succeeds {
@@ -60,32 +38,19 @@ pub fn join(edit state: State, client: Client, now: Moment, room: Room) {
 }
 
 pub fn leave(edit state: State, client: Client, now: Moment, room: Room) {
-  // The volunteer's other devices stay, and so does a newer connection with the same resource.
   claim not state.devices.has(client)
-  claim state.devices.differs_only_at(old state.devices, client.device)
-  claim if not (old state.devices).has(client) { identical(state, old state) }
-  claim identical(state.rosters, old state.rosters)
-  claim says_only_truth(old state, state) and tells_every_change(old state, state)
-  claim keeps_records(old state, state, now)
-  claim records_words(old state, state, client.device.name, "", room)
-  claim leaves_records_alone(old state, state, client.device.name, gave_words: false)
+  claim drop_is_recorded(old state, state, client.device.name, now, room)
+  claim drop_leaves_others_alone(old state, state, client.device)
 
-  // No other device is announced as gone.
-  claim state.outboxes.gained_only(old state.outboxes, (_, notice) => {
-    notice is :unavailable(from, _) and from == client.device
-  })
-
-  // If it was available, all who could see it are told that it's gone, and none loses a notice.
-  claim state.outboxes.kept_all_but(old state.outboxes, client.device)
-  claim if (old state.devices).has(client)
-      and (old state.devices).status_of(client.device) is not none {
-    reached_watchers(old state, state, client.device, dropped(client.device))
+  // A newer connection with the same resource stays.
+  claim if (old state.devices).has(client) {
+    drop_is_announced(old state, state, client.device)
+  } else {
+    identical(state, old state)
   }
 
   if state.devices.has(client) { disconnect(edit state, client.device, now, room) }
 }
-
-spec fn dropped(device: Device) -> Notice { :unavailable(device, no_payload()) }
 
 fn disconnect(edit state: State, device: Device, now: Moment, room: Room) {
   go_unavailable(edit state, device, no_payload(), "", now, room)

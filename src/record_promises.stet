@@ -173,6 +173,19 @@ pub spec fn records_words(
     }
 }
 
+// A drop or a takeover makes a record with no words, if it makes one, and changes no other.
+pub spec fn drop_is_recorded(
+  before: State,
+  after: State,
+  owner: Name,
+  now: Moment,
+  room: Room,
+) -> Bool {
+  keeps_records(before, after, now)
+    and records_words(before, after, owner, "", room)
+    and leaves_records_alone(before, after, owner, gave_words: false)
+}
+
 // Whether a restart would bring back the owner's record just as it stands.
 pub spec fn is_saved(state: State, owner: Name) -> Bool {
   identical(state.last_seen.saved.row(owner), record_of(state, owner))
