@@ -5,7 +5,7 @@ import tasks
 import time { Timestamp }
 import server/scenarios {
   checkpoint, close, kill, move_clock, power_loss, run_command, send_sigterm, set_disk_fault, start,
-  wait, write_bytes, write_bytes_until,
+  wait, write_bytes,
 }
 
 with scenarios
@@ -14,8 +14,10 @@ fn with_server(scenario: fn()) {
   scenarios.run(main, settings: ["--port", "8090", "--domain", "center"], scenario)
 }
 
-// Sends text on a connection, which stays open, and returns what arrives within a second.
-fn send(device: Str, text: Str) -> Text { write_bytes(device, text, 1s).bytes().utf8_lossy() }
+// Sends text on a connection, which stays open, and returns what arrives in that time.
+fn send(device: Str, text: Str, patience: Duration = 1s) -> Text {
+  write_bytes(device, text, patience).bytes().utf8_lossy()
+}
 
 fn receive(device: Str) -> Text { send(device, "") }
 
@@ -29,10 +31,16 @@ fn bind(content: Str) -> Text {
   "<iq type='set' id='b'><bind xmlns='urn:ietf:params:xml:ns:xmpp-bind'>{content}</bind></iq>"
 }
 
-fn try_to_connect(device: Str) -> Text {
+// What a device sends to open its stream and ask for its resource.
+fn opening(device: Str) -> Text {
   (name, resource) = device.cut('/')
-  send(device, header_from(name) + bind("<resource>{resource else ""}</resource>"))
+  header_from(name) + bind("<resource>{resource else ""}</resource>")
 }
+
+fn try_to_connect(device: Str) -> Text { send(device, opening(device)) }
+
+// Has a connection named "new" ask for the device's resource, and returns what it's sent.
+fn take_over(device: Str, then: Str = "") -> Text { send("new", opening(device) + then) }
 
 fn connect(device: Str) {
   expect try_to_connect(device).ends_with("</jid></bind></iq>")
@@ -63,10 +71,10 @@ test "a domain that isn't in lower case is refused before any file is made" {
 
 test "a client says who it is, binds a resource and closes its stream" {
   with_server(() => {
-    opening =
+    greeting =
       send("a", "<?xml version='1.0'?>\n" + header("from='Ann@center' to='center' version='1.0'"))
-    expect opening.starts_with("<?xml version='1.0'?><stream:stream from='center' id='")
-    expect opening.ends_with("xmpp-bind'/></stream:features>")
+    expect greeting.starts_with("<?xml version='1.0'?><stream:stream from='center' id='")
+    expect greeting.ends_with("xmpp-bind'/></stream:features>")
     expect send("a", bind("<resource>phone</resource>"))
       == "<iq type='result' id='b'><bind xmlns='urn:ietf:params:xml:ns:xmpp-bind'>"
         + "<jid>ann@center/phone</jid></bind></iq>"
@@ -109,7 +117,7 @@ test "a bad request to bind is refused, and the client can leave without a resou
 }
 
 test "a bad header gets an error inside a stream" {
-  (opening, condition) = each(
+  (text, condition) = each(
     (header("version='1.0'"), "not-authorized"),
     (header("version='1.0' from='center'"), "invalid-from"),
     (header("version='1.0' from='ann@elsewhere'"), "invalid-from"),
@@ -123,7 +131,7 @@ test "a bad header gets an error inside a stream" {
     (header_from("ann") + "<presence/>", "not-authorized"),
   )
   with_server(() => {
-    reply = write_bytes("a", opening, 1s)
+    reply = write_bytes("a", text, 1s)
     expect reply.bytes().starts_with("<?xml version='1.0'?><stream:stream ")
     expect reply.bytes().ends_with(stream_error(condition))
     expect reply.is_closed()
@@ -163,7 +171,7 @@ test "chat is refused, even when it arrives a byte at a time" {
 test "a newer connection takes over a resource" {
   with_server(() => {
     connect("ann/phone")
-    expect send("new", header_from("ann") + bind("<resource>phone</resource>")).contains("/phone<")
+    expect take_over("ann/phone").contains("/phone<")
     expect receive("ann/phone") == stream_error("conflict")
     expect is_refusal(send("new", "<message/>"), "service-unavailable")
   })
@@ -320,7 +328,7 @@ test "a device is announced as gone once, however it leaves" {
 test "a replaced connection is announced as gone, and doesn't take its successor with it" {
   with_server(() => {
     for device in ["ann/phone", "ann/laptop"] { arrive(device) }
-    _ = send("new", header_from("ann") + bind("<resource>phone</resource>") + "<presence/>")
+    _ = take_over("ann/phone", "<presence/>")
     close("ann/phone")
     expect receive("ann/laptop")
       == gone("ann/phone", "ann/laptop") + here("ann/phone", "ann/laptop")
@@ -350,6 +358,12 @@ test "a presence that's invalid or directed is refused" {
 
 const get_roster = "<iq type='get' id='r'><query xmlns='jabber:iq:roster'/></iq>"
 const done = "<iq type='result' id='s'/>"
+
+// Adds to the stanza's start tag, which has to have an attribute already.
+fn with_attribute(stanza: Str, attribute: Str) -> Text {
+  (name, rest) = stanza.cut(' ')
+  "{name} {attribute} {rest else panic("the stanza has no attribute")}"
+}
 
 fn set_roster(items: Str) -> Text {
   "<iq type='set' id='s'><query xmlns='jabber:iq:roster'>{items}</query></iq>"
@@ -440,8 +454,8 @@ test "a bad roster request is refused, and changes nothing" {
       (set_roster("<item jid='b=\u{338}@center'/>"), "jid-malformed"),
       (set_roster("<item jid='bob@elsewhere'/>"), "remote-server-not-found"),
       (set_roster("<item jid='ann@center'/>"), "not-allowed"),
-      (set_roster("{bob}/>").replace("<iq", "<iq to='cy@center'"), "forbidden"),
-      (get_roster.replace("<iq", "<iq to='cy@center'"), "forbidden"),
+      (with_attribute(set_roster("{bob}/>"), "to='cy@center'"), "forbidden"),
+      (with_attribute(get_roster, "to='cy@center'"), "forbidden"),
       (get_roster.replace(" id='r'", ""), "bad-request"),
       (Text("<iq type='get' id='r'/>"), "bad-request"),
       (get_roster.replace("roster", "version"), "service-unavailable"),
@@ -533,7 +547,7 @@ test "nobody can approve their own request, or one that hasn't been made" {
     for device in ["ann/phone", "bob/desk"] { connect(device) }
     expect send("ann/phone", verb("subscribed", "bob")) == ""
     _ = send("bob/desk", verb("subscribe", "ann") + verb("subscribed", "ann"))
-    _ = send("bob/desk", "<presence type='subscribed' from='ann@center' to='bob@center'/>")
+    _ = send("bob/desk", with_attribute(verb("subscribed", "bob"), "from='ann@center'"))
     expect roster("bob/desk") == asking("ann")
     expect is_refusal(send("bob/desk", verb("subscribe", "bob")), "not-allowed")
     expect is_refusal(send("bob/desk", "<presence type='subscribe'/>"), "bad-request")
@@ -623,7 +637,7 @@ test "a takeover or a sign-off is announced to a watcher for that device alone" 
   with_server(() => {
     for device in ["ann/laptop", "ann/phone", "ann/tablet", "bob/desk"] { arrive(device) }
     watch("bob/desk", "ann/phone")
-    _ = send("new", header_from("ann") + bind("<resource>phone</resource>"))
+    _ = take_over("ann/phone")
     expect receive("bob/desk") == gone("ann/phone", "bob/desk")
     _ = send("ann/tablet", "<presence type='unavailable'/>")
     expect receive("bob/desk") == gone("ann/tablet", "bob/desk")
@@ -734,7 +748,7 @@ fn ask_at(time_of_day: Str, device: Str) -> Text {
   ask(device)
 }
 
-fn seen(seconds: Int, words: Str = "") -> Text {
+fn last_activity(seconds: Int, words: Str = "") -> Text {
   "<query xmlns='jabber:iq:last' seconds='{seconds}'"
     + if words == "" { "/>" } else { ">{words}</query>" }
 }
@@ -756,7 +770,7 @@ test "a device that becomes available is sent a record once, and can ask for it"
     connect("ann/phone")
     visit("ann/phone", "13:00:05", words)
     expect arrive_at("14:00:05", "bob/desk") == record("bob/desk", "13:00:05", words)
-    expect ask("bob/desk") == seen(3600, words)
+    expect ask("bob/desk") == last_activity(3600, words)
     expect send("bob/desk", "<presence/>") == here("bob/desk", "bob/desk")
 
     // Ann isn't sent her own, and her return discards it.
@@ -790,8 +804,8 @@ test "rosters and records carry over to another domain" {
   with_bob_watching(() => {
     ann_leaves("13:00:05", "Back at 3")
     start(["--port", "8090", "--domain", "hall"])
-    opening = header("version='1.0' from='bob@hall'") + bind("<resource>desk</resource>")
-    expect send("hall", opening).contains("<jid>bob@hall/desk</jid>")
+    as_bob = header("version='1.0' from='bob@hall'") + bind("<resource>desk</resource>")
+    expect send("hall", as_bob).contains("<jid>bob@hall/desk</jid>")
     expect send("hall", get_roster)
       .ends_with("roster'><item jid='ann@hall' subscription='to'/></query></iq>")
     expect send("hall", "<presence/>")
@@ -820,13 +834,13 @@ test "a sign-off that's refused leaves her available" {
     invalid = "<presence type='unavailable'><show/><status>Home</status></presence>"
     expect is_refusal(send("ann/phone", invalid), "bad-request")
     expect receive("bob/desk") == ""
-    expect ask("bob/desk") == seen(0)
+    expect ask("bob/desk") == last_activity(0)
 
     set_clock("13:00:00")
     _ = send("ann/phone", sign_off("Home"))
     expect receive("bob/desk")
       == presence("ann/phone", "bob/desk", " type='unavailable'><status>Home</status></presence>")
-    expect ask_at("13:01:00", "bob/desk") == seen(60, "Home")
+    expect ask_at("13:01:00", "bob/desk") == last_activity(60, "Home")
   })
 }
 
@@ -839,12 +853,12 @@ test "only the last device to leave makes a record" {
     _ = send("ann/phone", sign_off("Battery low"))
     expect arrive_at("10:05:00", "bob/desk")
       == still_here("ann/laptop", "bob/desk", "09:30:00", "<status>At the desk</status>")
-    expect ask("bob/desk") == seen(0)
+    expect ask("bob/desk") == last_activity(0)
 
     set_clock("11:00:00")
     close("ann/laptop")
     expect receive("bob/desk") == gone("ann/laptop", "bob/desk")
-    expect ask_at("11:00:10", "bob/desk") == seen(10)
+    expect ask_at("11:00:10", "bob/desk") == last_activity(10)
   })
 }
 
@@ -853,8 +867,8 @@ test "a takeover is recorded with no words" {
     for device in ["ann/phone", "bob/desk"] { connect(device) }
     _ = send("ann/phone", "<presence><status>Here</status></presence>")
     set_clock("11:00:00")
-    _ = send("new", header_from("ann") + bind("<resource>phone</resource>"))
-    expect ask_at("11:00:10", "bob/desk") == seen(10)
+    _ = take_over("ann/phone")
+    expect ask_at("11:00:10", "bob/desk") == last_activity(10)
   })
 }
 
@@ -867,12 +881,12 @@ test "someone who is approved after a sign-off sees only the next one" {
     expect send("cy/desk", "<presence/>") == here("cy/desk", "cy/desk")
     expect ask("cy/desk") == not_found
     for device in ["bob/desk", "ann/phone"] {
-      expect ask_at("13:01:00", device) == seen(60, "At the clinic")
+      expect ask_at("13:01:00", device) == last_activity(60, "At the clinic")
     }
 
     visit("ann/phone", "14:00:00", "Home")
     _ = receive("cy/desk")
-    expect ask_at("14:01:00", "cy/desk") == seen(60, "Home")
+    expect ask_at("14:01:00", "cy/desk") == last_activity(60, "Home")
   })
 }
 
@@ -920,14 +934,14 @@ test "a record has 200 code points of the first status, and is at least a second
     _ = send("ann/phone", "<presence{farewell}")
     expect receive("bob/desk") == presence("ann/phone", "bob/desk", farewell)
     for time_of_day in ["13:00:00", "12:00:00"] {
-      expect ask_at(time_of_day, "bob/desk") == seen(1, "é".repeat(200))
+      expect ask_at(time_of_day, "bob/desk") == last_activity(1, "é".repeat(200))
     }
 
     // Neither of these devices is available.
     connect("ann/tablet")
     close("ann/tablet")
     _ = send("ann/phone", "<presence type='unavailable'/>")
-    expect ask_at("13:01:00", "bob/desk") == seen(60, "é".repeat(200))
+    expect ask_at("13:01:00", "bob/desk") == last_activity(60, "é".repeat(200))
   })
 }
 
@@ -975,7 +989,7 @@ test "an absent volunteer changes her words, and keeps the time when she left" {
     ann_leaves("13:00:05", "Back at 3")
     set_clock("14:00:05")
     expect bob_hears("ann/phone", sign_off(words)) == record("bob/desk", "13:00:05", words)
-    expect ask_at("14:00:05", "bob/desk") == seen(3600, words)
+    expect ask_at("14:00:05", "bob/desk") == last_activity(3600, words)
     expect arrive_at("14:01:00", "bob/tablet").starts_with(record("bob/tablet", "13:00:05", words))
   })
 }
@@ -994,7 +1008,7 @@ test "a device that was never available can change the words, and only they are 
     expect bob_hears("ann/laptop", stanza) == record("bob/desk", "09:00:00", "Phone died")
     close("ann/laptop")
     for device in ["bob/desk", "bob/tablet"] { expect receive(device) == "" }
-    expect ask_at("09:20:00", "bob/desk") == seen(1200, "Phone died")
+    expect ask_at("09:20:00", "bob/desk") == last_activity(1200, "Phone died")
   })
 }
 
@@ -1003,12 +1017,12 @@ test "no status or the same words change nothing, and an empty status clears the
     ann_leaves("13:00:00", "Back at 3")
     expect bob_hears("ann/phone", "<presence type='unavailable'/>") == ""
     expect bob_hears("ann/phone", sign_off("Back at 3")) == ""
-    expect ask_at("13:01:00", "bob/desk") == seen(60, "Back at 3")
+    expect ask_at("13:01:00", "bob/desk") == last_activity(60, "Back at 3")
 
     clearing = "<presence type='unavailable'><status/></presence>"
     expect bob_hears("ann/phone", clearing) == record("bob/desk", "13:00:00")
     expect bob_hears("ann/phone", clearing) == ""
-    expect ask_at("13:02:00", "bob/desk") == seen(120)
+    expect ask_at("13:02:00", "bob/desk") == last_activity(120)
   })
 }
 
@@ -1029,12 +1043,12 @@ test "without a record there are no words to change, and none are kept for later
     arrive("ann/laptop")
     expect receive("bob/desk") == here("ann/laptop", "bob/desk")
     expect bob_hears("ann/phone", sign_off("Back at 4")) == ""
-    expect ask("bob/desk") == seen(0)
+    expect ask("bob/desk") == last_activity(0)
 
     set_clock("13:00:00")
     close("ann/laptop")
     expect receive("bob/desk") == gone("ann/laptop", "bob/desk")
-    expect ask_at("13:01:00", "bob/desk") == seen(60)
+    expect ask_at("13:01:00", "bob/desk") == last_activity(60)
   })
 }
 
@@ -1042,9 +1056,9 @@ test "nobody can change another's words" {
   with_bob_watching(() => {
     ann_leaves("13:00:00", "Back at 3")
     connect("bob/tablet")
-    forged = sign_off("Gone for good").replace("<presence", "<presence from='ann@center'")
+    forged = with_attribute(sign_off("Gone for good"), "from='ann@center'")
     expect bob_hears("bob/tablet", forged) == ""
-    expect ask_at("13:01:00", "bob/desk") == seen(60, "Back at 3")
+    expect ask_at("13:01:00", "bob/desk") == last_activity(60, "Back at 3")
   })
 }
 
@@ -1088,22 +1102,41 @@ type History = strangers | bob_asked | ann_asked | ann_watches | bob_was_cancele
 type Gadget = phone | laptop
 type Secret = arrive | set_status(u8) | sign_off | change_words | drop | take_over | name_a_contact
 
-table Try          | stanza: Str {
-  set_status       | "<presence><show>chat</show></presence>"
-  sign_off         | "<presence type='unavailable'/>"
-  read_roster      | "<iq type='get' id='r'><query xmlns='jabber:iq:roster'/></iq>"
-  ask              | "<presence type='subscribe' to='ann@center'/>"
-  ask_a_device     | "<presence type='subscribe' to='ann@center/phone'/>"
-  approve          | "<presence type='subscribed' to='ann@center'/>"
-  approve_as_ann   | "<presence type='subscribed' from='ann@center' to='bob@center'/>"
-  probe            | "<presence type='probe' to='ann@center'/>"
-  direct_presence  | "<presence to='ann@center/phone'/>"
-  chat             | "<message to='ann@center/phone'><body>Hi</body></message>"
-  ping             | "<iq type='get' id='p' to='ann@center/phone'><ping xmlns='urn:xmpp:ping'/></iq>"
-  read_anns_roster | "<iq type='get' id='r' to='ann@center'><query xmlns='jabber:iq:roster'/></iq>"
-  ask_last_seen    | "<iq type='get' id='l' to='ann@center'><query xmlns='jabber:iq:last'/></iq>"
-  withdraw         | "<presence type='unsubscribe' to='ann@center'/>"
-  deny             | "<presence type='unsubscribed' to='ann@center'/>"
+type Try =
+  | set_status
+  | sign_off
+  | read_roster
+  | ask
+  | ask_a_device
+  | approve
+  | approve_as_ann
+  | probe
+  | direct_presence
+  | chat
+  | ping
+  | read_anns_roster
+  | ask_last_seen
+  | withdraw
+  | deny
+
+fn Try.stanza(self) -> Text {
+  match self {
+    :set_status => "<presence><show>chat</show></presence>"
+    :sign_off => "<presence type='unavailable'/>"
+    :read_roster => get_roster
+    :ask => verb("subscribe", "ann")
+    :ask_a_device => verb("subscribe", "ann/phone")
+    :approve => verb("subscribed", "ann")
+    :approve_as_ann => with_attribute(verb("subscribed", "bob"), "from='ann@center'")
+    :probe => verb("probe", "ann")
+    :direct_presence => "<presence to='ann@center/phone'/>"
+    :chat => "<message to='ann@center/phone'><body>Hi</body></message>"
+    :ping => "<iq type='get' id='p' to='ann@center/phone'><ping xmlns='urn:xmpp:ping'/></iq>"
+    :read_anns_roster => with_attribute(get_roster, "to='ann@center'")
+    :ask_last_seen => last_query("ann@center")
+    :withdraw => verb("unsubscribe", "ann")
+    :deny => verb("unsubscribed", "ann")
+  }
 }
 
 // Ann does any of these but approve Bob. She does them in both plays.
@@ -1153,15 +1186,14 @@ fn do_secretly(edit connected: Set<Text>, device: Str, secret: Secret) {
   match secret {
     :arrive => _ = send(device, "<presence/>")
     :set_status(n) => _ = send(device, "<presence><status>{"z".repeat(n)}</status></presence>")
-    :sign_off => _ = send(device, "<presence type='unavailable'><status>Ill</status></presence>")
+    :sign_off => _ = send(device, sign_off("Ill"))
     :change_words => _ = send(device, sign_off("Ill") + sign_off("Worse"))
     :name_a_contact =>
       expect send(device, set_roster("<item jid='dee@center' name='Doctor'/>")).contains(done)
     :drop | :take_over => {
       if secret is :take_over {
-        resource = "<resource>{device.trim_prefix("ann/")}</resource>"
-        _ = send("successor", header_from("ann") + bind(resource) + "<presence/>")
-        close("successor")
+        _ = take_over(device, "<presence/>")
+        close("new")
       }
 
       close(device)
@@ -1188,7 +1220,7 @@ fn play(
         :secretly(gadget, secret) => if has_secrets {
           do_secretly(edit connected, "ann/{gadget.name}", secret)
         }
-        :bob_tries(attempt) => stanza = attempt.stanza
+        :bob_tries(attempt) => stanza = attempt.stanza()
         :bob_edits(change) => stanza = change.stanza("ann")
         :ann_edits(change) => send_as_ann(change.stanza("bob"))
       }
@@ -1233,49 +1265,60 @@ test "on a full disk too, Bob is sent the same" {
 // Each scene is played twice. In the first, Ann's phone waits for each stanza to be dealt with, and
 // then closes. In the second it sends them all at once, and its connection ends some other way.
 
-table Errand  | stanza: Str {
-  cancel_bob  | "<presence type='unsubscribed' to='bob@center'/>"
-  cancel_cy   | "<presence type='unsubscribed' to='cy@center'/>"
-  approve_di  | "<presence type='subscribed' to='di@center'/>"
-  read_roster | "<iq type='get' id='r'><query xmlns='jabber:iq:roster'/></iq>"
-  set_status  | "<presence><show>away</show></presence>"
-  sign_off    | "<presence type='unavailable'><status>Back at 3</status></presence>"
-  reword      | "<presence type='unavailable'><status>Back at 4</status></presence>"
-  chat        | "<message/>"
+type Errand =
+  | cancel_bob
+  | cancel_cy
+  | approve_di
+  | read_roster
+  | set_status
+  | sign_off
+  | reword
+  | chat
+
+fn Errand.stanza(self) -> Text {
+  match self {
+    :cancel_bob => verb("unsubscribed", "bob")
+    :cancel_cy => verb("unsubscribed", "cy")
+    :approve_di => verb("subscribed", "di")
+    :read_roster => get_roster
+    :set_status => "<presence><show>away</show></presence>"
+    :sign_off => sign_off("Back at 3")
+    :reword => sign_off("Back at 4")
+    :chat => "<message/>"
+  }
 }
 
 type Errands = List<Errand> where it.size <= 6
 
-// None of these may cancel Eve's approval.
-table Tail      | text: Str {
-  nothing       | ""
-  unfinished    | "<presence type='unsubscribed' to='eve@center'/"
-  after_end     | "</stream:stream><presence type='unsubscribed' to='eve@center'/>"
-  after_bad_xml | "<><presence type='unsubscribed' to='eve@center'/>"
-  after_other   | "<hello/><presence type='unsubscribed' to='eve@center'/>"
+// What follows the errands. None of these may cancel Eve's approval.
+type Tail = nothing | unfinished | after_end | after_bad_xml | after_other
+
+fn Tail.text(self) -> Text {
+  cancellation = verb("unsubscribed", "eve")
+  match self {
+    :nothing => ""
+    :unfinished => cancellation.trim_suffix(">")
+    :after_end => "</stream:stream>{cancellation}"
+    :after_bad_xml => "<>{cancellation}"
+    :after_other => "<hello/>{cancellation}"
+  }
 }
 
 type Ending = closes | is_replaced | closes_while_stalled | is_replaced_while_stalled | stalls
-
-// Sends text, and doesn't wait for a reply.
-fn send_only(device: Str, text: Str) { _ = write_bytes_until(device, text, 0s, _ => true) }
 
 // Ann's phone asks for more than the server can write to it, and sends the text behind that. A
 // scene reads while it sends, so the replies have to be held up by a slow disk.
 fn stall_phone(text: Str) {
   groups = List.filled_by(16, i => "<group>{i} {"a".repeat(250)}</group>").join("")
   large = set_roster("<item jid='zed@center'>{groups}</item>")
-  send_only("ann/phone", large + get_roster.repeat(25) + set_roster(item("zed", "remove")) + text)
+  removal = set_roster(item("zed", "remove"))
+  _ = send("ann/phone", large + get_roster.repeat(25) + removal + text, 0s)
   wait(2s)
 
   // The contact is still there, so the server has stopped reading.
   connect("ann/clerk")
   expect roster("ann/clerk").contains("zed")
   close("ann/clerk")
-}
-
-fn send_briefly(device: Str, text: Str) -> Text {
-  write_bytes(device, text, 100ms).bytes().utf8_lossy()
 }
 
 fn without_times(stanzas: Str) -> Text {
@@ -1304,17 +1347,21 @@ fn outcome_of(hang_up: fn()) -> List<Text> {
 
 fn check_nothing_is_lost(errands: [Errand], tail: Tail, ending: Ending) {
   patient = outcome_of(() => {
-    for errand in errands { _ = send("ann/phone", errand.stanza) }
+    for errand in errands { _ = send("ann/phone", errand.stanza()) }
     close("ann/phone")
   })
 
   hasty = outcome_of(() => {
-    text = errands.map(errand => errand.stanza).join("") + tail.text
-    if ending is :closes | :is_replaced { send_only("ann/phone", text) } else { stall_phone(text) }
+    text = errands.map(errand => errand.stanza()).join("") + tail.text()
+    if ending is :closes | :is_replaced {
+      _ = send("ann/phone", text, 0s)
+    } else {
+      stall_phone(text)
+    }
+
     match ending {
       :closes | :closes_while_stalled => close("ann/phone")
-      :is_replaced | :is_replaced_while_stalled =>
-        _ = send("new", header_from("ann") + bind("<resource>phone</resource>"))
+      :is_replaced | :is_replaced_while_stalled => _ = take_over("ann/phone")
       :stalls => wait(70s)
     }
   })
@@ -1340,10 +1387,10 @@ test "an old connection delays its replacement by 5 s, and what's left is then d
   with_bob_watching(() => {
     set_disk_fault(:slow(400ms))
     edits = List.filled_by(40, i => set_roster(item("c{i}", "none"))).join("")
-    send_only("ann/phone", edits + verb("unsubscribed", "bob"))
-    _ = send_briefly("new", header_from("ann") + bind("<resource>phone</resource>"))
+    _ = send("ann/phone", edits + verb("unsubscribed", "bob"), 0s)
+    _ = send("new", opening("ann/phone"), 100ms)
     wait(4500ms)
-    expect send_briefly("new", "") == ""
+    expect send("new", "", 100ms) == ""
     expect write_bytes("new", "", 1400ms).bytes().contains("/phone<")
 
     wait(20s)
@@ -1358,7 +1405,7 @@ test "a connection that's replaced while it isn't reading gets whole stanzas, an
     _ = send("ann/phone", "<presence/>")
     set_disk_fault(:slow(200ms))
     stall_phone("")
-    _ = send("new", header_from("ann") + bind("<resource>phone</resource>"))
+    _ = take_over("ann/phone")
     expect receive("new").contains("/phone<")
     expect receive("bob/desk").ends_with(gone("ann/phone", "bob/desk"))
     heard = receive("ann/phone")
@@ -1370,9 +1417,8 @@ test "a connection that's replaced while it isn't reading gets whole stanzas, an
 test "when several want one resource at once, each is heard, and one of them is left" {
   with_bob_watching(() => {
     names = ["cy", "di", "eve"]
-    opening = header_from("ann") + bind("<resource>phone</resource>")
     replies = simulate(only: [], () => tasks.map(names, name => {
-      first = send(name, opening + set_roster(item(name, "none")) + "<presence/>")
+      first = send(name, opening("ann/phone") + set_roster(item(name, "none")) + "<presence/>")
       wait(2s)
       first + receive(name)
     }))
@@ -1422,13 +1468,13 @@ test "an approval that races with arrivals and a drop shows just the devices tha
     for device in ["ann/laptop", "ann/phone"] { arrive(device) }
     for device in ["ann/tablet", "bob/desk"] { connect(device) }
     _ = send("bob/desk", verb("subscribe", "ann"))
-    seen = race([
+    heard = race([
       ("bob/desk", "<presence/>"),
       ("ann/laptop", verb("subscribed", "bob")),
       ("ann/phone", none),
       ("ann/tablet", "<presence/>"),
     ])
-    expect left_showing(seen) == ["ann@center/laptop", "ann@center/tablet", "bob@center/desk"]
+    expect left_showing(heard) == ["ann@center/laptop", "ann@center/tablet", "bob@center/desk"]
   })
 }
 
@@ -1440,15 +1486,15 @@ test "a cancellation that races with an update and a drop leaves nothing showing
 
     _ = send("bob/desk", verb("subscribe", "ann"))
     _ = send("ann/laptop", verb("subscribed", "bob"))
-    seen = race([
+    heard = race([
       ("bob/desk", " "),
       ("ann/laptop", verb("unsubscribed", "bob") + "<presence><status>secret</status></presence>"),
       ("ann/phone", none),
       ("ann/tablet", "<presence><show>xa</show></presence>"),
     ])
-    expect seen.contains(still_here("ann/phone", "bob/desk", "09:00:00"))
-      and not seen.contains("secret")
-    expect left_showing(seen).is_empty()
+    expect heard.contains(still_here("ann/phone", "bob/desk", "09:00:00"))
+      and not heard.contains("secret")
+    expect left_showing(heard).is_empty()
   })
 }
 
@@ -1541,7 +1587,7 @@ test "whatever fails, a record that was sent is kept, and one that was discarded
     // Only a full disk excuses these.
     if since.was_logged("a write failed (full)") { return }
     if heard.contains("New") { expect answer.ends_with(">New</query>") }
-    if heard.contains(seen(0)) { expect not answer.contains("Old") }
+    if heard.contains(last_activity(0)) { expect not answer.contains("Old") }
   })
 }
 
@@ -1589,13 +1635,12 @@ test "on a full disk, devices come and go, and the record is kept up to date in 
     visit("ann/phone", "12:00:00", "Saved")
     set_disk_fault(:full)
     arrive("ann/laptop")
-    expect ask("bob/desk") == seen(0)
+    expect ask("bob/desk") == last_activity(0)
     set_clock("13:00:00")
-    expect send("new", header_from("ann") + bind("<resource>laptop</resource>"))
-      .contains("/laptop<")
-    expect ask_at("13:00:10", "bob/desk") == seen(10)
+    expect take_over("ann/laptop").contains("/laptop<")
+    expect ask_at("13:00:10", "bob/desk") == last_activity(10)
     visit("ann/phone", "14:00:00", "Unsaved")
-    expect ask_at("14:00:10", "bob/desk") == seen(10, "Unsaved")
+    expect ask_at("14:00:10", "bob/desk") == last_activity(10, "Unsaved")
 
     // Neither record is for someone who is approved once there's room.
     set_disk_fault(:ok)
@@ -1607,7 +1652,7 @@ test "on a full disk, devices come and go, and the record is kept up to date in 
     start([])
     for device in ["bob/later", "cy/later"] { connect(device) }
     expect ask("cy/later") == not_found
-    expect ask_at("15:00:00", "bob/later") == seen(3 * 3600, "Saved")
+    expect ask_at("15:00:00", "bob/later") == last_activity(3 * 3600, "Saved")
   })
 }
 
@@ -1617,7 +1662,7 @@ test "on a full disk, words change in memory, and her next change puts the disk 
     ann_leaves("12:00:00", "Saved")
     set_disk_fault(:full)
     expect bob_hears("ann/phone", sign_off("Unsaved")) == record("bob/desk", "12:00:00", "Unsaved")
-    expect ask_at("12:01:00", "bob/desk") == seen(60, "Unsaved")
+    expect ask_at("12:01:00", "bob/desk") == last_activity(60, "Unsaved")
 
     set_disk_fault(:ok)
     wait(5s)
@@ -1664,7 +1709,7 @@ test "on a full disk, devices that come and go at once disturb nobody" {
     expect heard.count("from='bob@center/desk'") == 2
       and heard.count("from='ann@center/phone'") == 3
     expect ask("bob/desk").ends_with(">2</query>")
-    for name in ["di", "eve"] { expect ask("{name}/desk", name) == seen(0) }
+    for name in ["di", "eve"] { expect ask("{name}/desk", name) == last_activity(0) }
   })
 }
 
