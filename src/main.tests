@@ -2,58 +2,25 @@
 // after its device, as in "ann/phone".
 import runtime
 import tasks
-import time { Timestamp }
 import server/scenarios {
   checkpoint, close, kill, move_clock, power_loss, run_command, send_sigterm, set_disk_fault, start,
   wait, write_bytes,
 }
+import ./scenes/steps {
+  ann_leaves, arrive, arrive_at, ask, ask_at, bob_hears, connect, race, receive, roster, send,
+  set_clock, take_over, try_to_connect, visit, watch, with_bob_approved, with_bob_watching,
+}
+import ./scenes/xml {
+  address, asking, bind, done, forbidden, forged_stamp, get_roster, gone, header, header_from, here,
+  is_refusal, item, last_activity, last_query, left_showing, not_found, opening, presence, push,
+  record, set_roster, sign_off, stamp, still_here, stream_error, told, verb, with_attribute,
+  without_ids, without_times,
+}
 
 with scenarios
 
-fn with_server(scenario: fn()) {
+pub fn with_server(scenario: fn()) {
   scenarios.run(main, settings: ["--port", "8090", "--domain", "center"], scenario)
-}
-
-// Sends text on a connection, which stays open, and returns what arrives in that time.
-fn send(device: Str, text: Str, patience: Duration = 1s) -> Text {
-  write_bytes(device, text, patience).bytes().utf8_lossy()
-}
-
-fn receive(device: Str) -> Text { send(device, "") }
-
-fn header(attributes: Str) -> Text {
-  "<stream:stream xmlns='jabber:client' xmlns:stream='http://etherx.jabber.org/streams' {attributes}>"
-}
-
-fn header_from(name: Str) -> Text { header("version='1.0' from='{name}@center'") }
-
-fn bind(content: Str) -> Text {
-  "<iq type='set' id='b'><bind xmlns='urn:ietf:params:xml:ns:xmpp-bind'>{content}</bind></iq>"
-}
-
-// What a device sends to open its stream and ask for its resource.
-fn opening(device: Str) -> Text {
-  (name, resource) = device.cut('/')
-  header_from(name) + bind("<resource>{resource else ""}</resource>")
-}
-
-fn try_to_connect(device: Str) -> Text { send(device, opening(device)) }
-
-// Has a connection named "new" ask for the device's resource, and returns what it's sent.
-fn take_over(device: Str, then: Str = "") -> Text { send("new", opening(device) + then) }
-
-fn connect(device: Str) {
-  expect try_to_connect(device).ends_with("</jid></bind></iq>")
-}
-
-fn stream_error(condition: Str) -> Text {
-  "<stream:error><{condition} xmlns='urn:ietf:params:xml:ns:xmpp-streams'/></stream:error>"
-    + "</stream:stream>"
-}
-
-fn is_refusal(reply: Str, condition: Str) -> Bool {
-  reply.contains(" type='error'")
-    and reply.contains("<{condition} xmlns='urn:ietf:params:xml:ns:xmpp-stanzas'/></error>")
 }
 
 // ## Starting
@@ -248,48 +215,6 @@ test "at every stage, each thing that a client sends has its own 30 s to arrive"
 
 // ## Devices
 
-// Connects the device and makes it available.
-fn arrive(device: Str) {
-  connect(device)
-  expect send(device, "<presence/>").ends_with(here(device, device))
-}
-
-// Turns "ann/phone" into "ann@center/phone", and "ann" into "ann@center".
-fn address(who: Str) -> Text {
-  if who.has('/') { who.replace("/", "@center/") } else { "{who}@center" }
-}
-
-fn presence(from: Str, to: Str, rest: Str) -> Text {
-  "<presence from='{address(from)}' to='{address(to)}'{rest}"
-}
-
-fn here(from: Str, to: Str) -> Text { presence(from, to, "/>") }
-
-fn stamp(time_of_day: Str) -> Text {
-  "<delay xmlns='urn:xmpp:delay' from='center' stamp='2027-01-06T{time_of_day}Z'/>"
-}
-
-// Sets the server's clock, on the day that `stamp` has.
-fn set_clock(time_of_day: Str) {
-  move_clock(
-    Timestamp.parse("2027-01-06T{time_of_day}Z").moment() - Moment.from_ms(checkpoint().at)
-  )
-}
-
-// A status that catches a device up.
-fn still_here(from: Str, to: Str, since: Str, children: Str = "") -> Text {
-  presence(from, to, ">{children}{stamp(since)}</presence>")
-}
-
-// Connects the device, and returns what it's sent on becoming available at that time.
-fn arrive_at(time_of_day: Str, device: Str) -> Text {
-  connect(device)
-  set_clock(time_of_day)
-  send(device, "<presence/>").strip_suffix(here(device, device)) else panic("no echo came")
-}
-
-fn gone(from: Str, to: Str) -> Text { presence(from, to, " type='unavailable'/>") }
-
 test "a volunteer's available devices see each other, and nobody else does" {
   with_server(() => {
     for device in ["bob/phone", "ann/phone"] { expect arrive_at("09:00:00", device) == "" }
@@ -355,36 +280,6 @@ test "a presence that's invalid or directed is refused" {
 }
 
 // ## Rosters
-
-const get_roster = "<iq type='get' id='r'><query xmlns='jabber:iq:roster'/></iq>"
-const done = "<iq type='result' id='s'/>"
-
-// Adds to the stanza's start tag, which has to have an attribute already.
-fn with_attribute(stanza: Str, attribute: Str) -> Text {
-  (name, rest) = stanza.cut(' ')
-  "{name} {attribute} {rest else panic("the stanza has no attribute")}"
-}
-
-fn set_roster(items: Str) -> Text {
-  "<iq type='set' id='s'><query xmlns='jabber:iq:roster'>{items}</query></iq>"
-}
-
-// Returns the items of the device's roster.
-fn roster(device: Str) -> Text {
-  start = "<iq type='result' id='r' to='{address(device)}'><query xmlns='jabber:iq:roster'>"
-  send(device, get_roster).strip_prefix(start)?.strip_suffix("</query></iq>")
-    else panic("no roster came")
-}
-
-// The tests that use this compare it with `without_ids`.
-fn push(to: Str, item: Str) -> Text {
-  "<iq type='set' to='{address(to)}'><query xmlns='jabber:iq:roster'>{item}</query></iq>"
-}
-
-fn without_ids(stanzas: Str) -> Text {
-  (before, after) = stanzas.cut_text(" id='push")
-  if after?.cut('\'') is some((_, some(rest))) { before + without_ids(rest) } else { stanzas }
-}
 
 test "a roster change is pushed to the devices that asked for the roster, and is saved" {
   with_server(() => {
@@ -468,23 +363,6 @@ test "a bad roster request is refused, and changes nothing" {
 }
 
 // ## Subscriptions
-
-fn verb(kind: Str, to: Str) -> Text { "<presence type='{kind}' to='{address(to)}'/>" }
-
-fn told(kind: Str, from: Str, to: Str) -> Text { presence(from, to, " type='{kind}'/>") }
-
-fn item(name: Str, subscription: Str) -> Text {
-  "<item jid='{address(name)}' subscription='{subscription}'/>"
-}
-
-fn asking(name: Str) -> Text { item(name, "none").replace("/>", " ask='subscribe'/>") }
-
-// Has the first device's volunteer ask to see the second's, who approves.
-fn watch(watcher: Str, owner: Str) {
-  _ = send(watcher, verb("subscribe", owner))
-  _ = send(owner, verb("subscribed", watcher))
-  _ = receive(watcher)
-}
 
 test "a request waits for its owner's approval, and changes only one direction" {
   with_server(() => {
@@ -658,8 +536,6 @@ test "a device's last words reach its watchers" {
 
 // ## Stamps
 
-const forged_stamp = "<delay xmlns='urn:xmpp:delay' from='center' stamp='2001-01-01T00:00:00Z'/>"
-
 test "a client's own delay is left out of any presence, and the rest is passed on" {
   rest = "<x xmlns='other'>{forged_stamp}</x><delay xmlns='other'/></presence>"
   content = "{forged_stamp}<d:delay xmlns:d='urn:xmpp:delay'>Late</d:delay>{rest}"
@@ -708,61 +584,6 @@ test "a status is stamped with when it was last sent, even if it was the same as
 }
 
 // ## Last seen
-
-// Starts a server on which Ann has approved Bob, and nobody is connected.
-fn with_bob_approved(scenario: fn()) {
-  with_server(() => {
-    for device in ["ann/setup", "bob/setup"] { connect(device) }
-    watch("bob/setup", "ann/setup")
-    for device in ["ann/setup", "bob/setup"] { close(device) }
-    scenario()
-  })
-}
-
-fn sign_off(words: Str) -> Text {
-  "<presence type='unavailable'><status>{words}</status></presence>"
-}
-
-// Has the device become available, and sign off at that time.
-fn visit(device: Str, until: Str, words: Str) {
-  _ = send(device, "<presence/>")
-  set_clock(until)
-  expect send(device, sign_off(words)).contains("'{address(device)}' type='unavailable'>")
-}
-
-fn last_query(to: Str) -> Text {
-  "<iq type='get' id='1' to='{to}'><query xmlns='jabber:iq:last'/></iq>"
-}
-
-// Returns the child of the answer, which has to be all that the device is sent.
-fn ask(device: Str, owner: Str = "ann") -> Text {
-  reply = send(device, last_query(address(owner)))
-  kind = if reply.contains("<error") { "error" } else { "result" }
-  start = "<iq type='{kind}' id='1' from='{address(owner)}' to='{address(device)}'>"
-  reply.strip_prefix(start)?.strip_suffix("</iq>") else panic("no answer came")
-}
-
-// Asks halfway through that second, since a simulated request takes a few milliseconds.
-fn ask_at(time_of_day: Str, device: Str) -> Text {
-  set_clock("{time_of_day}.500")
-  ask(device)
-}
-
-fn last_activity(seconds: Int, words: Str = "") -> Text {
-  "<query xmlns='jabber:iq:last' seconds='{seconds}'"
-    + if words == "" { "/>" } else { ">{words}</query>" }
-}
-
-const forbidden =
-  "<error type='auth'><forbidden xmlns='urn:ietf:params:xml:ns:xmpp-stanzas'/></error>"
-
-const not_found =
-  "<error type='cancel'><item-not-found xmlns='urn:ietf:params:xml:ns:xmpp-stanzas'/></error>"
-
-fn record(to: Str, left_at: Str, words: Str = "") -> Text {
-  status = if words == "" { Text() } else { "<status>{words}</status>" }
-  presence("ann", to, " type='unavailable'>{status}{stamp(left_at)}</presence>")
-}
 
 test "a device that becomes available is sent a record once, and can ask for it" {
   words = each("Back at 3", "", "&lt;/status&gt; &amp; ]]&gt;")
@@ -961,27 +782,6 @@ test "only a get to a volunteer's bare address is answered" {
 }
 
 // ## Changing parting words
-
-// Starts a server on which Ann has approved Bob, his desk is available and her phone is bound.
-fn with_bob_watching(scenario: fn()) {
-  with_bob_approved(() => {
-    arrive("bob/desk")
-    connect("ann/phone")
-    scenario()
-  })
-}
-
-// Has Ann's phone become available and sign off, which Bob's desk sees.
-fn ann_leaves(at: Str, words: Str) {
-  visit("ann/phone", at, words)
-  expect receive("bob/desk").contains(" type='unavailable'>")
-}
-
-// Sends a stanza that gets no reply, and returns what Bob's desk is sent.
-fn bob_hears(device: Str, stanza: Str) -> Text {
-  expect send(device, stanza) == ""
-  receive("bob/desk")
-}
 
 test "an absent volunteer changes her words, and keeps the time when she left" {
   words = each("Back at 4", "&lt;/status&gt; &amp; ]]&gt;", " ")
@@ -1321,10 +1121,6 @@ fn stall_phone(text: Str) {
   close("ann/clerk")
 }
 
-fn without_times(stanzas: Str) -> Text {
-  stanzas.split_text(" stamp='").map(part => part.cut('Z').1 else part).join("")
-}
-
 // Returns all that Bob's desk is sent, Ann's roster, and the words of her record.
 fn outcome_of(hang_up: fn()) -> List<Text> {
   var outcome = List<Text>()
@@ -1434,34 +1230,6 @@ test "when several want one resource at once, each is heard, and one of them is 
 }
 
 // ## Races and failures
-
-// Returns the devices that these stanzas leave showing as available.
-fn left_showing(stanzas: Str) -> List<Text> {
-  var showing = Set<Text>()
-  for stanza in stanzas.split_text("<presence from='") {
-    (from, rest) = stanza.cut('\'')
-    if not from.contains("@center/") { continue }
-    if (rest else "").cut('>').0.contains("'unavailable'") {
-      showing.swap_remove(from)
-    } else {
-      showing.add(from)
-    }
-  }
-
-  showing.keys().sorted()
-}
-
-// Has all the devices send at once, and returns what the first is sent. With no stanza, a device
-// drops its connection.
-fn race(moves: [(Str, Text?)]) -> Text {
-  replies = simulate(only: [], () => tasks.map(moves, ((device, stanza)) => {
-    if stanza is some(text) { return send(device, text) }
-    close(device)
-    Text()
-  }))
-
-  replies[0] + receive(moves[0].0)
-}
 
 test "an approval that races with arrivals and a drop shows just the devices that remain" {
   with_server(() => {
