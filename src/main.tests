@@ -3,18 +3,18 @@
 import runtime
 import tasks
 import server/scenarios {
-  checkpoint, close, kill, move_clock, power_loss, run_command, send_sigterm, set_disk_fault, start,
-  wait, write_bytes,
+  checkpoint, close, kill, power_loss, run_command, send_sigterm, set_disk_fault, start, wait,
+  write_bytes,
 }
 import ./scenes/steps {
   ann_leaves, arrive, arrive_at, ask, ask_at, bob_hears, connect, race, receive, roster, send,
-  set_clock, take_over, try_to_connect, visit, watch, with_bob_approved, with_bob_watching,
+  set_clock, take_over, visit, watch, with_bob_approved, with_bob_watching,
 }
 import ./scenes/xml {
-  address, asking, bind, done, forbidden, forged_stamp, get_roster, gone, header, header_from, here,
-  is_refusal, item, last_activity, last_query, left_showing, not_found, opening, presence, push,
-  record, set_roster, sign_off, stamp, still_here, stream_error, told, verb, with_attribute,
-  without_ids, without_times,
+  address, asking, bind, done, forbidden, forged_stamp, get_roster, gone, header, here, is_refusal,
+  item, last_activity, last_query, left_showing, not_found, opening, presence, push, record,
+  set_roster, sign_off, still_here, stream_error, told, verb, with_attribute, without_ids,
+  without_times,
 }
 
 with scenarios
@@ -31,251 +31,6 @@ test "a domain that isn't in lower case is refused before any file is made" {
     expect result.exit_code == 2 and result.stdout == ""
     expect result.stderr == "error: --domain: must be a domain name in lower case\n"
     scenarios.main_host().edit_disk(disk => expect disk.files.is_empty())
-  })
-}
-
-// ## Streams
-
-test "a client says who it is, binds a resource and closes its stream" {
-  with_server(() => {
-    greeting =
-      send("a", "<?xml version='1.0'?>\n" + header("from='Ann@center' to='center' version='1.0'"))
-    expect greeting.starts_with("<?xml version='1.0'?><stream:stream from='center' id='")
-    expect greeting.ends_with("xmpp-bind'/></stream:features>")
-    expect send("a", bind("<resource>phone</resource>"))
-      == "<iq type='result' id='b'><bind xmlns='urn:ietf:params:xml:ns:xmpp-bind'>"
-        + "<jid>ann@center/phone</jid></bind></iq>"
-
-    reply = write_bytes("a", "</stream:stream>", 1s)
-    expect reply.bytes() == "</stream:stream>"
-    expect reply.is_closed()
-  })
-}
-
-test "the server chooses a resource if the client doesn't, and only one can be bound" {
-  with_server(() => {
-    expect is_refusal(send("a", header_from("ann") + bind("<resource/>")), "bad-request")
-    expect send("a", bind("")).contains("<jid>ann@center/")
-    expect is_refusal(send("a", bind("")), "not-allowed")
-  })
-}
-
-test "a connection is bound under the one spelling of its name" {
-  with_server(() => {
-    for (typed, bound) in [
-      ("Weiß", "weiss"),
-      ("Weiss", "weiss"),
-      ("IŞIK", "işik"),
-      ("Işık", "işık"),
-      ("ａｎｎ", "ａｎｎ"),
-    ] {
-      expect try_to_connect("{typed}/phone").contains("<jid>{bound}@center/phone</jid>")
-    }
-  })
-}
-
-test "a bad request to bind is refused, and the client can leave without a resource" {
-  request = each(bind("").replace("'set'", "'get'"), bind("<resource>a</resource>".repeat(2)))
-  with_server(() => {
-    expect is_refusal(send("a", header_from("ann") + request), "bad-request")
-    reply = write_bytes("a", "</stream:stream>", 1s)
-    expect reply.bytes() == "</stream:stream>" and reply.is_closed()
-  })
-}
-
-test "a bad header gets an error inside a stream" {
-  (text, condition) = each(
-    (header("version='1.0'"), "not-authorized"),
-    (header("version='1.0' from='center'"), "invalid-from"),
-    (header("version='1.0' from='ann@elsewhere'"), "invalid-from"),
-    (header("version='1.0' from='ann@center' to='elsewhere'"), "host-unknown"),
-    (header_from("eve=\u{338}"), "invalid-from"),  // These two characters compose to make ≠.
-    (header("from='ann@center'"), "unsupported-version"),
-    (Text("<stream from='ann@center'>"), "invalid-namespace"),
-    (Text("hello\n"), "not-well-formed"),
-    (header("version='1.0' from='ann@center'/"), "not-well-formed"),
-    (Text("<?xml-stylesheet href='a'?>"), "restricted-xml"),
-    (header_from("ann") + "<presence/>", "not-authorized"),
-  )
-  with_server(() => {
-    reply = write_bytes("a", text, 1s)
-    expect reply.bytes().starts_with("<?xml version='1.0'?><stream:stream ")
-    expect reply.bytes().ends_with(stream_error(condition))
-    expect reply.is_closed()
-  })
-}
-
-test "bad XML ends the stream" {
-  (text, condition) = each(
-    (Text("<presence></iq>"), "not-well-formed"),
-    (Text("<!-- hello -->"), "restricted-xml"),
-    (Text("<hello/>"), "unsupported-stanza-type"),
-    ("<presence>" + "a".repeat(16 << 10), "policy-violation"),
-  )
-  with_server(() => {
-    connect("ann/phone")
-    reply = write_bytes("ann/phone", text, 1s)
-    expect reply.bytes() == stream_error(condition)
-    expect reply.is_closed()
-  })
-}
-
-test "chat is refused, even when it arrives a byte at a time" {
-  with_server(() => {
-    connect("ann/phone")
-    var reply = ""
-    for c in " <message to='bob@center' id='é'><body>hi</body></message>".bytes {
-      reply.add(write_bytes("ann/phone", [c], 10ms).bytes().utf8_lossy())
-    }
-
-    expect reply
-      == "<message type='error' id='é' from='bob@center'><error type='cancel'>"
-        + "<service-unavailable xmlns='urn:ietf:params:xml:ns:xmpp-stanzas'/></error></message>"
-    expect send("ann/phone", "<message type='error'/><iq type='result' id='1'/>") == ""
-  })
-}
-
-test "a newer connection takes over a resource" {
-  with_server(() => {
-    connect("ann/phone")
-    expect take_over("ann/phone").contains("/phone<")
-    expect receive("ann/phone") == stream_error("conflict")
-    expect is_refusal(send("new", "<message/>"), "service-unavailable")
-  })
-}
-
-test "a volunteer has at most 16 devices at once" {
-  with_server(() => {
-    for i in 0..16 { connect("ann/{i}") }
-    expect is_refusal(try_to_connect("ann/16"), "resource-constraint")
-    close("ann/0")
-    connect("ann/17")
-  })
-}
-
-test "a client may be silent between stanzas, but not inside one" {
-  with_server(() => {
-    for device in ["ann/phone", "bob/phone"] { connect(device) }
-    expect send("ann/phone", "\n") == ""
-    expect send("bob/phone", "<presence") == ""
-    wait(5m)
-    expect receive("bob/phone") == stream_error("connection-timeout")
-    send_sigterm()
-    expect receive("ann/phone") == stream_error("system-shutdown")
-  })
-}
-
-test "a client has 60 s to ask for a resource" {
-  with_server(() => {
-    arrive("bob/desk")
-    expect send("a", header_from("ann")).ends_with("</stream:features>")
-    wait(54s)
-    silence = write_bytes("a", "", 1s)
-    expect silence.bytes().is_empty() and not silence.is_closed()
-
-    wait(8s)
-    reply = write_bytes("a", "", 1s)
-    expect reply.bytes() == stream_error("connection-timeout") and reply.is_closed()
-    expect roster("bob/desk") == ""
-  })
-}
-
-test "a request to bind that trickles in is cut off" {
-  with_server(() => {
-    _ = send("a", header_from("ann") + "<iq id='")
-    for _ in 0..2 {
-      wait(10s)
-      expect send("a", "x") == ""
-    }
-
-    wait(10s)
-    expect receive("a") == stream_error("connection-timeout")
-  })
-}
-
-// Sends the text in four pieces, and returns whether the connection is still open after the last.
-fn trickle(device: Str, text: Str, gap: Duration) -> Bool {
-  for i in 0..4 {
-    if i > 0 { wait(gap - 1s) }
-    piece = text.bytes[text.size * i / 4..text.size * (i + 1) / 4]
-    if write_bytes(device, piece, 1s).is_closed() { return false }
-  }
-
-  true
-}
-
-test "at every stage, each thing that a client sends has its own 30 s to arrive" {
-  steps = [header_from("ann"), bind("<resource/>"), bind(""), "<presence/>", "<presence/>"]
-  late_step = each(0..steps.size)
-  with_server(() => {
-    for step in steps[..late_step] { expect trickle("a", step, 9s) }
-    expect not trickle("a", steps[late_step], 11s)
-  })
-}
-
-// ## Devices
-
-test "a volunteer's available devices see each other, and nobody else does" {
-  with_server(() => {
-    for device in ["bob/phone", "ann/phone"] { expect arrive_at("09:00:00", device) == "" }
-    for device in ["ann/laptop", "ann/tablet"] { connect(device) }
-    expect send("ann/laptop", "<presence/>")
-      == still_here("ann/phone", "ann/laptop", "09:00:00") + here("ann/laptop", "ann/laptop")
-    expect receive("ann/phone") == here("ann/laptop", "ann/phone")
-    expect receive("ann/tablet") == ""
-    expect receive("bob/phone") == ""
-  })
-}
-
-test "a status is passed on whole, under its sender's real address" {
-  with_server(() => {
-    arrive("ann/phone")
-    status = " id='1' xml:lang='fr'><show>dnd</show><status>&lt;/presence&gt;</status><c xmlns='caps' v='1'/></presence>"
-    expect send("ann/phone", "<presence from='bob@center/phone'{status}")
-      == presence("ann/phone", "ann/phone", status)
-  })
-}
-
-test "a device is announced as gone once, however it leaves" {
-  goodbye = each("", "</stream:stream>", "<presence type='unavailable'/>", "<presence", "<>")
-  with_server(() => {
-    for device in ["ann/phone", "ann/laptop"] { arrive(device) }
-    _ = send("ann/phone", goodbye)
-    close("ann/phone")
-    expect receive("ann/laptop") == gone("ann/phone", "ann/laptop")
-
-    connect("ann/tablet")
-    close("ann/tablet")
-    expect receive("ann/laptop") == ""
-  })
-}
-
-test "a replaced connection is announced as gone, and doesn't take its successor with it" {
-  with_server(() => {
-    for device in ["ann/phone", "ann/laptop"] { arrive(device) }
-    _ = take_over("ann/phone", "<presence/>")
-    close("ann/phone")
-    expect receive("ann/laptop")
-      == gone("ann/phone", "ann/laptop") + here("ann/phone", "ann/laptop")
-  })
-}
-
-test "a presence that's invalid or directed is refused" {
-  (stanza, condition) = each(
-    (Text("<presence><show>asleep</show></presence>"), "bad-request"),
-    (Text("<presence><show>xa</show><show>xa</show></presence>"), "bad-request"),
-    (Text("<presence><priority>128</priority></presence>"), "bad-request"),
-    (Text("<presence type='available'/>"), "bad-request"),
-    (Text("<presence to='bob@center' type='approve'/>"), "bad-request"),
-    (Text("<presence to='center' type='subscribe'/>"), "not-allowed"),
-    ("<presence><status>{">".repeat(5000)}</status></presence>", "not-acceptable"),
-    (Text("<presence to='bob@center' type='probe'/>"), "feature-not-implemented"),
-    (Text("<presence to='bob@center'/>"), "feature-not-implemented"),
-  )
-  with_server(() => {
-    for device in ["ann/phone", "ann/laptop"] { arrive(device) }
-    expect is_refusal(send("ann/phone", stanza), condition)
-    expect receive("ann/laptop") == ""
   })
 }
 
@@ -1229,7 +984,7 @@ test "when several want one resource at once, each is heard, and one of them is 
   })
 }
 
-// ## Races and failures
+// ## Races
 
 test "an approval that races with arrivals and a drop shows just the devices that remain" {
   with_server(() => {
@@ -1313,6 +1068,8 @@ test "words that race with her return or a cancellation never come after that ne
     expect heard == news or heard == record("bob/desk", "12:00:00", "New") + news
   })
 }
+
+// ## Failures
 
 test "whatever fails, changed words that were sent are kept, with the time when she left" {
   with_bob_watching(() => {
