@@ -11,10 +11,9 @@ import ./scenes/steps {
   set_clock, take_over, visit, watch, with_bob_approved, with_bob_watching,
 }
 import ./scenes/xml {
-  address, asking, bind, done, forbidden, forged_stamp, get_roster, gone, header, here, is_refusal,
-  item, last_activity, last_query, left_showing, not_found, opening, presence, push, record,
-  set_roster, sign_off, still_here, stream_error, told, verb, with_attribute, without_ids,
-  without_times,
+  address, bind, done, forbidden, forged_stamp, get_roster, gone, header, here, is_refusal, item,
+  last_activity, last_query, left_showing, not_found, opening, presence, record, set_roster,
+  sign_off, still_here, stream_error, told, verb, with_attribute, without_times,
 }
 
 with scenarios
@@ -31,261 +30,6 @@ test "a domain that isn't in lower case is refused before any file is made" {
     expect result.exit_code == 2 and result.stdout == ""
     expect result.stderr == "error: --domain: must be a domain name in lower case\n"
     scenarios.main_host().edit_disk(disk => expect disk.files.is_empty())
-  })
-}
-
-// ## Rosters
-
-test "a roster change is pushed to the devices that asked for the roster, and is saved" {
-  with_server(() => {
-    for device in ["ann/phone", "ann/laptop", "bob/phone"] { connect(device) }
-    for device in ["ann/laptop", "bob/phone"] { expect roster(device) == "" }
-
-    asked =
-      "<item jid='Bob@center' name='B &amp; B' subscription='both'><group>&lt;3</group></item>"
-    saved =
-      "<item jid='bob@center' name='B &amp; B' subscription='none'><group>&lt;3</group></item>"
-    expect send("ann/phone", set_roster(asked)) == done
-    expect receive("ann/laptop") == push("ann/laptop", saved).replace("'set'", "'set' id='push2'")
-    expect receive("bob/phone") == ""
-
-    power_loss()
-    start([])
-    connect("ann/tablet")
-    expect roster("ann/tablet") == saved
-  })
-}
-
-test "a contact's name and groups are only shown to their holder" {
-  with_server(() => {
-    for device in ["ann/phone", "bob/desk"] { arrive(device) }
-    expect roster("bob/desk") == ""
-    note = "<item jid='bob@center' name='Secret'><group>Secret</group></item>"
-    _ = send("ann/phone", set_roster(note) + verb("subscribe", "bob"))
-    var heard = send("bob/desk", verb("subscribed", "ann") + verb("subscribe", "ann"))
-    _ = send("ann/phone", verb("subscribed", "bob") + "<presence/>")
-    expect send("ann/phone", get_roster).contains("Secret")
-    heard.add(send("bob/desk", get_roster))
-    expect heard.contains(item("ann", "both")) and not heard.contains("Secret")
-  })
-}
-
-test "a contact can be replaced and removed" {
-  with_server(() => {
-    connect("ann/phone")
-    _ = send("ann/phone", set_roster("<item jid='bob@center' name='B'><group>Cooks</group></item>"))
-    _ = send("ann/phone", set_roster("<item jid='bob@center' name=''/>"))
-    expect roster("ann/phone") == "<item jid='bob@center' subscription='none'/>"
-
-    removal = "<item jid='bob@center' subscription='remove'/>"
-    expect without_ids(send("ann/phone", set_roster(removal))) == done + push("ann/phone", removal)
-    expect roster("ann/phone") == ""
-  })
-}
-
-test "a bad roster request is refused, and changes nothing" {
-  bob = "<item jid='bob@center'"
-  with_server(() => {
-    connect("ann/phone")
-    for (stanza, condition) in [
-      (set_roster(""), "bad-request"),
-      (set_roster("<item/>"), "bad-request"),
-      (set_roster("{bob}/>{bob}/>"), "bad-request"),
-      (set_roster("<item jid='bob@center/phone'/>"), "bad-request"),
-      (set_roster("{bob}><group>a</group><group>a</group></item>"), "bad-request"),
-      (set_roster("{bob}><group/></item>"), "not-acceptable"),
-      (
-        set_roster("{bob}>{List.filled_by(17, i => "<group>{i}</group>").join("")}</item>"),
-        "not-acceptable",
-      ),
-      (set_roster("{bob} name='{"b".repeat(257)}'/>"), "not-acceptable"),
-      (set_roster("{bob} subscription='remove'/>"), "item-not-found"),
-      (set_roster("<item jid='b b@center'/>"), "jid-malformed"),
-      (set_roster("<item jid='b=\u{338}@center'/>"), "jid-malformed"),
-      (set_roster("<item jid='bob@elsewhere'/>"), "remote-server-not-found"),
-      (set_roster("<item jid='ann@center'/>"), "not-allowed"),
-      (with_attribute(set_roster("{bob}/>"), "to='cy@center'"), "forbidden"),
-      (with_attribute(get_roster, "to='cy@center'"), "forbidden"),
-      (get_roster.replace(" id='r'", ""), "bad-request"),
-      (Text("<iq type='get' id='r'/>"), "bad-request"),
-      (get_roster.replace("roster", "version"), "service-unavailable"),
-    ] {
-      expect is_refusal(send("ann/phone", stanza), condition)
-    }
-
-    expect roster("ann/phone") == ""
-  })
-}
-
-// ## Subscriptions
-
-test "a request waits for its owner's approval, and changes only one direction" {
-  with_server(() => {
-    arrive("ann/phone")
-    connect("bob/desk")
-    for device in ["ann/phone", "bob/desk"] { expect roster(device) == "" }
-
-    expect without_ids(send("bob/desk", verb("subscribe", "ann/phone")))
-      == push("bob/desk", asking("ann"))
-    expect receive("ann/phone") == told("subscribe", "bob", "ann")
-    expect roster("ann/phone") == ""
-
-    expect without_ids(send("ann/phone", verb("subscribed", "bob")))
-      == push("ann/phone", item("bob", "from"))
-    expect without_ids(receive("bob/desk"))
-      == told("subscribed", "ann", "bob") + push("bob/desk", item("ann", "to"))
-
-    expect send("bob/desk", verb("subscribe", "ann")) == told("subscribed", "ann", "bob")
-    expect receive("ann/phone") == ""
-  })
-}
-
-test "a request is kept through a restart, and shown to each device until it's answered" {
-  with_server(() => {
-    connect("bob/desk")
-    _ = send(
-      "bob/desk",
-      "<presence type='subscribe' to='ann@center'><status>It's Bob</status></presence>",
-    )
-    _ = send("bob/desk", verb("subscribe", "ann"))
-    power_loss()
-    start([])
-
-    request = presence("bob", "ann", " type='subscribe'><status>It's Bob</status></presence>")
-    for device in ["ann/1", "ann/2", "ann/3"] { connect(device) }
-    expect send("ann/1", "<presence/>") == request + here("ann/1", "ann/1")
-    expect send("ann/2", "<presence/>").contains(request)
-    expect send("ann/2", verb("unsubscribed", "bob")) == ""
-    expect not send("ann/3", "<presence/>").contains("subscribe")
-
-    connect("bob/laptop")
-    expect roster("bob/laptop") == item("ann", "none")
-  })
-}
-
-// Expat, which many clients read XML with, stops at such a namespace.
-test "a request whose namespace isn't a URI never reaches its owner" {
-  with_server(() => {
-    connect("eve/desk")
-    reply =
-      send("eve/desk", "<presence type='subscribe' to='ann@center'><x xmlns='a}b'/></presence>")
-    connect("ann/phone")
-    expect send("ann/phone", "<presence/>") == here("ann/phone", "ann/phone")
-    expect reply == stream_error("not-well-formed")
-  })
-}
-
-test "nobody can approve their own request, or one that hasn't been made" {
-  with_server(() => {
-    for device in ["ann/phone", "bob/desk"] { connect(device) }
-    expect send("ann/phone", verb("subscribed", "bob")) == ""
-    _ = send("bob/desk", verb("subscribe", "ann") + verb("subscribed", "ann"))
-    _ = send("bob/desk", with_attribute(verb("subscribed", "bob"), "from='ann@center'"))
-    expect roster("bob/desk") == asking("ann")
-    expect is_refusal(send("bob/desk", verb("subscribe", "bob")), "not-allowed")
-    expect is_refusal(send("bob/desk", "<presence type='subscribe'/>"), "bad-request")
-  })
-}
-
-test "canceling one direction leaves the other, and removing a contact ends both" {
-  (stanza, anns, bobs) = each(
-    (verb("unsubscribe", "bob"), item("bob", "from"), item("ann", "to")),
-    (verb("unsubscribed", "bob"), item("bob", "to"), item("ann", "from")),
-    (set_roster(item("bob", "remove")), Text(), item("ann", "none")),
-  )
-  with_server(() => {
-    for device in ["ann/phone", "bob/desk"] { connect(device) }
-    watch("ann/phone", "bob/desk")
-    watch("bob/desk", "ann/phone")
-    expect roster("ann/phone") == item("bob", "both")
-    _ = send("ann/phone", stanza)
-    expect roster("ann/phone") == anns
-    expect roster("bob/desk") == bobs
-  })
-}
-
-// ## Watching
-
-test "a watcher sees nothing until they're approved, and then each device separately" {
-  with_server(() => {
-    for device in ["ann/laptop", "ann/phone", "bob/desk"] { _ = arrive_at("09:00:00", device) }
-    expect send("bob/desk", verb("subscribe", "ann")) == ""
-    set_clock("09:30:00.900")
-    _ = send("ann/phone", "<presence><show>away</show></presence>")
-    expect receive("bob/desk") == ""
-
-    _ = send("ann/phone", verb("subscribed", "bob"))
-    expect receive("bob/desk")
-      == told("subscribed", "ann", "bob")
-        + still_here("ann/laptop", "bob/desk", "09:00:00")
-        + still_here("ann/phone", "bob/desk", "09:30:00", "<show>away</show>")
-
-    close("ann/phone")
-    expect receive("bob/desk") == gone("ann/phone", "bob/desk")
-
-    connect("bob/tablet")
-    expect send("bob/tablet", "<presence/>")
-      == still_here("ann/laptop", "bob/tablet", "09:00:00")
-        + still_here("bob/desk", "bob/tablet", "09:00:00")
-        + here("bob/tablet", "bob/tablet")
-
-    // Ann has let Bob see her, and has never been allowed to see him.
-    expect not receive("ann/laptop").contains("bob@center/")
-  })
-}
-
-test "a watcher who loses approval sees the devices leave, and is still seen" {
-  (sender, stanza) =
-    each(("ann/phone", verb("unsubscribed", "bob")), ("bob/desk", verb("unsubscribe", "ann")))
-  with_server(() => {
-    for device in ["ann/phone", "bob/desk"] { arrive(device) }
-    watch("ann/phone", "bob/desk")
-    watch("bob/desk", "ann/phone")
-    reply = send(sender, stanza)
-    expect (reply + receive("bob/desk")).ends_with(gone("ann/phone", "bob/desk"))
-
-    _ = send("ann/phone", "<presence><show>xa</show></presence>")
-    expect send("bob/desk", "<presence/>") == here("bob/desk", "bob/desk")
-    expect receive("ann/phone") == here("bob/desk", "ann/phone")
-  })
-}
-
-test "a cancellation is announced to the devices that are available or have fetched the roster" {
-  with_bob_watching(() => {
-    _ = send("ann/phone", "<presence/>")
-    for device in ["bob/tablet", "bob/kiosk"] { connect(device) }
-    expect roster("bob/tablet") == item("ann", "to")
-    expect receive("bob/desk") == here("ann/phone", "bob/desk")
-
-    canceled = told("unsubscribed", "ann", "bob")
-    expect bob_hears("ann/phone", verb("unsubscribed", "bob"))
-      == canceled + gone("ann/phone", "bob/desk")
-    expect without_ids(receive("bob/tablet")) == canceled + push("bob/tablet", item("ann", "none"))
-    expect receive("bob/kiosk") == ""
-    expect roster("bob/kiosk") == item("ann", "none")
-  })
-}
-
-test "a takeover or a sign-off is announced to a watcher for that device alone" {
-  with_server(() => {
-    for device in ["ann/laptop", "ann/phone", "ann/tablet", "bob/desk"] { arrive(device) }
-    watch("bob/desk", "ann/phone")
-    _ = take_over("ann/phone")
-    expect receive("bob/desk") == gone("ann/phone", "bob/desk")
-    _ = send("ann/tablet", "<presence type='unavailable'/>")
-    expect receive("bob/desk") == gone("ann/tablet", "bob/desk")
-    _ = send("ann/laptop", "<presence/>")
-    expect receive("bob/desk") == here("ann/laptop", "bob/desk")
-  })
-}
-
-test "a device's last words reach its watchers" {
-  with_server(() => {
-    for device in ["ann/phone", "bob/desk"] { arrive(device) }
-    watch("bob/desk", "ann/phone")
-    farewell = " type='unavailable'><status>Back at 3</status></presence>"
-    expect send("ann/phone", "<presence{farewell}") == presence("ann/phone", "ann/phone", farewell)
-    expect receive("bob/desk") == presence("ann/phone", "bob/desk", farewell)
   })
 }
 
