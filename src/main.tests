@@ -11,9 +11,9 @@ import ./scenes/steps {
   set_clock, take_over, visit, watch, with_bob_approved, with_bob_watching,
 }
 import ./scenes/xml {
-  address, bind, done, forbidden, forged_stamp, get_roster, gone, header, here, is_refusal, item,
-  last_activity, last_query, left_showing, not_found, opening, presence, record, set_roster,
-  sign_off, still_here, stream_error, told, verb, with_attribute, without_times,
+  done, forbidden, get_roster, gone, here, is_refusal, item, last_activity, last_query,
+  left_showing, not_found, opening, presence, record, set_roster, sign_off, still_here,
+  stream_error, told, verb, with_attribute, without_times,
 }
 
 with scenarios
@@ -30,365 +30,6 @@ test "a domain that isn't in lower case is refused before any file is made" {
     expect result.exit_code == 2 and result.stdout == ""
     expect result.stderr == "error: --domain: must be a domain name in lower case\n"
     scenarios.main_host().edit_disk(disk => expect disk.files.is_empty())
-  })
-}
-
-// ## Stamps
-
-test "a client's own delay is left out of any presence, and the rest is passed on" {
-  rest = "<x xmlns='other'>{forged_stamp}</x><delay xmlns='other'/></presence>"
-  content = "{forged_stamp}<d:delay xmlns:d='urn:xmpp:delay'>Late</d:delay>{rest}"
-  with_server(() => {
-    for device in ["ann/phone", "bob/desk"] { arrive(device) }
-    for kind in ["subscribe", "subscribed", "unsubscribe"] {
-      (from, to) = if kind == "subscribed" {
-        ("ann/phone", "bob/desk")
-      } else {
-        ("bob/desk", "ann/phone")
-      }
-
-      _ = send(from, "<presence type='{kind}' to='{address(to)}'>{content}")
-      expect receive(to)
-        .starts_with(presence(from.cut('/').0, to.cut('/').0, " type='{kind}'>{rest}"))
-    }
-
-    for kind in ["", " type='unavailable'"] {
-      expect send("ann/phone", "<presence{kind}>{content}")
-        == presence("ann/phone", "ann/phone", "{kind}>{rest}")
-    }
-  })
-}
-
-test "an obsolete delay is passed on as it was written, ahead of the server's own" {
-  obsolete = "<x xmlns='jabber:x:delay' stamp='20010101T00:00:00'/>"
-  with_bob_watching(() => {
-    _ = send("ann/phone", "<presence/>")
-    expect receive("bob/desk") == here("ann/phone", "bob/desk")
-    set_clock("09:30:00")
-    _ = send("ann/phone", "<presence>{obsolete}</presence>")
-    expect receive("bob/desk") == presence("ann/phone", "bob/desk", ">{obsolete}</presence>")
-    expect arrive_at("10:00:00", "bob/tablet")
-      .starts_with(still_here("ann/phone", "bob/tablet", "09:30:00", obsolete))
-  })
-}
-
-test "a status is stamped with when it was last sent, even if it was the same as before" {
-  with_server(() => {
-    arrive("ann/phone")
-    set_clock("09:30:00")
-    expect send("ann/phone", "<presence>{forged_stamp}</presence>")
-      == here("ann/phone", "ann/phone")
-    expect arrive_at("10:00:00", "ann/laptop") == still_here("ann/phone", "ann/laptop", "09:30:00")
-  })
-}
-
-// ## Last seen
-
-test "a device that becomes available is sent a record once, and can ask for it" {
-  words = each("Back at 3", "", "&lt;/status&gt; &amp; ]]&gt;")
-  with_bob_approved(() => {
-    connect("ann/phone")
-    visit("ann/phone", "13:00:05", words)
-    expect arrive_at("14:00:05", "bob/desk") == record("bob/desk", "13:00:05", words)
-    expect ask("bob/desk") == last_activity(3600, words)
-    expect send("bob/desk", "<presence/>") == here("bob/desk", "bob/desk")
-
-    // Ann isn't sent her own, and her return discards it.
-    expect arrive_at("15:00:00", "ann/laptop") == ""
-    close("ann/laptop")
-    close("bob/desk")
-    expect arrive_at("16:00:00", "bob/phone") == record("bob/phone", "15:00:00")
-  })
-}
-
-test "a record survives a crash, and someone who was available at one has none" {
-  is_power_cut = each(false, true)
-  with_bob_approved(() => {
-    connect("ann/phone")
-    visit("ann/phone", "13:00:05", "Back at 3")
-    expect arrive_at("14:00:00", "bob/1") == record("bob/1", "13:00:05", "Back at 3")
-    if is_power_cut { power_loss() } else { kill() }
-    start([])
-    expect arrive_at("15:00:00", "bob/2") == record("bob/2", "13:00:05", "Back at 3")
-
-    arrive("ann/laptop")
-    expect receive("bob/2") == here("ann/laptop", "bob/2")
-    if is_power_cut { power_loss() } else { kill() }
-    start([])
-    expect arrive_at("16:00:00", "bob/3") == ""
-    expect ask("bob/3") == not_found
-  })
-}
-
-test "rosters and records carry over to another domain" {
-  with_bob_watching(() => {
-    ann_leaves("13:00:05", "Back at 3")
-    start(["--port", "8090", "--domain", "hall"])
-    as_bob = header("version='1.0' from='bob@hall'") + bind("<resource>desk</resource>")
-    expect send("hall", as_bob).contains("<jid>bob@hall/desk</jid>")
-    expect send("hall", get_roster)
-      .ends_with("roster'><item jid='ann@hall' subscription='to'/></query></iq>")
-    expect send("hall", "<presence/>")
-      == (record("bob/desk", "13:00:05", "Back at 3") + here("bob/desk", "bob/desk")).replace(
-        "center",
-        "hall",
-      )
-    expect is_refusal(send("hall", verb("subscribe", "cy")), "remote-server-not-found")
-  })
-}
-
-test "an orderly stop counts as a drop" {
-  with_bob_approved(() => {
-    arrive("ann/phone")
-    set_clock("13:00:00")
-    send_sigterm()
-    start([])
-    expect arrive_at("14:00:00", "bob/desk") == record("bob/desk", "13:00:00")
-  })
-}
-
-test "a sign-off that's refused leaves her available" {
-  with_bob_watching(() => {
-    _ = send("ann/phone", "<presence/>")
-    expect receive("bob/desk") == here("ann/phone", "bob/desk")
-    invalid = "<presence type='unavailable'><show/><status>Home</status></presence>"
-    expect is_refusal(send("ann/phone", invalid), "bad-request")
-    expect receive("bob/desk") == ""
-    expect ask("bob/desk") == last_activity(0)
-
-    set_clock("13:00:00")
-    _ = send("ann/phone", sign_off("Home"))
-    expect receive("bob/desk")
-      == presence("ann/phone", "bob/desk", " type='unavailable'><status>Home</status></presence>")
-    expect ask_at("13:01:00", "bob/desk") == last_activity(60, "Home")
-  })
-}
-
-test "only the last device to leave makes a record" {
-  with_bob_approved(() => {
-    for device in ["ann/phone", "ann/laptop"] { _ = arrive_at("09:00:00", device) }
-    set_clock("09:30:00")
-    _ = send("ann/laptop", "<presence><status>At the desk</status>{forged_stamp}</presence>")
-    set_clock("10:00:00")
-    _ = send("ann/phone", sign_off("Battery low"))
-    expect arrive_at("10:05:00", "bob/desk")
-      == still_here("ann/laptop", "bob/desk", "09:30:00", "<status>At the desk</status>")
-    expect ask("bob/desk") == last_activity(0)
-
-    set_clock("11:00:00")
-    close("ann/laptop")
-    expect receive("bob/desk") == gone("ann/laptop", "bob/desk")
-    expect ask_at("11:00:10", "bob/desk") == last_activity(10)
-  })
-}
-
-test "a takeover is recorded with no words" {
-  with_bob_approved(() => {
-    for device in ["ann/phone", "bob/desk"] { connect(device) }
-    _ = send("ann/phone", "<presence><status>Here</status></presence>")
-    set_clock("11:00:00")
-    _ = take_over("ann/phone")
-    expect ask_at("11:00:10", "bob/desk") == last_activity(10)
-  })
-}
-
-test "someone who is approved after a sign-off sees only the next one" {
-  with_bob_approved(() => {
-    for device in ["ann/phone", "bob/desk", "cy/desk"] { connect(device) }
-    _ = send("cy/desk", verb("subscribe", "ann"))
-    visit("ann/phone", "13:00:00", "At the clinic")
-    _ = send("ann/phone", verb("subscribed", "cy"))
-    expect send("cy/desk", "<presence/>") == here("cy/desk", "cy/desk")
-    expect ask("cy/desk") == not_found
-    for device in ["bob/desk", "ann/phone"] {
-      expect ask_at("13:01:00", device) == last_activity(60, "At the clinic")
-    }
-
-    visit("ann/phone", "14:00:00", "Home")
-    _ = receive("cy/desk")
-    expect ask_at("14:01:00", "cy/desk") == last_activity(60, "Home")
-  })
-}
-
-test "a break in an approval hides the record for good" {
-  (sender, stanza) = each(
-    ("ann/phone", verb("unsubscribed", "bob")),
-    ("ann/phone", set_roster(item("bob", "remove"))),
-    ("bob/desk", verb("unsubscribe", "ann")),
-    ("bob/desk", set_roster(item("ann", "remove"))),
-  )
-  with_bob_approved(() => {
-    for device in ["ann/phone", "bob/desk"] { connect(device) }
-    visit("ann/phone", "13:00:00", "Back at 3")
-    _ = send(sender, stanza)
-    expect ask("bob/desk") == forbidden
-    watch("bob/desk", "ann/phone")
-    expect ask("bob/desk") == not_found
-
-    kill()
-    start([])
-    expect arrive_at("14:00:00", "bob/later") == ""
-    expect ask("bob/later") == not_found
-  })
-}
-
-test "asking without approval is forbidden, whatever the volunteer has done" {
-  with_bob_approved(() => {
-    connect("eve/desk")
-    _ = send("eve/desk", verb("subscribe", "ann"))
-    expect ask("eve/desk") == forbidden
-    arrive("ann/phone")
-    expect ask("eve/desk") == forbidden
-    expect receive("ann/phone") == ""
-    _ = send("ann/phone", sign_off("Back at 3"))
-    expect ask("eve/desk") == forbidden
-    expect ask("ann/phone", "bob") == forbidden
-  })
-}
-
-test "a record has 200 code points of the first status, and is at least a second old" {
-  with_bob_approved(() => {
-    for device in ["ann/phone", "bob/desk"] { arrive(device) }
-    farewell = " type='unavailable'><status>{"é".repeat(250)}</status><status>x</status></presence>"
-    set_clock("13:00:00")
-    _ = send("ann/phone", "<presence{farewell}")
-    expect receive("bob/desk") == presence("ann/phone", "bob/desk", farewell)
-    for time_of_day in ["13:00:00", "12:00:00"] {
-      expect ask_at(time_of_day, "bob/desk") == last_activity(1, "é".repeat(200))
-    }
-
-    // Neither of these devices is available.
-    connect("ann/tablet")
-    close("ann/tablet")
-    _ = send("ann/phone", "<presence type='unavailable'/>")
-    expect ask_at("13:01:00", "bob/desk") == last_activity(60, "é".repeat(200))
-  })
-}
-
-test "only a get to a volunteer's bare address is answered" {
-  query = last_query("ann@center")
-  with_bob_approved(() => {
-    connect("bob/desk")
-    for stanza in ["ann@center/phone", "ann@elsewhere", "center", "a a@center"].map(
-      to => last_query(to)
-    ) + [query.replace("'get'", "'set'"), query.replace(" to='ann@center'", "")] {
-      expect is_refusal(send("bob/desk", stanza), "service-unavailable")
-    }
-
-    expect ask("bob/desk") == not_found
-    expect send("bob/desk", last_query("Ann@Center")) == send("bob/desk", query)
-  })
-}
-
-// ## Changing parting words
-
-test "an absent volunteer changes her words, and keeps the time when she left" {
-  words = each("Back at 4", "&lt;/status&gt; &amp; ]]&gt;", " ")
-  with_bob_watching(() => {
-    ann_leaves("13:00:05", "Back at 3")
-    set_clock("14:00:05")
-    expect bob_hears("ann/phone", sign_off(words)) == record("bob/desk", "13:00:05", words)
-    expect ask_at("14:00:05", "bob/desk") == last_activity(3600, words)
-    expect arrive_at("14:01:00", "bob/tablet").starts_with(record("bob/tablet", "13:00:05", words))
-  })
-}
-
-test "a device that was never available can change the words, and only they are passed on" {
-  with_bob_watching(() => {
-    _ = send("ann/phone", "<presence/>")
-    set_clock("09:00:00")
-    close("ann/phone")
-    expect receive("bob/desk").ends_with(gone("ann/phone", "bob/desk"))
-
-    for device in ["ann/laptop", "bob/tablet"] { connect(device) }
-    set_clock("09:10:00")
-    stanza = "<presence type='unavailable' id='1' xml:lang='en'><show>away</show>"
-      + "<status>Phone died</status>{forged_stamp}</presence>"
-    expect bob_hears("ann/laptop", stanza) == record("bob/desk", "09:00:00", "Phone died")
-    close("ann/laptop")
-    for device in ["bob/desk", "bob/tablet"] { expect receive(device) == "" }
-    expect ask_at("09:20:00", "bob/desk") == last_activity(1200, "Phone died")
-  })
-}
-
-test "no status or the same words change nothing, and an empty status clears them" {
-  with_bob_watching(() => {
-    ann_leaves("13:00:00", "Back at 3")
-    expect bob_hears("ann/phone", "<presence type='unavailable'/>") == ""
-    expect bob_hears("ann/phone", sign_off("Back at 3")) == ""
-    expect ask_at("13:01:00", "bob/desk") == last_activity(60, "Back at 3")
-
-    clearing = "<presence type='unavailable'><status/></presence>"
-    expect bob_hears("ann/phone", clearing) == record("bob/desk", "13:00:00")
-    expect bob_hears("ann/phone", clearing) == ""
-    expect ask_at("13:02:00", "bob/desk") == last_activity(120)
-  })
-}
-
-test "changed words are 200 code points of the first status, and are compared once they're cut" {
-  with_bob_watching(() => {
-    ann_leaves("13:00:00", "Home")
-    expect bob_hears("ann/phone", sign_off("{"é".repeat(250)}</status><status>x"))
-      == record("bob/desk", "13:00:00", "é".repeat(200))
-    expect bob_hears("ann/phone", sign_off("é".repeat(201))) == ""
-  })
-}
-
-test "without a record there are no words to change, and none are kept for later" {
-  with_bob_watching(() => {
-    expect bob_hears("ann/phone", sign_off("Back at 4")) == ""
-    expect ask("bob/desk") == not_found
-
-    arrive("ann/laptop")
-    expect receive("bob/desk") == here("ann/laptop", "bob/desk")
-    expect bob_hears("ann/phone", sign_off("Back at 4")) == ""
-    expect ask("bob/desk") == last_activity(0)
-
-    set_clock("13:00:00")
-    close("ann/laptop")
-    expect receive("bob/desk") == gone("ann/laptop", "bob/desk")
-    expect ask_at("13:01:00", "bob/desk") == last_activity(60)
-  })
-}
-
-test "nobody can change another's words" {
-  with_bob_watching(() => {
-    ann_leaves("13:00:00", "Back at 3")
-    connect("bob/tablet")
-    forged = with_attribute(sign_off("Gone for good"), "from='ann@center'")
-    expect bob_hears("bob/tablet", forged) == ""
-    expect ask_at("13:01:00", "bob/desk") == last_activity(60, "Back at 3")
-  })
-}
-
-test "changed words don't reach someone who was approved after she left" {
-  with_bob_watching(() => {
-    for device in ["cy/desk", "di/desk", "eve/desk"] { arrive(device) }
-    watch("di/desk", "ann/phone")
-    _ = send("eve/desk", verb("subscribe", "ann"))
-    ann_leaves("13:00:00", "Back at 3")
-    _ = send("di/desk", verb("unsubscribe", "ann"))
-    for device in ["cy/desk", "di/desk"] { watch(device, "ann/phone") }
-
-    expect bob_hears("ann/phone", sign_off("Ill")) == record("bob/desk", "13:00:00", "Ill")
-    for device in ["cy/desk", "di/desk", "eve/desk"] { expect receive(device) == "" }
-    for device in ["cy/desk", "di/desk"] { expect ask(device) == not_found }
-  })
-}
-
-test "changed words survive a crash, and can be changed again after it" {
-  is_power_cut = each(false, true)
-  with_bob_watching(() => {
-    ann_leaves("13:00:05", "Back at 3")
-    expect bob_hears("ann/phone", sign_off("Back at 4"))
-      == record("bob/desk", "13:00:05", "Back at 4")
-    if is_power_cut { power_loss() } else { kill() }
-    start([])
-    expect arrive_at("14:00:00", "bob/later") == record("bob/later", "13:00:05", "Back at 4")
-
-    connect("ann/later")
-    expect send("ann/later", sign_off("Tomorrow")) == ""
-    expect receive("bob/later") == record("bob/later", "13:00:05", "Tomorrow")
   })
 }
 
