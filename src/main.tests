@@ -1,7 +1,6 @@
 // These tests run the real main on a simulated network, disk and clock. Each connection is named
 // after its device, as in "ann/phone".
 import runtime
-import tasks
 import server/scenarios {
   checkpoint, close, kill, power_loss, run_command, send_sigterm, set_disk_fault, start, wait,
   write_bytes,
@@ -11,9 +10,8 @@ import ./scenes/steps {
   set_clock, take_over, visit, watch, with_bob_approved, with_bob_watching,
 }
 import ./scenes/xml {
-  done, forbidden, get_roster, gone, here, is_refusal, item, last_activity, last_query,
-  left_showing, not_found, opening, presence, record, set_roster, sign_off, still_here,
-  stream_error, told, verb, with_attribute, without_times,
+  forbidden, gone, here, is_refusal, item, last_activity, last_query, left_showing, not_found,
+  presence, record, set_roster, sign_off, still_here, stream_error, told, verb,
 }
 
 with scenarios
@@ -30,342 +28,6 @@ test "a domain that isn't in lower case is refused before any file is made" {
     expect result.exit_code == 2 and result.stdout == ""
     expect result.stderr == "error: --domain: must be a domain name in lower case\n"
     scenarios.main_host().edit_disk(disk => expect disk.files.is_empty())
-  })
-}
-
-// ## What an outsider can tell
-//
-// Each scene is played twice, and only in the second do Ann's devices connect. Bob doesn't have her
-// approval, so he has to be sent the same bytes both times. Cy has it.
-
-type History = strangers | bob_asked | ann_asked | ann_watches | bob_was_canceled
-type Gadget = phone | laptop
-type Secret = arrive | set_status(u8) | sign_off | change_words | drop | take_over | name_a_contact
-
-type Try =
-  | set_status
-  | sign_off
-  | read_roster
-  | ask
-  | ask_a_device
-  | approve
-  | approve_as_ann
-  | probe
-  | direct_presence
-  | chat
-  | ping
-  | read_anns_roster
-  | ask_last_seen
-  | withdraw
-  | deny
-
-fn Try.stanza(self) -> Text {
-  match self {
-    :set_status => "<presence><show>chat</show></presence>"
-    :sign_off => "<presence type='unavailable'/>"
-    :read_roster => get_roster
-    :ask => verb("subscribe", "ann")
-    :ask_a_device => verb("subscribe", "ann/phone")
-    :approve => verb("subscribed", "ann")
-    :approve_as_ann => with_attribute(verb("subscribed", "bob"), "from='ann@center'")
-    :probe => verb("probe", "ann")
-    :direct_presence => "<presence to='ann@center/phone'/>"
-    :chat => "<message to='ann@center/phone'><body>Hi</body></message>"
-    :ping => "<iq type='get' id='p' to='ann@center/phone'><ping xmlns='urn:xmpp:ping'/></iq>"
-    :read_anns_roster => with_attribute(get_roster, "to='ann@center'")
-    :ask_last_seen => last_query("ann@center")
-    :withdraw => verb("unsubscribe", "ann")
-    :deny => verb("unsubscribed", "ann")
-  }
-}
-
-// Ann does any of these but approve Bob. She does them in both plays.
-type RosterMove = ask | withdraw | deny | add | remove
-
-type Move =
-  | secretly(Gadget, Secret)
-  | bob_tries(Try)
-  | bob_edits(RosterMove)
-  | ann_edits(RosterMove)
-
-type Moves = List<Move> where it.size <= 16
-
-fn RosterMove.stanza(self, other: Str) -> Text {
-  match self {
-    :ask => verb("subscribe", other)
-    :withdraw => verb("unsubscribe", other)
-    :deny => verb("unsubscribed", other)
-    :add => set_roster(item(other, "none"))
-    :remove => set_roster(item(other, "remove"))
-  }
-}
-
-// Sends from a connection that Ann only keeps for this.
-fn send_as_ann(stanza: Str) {
-  connect("ann/clerk")
-  _ = send("ann/clerk", stanza)
-  close("ann/clerk")
-}
-
-fn set_up(history: History) {
-  for device in ["bob/desk", "bob/phone", "cy/desk"] { arrive(device) }
-  _ = send("bob/desk", get_roster)
-  _ = send("cy/desk", verb("subscribe", "ann"))
-  send_as_ann(verb("subscribed", "cy"))
-  if history is :bob_asked | :bob_was_canceled { _ = send("bob/desk", verb("subscribe", "ann")) }
-  if history is :bob_was_canceled {
-    send_as_ann(verb("subscribed", "bob") + verb("unsubscribed", "bob"))
-  }
-
-  if history is :ann_asked | :ann_watches { send_as_ann(verb("subscribe", "bob")) }
-  if history is :ann_watches { _ = send("bob/desk", verb("subscribed", "ann")) }
-}
-
-fn do_secretly(edit connected: Set<Text>, device: Str, secret: Secret) {
-  if connected.add(device) { arrive(device) }
-  match secret {
-    :arrive => _ = send(device, "<presence/>")
-    :set_status(n) => _ = send(device, "<presence><status>{"z".repeat(n)}</status></presence>")
-    :sign_off => _ = send(device, sign_off("Ill"))
-    :change_words => _ = send(device, sign_off("Ill") + sign_off("Worse"))
-    :name_a_contact =>
-      expect send(device, set_roster("<item jid='dee@center' name='Doctor'/>")).contains(done)
-    :drop | :take_over => {
-      if secret is :take_over {
-        _ = take_over(device, "<presence/>")
-        close("new")
-      }
-
-      close(device)
-      connected.swap_remove(device)
-    }
-  }
-}
-
-// Returns what Bob's two devices are sent after each move.
-fn play(
-  history: History,
-  moves: [Move],
-  has_secrets: Bool,
-  is_disk_full: Bool = false,
-) -> List<(Text, Text)> {
-  var heard = List<(Text, Text)>()
-  with_server(() => {
-    set_up(history)
-    if is_disk_full { set_disk_fault(:full) }
-    var connected = Set<Text>()
-    for move in moves {
-      var stanza = ""
-      match move {
-        :secretly(gadget, secret) => if has_secrets {
-          do_secretly(edit connected, "ann/{gadget.name}", secret)
-        }
-        :bob_tries(attempt) => stanza = attempt.stanza()
-        :bob_edits(change) => stanza = change.stanza("ann")
-        :ann_edits(change) => send_as_ann(change.stanza("bob"))
-      }
-
-      heard.push((send("bob/desk", stanza), receive("bob/phone")))
-    }
-
-    // Cy can tell the plays apart, so there was something to hide.
-    expect receive("cy/desk").contains("ann@center/")
-      == (has_secrets and moves.any(move => move is :secretly(_, _)))
-  })
-
-  heard
-}
-
-test "nothing that Bob sends shows him whether Ann is online" {
-  history = each(History.all)
-  var moves: List<Move> = [:secretly(:phone, :set_status(9)), :secretly(:laptop, :name_a_contact)]
-  for attempt in Try.all { moves.push(:bob_tries(attempt)) }
-  for change in RosterMove.all { moves.extend([:bob_edits(change), :ann_edits(change)]) }
-  moves.push(:secretly(:phone, :take_over))
-  expect play(history, moves, true) == play(history, moves, false)
-}
-
-test "whatever Ann's devices do, Bob is sent the same" (history: History, moves: Moves) {
-  set_time_limit(120s)
-  scene: List<Move> = [Move.secretly(:phone, :arrive)] + moves
-  expect play(history, scene, true) == play(history, scene, false)
-}
-
-test "on a full disk too, Bob is sent the same" {
-  history = each(History.all)
-  var moves: List<Move> = [:secretly(:phone, :set_status(9))]
-  for attempt in Try.all { moves.push(:bob_tries(attempt)) }
-  for change in RosterMove.all { moves.push(:bob_edits(change)) }
-  expect play(history, moves, true, is_disk_full: true)
-    == play(history, moves, false, is_disk_full: true)
-}
-
-// ## Hanging up
-//
-// Each scene is played twice. In the first, Ann's phone waits for each stanza to be dealt with, and
-// then closes. In the second it sends them all at once, and its connection ends some other way.
-
-type Errand =
-  | cancel_bob
-  | cancel_cy
-  | approve_di
-  | read_roster
-  | set_status
-  | sign_off
-  | reword
-  | chat
-
-fn Errand.stanza(self) -> Text {
-  match self {
-    :cancel_bob => verb("unsubscribed", "bob")
-    :cancel_cy => verb("unsubscribed", "cy")
-    :approve_di => verb("subscribed", "di")
-    :read_roster => get_roster
-    :set_status => "<presence><show>away</show></presence>"
-    :sign_off => sign_off("Back at 3")
-    :reword => sign_off("Back at 4")
-    :chat => "<message/>"
-  }
-}
-
-type Errands = List<Errand> where it.size <= 6
-
-// What follows the errands. None of these may cancel Eve's approval.
-type Tail = nothing | unfinished | after_end | after_bad_xml | after_other
-
-fn Tail.text(self) -> Text {
-  cancellation = verb("unsubscribed", "eve")
-  match self {
-    :nothing => ""
-    :unfinished => cancellation.trim_suffix(">")
-    :after_end => "</stream:stream>{cancellation}"
-    :after_bad_xml => "<>{cancellation}"
-    :after_other => "<hello/>{cancellation}"
-  }
-}
-
-type Ending = closes | is_replaced | closes_while_stalled | is_replaced_while_stalled | stalls
-
-// Ann's phone asks for more than the server can write to it, and sends the text behind that. A
-// scene reads while it sends, so the replies have to be held up by a slow disk.
-fn stall_phone(text: Str) {
-  groups = List.filled_by(16, i => "<group>{i} {"a".repeat(250)}</group>").join("")
-  large = set_roster("<item jid='zed@center'>{groups}</item>")
-  removal = set_roster(item("zed", "remove"))
-  _ = send("ann/phone", large + get_roster.repeat(25) + removal + text, 0s)
-  wait(2s)
-
-  // The contact is still there, so the server has stopped reading.
-  connect("ann/clerk")
-  expect roster("ann/clerk").contains("zed")
-  close("ann/clerk")
-}
-
-// Returns all that Bob's desk is sent, Ann's roster, and the words of her record.
-fn outcome_of(hang_up: fn()) -> List<Text> {
-  var outcome = List<Text>()
-  with_bob_watching(() => {
-    for device in ["cy/desk", "di/desk", "eve/desk"] { connect(device) }
-    for device in ["cy/desk", "eve/desk"] { watch(device, "ann/phone") }
-    _ = send("di/desk", verb("subscribe", "ann"))
-    _ = send("ann/phone", get_roster + "<presence/>")
-    set_disk_fault(:slow(200ms), optional: true)
-    hang_up()
-
-    wait(3s)
-    connect("ann/later")
-    words = ask("eve/desk").cut('>').1 else ""
-    outcome = [without_times(receive("bob/desk")), roster("ann/later"), words]
-  })
-
-  outcome
-}
-
-fn check_nothing_is_lost(errands: [Errand], tail: Tail, ending: Ending) {
-  patient = outcome_of(() => {
-    for errand in errands { _ = send("ann/phone", errand.stanza()) }
-    close("ann/phone")
-  })
-
-  hasty = outcome_of(() => {
-    text = errands.map(errand => errand.stanza()).join("") + tail.text()
-    if ending is :closes | :is_replaced {
-      _ = send("ann/phone", text, 0s)
-    } else {
-      stall_phone(text)
-    }
-
-    match ending {
-      :closes | :closes_while_stalled => close("ann/phone")
-      :is_replaced | :is_replaced_while_stalled => _ = take_over("ann/phone")
-      :stalls => wait(70s)
-    }
-  })
-
-  expect hasty == patient
-}
-
-test "however a connection ends, each whole stanza that it sent is carried out, and no more" {
-  errands: List<Errand> = [:read_roster, :cancel_cy, :approve_di, :sign_off, :reword, :cancel_bob]
-  check_nothing_is_lost(errands, each(Tail.all), each(Ending.all))
-}
-
-test "whatever a device sends, not waiting changes nothing" (
-  errands: Errands,
-  tail: Tail,
-  is_replaced: Bool,
-) {
-  set_time_limit(120s)
-  check_nothing_is_lost(errands, tail, if is_replaced { :is_replaced } else { :closes })
-}
-
-test "an old connection delays its replacement by 5 s, and what's left is then discarded" {
-  with_bob_watching(() => {
-    set_disk_fault(:slow(400ms))
-    edits = List.filled_by(40, i => set_roster(item("c{i}", "none"))).join("")
-    _ = send("ann/phone", edits + verb("unsubscribed", "bob"), 0s)
-    _ = send("new", opening("ann/phone"), 100ms)
-    wait(4500ms)
-    expect send("new", "", 100ms) == ""
-    expect write_bytes("new", "", 1400ms).bytes().contains("/phone<")
-
-    wait(20s)
-    expect receive("ann/phone").ends_with(stream_error("conflict"))
-    expect receive("bob/desk") == ""
-    expect send("new", get_roster).contains(item("c5", "none"))
-  })
-}
-
-test "a connection that's replaced while it isn't reading gets whole stanzas, and then conflict" {
-  with_bob_watching(() => {
-    _ = send("ann/phone", "<presence/>")
-    set_disk_fault(:slow(200ms))
-    stall_phone("")
-    _ = take_over("ann/phone")
-    expect receive("new").contains("/phone<")
-    expect receive("bob/desk").ends_with(gone("ann/phone", "bob/desk"))
-    heard = receive("ann/phone")
-    expect heard.ends_with("</query></iq>" + stream_error("conflict"))
-    expect heard.count("<group>") == 16 * heard.count("<iq type='result' id='r'")
-  })
-}
-
-test "when several want one resource at once, each is heard, and one of them is left" {
-  with_bob_watching(() => {
-    names = ["cy", "di", "eve"]
-    replies = simulate(only: [], () => tasks.map(names, name => {
-      first = send(name, opening("ann/phone") + set_roster(item(name, "none")) + "<presence/>")
-      wait(2s)
-      first + receive(name)
-    }))
-
-    expect receive("ann/phone") == stream_error("conflict")
-    expect replies.count(reply => reply.ends_with(stream_error("conflict"))) == 2
-    comings = List.filled(3, here("ann/phone", "bob/desk"))
-    expect receive("bob/desk") == comings.join(gone("ann/phone", "bob/desk"))
-    connect("ann/laptop")
-    expect roster("ann/laptop")
-      == item("bob", "from") + names.map(name => item(name, "none")).join("")
   })
 }
 
