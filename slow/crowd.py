@@ -11,7 +11,7 @@ import time
 
 sys.dont_write_bytecode = True
 sys.path.append(os.path.join(os.path.dirname(__file__), "../test"))
-from client import Device, run, start
+from client import Device, run, running, stop
 
 NAMES = [f"v{i}" for i in range(610)]
 
@@ -86,14 +86,12 @@ def any_crowd_ends_its_connections_at_the_same_instant():
 
 
 draw, sizes = random.Random(1), iter([610, 550, 300])
-server = start()
-try:
+with running() as server:
     run(everyone_approves_everyone)
-    drawn = [any_crowd_ends_its_connections_at_the_same_instant] * 3
-    for check in [the_whole_crowd_drops_together, *drawn]:
-        server.terminate()
-        server.wait()
-        server = start(STET_MEMORY="128M")
+    stop(server)
+
+drawn = [any_crowd_ends_its_connections_at_the_same_instant] * 3
+for check in [the_whole_crowd_drops_together, *drawn]:
+    with running(STET_MEMORY="128M") as server:
         run(check)
-finally:
-    server.kill()
+        stop(server)

@@ -6,7 +6,7 @@ import time
 
 sys.dont_write_bytecode = True
 sys.path.append(os.path.join(os.path.dirname(__file__), "../test"))
-from client import GET_ROSTER, Device, largest_status, run, start
+from client import GET_ROSTER, Device, largest_status, run, running
 
 
 def its_cancellations_are_carried_out_even_if_one_was_begun_before_the_stall():
@@ -36,8 +36,5 @@ def its_cancellations_are_carried_out_even_if_one_was_begun_before_the_stall():
     assert [item.get("subscription") for item in laptop.next()[0]] == ["none"] * len(names)
 
 
-server = start()
-try:
+with running():
     run(its_cancellations_are_carried_out_even_if_one_was_begun_before_the_stall)
-finally:
-    server.kill()

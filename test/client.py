@@ -1,4 +1,4 @@
-"""What the scripts here share: a client, and a way to start the built server.
+"""What the scripts here share: a client, and a way to run the built server.
 
 This is in Python so that somebody else's XML parser reads all that the server writes.
 """
@@ -7,6 +7,7 @@ import resource
 import socket
 import subprocess
 import time
+from contextlib import contextmanager
 from xml.etree.ElementTree import XMLPullParser
 
 PORT = int(os.environ["PORT"])
@@ -79,11 +80,23 @@ class Device:
         return answer[0]
 
 
-def start(*flags, **settings):
+@contextmanager
+def running(*flags, **settings):
+    """Starts the built server, and kills it at the end of the block unless it has been stopped."""
     command = [os.environ["PROGRAM"], "--port", str(PORT), "--domain", "center", *flags]
     server = subprocess.Popen(command, stdout=subprocess.PIPE, env=os.environ | settings)
-    assert server.stdout.readline().startswith(b"listening")
-    return server
+    try:
+        assert server.stdout.readline().startswith(b"listening")
+        yield server
+    finally:
+        server.kill()
+        server.wait()
+
+
+def stop(server, timeout=None):
+    """Has the server stop in an orderly way, and returns its exit code."""
+    server.terminate()
+    return server.wait(timeout)
 
 
 def largest_status(label):

@@ -7,7 +7,7 @@ import threading
 import time
 
 sys.dont_write_bytecode = True
-from client import CLIENT, GET_ROSTER, Device, largest_status, run, sign_off, start
+from client import CLIENT, GET_ROSTER, Device, largest_status, run, running, sign_off
 
 END = "</stream:stream>"
 
@@ -153,12 +153,9 @@ def so_can_one_that_is_over_16_mb_behind():
     stall_and_cancel("overrun", 1700)
 
 
-server = start()
-try:
+with running() as server:
     run(each_whole_cancellation_is_carried_out, a_replaced_connection_finishes_first)
     run(a_client_that_shuts_only_its_sending_half_gets_every_reply)
     run(so_does_one_that_the_server_is_stuck_writing_to)
     run(a_connection_that_keeps_sending_is_replaced_all_the_same)
     run(a_device_that_has_stopped_reading_can_still_cancel, so_can_one_that_is_over_16_mb_behind)
-finally:
-    server.kill()

@@ -6,7 +6,8 @@ from xml.parsers import expat
 
 sys.dont_write_bytecode = True
 from client import (
-    CLIENT, GET_ROSTER, MAX_CONTACTS, Device, largest_status, run, save_the_largest_roster, start,
+    CLIENT, GET_ROSTER, MAX_CONTACTS, Device, largest_status, run, running, save_the_largest_roster,
+    stop,
 )
 
 
@@ -124,15 +125,9 @@ def a_flood_drops_only_the_device_that_stops_reading():
         device.sync()
 
 
-server = start()
-try:
+with running():
     run(extensions_keep_their_meaning, no_character_from_a_stranger_breaks_a_clients_parser)
     run(a_coordinator_watches_a_full_roster, save_the_largest_roster)
-    server.kill()
-    server.wait()
-    server = start()
+with running() as server:
     run(rosters_are_back_and_everyone_is_offline, a_flood_drops_only_the_device_that_stops_reading)
-    server.terminate()
-    assert server.wait(10) == 0
-finally:
-    server.kill()
+    assert stop(server, timeout=10) == 0

@@ -5,7 +5,7 @@ import sys
 from concurrent.futures import ThreadPoolExecutor
 
 sys.dont_write_bytecode = True
-from client import MAX_CONTACTS, Device, run, sign_off, start
+from client import MAX_CONTACTS, Device, run, running, sign_off
 
 NAMES = [f"v{i}" for i in range(MAX_CONTACTS)]
 
@@ -91,16 +91,9 @@ def a_crowd_comes_and_goes_on_a_full_disk():
     assert refusals == ["internal-server-error"]
 
 
-server = start()
-try:
+with running():
     run(a_full_roster_leaves_and_a_full_audience_asks)
-    server.kill()
-    server.wait()
-    server = start()
+with running() as server:
     run(the_records_are_back, a_crowd_comes_and_goes_on_a_full_disk)
-    server.kill()
-    server.wait()
-    server = start("--data", "new")
+with running("--data", "new"):
     run(a_full_audience_hears_changed_words_once)
-finally:
-    server.kill()

@@ -1,5 +1,5 @@
 """What the scripts that run short of memory share."""
-from client import Device, largest_status, run, start
+from client import Device, largest_status, run, running
 
 
 def fill_the_store(ballast_count=200):
@@ -41,9 +41,5 @@ def an_owner_and_her_watchers(count=300, size=0, name="owner", label="phone"):
 
 def run_with_limit(memory, check):
     """Runs the check on a server whose data folder is named after it."""
-    server = start("--data", check.__name__, STET_MEMORY=memory)
-    try:
+    with running("--data", check.__name__, STET_MEMORY=memory):
         run(check)
-    finally:
-        server.kill()
-        server.wait()
