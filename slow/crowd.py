@@ -32,7 +32,7 @@ def the_crowd_arrives():
     crowd, sockets = [], selectors.DefaultSelector()
     for name in NAMES:
         crowd.append(Device(name))
-        assert crowd[-1].refusals("<presence/>") == []
+        crowd[-1].carry_out("<presence/>")
         sockets.register(crowd[-1].socket, selectors.EVENT_READ)
         while ready := sockets.select(1 if name == NAMES[-1] else 0):
             for key, _ in ready:

@@ -13,11 +13,11 @@ from memory import an_owner_and_her_watchers, fill_the_store, run_with_limit
 def a_device_whose_statuses_fill_memory_is_gone_once_everyone_has_left():
     owner, watchers = an_owner_and_her_watchers(950)
     bob = Device("bob")
-    bob.refusals("<presence type='subscribe' to='owner@center'/>")
-    owner.refusals("<presence type='subscribed' to='bob@center'/>")
+    bob.carry_out("<presence type='subscribe' to='owner@center'/>")
+    owner.carry_out("<presence type='subscribed' to='bob@center'/>")
     try:
         for i in range(1500):
-            owner.refusals(largest_status(i))
+            owner.attempt(largest_status(i))
     except (AssertionError, OSError):  # She has been cut off.
         pass
 
@@ -40,7 +40,7 @@ def a_drop_that_takes_too_much_memory_is_announced_once_there_is_room():
     for number, filler in enumerate(fillers):
         asked = range(number * 1000, number * 1000 + 1000)
         withdrawals = (f"<presence type='unsubscribe' to='x{i}@center'/>" for i in asked)
-        assert filler.refusals("".join(withdrawals)) == []
+        filler.carry_out("".join(withdrawals))
 
     started = time.monotonic()
     for watcher in watchers:

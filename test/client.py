@@ -63,14 +63,23 @@ class Device:
         self.send("<message id='sync'/>")
         assert self.next().get("id") == "sync"
 
-    def refusals(self, stanza):
-        """Sends a stanza, reads all that follows from it, and returns any error conditions."""
-        self.send(stanza + "<message id='sync'/>")
+    def refusals(self, stanzas):
+        """Sends stanzas, reads all that follows from them, and returns any error conditions."""
+        self.send(stanzas + "<message id='sync'/>")
         errors = []
         while (reply := self.next()).get("id") != "sync":
             if reply.get("type") == "error":
                 errors.append(reply[0][0].tag.split("}")[1])
         return errors
+
+    def carry_out(self, stanzas=""):
+        """Waits until these and all earlier stanzas are accepted, and discards what's sent back."""
+        refusals = self.refusals(stanzas)
+        assert refusals == [], refusals
+
+    def attempt(self, stanzas):
+        """Waits as `carry_out` does, for stanzas that may be either accepted or refused."""
+        self.refusals(stanzas)
 
     def ask(self, name):
         """Asks when a volunteer was last available, and returns the result's query."""

@@ -12,8 +12,8 @@ from memory import (
 
 def an_approval_can_be_taken_back_when_memory_is_full():
     boss, volunteer = Device("boss", "desk"), Device("v0")
-    boss.refusals("<presence/><presence type='subscribe' to='v0@center'/>")
-    volunteer.refusals("<presence/><presence type='subscribed' to='boss@center'/>")
+    boss.carry_out("<presence/><presence type='subscribe' to='v0@center'/>")
+    volunteer.carry_out("<presence/><presence type='subscribed' to='boss@center'/>")
     boss.senders(1, "subscribed")
     assert boss.senders(1) == {"v0@center/phone"}
 
@@ -28,12 +28,12 @@ def an_outsider_and_their_contact(name, is_online):
     """Returns an outsider whom the contact watches, another whom they've asked, and the contact."""
     watched, asked, contact = Device(f"watched-{name}"), Device(f"asked-{name}"), Device(name)
     for outsider in ["watched", "asked"]:
-        contact.refusals(f"<presence type='subscribe' to='{outsider}-{name}@center'/>")
-    watched.refusals(f"<presence type='subscribed' to='{name}@center'/>" + largest_status("long"))
+        contact.carry_out(f"<presence type='subscribe' to='{outsider}-{name}@center'/>")
+    watched.carry_out(f"<presence type='subscribed' to='{name}@center'/>" + largest_status("long"))
     item = f"<item jid='{name}@center'/>"
-    asked.refusals(f"<iq type='set' id='s'><query xmlns='jabber:iq:roster'>{item}</query></iq>")
+    asked.carry_out(f"<iq type='set' id='s'><query xmlns='jabber:iq:roster'>{item}</query></iq>")
     if is_online:
-        contact.refusals("<presence/>")
+        contact.carry_out("<presence/>")
     return watched, asked, contact
 
 
@@ -49,7 +49,7 @@ def full_memory_hides_who_is_online_and_lets_a_device_sign_off():
 
     last_words = largest_status("bye").replace("a" * 100, "", 1)
     for watched, _, _ in worlds.values():
-        assert watched.refusals(last_words.replace(">", " type='unavailable'>", 1)) == []
+        watched.carry_out(last_words.replace(">", " type='unavailable'>", 1))
     assert worlds["on"][2].senders(1, "unavailable") == {"watched-on@center/phone"}
     assert worlds["on"][2].ask("watched-on").text == "bye " + "a" * 196
 
@@ -62,7 +62,7 @@ def a_device_with_many_watchers_can_leave_when_memory_is_full():
         assert watcher.senders(1, "unavailable") == {"owner@center/phone"}
 
     latecomer = Device("w0", "desk")
-    assert latecomer.refusals(GET_ROSTER) == []
+    latecomer.carry_out(GET_ROSTER)
     assert watchers[1].ask("owner").get("seconds") != "0"
     assert_memory_is_short(ballast[0])
 
@@ -72,10 +72,10 @@ def all_that_a_device_asks_for_arrives_with_little_memory_left():
     online_count, words = 500, f"<status>{'a' * 16_000}</status></presence>"
     desk, volunteers = Device("boss", "desk"), [Device(f"v{i}") for i in range(MAX_CONTACTS)]
     for i, volunteer in enumerate(volunteers):
-        volunteer.refusals(f"<presence type='subscribe' to='boss@center'>{words}")
+        volunteer.carry_out(f"<presence type='subscribe' to='boss@center'>{words}")
         if i < online_count:
-            desk.refusals(f"<presence type='subscribe' to='v{i}@center'/>")
-            volunteer.refusals(f"<presence type='subscribed' to='boss@center'/><presence>{words}")
+            desk.carry_out(f"<presence type='subscribe' to='v{i}@center'/>")
+            volunteer.carry_out(f"<presence type='subscribed' to='boss@center'/><presence>{words}")
         else:
             volunteer.socket.close()
 
@@ -87,7 +87,7 @@ def all_that_a_device_asks_for_arrives_with_little_memory_left():
 
     # A device can only become available under the line, so free about 5 MB.
     for i in range(300):
-        assert ballast[0].refusals(f"<presence type='unsubscribe' to='x{i}@center'/>") == []
+        ballast[0].carry_out(f"<presence type='unsubscribe' to='x{i}@center'/>")
 
     desk.send("<presence/>")
     assert len(desk.senders(online_count)) == online_count

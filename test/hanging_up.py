@@ -16,9 +16,9 @@ def approved_by(owner, names):
     """Returns a bound device for each name, and the owner's available phone."""
     phone, watchers = Device(owner), [Device(name, "desk") for name in names]
     for name, watcher in zip(names, watchers):
-        watcher.refusals(f"<presence type='subscribe' to='{owner}@center'/>")
-        phone.refusals(f"<presence type='subscribed' to='{name}@center'/>")
-    phone.refusals(GET_ROSTER + "<presence/>")
+        watcher.carry_out(f"<presence type='subscribe' to='{owner}@center'/>")
+        phone.carry_out(f"<presence type='subscribed' to='{name}@center'/>")
+    phone.carry_out(GET_ROSTER + "<presence/>")
     return watchers, phone
 
 
@@ -38,7 +38,7 @@ def wait_until_gone(watcher, address):
 
 def assert_laptop_is_seen_only_if(is_approved, owner, bob):
     laptop = Device(owner, "laptop")
-    laptop.refusals("<presence><status>Secret</status></presence>")
+    laptop.carry_out("<presence><status>Secret</status></presence>")
     assert watchers_of(laptop) == ([f"bob-{owner}@center"] if is_approved else [])
     if is_approved:
         assert bob.next()[0].text == "Secret"
@@ -50,7 +50,7 @@ def each_whole_cancellation_is_carried_out():
         owner = f"ann{number}"
         names = [f"w{i}" for i in range(199)] + [f"bob-{owner}"]
         (*_, bob), phone = approved_by(owner, names)
-        bob.refusals("<presence/>")
+        bob.carry_out("<presence/>")
         text = cancel(names)
         if ending == "reset":
             # With a reply unread the close is a reset, which the server finds beside the stanzas.
@@ -66,8 +66,8 @@ def each_whole_cancellation_is_carried_out():
 
 def a_client_that_shuts_only_its_sending_half_gets_every_reply():
     phone, desk = Device("ann"), Device("bob", "desk")
-    assert desk.refusals("<presence/><presence type='subscribe' to='ann@center'/>") == []
-    assert phone.refusals("<presence/><presence type='subscribed' to='bob@center'/>") == []
+    desk.carry_out("<presence/><presence type='subscribe' to='ann@center'/>")
+    phone.carry_out("<presence/><presence type='subscribed' to='bob@center'/>")
     phone.send(cancel(["bob"]) + "<presence type='subscribe' to='ann@center'/>" + GET_ROSTER + END)
     phone.socket.shutdown(socket.SHUT_WR)
     assert phone.socket.makefile().read() == (
@@ -124,11 +124,11 @@ def so_does_one_that_the_server_is_stuck_writing_to():
 
 def stall_and_cancel(owner, request_count):
     (bob,), phone = approved_by(owner, [f"bob-{owner}"])
-    bob.refusals("<presence/>")
+    bob.carry_out("<presence/>")
     request = largest_status("please").replace("a" * 100, "", 1)
     stranger = Device("stranger")
     for i in range(request_count):
-        stranger.refusals(
+        stranger.carry_out(
             request.replace("<presence", f"<presence type='subscribe' to='{owner}@center'")
             + f"<presence type='unsubscribe' to='{owner}@center'/>"
         )

@@ -24,7 +24,7 @@ def no_character_from_a_stranger_breaks_a_clients_parser():
     # Each client has expat join a namespace to a name with a character of its own choice.
     parsers = [expat.ParserCreate(namespace_separator=each) for each in " \n|^\x01"]
     owner = Device("asked", other_parsers=parsers)
-    owner.refusals("<presence/>")
+    owner.carry_out("<presence/>")
 
     xml_chars = "\t\n\r" + "".join(map(chr, range(0x20, 0xA1))) + "é\u2028\ufeff\U0001f600"
     uri_chars = string.ascii_letters + string.digits + "-._~:/?#[]@!$&'()*+,;=%"  # RFC 3986

@@ -27,7 +27,7 @@ def records_sent_to_di():
 def a_full_roster_leaves_and_a_full_audience_asks():
     global records
     ann, di = Device("ann"), Device("di", "desk")
-    assert not di.refusals("".join(f"<presence type='subscribe' to='{n}@center'/>" for n in NAMES))
+    di.carry_out("".join(f"<presence type='subscribe' to='{n}@center'/>" for n in NAMES))
     volunteers = [Device(name) for name in NAMES]
     for name, volunteer in zip(NAMES, volunteers):
         volunteer.send(
@@ -35,10 +35,10 @@ def a_full_roster_leaves_and_a_full_audience_asks():
             "<presence/>" + sign_off(words_of(name))
         )
     for volunteer in volunteers:
-        assert not volunteer.refusals("")
+        volunteer.carry_out()
 
     approvals = "".join(f"<presence type='subscribed' to='{name}@center'/>" for name in NAMES)
-    assert not ann.refusals(approvals + "<presence/>" + sign_off("Back at 3"))
+    ann.carry_out(approvals + "<presence/>" + sign_off("Back at 3"))
     for volunteer in volunteers:
         assert volunteer.ask("ann").text == "Back at 3"
 
@@ -55,9 +55,9 @@ def the_records_are_back():
 def a_full_audience_hears_changed_words_once():
     ann, watchers = Device("ann"), [Device(name) for name in NAMES]
     for watcher in watchers:
-        assert not watcher.refusals("<presence/><presence type='subscribe' to='ann@center'/>")
+        watcher.carry_out("<presence/><presence type='subscribe' to='ann@center'/>")
     approvals = "".join(f"<presence type='subscribed' to='{name}@center'/>" for name in NAMES)
-    assert not ann.refusals(approvals + "<presence/>" + sign_off("Back at 3"))
+    ann.carry_out(approvals + "<presence/>" + sign_off("Back at 3"))
     for watcher in watchers:
         watcher.senders(1, "subscribed")
         assert watcher.senders(1) == watcher.senders(1, "unavailable") == {"ann@center/phone"}
@@ -78,9 +78,9 @@ def a_full_audience_hears_changed_words_once():
 def a_crowd_comes_and_goes_on_a_full_disk():
     def come_and_go(name, device):
         for i in range(100):
-            assert device.refusals("<presence/>" + sign_off(i)) == []
+            device.carry_out("<presence/>" + sign_off(i))
             assert device.ask(name).text == str(i)
-            assert device.refusals(sign_off(f"{i} again")) == []
+            device.carry_out(sign_off(f"{i} again"))
             assert device.ask(name).text == f"{i} again"
 
     crowd = [Device(name) for name in NAMES[:30]]

@@ -30,9 +30,9 @@ def an_owner_and_her_watchers(count=300, size=0, name="owner", label="phone"):
     names = [f"w{i}".ljust(size, "x") for i in range(count)]
     owner, watchers = Device(name, label), [Device(each, "phone".ljust(size, "x")) for each in names]
     for asker, watcher in zip(names, watchers):
-        watcher.refusals(f"<presence/><presence type='subscribe' to='{name}@center'/>")
-        owner.refusals(f"<presence type='subscribed' to='{asker}@center'/>")
-    owner.refusals("<presence/>")
+        watcher.carry_out(f"<presence/><presence type='subscribe' to='{name}@center'/>")
+        owner.carry_out(f"<presence type='subscribed' to='{asker}@center'/>")
+    owner.carry_out("<presence/>")
     for watcher in watchers:
         watcher.senders(1, "subscribed")
         watcher.senders(1)

@@ -16,7 +16,7 @@ from memory import (
 
 def words_change_once_a_second_and_stop_nobody_else():
     owner, watchers = an_owner_and_her_watchers()
-    owner.refusals(sign_off("Home"))
+    owner.carry_out(sign_off("Home"))
     reader, cy = watchers[0], Device("cy")
     reader.senders(1, "unavailable")
     others = [Device("owner", f"other{i}") for i in range(14)]
@@ -30,7 +30,7 @@ def words_change_once_a_second_and_stop_nobody_else():
     assert reader.next()[0].text == reader.ask("owner").text == "Back at 3"
     time.sleep(max(changed_by + 1.1 - time.monotonic(), 0))
     started = time.monotonic()
-    assert laptop.refusals(sign_off("Tomorrow")) == []
+    laptop.carry_out(sign_off("Tomorrow"))
     assert reader.next()[0].text == "Tomorrow"
 
     # The other watchers read none of this.
@@ -43,7 +43,7 @@ def words_change_once_a_second_and_stop_nobody_else():
         for _ in range(10):
             floods = pool.map(flood, devices)
             for _ in range(5):
-                assert cy.refusals(GET_ROSTER) == []
+                cy.carry_out(GET_ROSTER)
                 time.sleep(0.2)
             refusals = sum(floods, [])
             assert set(refusals) == set(refused)
@@ -52,8 +52,8 @@ def words_change_once_a_second_and_stop_nobody_else():
     assert 5 <= accepted <= time.monotonic() - started
     assert reader.senders(accepted, "unavailable") == {"owner@center"}
     reader.sync()
-    assert Device("w0", "desk").refusals(GET_ROSTER) == []
-    assert reader.refusals("<presence type='unsubscribe' to='owner@center'/>") == []
+    Device("w0", "desk").carry_out(GET_ROSTER)
+    reader.carry_out("<presence type='unsubscribe' to='owner@center'/>")
     assert_memory_is_short(ballast[0])
 
 
@@ -61,13 +61,13 @@ def no_flood_of_words_stops_others_from_reading_canceling_or_leaving():
     """The watchers have long names and are behind, so each change takes much and keeps it."""
     owner, _watchers = an_owner_and_her_watchers(size=500)
     cy, friends = Device("cy"), [Device(f"friend{i}") for i in range(10)]
-    cy.refusals("<presence/>")
+    cy.carry_out("<presence/>")
     for i, friend in enumerate(friends):
-        cy.refusals(f"<presence type='subscribe' to='friend{i}@center'/>")
-        friend.refusals("<presence type='subscribed' to='cy@center'/><presence/>")
+        cy.carry_out(f"<presence type='subscribe' to='friend{i}@center'/>")
+        friend.carry_out("<presence type='subscribed' to='cy@center'/><presence/>")
     for i in range(32):
-        owner.refusals(largest_status(i))
-    owner.refusals(sign_off("Home"))
+        owner.carry_out(largest_status(i))
+    owner.carry_out(sign_off("Home"))
     _ballast = fill_the_store_but_leave_room_to_connect()
     ends_at = time.monotonic() + len(friends)
 
@@ -79,7 +79,7 @@ def no_flood_of_words_stops_others_from_reading_canceling_or_leaving():
                 if device is None or draw.random() < number / 15:
                     device = Device("owner", f"other{number}")
                 count = draw.choice([1, 2, 60])
-                device.refusals("".join(sign_off(draw.random()) for _ in range(count)))
+                device.attempt("".join(sign_off(draw.random()) for _ in range(count)))
             except (AssertionError, OSError):  # Her own connections may be refused or cut off.
                 device = None
             time.sleep(draw.choice([0, 0.01, 0.3]))
@@ -88,12 +88,12 @@ def no_flood_of_words_stops_others_from_reading_canceling_or_leaving():
         floods = pool.map(flood, range(15))
         for i, friend in enumerate(friends):
             for _ in range(5):
-                assert cy.refusals(GET_ROSTER) == []
+                cy.carry_out(GET_ROSTER)
                 time.sleep(0.2)
             if i % 2:
                 friend.socket.close()
             else:
-                assert friend.refusals("<presence type='unsubscribed' to='cy@center'/>") == []
+                friend.carry_out("<presence type='unsubscribed' to='cy@center'/>")
             while (stanza := cy.next()).get("type") != "unavailable":
                 pass
             assert stanza.get("from") == f"friend{i}@center/phone"
