@@ -11,17 +11,17 @@ import time
 
 sys.dont_write_bytecode = True
 sys.path.append(os.path.join(os.path.dirname(__file__), "../test"))
-from client import Device, run, running, stop
+from client import Device, last_seen_question, run, running, stop, verb
 
 NAMES = [f"v{i}" for i in range(610)]
 
 
 def everyone_approves_everyone():
     devices = [Device(name) for name in NAMES]
-    for verb in ["subscribe", "subscribed"]:
+    for kind in ["subscribe", "subscribed"]:
         for name, device in zip(NAMES, devices):
             others = (other for other in NAMES if other != name)
-            device.send("".join(f"<presence type='{verb}' to='{each}@center'/>" for each in others))
+            device.send(verb(kind, *others))
         for device in devices:
             device.socket.settimeout(300)
             device.sync()
@@ -48,10 +48,9 @@ def cpu_seconds():
 def assert_all_are_gone_within_a_minute(desk, names):
     started = time.monotonic()
     for name in names:
-        question = f"<iq type='get' id='l' to='{name}@center'><query xmlns='jabber:iq:last'/></iq>"
         while True:
             assert time.monotonic() - started < 60, f"{name} has no record"
-            desk.send(question)
+            desk.send(last_seen_question(name))
             if (answer := desk.next()).get("type") == "result" and answer[0].get("seconds") != "0":
                 break
             time.sleep(0.2)

@@ -6,18 +6,17 @@ import time
 
 sys.dont_write_bytecode = True
 sys.path.append(os.path.join(os.path.dirname(__file__), "../test"))
-from client import Device, largest_status
-from memory import an_owner_and_her_watchers, fill_the_store, run_with_limit
+from client import Device, an_owner_and_her_watchers, approve, large_presence, verb, watcher_names
+from memory import fill_the_store, run_with_limit
 
 
 def a_device_whose_statuses_fill_memory_is_gone_once_everyone_has_left():
-    owner, watchers = an_owner_and_her_watchers(950)
+    owner, watchers = an_owner_and_her_watchers("owner", watcher_names(950), are_available=True)
     bob = Device("bob")
-    bob.carry_out("<presence type='subscribe' to='owner@center'/>")
-    owner.carry_out("<presence type='subscribed' to='bob@center'/>")
+    approve(owner, bob)
     try:
         for i in range(1500):
-            owner.attempt(largest_status(i))
+            owner.attempt(large_presence(i))
     except (AssertionError, OSError):  # She has been cut off.
         pass
 
@@ -33,14 +32,15 @@ def a_device_whose_statuses_fill_memory_is_gone_once_everyone_has_left():
 
 def a_drop_that_takes_too_much_memory_is_announced_once_there_is_room():
     name, label = "o" * 1023, "r" * 1023
-    owner, watchers = an_owner_and_her_watchers(950, size=1023, name=name, label=label)
+    owner, watchers = an_owner_and_her_watchers(
+        name, watcher_names(950, size=1023), are_available=True, label=label, watcher_label=label
+    )
     fillers = fill_the_store(ballast_count=0)
     owner.socket.close()
     time.sleep(30)
     for number, filler in enumerate(fillers):
         asked = range(number * 1000, number * 1000 + 1000)
-        withdrawals = (f"<presence type='unsubscribe' to='x{i}@center'/>" for i in asked)
-        filler.carry_out("".join(withdrawals))
+        filler.carry_out(verb("unsubscribe", *(f"x{i}" for i in asked)))
 
     started = time.monotonic()
     for watcher in watchers:

@@ -6,23 +6,22 @@ import time
 
 sys.dont_write_bytecode = True
 sys.path.append(os.path.join(os.path.dirname(__file__), "../test"))
-from client import GET_ROSTER, Device, largest_status, run, running
+from client import (
+    GET_ROSTER, Device, an_owner_and_her_watchers, large_presence, run, running, verb,
+    watcher_names,
+)
 
 
 def its_cancellations_are_carried_out_even_if_one_was_begun_before_the_stall():
-    names = [f"w{i}" for i in range(1000)]
-    phone, watchers = Device("ann"), [Device(name) for name in names]
-    for name, watcher in zip(names, watchers):
-        watcher.carry_out("<presence type='subscribe' to='ann@center'/>")
-        phone.carry_out(f"<presence type='subscribed' to='{name}@center'/>")
-    phone.carry_out("<presence/>")
-    text = "".join(f"<presence type='unsubscribed' to='{name}@center'/>" for name in names)
+    names = watcher_names(1000)
+    phone, _watchers = an_owner_and_her_watchers("ann", names)
+    text = verb("unsubscribed", *names)
     phone.send(text[:20])
 
     # The kernel may take a little more at any time, so have the server start on a long backlog.
     laptop = Device("ann", "laptop")
     for i in range(800):
-        laptop.carry_out(largest_status(i))
+        laptop.carry_out(large_presence(i))
     for _ in range(100):
         phone.next()
     time.sleep(1)

@@ -19,6 +19,7 @@ GET_ROSTER = "<iq type='get' id='r'><query xmlns='jabber:iq:roster'/></iq>"
 
 class Device:
     def __init__(self, name, label="phone", other_parsers=()):
+        self.name, self.address = name, f"{name}@center/{label}"
         self.socket = socket.create_connection(("127.0.0.1", PORT), timeout=60)
         self.parser = XMLPullParser(["start", "end"])
         self.other_parsers = other_parsers
@@ -83,7 +84,7 @@ class Device:
 
     def ask(self, name):
         """Asks when a volunteer was last available, and returns the result's query."""
-        self.send(f"<iq type='get' id='l' to='{name}@center'><query xmlns='jabber:iq:last'/></iq>")
+        self.send(last_seen_question(name))
         answer = self.next()
         assert (answer.get("type"), answer.get("from")) == ("result", f"{name}@center")
         return answer[0]
@@ -108,13 +109,61 @@ def stop(server, timeout=None):
     return server.wait(timeout)
 
 
-def largest_status(label):
-    start, end = f"<presence><status>{label} ", "</status></presence>"
-    return start + "a" * (MAX_STANZA - len(start + end)) + end
+def verb(kind, *names):
+    """Returns a subscription stanza, such as a request or an approval, for each of the names."""
+    return "".join(f"<presence type='{kind}' to='{name}@center'/>" for name in names)
+
+
+def set_contact(item):
+    return f"<iq type='set' id='s'><query xmlns='jabber:iq:roster'>{item}</query></iq>"
+
+
+def last_seen_question(name):
+    return f"<iq type='get' id='l' to='{name}@center'><query xmlns='jabber:iq:last'/></iq>"
+
+
+def large_presence(label, attributes="", size=MAX_STANZA):
+    """Returns a presence of just that many bytes, whose status begins with the label."""
+    start, end = f"<presence{attributes}><status>{label} ", "</status></presence>"
+    return start + "a" * (size - len(start + end)) + end
+
+
+def large_request(name):
+    return large_presence("please", f" type='subscribe' to='{name}@center'")
 
 
 def sign_off(words):
     return f"<presence type='unavailable'><status>{words}</status></presence>"
+
+
+def watcher_names(count, size=0):
+    return [f"w{i}".ljust(size, "x") for i in range(count)]
+
+
+def approve(owner, watcher):
+    """Has the watcher's volunteer ask to see the owner's, who approves."""
+    watcher.carry_out(verb("subscribe", owner.name))
+    owner.carry_out(verb("subscribed", watcher.name))
+
+
+def an_owner_and_her_watchers(
+    name, names, are_available=False, label="phone", watcher_label="phone"
+):
+    """Returns her available device, and one for each of the names, which she has approved.
+
+    None of them has anything left to read, or has fetched its roster.
+    """
+    owner, watchers = Device(name, label), [Device(each, watcher_label) for each in names]
+    for watcher in watchers:
+        if are_available:
+            watcher.carry_out("<presence/>")
+        approve(owner, watcher)
+    owner.carry_out("<presence/>")
+    if are_available:
+        for watcher in watchers:
+            watcher.senders(1, "subscribed")
+            assert watcher.senders(1) == {owner.address}
+    return owner, watchers
 
 
 def save_the_largest_roster():
@@ -123,7 +172,7 @@ def save_the_largest_roster():
     clerk = Device("clerk")
     for i in range(MAX_CONTACTS + 1):
         item = f"<item jid='{i:01023}@center' name='{'&apos;' * 256}'>{groups}</item>"
-        clerk.send(f"<iq type='set' id='s'><query xmlns='jabber:iq:roster'>{item}</query></iq>")
+        clerk.send(set_contact(item))
         assert clerk.next().get("type") == ("result" if i < MAX_CONTACTS else "error")
 
 

@@ -3,22 +3,20 @@
 import sys
 
 sys.dont_write_bytecode = True
-from client import GET_ROSTER, MAX_CONTACTS, Device, largest_status, save_the_largest_roster
+from client import (
+    GET_ROSTER, MAX_CONTACTS, MAX_STANZA, Device, an_owner_and_her_watchers, approve,
+    large_presence, save_the_largest_roster, set_contact, verb, watcher_names,
+)
 from memory import (
-    an_owner_and_her_watchers, assert_memory_is_short, fill_the_store,
-    fill_the_store_but_leave_room_to_connect, run_with_limit,
+    assert_memory_is_short, fill_the_store, fill_the_store_but_leave_room_to_connect,
+    run_with_limit,
 )
 
 
 def an_approval_can_be_taken_back_when_memory_is_full():
-    boss, volunteer = Device("boss", "desk"), Device("v0")
-    boss.carry_out("<presence/><presence type='subscribe' to='v0@center'/>")
-    volunteer.carry_out("<presence/><presence type='subscribed' to='boss@center'/>")
-    boss.senders(1, "subscribed")
-    assert boss.senders(1) == {"v0@center/phone"}
-
+    volunteer, (boss,) = an_owner_and_her_watchers("v0", ["boss"], are_available=True)
     _ballast = fill_the_store()
-    volunteer.send("<presence type='unsubscribed' to='boss@center'/>")
+    volunteer.send(verb("unsubscribed", "boss"))
     volunteer.sync()
     boss.senders(1, "unsubscribed")
     assert boss.senders(1, "unavailable") == {"v0@center/phone"}
@@ -27,11 +25,10 @@ def an_approval_can_be_taken_back_when_memory_is_full():
 def an_outsider_and_their_contact(name, is_online):
     """Returns an outsider whom the contact watches, another whom they've asked, and the contact."""
     watched, asked, contact = Device(f"watched-{name}"), Device(f"asked-{name}"), Device(name)
-    for outsider in ["watched", "asked"]:
-        contact.carry_out(f"<presence type='subscribe' to='{outsider}-{name}@center'/>")
-    watched.carry_out(f"<presence type='subscribed' to='{name}@center'/>" + largest_status("long"))
-    item = f"<item jid='{name}@center'/>"
-    asked.carry_out(f"<iq type='set' id='s'><query xmlns='jabber:iq:roster'>{item}</query></iq>")
+    approve(watched, contact)
+    watched.carry_out(large_presence("long"))
+    contact.carry_out(verb("subscribe", asked.name))
+    asked.carry_out(set_contact(f"<item jid='{name}@center'/>"))
     if is_online:
         contact.carry_out("<presence/>")
     return watched, asked, contact
@@ -43,19 +40,18 @@ def full_memory_hides_who_is_online_and_lets_a_device_sign_off():
     refused = ["internal-server-error"]
     for name, (watched, asked, _) in worlds.items():
         # Whether the first two add data can depend on the notices that they queue for the contact.
-        assert asked.refusals(f"<presence type='subscribed' to='{name}@center'/>") == refused
-        assert watched.refusals(largest_status("short").replace("a" * 8000, "", 1)) == refused
-        assert asked.refusals(f"<presence type='subscribe' to='{name}@center'/>") == refused
+        assert asked.refusals(verb("subscribed", name)) == refused
+        assert watched.refusals(large_presence("short", size=MAX_STANZA // 2)) == refused
+        assert asked.refusals(verb("subscribe", name)) == refused
 
-    last_words = largest_status("bye").replace("a" * 100, "", 1)
     for watched, _, _ in worlds.values():
-        watched.carry_out(last_words.replace(">", " type='unavailable'>", 1))
+        watched.carry_out(large_presence("bye", " type='unavailable'"))
     assert worlds["on"][2].senders(1, "unavailable") == {"watched-on@center/phone"}
     assert worlds["on"][2].ask("watched-on").text == "bye " + "a" * 196
 
 
 def a_device_with_many_watchers_can_leave_when_memory_is_full():
-    owner, watchers = an_owner_and_her_watchers()
+    owner, watchers = an_owner_and_her_watchers("owner", watcher_names(300), are_available=True)
     ballast = fill_the_store_but_leave_room_to_connect()
     owner.socket.close()
     for watcher in watchers:
@@ -74,8 +70,8 @@ def all_that_a_device_asks_for_arrives_with_little_memory_left():
     for i, volunteer in enumerate(volunteers):
         volunteer.carry_out(f"<presence type='subscribe' to='boss@center'>{words}")
         if i < online_count:
-            desk.carry_out(f"<presence type='subscribe' to='v{i}@center'/>")
-            volunteer.carry_out(f"<presence type='subscribed' to='boss@center'/><presence>{words}")
+            approve(volunteer, desk)
+            volunteer.carry_out(f"<presence>{words}")
         else:
             volunteer.socket.close()
 
@@ -87,7 +83,7 @@ def all_that_a_device_asks_for_arrives_with_little_memory_left():
 
     # A device can only become available under the line, so free about 5 MB.
     for i in range(300):
-        ballast[0].carry_out(f"<presence type='unsubscribe' to='x{i}@center'/>")
+        ballast[0].carry_out(verb("unsubscribe", f"x{i}"))
 
     desk.send("<presence/>")
     assert len(desk.senders(online_count)) == online_count

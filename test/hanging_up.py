@@ -7,23 +7,16 @@ import threading
 import time
 
 sys.dont_write_bytecode = True
-from client import CLIENT, GET_ROSTER, Device, largest_status, run, running, sign_off
+from client import (
+    CLIENT, GET_ROSTER, Device, an_owner_and_her_watchers, large_request, last_seen_question, run,
+    running, sign_off, verb, watcher_names,
+)
 
 END = "</stream:stream>"
 
 
-def approved_by(owner, names):
-    """Returns a bound device for each name, and the owner's available phone."""
-    phone, watchers = Device(owner), [Device(name, "desk") for name in names]
-    for name, watcher in zip(names, watchers):
-        watcher.carry_out(f"<presence type='subscribe' to='{owner}@center'/>")
-        phone.carry_out(f"<presence type='subscribed' to='{name}@center'/>")
-    phone.carry_out(GET_ROSTER + "<presence/>")
-    return watchers, phone
-
-
 def cancel(names):
-    return "".join(f"<presence type='unsubscribed' to='{name}@center'/>" for name in names)
+    return verb("unsubscribed", *names)
 
 
 def watchers_of(device):
@@ -48,8 +41,9 @@ def assert_laptop_is_seen_only_if(is_approved, owner, bob):
 def each_whole_cancellation_is_carried_out():
     for number, ending in enumerate(["end", "close", "unfinished", "reset"]):
         owner = f"ann{number}"
-        names = [f"w{i}" for i in range(199)] + [f"bob-{owner}"]
-        (*_, bob), phone = approved_by(owner, names)
+        names = watcher_names(199) + [f"bob-{owner}"]
+        phone, (*_, bob) = an_owner_and_her_watchers(owner, names)
+        phone.carry_out(GET_ROSTER)  # Each cancellation now has a push to write.
         bob.carry_out("<presence/>")
         text = cancel(names)
         if ending == "reset":
@@ -65,10 +59,8 @@ def each_whole_cancellation_is_carried_out():
 
 
 def a_client_that_shuts_only_its_sending_half_gets_every_reply():
-    phone, desk = Device("ann"), Device("bob", "desk")
-    desk.carry_out("<presence/><presence type='subscribe' to='ann@center'/>")
-    phone.carry_out("<presence/><presence type='subscribed' to='bob@center'/>")
-    phone.send(cancel(["bob"]) + "<presence type='subscribe' to='ann@center'/>" + GET_ROSTER + END)
+    phone, _watchers = an_owner_and_her_watchers("ann", ["bob"], are_available=True)
+    phone.send(cancel(["bob"]) + verb("subscribe", "ann") + GET_ROSTER + END)
     phone.socket.shutdown(socket.SHUT_WR)
     assert phone.socket.makefile().read() == (
         "<presence type='error' from='ann@center'><error type='cancel'>"
@@ -81,12 +73,13 @@ def a_client_that_shuts_only_its_sending_half_gets_every_reply():
 def a_replaced_connection_finishes_first():
     for number in range(10):
         owner = f"replaced{number}"
-        (bob, cy, di), phone = approved_by(owner, ["bob", "cy", "di"])
+        phone, (bob, cy, di) = an_owner_and_her_watchers(owner, ["bob", "cy", "di"])
+        phone.carry_out(GET_ROSTER)
         phone.send(cancel(["cy", "di"]) + sign_off("Back at 3") + END)
         phone.socket.close()
         assert watchers_of(Device(owner)) == ["bob@center"]
         assert bob.ask(owner).text == "Back at 3"
-        question = f"<iq type='get' id='l' to='{owner}@center'><query xmlns='jabber:iq:last'/></iq>"
+        question = last_seen_question(owner)
         assert cy.refusals(question) == di.refusals(question) == ["forbidden"]
 
 
@@ -111,8 +104,8 @@ def a_connection_that_keeps_sending_is_replaced_all_the_same():
 
 
 def so_does_one_that_the_server_is_stuck_writing_to():
-    names = [f"w{i}".ljust(1000, "x") for i in range(50)]
-    _watchers, phone = approved_by("stuck", names)
+    names = watcher_names(50, size=1000)
+    phone, _watchers = an_owner_and_her_watchers("stuck", names)
     phone.send(GET_ROSTER * 40)  # One read takes all of these, so the server has seen no more input.
     time.sleep(1)
     phone.send(cancel(names))
@@ -123,15 +116,12 @@ def so_does_one_that_the_server_is_stuck_writing_to():
 
 
 def stall_and_cancel(owner, request_count):
-    (bob,), phone = approved_by(owner, [f"bob-{owner}"])
+    phone, (bob,) = an_owner_and_her_watchers(owner, [f"bob-{owner}"])
+    phone.carry_out(GET_ROSTER)
     bob.carry_out("<presence/>")
-    request = largest_status("please").replace("a" * 100, "", 1)
     stranger = Device("stranger")
     for i in range(request_count):
-        stranger.carry_out(
-            request.replace("<presence", f"<presence type='subscribe' to='{owner}@center'")
-            + f"<presence type='unsubscribe' to='{owner}@center'/>"
-        )
+        stranger.carry_out(large_request(owner) + verb("unsubscribe", owner))
 
         # The kernel may take a little more at any time, so have the server start on a long backlog.
         if i == 500:

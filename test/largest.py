@@ -6,8 +6,8 @@ from xml.parsers import expat
 
 sys.dont_write_bytecode = True
 from client import (
-    CLIENT, GET_ROSTER, MAX_CONTACTS, Device, largest_status, run, running, save_the_largest_roster,
-    stop,
+    CLIENT, GET_ROSTER, MAX_CONTACTS, Device, large_presence, run, running, save_the_largest_roster,
+    stop, verb,
 )
 
 
@@ -55,12 +55,12 @@ def a_coordinator_watches_a_full_roster():
     names = [f"v{i}" for i in range(MAX_CONTACTS)]
     phones = {f"{name}@center/phone" for name in names}
     desk = Device("boss", "desk")
-    desk.send("".join(f"<presence type='subscribe' to='{name}@center'/>" for name in names))
+    desk.send(verb("subscribe", *names))
     desk.sync()
     volunteers = [Device(name) for name in names]
     for volunteer in volunteers:
-        volunteer.send("<presence type='subscribed' to='boss@center'/>" + largest_status("here"))
-        volunteer.send("<presence type='subscribe' to='boss@center'/>")
+        volunteer.send(verb("subscribed", "boss") + large_presence("here"))
+        volunteer.send(verb("subscribe", "boss"))
     for volunteer in volunteers:
         volunteer.senders(1)
         volunteer.sync()
@@ -71,8 +71,8 @@ def a_coordinator_watches_a_full_roster():
     assert len(desk.senders(MAX_CONTACTS, "subscribe")) == MAX_CONTACTS
     assert desk.senders(1) == {"boss@center/desk"}
 
-    desk.send("".join(f"<presence type='subscribed' to='{name}@center'/>" for name in names))
-    desk.send(largest_status("boss"))
+    desk.send(verb("subscribed", *names))
+    desk.send(large_presence("boss"))
     desk.senders(1)
     for volunteer in volunteers:
         volunteer.senders(1, "subscribed")
@@ -110,7 +110,7 @@ def a_flood_drops_only_the_device_that_stops_reading():
     # The stalled device is dropped when its blocked write ends, and the kernel may allow that early.
     gone = {sender: [], reader: []}
     for i in range(count):
-        sender.send(largest_status(i))
+        sender.send(large_presence(i))
         for device in [sender, reader]:
             while (stanza := device.next()).get("type") == "unavailable":
                 assert i >= 1000, "a device was dropped before it was 16 MB behind"

@@ -5,7 +5,7 @@ import sys
 from concurrent.futures import ThreadPoolExecutor
 
 sys.dont_write_bytecode = True
-from client import MAX_CONTACTS, Device, run, running, sign_off
+from client import MAX_CONTACTS, Device, an_owner_and_her_watchers, run, running, sign_off, verb
 
 NAMES = [f"v{i}" for i in range(MAX_CONTACTS)]
 
@@ -27,18 +27,17 @@ def records_sent_to_di():
 def a_full_roster_leaves_and_a_full_audience_asks():
     global records
     ann, di = Device("ann"), Device("di", "desk")
-    di.carry_out("".join(f"<presence type='subscribe' to='{n}@center'/>" for n in NAMES))
+    di.carry_out(verb("subscribe", *NAMES))
     volunteers = [Device(name) for name in NAMES]
     for name, volunteer in zip(NAMES, volunteers):
         volunteer.send(
-            "<presence type='subscribed' to='di@center'/><presence type='subscribe' to='ann@center'/>"
-            "<presence/>" + sign_off(words_of(name))
+            verb("subscribed", "di") + verb("subscribe", "ann")
+            + "<presence/>" + sign_off(words_of(name))
         )
     for volunteer in volunteers:
         volunteer.carry_out()
 
-    approvals = "".join(f"<presence type='subscribed' to='{name}@center'/>" for name in NAMES)
-    ann.carry_out(approvals + "<presence/>" + sign_off("Back at 3"))
+    ann.carry_out(verb("subscribed", *NAMES) + "<presence/>" + sign_off("Back at 3"))
     for volunteer in volunteers:
         assert volunteer.ask("ann").text == "Back at 3"
 
@@ -53,14 +52,10 @@ def the_records_are_back():
 
 
 def a_full_audience_hears_changed_words_once():
-    ann, watchers = Device("ann"), [Device(name) for name in NAMES]
+    ann, watchers = an_owner_and_her_watchers("ann", NAMES, are_available=True)
+    ann.carry_out(sign_off("Back at 3"))
     for watcher in watchers:
-        watcher.carry_out("<presence/><presence type='subscribe' to='ann@center'/>")
-    approvals = "".join(f"<presence type='subscribed' to='{name}@center'/>" for name in NAMES)
-    ann.carry_out(approvals + "<presence/>" + sign_off("Back at 3"))
-    for watcher in watchers:
-        watcher.senders(1, "subscribed")
-        assert watcher.senders(1) == watcher.senders(1, "unavailable") == {"ann@center/phone"}
+        assert watcher.senders(1, "unavailable") == {"ann@center/phone"}
 
     stamps = set()
     for words in ["Back at 4", words_of("ann")]:
@@ -87,7 +82,7 @@ def a_crowd_comes_and_goes_on_a_full_disk():
     resource.prlimit(server.pid, resource.RLIMIT_FSIZE, (4096, resource.RLIM_INFINITY))
     with ThreadPoolExecutor(len(crowd)) as pool:
         list(pool.map(come_and_go, NAMES, crowd))
-    refusals = crowd[0].refusals("<presence type='subscribe' to='x@center'/>")
+    refusals = crowd[0].refusals(verb("subscribe", "x"))
     assert refusals == ["internal-server-error"]
 
 

@@ -1,14 +1,12 @@
 """What the scripts that run short of memory share."""
-from client import Device, largest_status, run, running
+from client import Device, large_request, run, running
 
 
 def fill_the_store(ballast_count=200):
     """Returns connections that hold memory well over the line, for as long as they're kept."""
-    request = largest_status("please").replace("a" * 100, "", 1)
     fillers = [Device(f"filler{i}") for i in range(20)]
     for i in range(20_000):
-        stanza = request.replace("<presence", f"<presence type='subscribe' to='x{i}@center'")
-        if fillers[i // 1000].refusals(stanza):
+        if fillers[i // 1000].refusals(large_request(f"x{i}")):
             return fillers + [Device(f"{i:01023}", "r" * 1023) for i in range(ballast_count)]
     raise AssertionError("the store never filled")
 
@@ -23,20 +21,6 @@ def fill_the_store_but_leave_room_to_connect():
 
 def assert_memory_is_short(device):
     assert device.refusals("<presence/>") == ["internal-server-error"]
-
-
-def an_owner_and_her_watchers(count=300, size=0, name="owner", label="phone"):
-    """The watchers' names and resources are padded to this size."""
-    names = [f"w{i}".ljust(size, "x") for i in range(count)]
-    owner, watchers = Device(name, label), [Device(each, "phone".ljust(size, "x")) for each in names]
-    for asker, watcher in zip(names, watchers):
-        watcher.carry_out(f"<presence/><presence type='subscribe' to='{name}@center'/>")
-        owner.carry_out(f"<presence type='subscribed' to='{asker}@center'/>")
-    owner.carry_out("<presence/>")
-    for watcher in watchers:
-        watcher.senders(1, "subscribed")
-        watcher.senders(1)
-    return owner, watchers
 
 
 def run_with_limit(memory, check):

@@ -7,15 +7,15 @@ import time
 from concurrent.futures import ThreadPoolExecutor
 
 sys.dont_write_bytecode = True
-from client import GET_ROSTER, Device, largest_status, sign_off
-from memory import (
-    an_owner_and_her_watchers, assert_memory_is_short, fill_the_store_but_leave_room_to_connect,
-    run_with_limit,
+from client import (
+    GET_ROSTER, Device, an_owner_and_her_watchers, approve, large_presence, sign_off, verb,
+    watcher_names,
 )
+from memory import assert_memory_is_short, fill_the_store_but_leave_room_to_connect, run_with_limit
 
 
 def words_change_once_a_second_and_stop_nobody_else():
-    owner, watchers = an_owner_and_her_watchers()
+    owner, watchers = an_owner_and_her_watchers("owner", watcher_names(300), are_available=True)
     owner.carry_out(sign_off("Home"))
     reader, cy = watchers[0], Device("cy")
     reader.senders(1, "unavailable")
@@ -53,20 +53,22 @@ def words_change_once_a_second_and_stop_nobody_else():
     assert reader.senders(accepted, "unavailable") == {"owner@center"}
     reader.sync()
     Device("w0", "desk").carry_out(GET_ROSTER)
-    reader.carry_out("<presence type='unsubscribe' to='owner@center'/>")
+    reader.carry_out(verb("unsubscribe", "owner"))
     assert_memory_is_short(ballast[0])
 
 
 def no_flood_of_words_stops_others_from_reading_canceling_or_leaving():
     """The watchers have long names and are behind, so each change takes much and keeps it."""
-    owner, _watchers = an_owner_and_her_watchers(size=500)
+    owner, _watchers = an_owner_and_her_watchers(
+        "owner", watcher_names(300, size=500), are_available=True, watcher_label="r" * 500
+    )
     cy, friends = Device("cy"), [Device(f"friend{i}") for i in range(10)]
     cy.carry_out("<presence/>")
-    for i, friend in enumerate(friends):
-        cy.carry_out(f"<presence type='subscribe' to='friend{i}@center'/>")
-        friend.carry_out("<presence type='subscribed' to='cy@center'/><presence/>")
+    for friend in friends:
+        approve(friend, cy)
+        friend.carry_out("<presence/>")
     for i in range(32):
-        owner.carry_out(largest_status(i))
+        owner.carry_out(large_presence(i))
     owner.carry_out(sign_off("Home"))
     _ballast = fill_the_store_but_leave_room_to_connect()
     ends_at = time.monotonic() + len(friends)
@@ -93,7 +95,7 @@ def no_flood_of_words_stops_others_from_reading_canceling_or_leaving():
             if i % 2:
                 friend.socket.close()
             else:
-                friend.carry_out("<presence type='unsubscribed' to='cy@center'/>")
+                friend.carry_out(verb("unsubscribed", "cy"))
             while (stanza := cy.next()).get("type") != "unavailable":
                 pass
             assert stanza.get("from") == f"friend{i}@center/phone"
