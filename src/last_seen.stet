@@ -42,15 +42,13 @@ pub spec fn LastSeen.is_valid(self) -> Bool {
   }
 }
 
-// Returns the owner's record, unless the viewer was approved after it was made. Whether they're
-// approved now is for the rosters to say.
-pub fn LastSeen.record_for(self, owner: Name, viewer: Name) -> Frozen<Record>? {
-  record = try @current(owner)
-  is_late = @approval_numbers.get((owner, viewer)) is some(number) and number > record.last_approval
-  if is_late { none } else { record }
+// Whether the viewer was approved after the owner's record was made. Whether they're approved now
+// is for the rosters to say.
+pub fn LastSeen.is_late(self, viewer: Name, owner: Name, record: Record) -> Bool {
+  @approval_numbers.get((owner, viewer)) is some(number) and number > record.last_approval
 }
 
-fn LastSeen.current(self, owner: Name) -> Frozen<Record>? {
+pub fn LastSeen.current(self, owner: Name) -> Frozen<Record>? {
   if @unsaved.get(owner) is some(newer) { newer } else { @saved.get(owner) }
 }
 
@@ -72,13 +70,13 @@ pub fn LastSeen.reworded(self, owner: Name, text: Str) -> Record? {
   if words == record.words { none } else { Record { ..record, words } }
 }
 
-// Returns false, and writes nothing, if there are no words to change.
-pub fn LastSeen.change_words(edit self, owner: Name, text: Str, room: Room) -> Bool {
-  claim result or identical(self, old self)
+// Returns the changed record. If there's nothing to change, it returns none and writes nothing.
+pub fn LastSeen.change_words(edit self, owner: Name, text: Str, room: Room) -> Frozen<Record>? {
+  claim result is not none or identical(self, old self)
 
-  record = @reworded(owner, text) else return false
-  @set(owner, Frozen.of(record), room)
-  true
+  record = Frozen.of(try @reworded(owner, text))
+  @set(owner, record, room)
+  record
 }
 
 // Saves a record that's only in memory, if there's now room for it.

@@ -8,13 +8,22 @@ import ./record_promises {
 import ./room { Room }
 import ./state { State }
 
+// ## Who may be sent a record
+
 // Returns the owner's record, if she's away and the viewer may see it.
 fn visible_record(state: State, viewer: Name, owner: Name) -> Frozen<Record>? {
   claim identical(result, if is_online(state, owner) { none } else { seen(state, viewer, owner) })
 
-  record = try state.last_seen.record_for(owner, viewer)
-  if state.devices.has_available(owner) or not state.rosters.may_see(viewer, owner) { return none }
-  record
+  record = try record_if_away(state, owner)
+  if is_viewer(state, viewer, owner, record) { record } else { none }
+}
+
+fn record_if_away(state: State, owner: Name) -> Frozen<Record>? {
+  if state.devices.has_available(owner) { none } else { state.last_seen.current(owner) }
+}
+
+fn is_viewer(state: State, viewer: Name, owner: Name, record: Record) -> Bool {
+  state.rosters.may_see(viewer, owner) and not state.last_seen.is_late(viewer, owner, record)
 }
 
 // ## Coming and going
@@ -52,8 +61,8 @@ pub fn change_words(edit state: State, owner: Name, text: Str, room: Room) {
       and may_be_sent(state, to.name, owner, record)
   })
 
-  if state.devices.has_available(owner) { return }
-  if not state.last_seen.change_words(owner, text, room) {
+  if record_if_away(state, owner) is none { return }
+  record = state.last_seen.change_words(owner, text, room) else {
     // She may be repeating words that there was no room to save.
     return state.last_seen.save_if_unsaved(owner, room)
   }
@@ -64,13 +73,14 @@ pub fn change_words(edit state: State, owner: Name, text: Str, room: Room) {
     invariant every to: Device {
       if state.devices.status_of(to) is not none
           and audience[..done].has(to.name)
-          and state.last_seen.record_for(owner, to.name) is some(record) {
+          and is_viewer(state, to.name, owner, record) {
         state.outboxes.delivered(old state.outboxes, to, :absent(owner, record))
       }
     }
 
-    record = visible_record(state, watcher, owner) else continue
-    tell(edit state, watcher, :absent(owner, record))
+    if is_viewer(state, watcher, owner, record) {
+      tell(edit state, watcher, :absent(owner, record))
+    }
   }
 }
 

@@ -116,12 +116,22 @@ pub fn Rosters.may_see(self, watcher: Name, owner: Name) -> Bool {
 pub fn Rosters.audience(self, owner: Name) -> List<Name> {
   claim every watcher: Name { result.has(watcher) == @may_see(watcher, owner) }
 
-  watchers = @subscriptions.all().under(owner).keys().map(key => key.1)
-  prove every watcher: Name {
-    if @subscriptions.row((owner, watcher)) is not none { watchers.has(watcher) }
+  rows = @subscriptions.all().under(owner).to_list()
+  prove every (key, subscription) in rows {
+    key.0 == owner and identical(@subscriptions.row(key), some(subscription))
   }
 
-  (watchers + [owner]).filter(watcher => @may_see(watcher, owner))
+  prove every watcher: Name {
+    if @subscriptions.row((owner, watcher)) is not none {
+      any row in rows { row.0 == (owner, watcher) }
+    }
+  }
+
+  watchers = rows.filter_map(((key, subscription)) => {
+    if subscription is :approved { some(key.1) } else { none }
+  })
+
+  watchers + [owner]
 }
 
 // Returns everyone whom the watcher may see, including the watcher. Asking to see someone makes
