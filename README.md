@@ -1,17 +1,23 @@
 # Volunteer Presence Roster
-An XMPP presence server (RFC 6121) for a volunteer center. It shows which volunteers are available,
-tracks each of their devices separately, and needs an approval for each direction of a subscription.
+This server lets the coordinators at a volunteer center see who is available. It speaks the presence
+and subscription parts of XMPP (RFC 6121) over TCP. It tracks each of a volunteer's devices
+separately, and nobody sees her status until she has approved them.
+
+## Running it
+Build the server, and then start it with a port and the domain that follows the @ in each address:
 
     stet build
     tmp/main --port 5222 --domain center
 
-It listens only on 127.0.0.1, and **believes whatever name a connection gives**. Rosters and last-seen
-records are saved in the folder that `--data` names, or `data`. Statuses aren't, so after a restart
-everyone is offline.
+It listens only on 127.0.0.1, and **believes whatever name a connection gives**. It saves rosters
+and last-seen records in the folder that `--data` names, or else in `data`. It doesn't save
+statuses, so after a restart everyone is offline.
 
 ## Try it
-A connection names its volunteer in the stream header's `from`, and then binds a resource. In bash,
-with the server running:
+A connection names its volunteer in the stream header's `from`, and then binds a *resource*, which
+is its name for the device. In this example Bob asks to see Ann, and she approves him, steps away
+and drops her connection. Run it in bash, once the server has been started as above with no saved
+data:
 
     connect() {
       echo "<stream:stream from='$1@center' version='1.0' xmlns='jabber:client'
@@ -24,51 +30,66 @@ with the server running:
     echo "<presence type='subscribe' to='ann@center'/>" >&3; sleep 1
     echo "<presence type='subscribed' to='bob@center'/>" >&4
     echo "<presence><show>away</show></presence>" >&4; sleep 1
-    exec 4>&-; timeout 1 cat <&3; exec 3>&-
+    exec 4>&-
+    timeout 1 cat <&3 | sed 's/<presence/\n&/g' | tail -n 4; exec 3>&-
 
-Bob's stream ends with Ann's approval, and her phone appearing, going away and dropping:
+It prints the last four stanzas that Bob is sent, and only the stamp will differ:
 
     <presence from='ann@center' to='bob@center' type='subscribed'/>
-    <presence from='ann@center/phone' to='bob@center/desk'><delay xmlns='urn:xmpp:delay'
-      from='center' stamp='2027-01-06T13:00:05Z'/></presence>
+    <presence from='ann@center/phone' to='bob@center/desk'><delay xmlns='urn:xmpp:delay' from='center' stamp='2027-01-06T13:00:05Z'/></presence>
     <presence from='ann@center/phone' to='bob@center/desk'><show>away</show></presence>
     <presence from='ann@center/phone' to='bob@center/desk' type='unavailable'/>
 
 ## What it speaks
-- **Rosters:** get, set, remove and pushes, with names and groups.
-- **Subscriptions:** `subscribe`, `subscribed`, `unsubscribe` and `unsubscribed`. A request is saved,
-  and shown to each device that becomes available until it's answered.
-- **Presence:** initial, later and unavailable, with `show`, `status`, `priority` and any extensions.
-  A device that becomes available is sent the current status of every device that it may see.
-- **Stamps:** a status that catches a device up, on its arrival or on an approval, ends with a `delay`
-  that says when it was last sent. A client's own `delay` is left out.
-- **Last seen:** when a volunteer's last available device leaves, the server records the time and her
-  parting words, until she's available again. The record is for her, and for those who had her
-  approval then and have kept it. They're sent it on becoming available, as a stamped `unavailable`
-  from her bare address, and she or they can ask for it with `jabber:iq:last` (XEP-0012).
-- **Changing parting words:** while she's away, any of her devices can send another sign-off with a
-  `status`, which replaces the record's words, or clears them if it's empty. The time stays, and each
-  available device that may see the record is sent it again.
-- **Malformed XML** gets a stream error, and ends that connection. So does XML that XMPP forbids,
-  such as a comment or a DTD. A stanza that's well formed but wrong gets a stanza error.
+**Rosters.** Each volunteer has a roster, or list of contacts, and can give each contact a name and
+groups. A device can fetch the roster, and add, edit or remove a contact. Once it has fetched the
+roster, each change is pushed to it.
 
-**Left out:** chat, encryption (TLS), sign-in (SASL), other servers, directed presence, probes from
-clients, pre-approval, roster versioning, stream resumption, and any `iq` but binding, the roster and
-last seen. Most ready-made clients insist on SASL, so they won't connect as they are.
+**Subscriptions.** A watcher asks to see a volunteer with `subscribe`, and she approves with
+`subscribed`. The watcher can cancel that with `unsubscribe`, and she can deny or cancel it with
+`unsubscribed`. A request is saved, and is shown to each of her devices that becomes available until
+she answers it.
 
-**Limits:** a stanza or a status may take 16 KB and nest 32 deep. A volunteer may have 16 devices,
+**Presence.** A device becomes available by sending a status, which may have a `show`, a `status`, a
+`priority` and any extensions. It can send another at any time, or sign off with `unavailable`. On
+becoming available, it's sent the current status of every device that it may see.
+
+**Stamps.** A status that catches a device up, on its arrival or on an approval, ends with a `delay`
+that says when it was last sent to the server. Live updates and departures have no stamp. A client's
+own `delay` (`urn:xmpp:delay`) is left out if it's directly inside a presence.
+
+**Last seen.** When a volunteer's last available device signs off, drops or is taken over, the
+server makes a *record* of the time. A sign-off's first `status` gives the record its *parting
+words*. The record lasts until she's available again, and is only for her and for those who had her
+approval when she left and have kept it. Each of their devices is sent it on becoming available, as
+a stamped `unavailable` from her bare address. Any of her devices or theirs can also ask for it with
+`jabber:iq:last` (XEP-0012).
+
+**Changing parting words.** While she's away, any of her devices can send another sign-off with a
+`status`. That replaces the record's words, or clears them if it's empty. The time stays, and each
+available device that may see the record is sent it again.
+
+**Errors.** Malformed XML gets a stream error, which ends that connection. So does XML that XMPP
+forbids, such as a comment or a DTD. A stanza that's well formed but wrong gets a stanza error.
+
+**What's left out.** The server has no chat, encryption (TLS) or sign-in (SASL), and talks to no
+other servers. It doesn't support directed presence, probes from clients, pre-approval, roster
+versioning or stream resumption, or any `iq` but those for binding, the roster and last seen. Most
+ready-made clients insist on SASL, so they won't connect as they are.
+
+**Sizes.** A stanza or a status may take 16 KB and nest 32 deep. A volunteer may have 16 devices,
 2,000 contacts, and 2,000 watchers and waiting requests. A contact may be in 16 groups, and its name
-and each group may take 256 bytes. Parting words are cut to 200 code points. Requests have no quota.
+and each group may take 256 bytes. Parting words are cut to 200 code points.
 
 **Hanging up.** When a client hangs up, is replaced or is disconnected for not reading, each whole
 stanza that has reached the server is carried out, in order, before the device is announced as gone.
 An unfinished stanza does nothing, and nor does whatever follows malformed XML or the stream's end.
-A stanza can still be lost if:
-- **a new connection has waited 5 s** for the same resource. What the old one has left is discarded.
-- it hadn't reached the server. A client's system may discard what it has yet to send once the socket
-  is closed, so a long burst can lose its end.
-- it's refused, as on a full disk or with memory short, and nobody is there to read the error.
-- the server crashes or is stopped, its disk is failing, or it cuts the connection off for lack of
+A stanza can still be lost in these ways:
+- A new connection has waited 5 s for the same resource, so what the old one has left is discarded.
+- It hadn't reached the server. A client's system may discard what it has yet to send once the
+  socket is closed, so a long burst can lose its end.
+- It's refused, as on a full disk or with memory short, and nobody is there to read the error.
+- The server crashes or is stopped, its disk is failing, or it cuts the connection off for lack of
   memory.
 
 To make sure, send `</stream:stream>`, and read until the server sends its own before you close or
@@ -77,8 +98,8 @@ the roster and your own last-seen record.
 
 **When the disk or memory is full,** records change only in memory, so that they never stop a device
 from coming or going. After a restart such a record is gone, and an older one or older words may be
-back, even for someone who was available. It's still shown only to those who may see it. While memory
-is short, a volunteer can change her words once a second.
+back, even for someone who was available. It's still shown only to those who may see it. While
+memory is short, a volunteer can change her words once a second.
 
 ## Known limits
 - The number of connections is limited by open files and by memory. The server takes 1,024 with
@@ -91,6 +112,13 @@ is short, a volunteer can change her words once a second.
 - The obsolete `jabber:x:delay`, and a `delay` inside another element, are passed on as the client
   wrote them, so neither is the server's stamp.
 - A burst of over 16 MB can drop even a device that reads quickly.
+- Requests have no quota, since connections are local and trusted. A stranger who asks and withdraws
+  over and over can put a paused device 16 MB behind, and one who uses many names can take a
+  volunteer's 2,000 places or fill memory.
+- An outsider who times many replies can tell whether a volunteer is online. Asking to see her and
+  then withdrawing takes about a tenth longer if she is.
+
+NOTES.md has the finer rules, such as how names compare and what's refused when memory is short.
 
 ## What's proved
 The server parses each stanza into a *request*, and carries it out by putting *notices* in a queue
@@ -103,9 +131,9 @@ is queued, and one that's already queued still arrives after a cancellation.
   that volunteer has approved. Someone who has just lost approval is only told that it's gone.
 - A status that's queued is the current one of the device that it names. A device is announced as
   gone only if it has just stopped being available, or the watcher has just lost approval.
-- Whenever what an available device should be showing changes, a notice is queued for it. That covers
-  an update, a drop, a sign-off, an approval, a cancellation, its own arrival, and a takeover, in
-  which a new connection replaces one with the same resource.
+- Whenever what an available device should be showing changes, a notice is queued for it. That
+  covers an update, a drop, a sign-off, an approval, a cancellation, its own arrival, and a
+  takeover, in which a new connection replaces one with the same resource.
 - When a device leaves, is taken over or signs off, no other device is changed or announced as gone.
   No request changes another device either.
 - A status's time is the server's clock when it was sent.
@@ -134,20 +162,21 @@ is queued, and one that's already queued still arrives after a cancellation.
 - A sign-off from a device that isn't available changes nothing if it has no status or there's no
   record. If the words are the same, it queues nothing and leaves the record as it stands, and with
   room, that record is then on disk.
-- The check on her pace refuses just a change of words that comes, with memory short, within a second
-  of her last accepted one. That each request goes through it, with the right time and the right
-  judgment of memory, is only tested.
+- The check on her pace refuses just a change of words that comes, with memory short, within a
+  second of her last accepted one. That each request goes through it, with the right time and the
+  right judgment of memory, is only tested.
 - A question about last seen is answered to the asker alone. The answer is `forbidden` without
   approval, and otherwise 0 seconds if she's available. If she isn't, it's her words and the whole
-  seconds since she left (at least 1), or `item-not-found` if there's no record that the asker may see.
+  seconds since she left (at least 1), or `item-not-found` if there's no record that the asker may
+  see.
 
 **Requests and connections**
 - A valid request is accepted, and makes the change that it asks for. Whether it's refused, and why,
   depends only on the rosters, unless its connection has been replaced.
 - A device can connect unless its volunteer has 16 others.
-- A notice stays in its queue until its device collects it, stops collecting, leaves or is taken over.
-  A connection collects all of its own device's notices and no others, and none once it has been
-  replaced. When it stops collecting, its own queue is emptied and closed, and no other.
+- A notice stays in its queue until its device collects it, stops collecting, leaves or is taken
+  over. A connection collects all of its own device's notices and no others, and none once it has
+  been replaced. When it stops collecting, its own queue is emptied and closed, and no other.
 
 **Where the proofs stop**
 - They assume that the store works as documented. They say nothing of a change that panics, or of a
@@ -156,44 +185,58 @@ is queued, and one that's already queued still arrives after a cancellation.
   whenever the server judges that there's room, but that judgment is only tested. Without room, a
   restart can bring back an older record, or words that were changed or cleared.
 - Nothing is queued for a device whose queue is closed, and it's proved that its next attempt to
-  collect fails. That a queue closes only when its connection ends or it's 16 MB behind, and that the
-  device is then disconnected, is only tested.
+  collect fails. That a queue closes only when its connection ends or it's 16 MB behind, and that
+  the device is then disconnected, is only tested.
 - Some rest on the saved data being consistent: each watcher has the owner as a contact, nobody is
   their own contact, and approvals are numbered in order. That's proved of a new store and kept by
   every change, but isn't checked of the data that's loaded.
 
-The claims are in src/state.stet, src/commands.stet, src/presence.stet and src/pace.stet, and their
-terms are in src/promises.stet, src/record_promises.stet and src/refusals.stet. The store also checks,
-as it runs, that nobody is approved unasked, and that no status or record is queued without approval.
+The main claims are in src/state.stet, src/commands.stet, src/presence.stet and src/pace.stet. Their
+terms are in src/promises.stet, src/*_promises.stet and src/refusals.stet. The store also checks, as
+it runs, that nobody is approved unasked, and that no status or record is queued without approval.
 
 ## What's only tested
-- That a connection wakes, and writes its notices in order, each once and to the right socket.
-- That subscription notices, pushes and rosters do arrive, and are complete. After each of many
-  random steps, every device's picture is compared with a plain model's.
-- That a client's `delay` is left out, which statuses are stamped and how a stamp is written, which
-  `status` gives the parting words, and that a record is sent only once.
-- That records and changed words survive a restart, and that devices come and go on a full disk.
-- That a request counts as its connection's, whatever the stanza's `from` says.
-- That a connection's last stanzas are carried out however it ends, and that its replacement waits
-  for that. Random scenes are compared with a patient client's. test/hanging_up.py and
-  slow/stalled.py do it with real sockets.
-- That a device leaves however its connection ends, even if its task is stopped or memory is short
-  at the time. slow/cut_off.py does that to the built server, with 950 watchers.
-- That the server recovers from a crowd's leaving. slow/crowd.py has 610 who all watch each other.
-- That someone without approval is sent the same bytes, refusals included, whether or not a volunteer
-  is online and whatever their status says. Fixed and random scenes are played both ways.
-- Reading and writing XML, and comparing names. What a stranger can send is also read by expat.
-- The time limits.
-- Races between clients, crashes, power cuts and a bad disk, in simulation.
-- The limits on sizes, and full memory. test/largest.py runs the built server with 2,000 volunteers
-  online, the largest roster and a flood. test/full_memory.py checks that refusals don't show who
-  is online, and that a device can still read its roster, sign off or be announced as gone.
-  test/paced_words.py checks that floods of changed words are refused, and stop nobody else from
-  reading a short roster, canceling or leaving.
-  test/last_seen.py has 2,000 records, 2,000 watchers who ask or hear changed words, and a crowd on a
-  full disk.
+`stet prove` checks the claims above, and `stet test --scripts` runs the tests of everything else.
+The *scenes* in src/scenes/ run the whole server on a simulated network, disk and clock. The scripts
+in test/ run the built server over real sockets, as do those in slow/, which have to be started by
+hand.
 
-**Not hidden:** an outsider who times many replies can tell whether a volunteer is online (NOTES.md).
+**Delivery.** Scenes check that a connection wakes, and writes its notices in order, each once and
+to the right socket. They check that a request counts as its connection's, whatever the stanza's
+`from` says. Another test takes many random steps, and after each compares every device's picture
+with a plain model's. That shows that subscription notices, pushes and rosters do arrive, and are
+complete.
 
-**Neither proved nor tested:** that an outsider learns nothing from measuring how much memory is
+**Stamps and records.** Scenes check which statuses are stamped, how a stamp is written, and that a
+client's `delay` is left out. They also check which `status` gives the parting words, that a record
+is sent only once, and that records and changed words survive a restart. test/last_seen.py has 2,000
+records, and 2,000 watchers who ask about one or hear its words change.
+
+**Hanging up.** Random scenes compare a hasty client with a patient one, to check that a
+connection's last stanzas are carried out however it ends, and that its replacement waits for that.
+test/hanging_up.py and slow/stalled.py check the same with real sockets.
+
+**Leaving.** Scenes check that a device leaves however its connection ends, even if its task is
+stopped or memory is short at the time. slow/cut_off.py does that to a device with 950 watchers.
+slow/crowd.py checks that the server recovers when 610 volunteers who all watch each other leave
+together.
+
+**Outsiders.** Fixed and random scenes are played with a volunteer online and without. Someone who
+doesn't have her approval has to be sent the same bytes both times, refusals included, whatever her
+status says.
+
+**XML, names and time limits.** Tests cover the reading and writing of XML, the comparing of names
+and the time limits. What a stranger can send is also read by another XML parser, expat.
+
+**Races and failures.** Scenes have clients act at the same time, and put the server through
+crashes, power cuts and a bad disk. They check that devices come and go on a full disk, as
+test/last_seen.py does with a crowd.
+
+**Sizes and memory.** test/largest.py runs the server with 2,000 volunteers online, the largest
+roster and a flood. With memory full, test/full_memory.py checks that refusals don't show who is
+online, and that a device can still read its roster, sign off or be announced as gone.
+test/paced_words.py checks that floods of changed words are refused, and stop nobody else from
+reading a short roster, canceling or leaving.
+
+Nothing proves or tests that an outsider can't learn something from measuring how much memory is
 left, or from which changes fit on a real disk that's nearly full.
