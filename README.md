@@ -61,9 +61,9 @@ own `delay` (`urn:xmpp:delay`) is left out if it's directly inside a presence.
 **Last seen.** When a volunteer's last available device signs off, drops or is taken over, the
 server makes a *record* of the time. A sign-off's first `status` gives the record its *parting
 words*. The record lasts until she's available again, and is only for her and for those who had her
-approval when she left and have kept it. Each of their devices is sent it on becoming available, as
-a stamped `unavailable` from her bare address. Any of her devices or theirs can also ask for it with
-`jabber:iq:last` (XEP-0012).
+approval when she left and have kept it. Each device of those watchers is sent it on becoming
+available, as a stamped `unavailable` from her bare address. Any of her devices or theirs can also
+ask for it with `jabber:iq:last` (XEP-0012).
 
 **Changing parting words.** While she's away, any of her devices can send another sign-off with a
 `status`. That replaces the record's words, or clears them if it's empty. The time stays, and each
