@@ -196,10 +196,9 @@ terms are in src/promises.stet, src/*_promises.stet and src/refusals.stet. The s
 it runs, that nobody is approved unasked, and that no status or record is queued without approval.
 
 ## What's only tested
-`stet prove` checks the claims above, and `stet test --scripts` runs the tests of everything else.
-The *scenes* in src/scenes/ run the whole server on a simulated network, disk and clock. The scripts
-in test/ run the built server over real sockets, as do those in slow/, which have to be started by
-hand.
+`stet prove` checks the claims above, and `stet test --scripts` runs the tests. The *scenes* in
+src/scenes/ run the whole server on a simulated network, disk and clock. The scripts in test/ run
+the built server over real sockets, as do those in slow/, which have to be started by hand.
 
 **Delivery.** Scenes check that a connection wakes, and writes its notices in order, each once and
 to the right socket. They check that a request counts as its connection's, whatever the stanza's
